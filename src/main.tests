@@ -1,0 +1,45 @@
+// These tests run the real main on a simulated network, disk and clock.
+import server/scenarios { checkpoint, send_sigterm, write_bytes }
+
+with scenarios
+
+fn with_server(scenario: fn()) {
+  scenarios.run(main, settings: ["--listen", "127.0.0.1:8090"], scenario)
+}
+
+// Sends a request on the named connection, which stays open. Returns the reply without its last
+// line ending, which is empty if there wasn't one.
+fn send(connection: Str, request: Str) -> Text {
+  write_bytes(connection, "{request}\n", 10s).bytes().utf8_lossy().trim_suffix("\n")
+}
+
+// Returns whether the request gets this reply, and the server then closes the connection.
+fn closes_with(connection: Str, request: [u8], expected: Str) -> Bool {
+  reply = write_bytes(connection, request, 10s)
+  reply.bytes() == "{expected}\n" and reply.is_closed()
+}
+
+test "a new server has no sections" {
+  with_server(() => {
+    expect send("reader", "SECTIONS") == "OK 0"
+    expect closes_with("reader", "QUIT\r\nSECTIONS\n", "OK 0")
+  })
+}
+
+test "a line that isn't a command closes the connection, and the lines after it aren't run" {
+  with_server(() => {
+    expect closes_with("a", "HELLO\nSECTIONS\n", "ERR unknown there's no such command")
+    expect closes_with("b", [0xff, '\n'], "ERR unknown a request has to be UTF-8")
+    expect closes_with("c", "x".repeat(20_000), "ERR too_long a line may have at most 16384 bytes")
+  })
+}
+
+test "a shutdown doesn't wait for an idle client" {
+  with_server(() => {
+    expect send("reader", "SECTIONS") == "OK 0"
+    since = checkpoint()
+    send_sigterm()
+    expect since.exit_codes() == [0]
+    expect checkpoint().at - since.at < 1000
+  })
+}

@@ -1,0 +1,17 @@
+// Why a request was refused. The client gets "ERR", the code's name and the explanation.
+
+pub table Code | closes_connection: Bool {
+  // The client may be speaking another protocol, so its later lines mustn't run as commands.
+  unknown      | true
+  // The rest of the request hasn't been read.
+  too_long     | true
+  // The server has no room.
+  full         | false
+}
+
+pub data Refusal { code: Code, explanation: Text }
+
+// The explanation has to be one line, so quote only what has been checked.
+pub fn refuse(code: Code, explanation: Str) -> Refusal { Refusal { code, explanation } }
+
+pub fn Refusal.reply(self) -> Text { "ERR {@code.name} {@explanation}\n" }

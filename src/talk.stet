@@ -1,0 +1,48 @@
+// Handles one connection: it reads each request, and sends the reply.
+import net
+import tasks
+import server/listener
+import ./protocol { ok, Request }
+import ./refusal { refuse }
+import ./state { database }
+
+const max_line_size = 16 << 10
+
+pub const options: listener.Options = listener.Options {
+  shutdown_timeout: 4s,
+  files_per_connection: 0,
+  memory_per_connection: 128 << 10,
+  limits: tasks.Limits { cpu: :per_slice(10s), memory: 64 << 20 },
+}
+
+pub fn handle_connection(edit connection: listener.Connection) {
+  loop {
+    connection.mark_idle()  // A shutdown doesn't wait for a connection that is between requests.
+    request = protocol.parse(connection.read_line(max_line_size)) catch refusal.Refusal(refused) {
+      connection.send(refused.reply())
+      if refused.code.closes_connection { return }
+      continue
+    }
+
+    connection.send(respond(request))
+    if request is :quit { return }
+  }
+}
+
+fn respond(request: Request) -> Text {
+  match request {
+    :sections => ok(lines: database.state().sections().map((name, count) => "{name} {count}"))
+    :quit => ok()
+  }
+}
+
+// The listener calls this whenever a connection ends, unless handle_connection returned normally.
+pub fn send_goodbye(socket: net.Conn, reason: listener.EndReason) {
+  refused = match reason {
+    :full => refuse(:full, "the server has too many clients")
+    :too_long => refuse(:too_long, "a line may have at most {max_line_size} bytes")
+    :draining | :idle | :stopped(_) | :closed | :aborted => return
+  }
+
+  _ = Net.write(socket, refused.reply())
+}
