@@ -1,0 +1,103 @@
+// A language's plural rules, which say what form a word takes after a count. They're written as in
+// Unicode's CLDR, with just the operand n, since a count is whole: "n % 10 = 2..4 and n != 12,13".
+
+pub type Count = Int where it >= 0
+
+// The first form whose condition holds is used, in this order. `other` has no condition.
+pub type Form = zero | one | two | few | many | other
+
+type Divisor = Int where it > 0
+data Span { low: Count, high: Count } where low <= high
+data Relation { divisor: Divisor?, is_negated: Bool, spans: List<Span> }
+
+// It holds if all the relations of any one alternative do.
+data Condition { alternatives: List<List<Relation>> }
+
+data Rule { form: Form, condition: Condition }
+
+pub type PluralRules { rules: List<Rule> }
+
+pub data RuleError { explanation: Text }
+
+// Reads the conditions, by the names of their forms.
+pub fn PluralRules.parse(conditions: Map<Text, Text>) -> PluralRules {
+  var rules = List<Rule>()
+  for name, text in conditions {
+    form = Form.from_name(name) else fail RuleError { explanation: "{name} isn't a plural form" }
+    if form is :other {
+      fail RuleError { explanation: "the form other takes no condition" }
+    }
+
+    condition = parse_condition(text)
+      else fail RuleError { explanation: "can't read the condition for {name}: {text}" }
+    rules.push(Rule { form, condition })
+  }
+
+  rules.sort_by(rule => Int(rule.form))
+  plurals = PluralRules { rules }
+
+  // Translators would have to write a case that they could never see an example of.
+  for form in plurals.forms() {
+    if not sample_counts.any(count => plurals.form_of(count) == form) {
+      fail RuleError { explanation: "no likely count has the form {form.name}" }
+    }
+  }
+
+  plurals
+}
+
+// The counts that are tried, in order, to find examples of a form.
+pub const sample_counts: List<Count> =
+  List.filled_by(1000, n => Count(n)) + List.filled_by(16, power => Count(10.pow(power + 3)))
+
+// The forms that the language has.
+pub fn PluralRules.forms(self) -> List<Form> { @rules.map(rule => rule.form) + [Form.other] }
+
+pub fn PluralRules.form_of(self, count: Count) -> Form {
+  claim @forms().has(result)
+
+  @rules.first_where(rule => rule.condition.holds(count))?.form else :other
+}
+
+fn Condition.holds(self, count: Count) -> Bool {
+  @alternatives.any(relations => relations.all(relation => relation.holds(count)))
+}
+
+fn Relation.holds(self, count: Count) -> Bool {
+  operand = if @divisor is some(divisor) { count % divisor } else { count }
+  @spans.any(span => span.low <= operand <= span.high) != @is_negated
+}
+
+fn parse_condition(text: Str) -> Condition? {
+  var alternatives = List<List<Relation>>()
+  for alternative in text.split_text(" or ") {
+    var relations = List<Relation>()
+    for relation in alternative.split_text(" and ") { relations.push(try parse_relation(relation)) }
+
+    alternatives.push(relations)
+  }
+
+  Condition { alternatives }
+}
+
+fn parse_relation(text: Str) -> Relation? {
+  (left, right) = text.cut('=')
+  (operand, modulus) = left.trim_suffix("!").cut('%')
+  if operand.trim() != "n" { return none }
+
+  var divisor: Divisor? = none
+  if modulus is some(digits) { divisor = try Divisor.of(try parse_count(digits.trim())) }
+
+  var spans = List<Span>()
+  for item in (try right).split(',') {
+    (first, last) = item.cut_text("..")
+    low = try parse_count(first.trim())
+    high = try parse_count((last else first).trim())
+    if low > high { return none }
+    spans.push(Span { low, high })
+  }
+
+  Relation { divisor, is_negated: left.ends_with("!"), spans }
+}
+
+pub fn parse_count(digits: Str) -> Count? { Count.of(try digits.parse_digits(10)) }
