@@ -1,27 +1,40 @@
-// message-desk --listen HOST:PORT [--data DIR]
+// message-desk --listen HOST:PORT [--data DIR] [--languages FILE]
 //
 // Serves a portal's messages in the reader's language. README.md describes the protocol.
 import cli
+import io
 import net
 import system
 import tasks
+import server/config
 import server/listener
 import server/saved_state
+import ./languages { Language }
 import ./state { database }
 import ./talk
 
 data Options is cli.Cli {
-  listen: net.Address,  // where clients connect
-  data: cli.File?,      // the folder that holds the messages (data by default)
+  listen: net.Address,   // where clients connect
+  data: cli.File?,       // the folder that holds the messages (data by default)
+  languages: cli.File?,  // the languages and their rules, in place of the twelve built in
 }
 
-fn serve(address: net.Address) {
+fn read_languages(file: cli.File?) -> List<Language> {
+  var source = copy languages.built_in
+  if file is some(given) {
+    source = io.read(given.path()) catch e { fail config.exit_error(2, "--languages: {e}") }
+  }
+
+  languages.parse(source) catch e { fail config.exit_error(2, "--languages: {e.explanation}") }
+}
+
+fn serve(address: net.Address, offered: [Language]) {
   has_listened = listener.serve(
     address.host,
     address.port,
     talk.options,
     port => Console.line("listening on {address.line_with_port(port)}"),
-    connection => talk.handle_connection(edit connection),
+    connection => talk.handle_connection(edit connection, offered),
     talk.send_goodbye,
   )
   if not has_listened { tasks.quit(1) }
@@ -32,8 +45,9 @@ fn serve(address: net.Address) {
 fn main() {
   system.private_file_modes()  // so that this machine's other users can't read what it saves
   options = cli.read<Options>("message-desk")
+  offered = read_languages(options.languages)
   data: Path = options.data?.path() else "data"
   with saved_state.Store = database.open_in(data, saved_state.Options {}) {
-    database.upkeep().run(() => serve(options.listen))
+    database.upkeep().run(() => serve(options.listen, offered))
   }
 }

@@ -1,5 +1,5 @@
 // These tests run the real main on a simulated network, disk and clock.
-import server/scenarios { checkpoint, send_sigterm, write_bytes }
+import server/scenarios { checkpoint, run_command, send_sigterm, write_bytes }
 
 with scenarios
 
@@ -23,6 +23,26 @@ test "a new server has no sections" {
   with_server(() => {
     expect send("reader", "SECTIONS") == "OK 0"
     expect closes_with("reader", "QUIT\r\nSECTIONS\n", "OK 0")
+  })
+}
+
+test "the operator's languages replace the ones that are built in" {
+  file = `[{"tag": "as", "name": "অসমীয়া", "numerals": "০১২৩৪৫৬৭৮৯", `
+    + `"grouping": {"last": 3, "others": 3}, "plurals": {}}]`
+  scenarios.run(
+    main,
+    settings: ["--listen", "127.0.0.1:8090", "--languages", "own.json"],
+    files: [("own.json", file)],
+    () => {
+      expect send("reader", "LANGUAGES") == "OK 1\nas other ১,২৩৪,৫৬৭.৮৯ অসমীয়া"
+    },
+  )
+}
+
+test "the server doesn't start if the file of languages is missing or wrong" {
+  scenarios.run(main, autostart: false, files: [("empty.json", "[]")], () => {
+    file = each("missing.json", "empty.json")
+    expect run_command("--listen 127.0.0.1:8090 --languages {file}").exit_code == 2
   })
 }
 

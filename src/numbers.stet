@@ -1,5 +1,6 @@
 // Numbers, and how a language writes them. A number stays text from the request to the reply, so
 // it's never rounded.
+import json { Json }
 import unicode
 
 pub const max_number_size = 64
@@ -33,7 +34,7 @@ fn are_numerals(chars: [Char]) -> Bool {
 pub type GroupSize = Int where 1 <= it <= 9
 
 // The sizes of a whole number's groups of digits. In 12,34,567 the last has 3, and the others 2.
-pub data Grouping { last: GroupSize, others: GroupSize }
+pub data Grouping is Json { last: GroupSize, others: GroupSize }
 
 // Whether a comma comes before a digit that is this many places from the end of the whole part.
 fn Grouping.starts_group(self, places: Int) -> Bool {

@@ -1,11 +1,12 @@
 // Parses requests and frames replies. README.md describes the protocol.
 import ./refusal { refuse }
 
-pub type Request = sections | quit
+pub type Request = languages | sections | quit
 
 pub fn parse(line: [u8]) -> Request {
   text = line.utf8() else fail refuse(:unknown, "a request has to be UTF-8")
   match text.words().list()[..] {
+    ["LANGUAGES"] => :languages
     ["SECTIONS"] => :sections
     ["QUIT"] => :quit
     else => fail refuse(:unknown, "there's no such command")

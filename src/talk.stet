@@ -2,6 +2,7 @@
 import net
 import tasks
 import server/listener
+import ./languages { Language }
 import ./protocol { ok, Request }
 import ./refusal { refuse }
 import ./state { database }
@@ -15,7 +16,7 @@ pub const options: listener.Options = listener.Options {
   limits: tasks.Limits { cpu: :per_slice(10s), memory: 64 << 20 },
 }
 
-pub fn handle_connection(edit connection: listener.Connection) {
+pub fn handle_connection(edit connection: listener.Connection, offered: [Language]) {
   loop {
     connection.mark_idle()  // A shutdown doesn't wait for a connection that is between requests.
     request = protocol.parse(connection.read_line(max_line_size)) catch refusal.Refusal(refused) {
@@ -24,13 +25,14 @@ pub fn handle_connection(edit connection: listener.Connection) {
       continue
     }
 
-    connection.send(respond(request))
+    connection.send(respond(request, offered))
     if request is :quit { return }
   }
 }
 
-fn respond(request: Request) -> Text {
+fn respond(request: Request, offered: [Language]) -> Text {
   match request {
+    :languages => ok(lines: offered.map(language => language.summary()))
     :sections => ok(lines: database.state().sections().map((name, count) => "{name} {count}"))
     :quit => ok()
   }
