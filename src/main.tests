@@ -46,6 +46,15 @@ test "the server doesn't start if the file of languages is missing or wrong" {
   })
 }
 
+test "PREFER replies with the order that languages will be tried in" {
+  with_server(() => {
+    expect send("reader", "PREFER ta-IN, hi;q=0.8") == "OK 0 ta hi en bn mr te gu ur kn or ml pa"
+    expect send("reader", "PREFER ur, *;q=0") == "OK 0 ur"
+    expect send("reader", "PREFER fr, *;q=0") == "ERR bad that refuses every language"
+    expect send("reader", "PREFER ta hi") == "ERR bad write a list such as ta-IN, hi;q=0.8, *;q=0"
+  })
+}
+
 test "a line that isn't a command closes the connection, and the lines after it aren't run" {
   with_server(() => {
     expect closes_with("a", "HELLO\nSECTIONS\n", "ERR unknown there's no such command")

@@ -5,6 +5,8 @@ pub table Code | closes_connection: Bool {
   unknown      | true
   // The rest of the request hasn't been read.
   too_long     | true
+  // An argument is missing or malformed.
+  bad          | false
   // The server has no room.
   full         | false
 }

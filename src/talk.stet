@@ -3,9 +3,9 @@ import net
 import tasks
 import server/listener
 import ./languages { Language }
-import ./protocol { ok, Request }
-import ./refusal { refuse }
-import ./state { database }
+import ./protocol
+import ./refusal { Refusal, refuse }
+import ./session { Session }
 
 const max_line_size = 16 << 10
 
@@ -17,24 +17,17 @@ pub const options: listener.Options = listener.Options {
 }
 
 pub fn handle_connection(edit connection: listener.Connection, offered: [Language]) {
+  var session = Session(offered)
   loop {
     connection.mark_idle()  // A shutdown doesn't wait for a connection that is between requests.
-    request = protocol.parse(connection.read_line(max_line_size)) catch refusal.Refusal(refused) {
+    {
+      request = protocol.parse(connection.read_line(max_line_size))
+      connection.send(session.respond(request))
+      if request is :quit { return }
+    } catch Refusal(refused) {
       connection.send(refused.reply())
       if refused.code.closes_connection { return }
-      continue
     }
-
-    connection.send(respond(request, offered))
-    if request is :quit { return }
-  }
-}
-
-fn respond(request: Request, offered: [Language]) -> Text {
-  match request {
-    :languages => ok(lines: offered.map(language => language.summary()))
-    :sections => ok(lines: database.state().sections().map((name, count) => "{name} {count}"))
-    :quit => ok()
   }
 }
 

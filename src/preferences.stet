@@ -1,0 +1,62 @@
+// Puts the portal's languages in the order that a reader would like them. The reader's side is
+// written as in HTTP's Accept-Language, so that a portal can pass on what a browser sent.
+import ./languages { Language }
+
+type Weight = Int where 0 <= it <= 1000  // In thousandths. 0 means "never this".
+
+// A range is a language such as "ta", a regional one such as "ta-in", or "*" for those not named.
+data Wish { range: Text, weight: Weight }
+
+pub type Preferences { wishes: List<Wish> }  // The heaviest come first.
+
+// Reads a list such as "ta-IN, hi;q=0.8, *;q=0".
+pub fn Preferences.parse(text: Str) -> Preferences? {
+  var wishes = List<Wish>()
+  for item in text.split(',') {
+    if item.is_blank() { continue }
+    (range, parameter) = item.cut(';')
+    if not is_range(range.trim()) { return none }
+    weight = try parse_weight((parameter else "q=1").trim().lower_ascii())
+    wishes.push(Wish { range: range.trim().lower_ascii(), weight })
+  }
+
+  wishes.sort_by(wish => -wish.weight)
+  Preferences { wishes }
+}
+
+fn is_range(text: Str) -> Bool {
+  text == "*" or text.split('-').all(part => {
+    1 <= part.size <= 8 and part.bytes.all(c => c.is_letter() or c.is_digit())
+  })
+}
+
+fn parse_weight(parameter: Str) -> Weight? {
+  (whole, point) = (try parameter.strip_prefix("q=")).cut('.')
+  fraction = point else ""
+  if whole.size != 1 or fraction.size > 3 { return none }
+  Weight.of(try "{whole}{fraction.pad_end(3, '0')}".parse_digits(10))
+}
+
+// Returns the languages that the reader accepts, best first. Those that the reader didn't ask for
+// come last, in the operator's order.
+pub fn Preferences.rank(self, offered: [Language]) -> List<Language> {
+  offered.filter(language => not @refuses(language.tag)).sorted_by(language => @place(language.tag))
+}
+
+// Refusing one region's form of a language, as in "en-us;q=0", doesn't refuse the language.
+fn Preferences.refuses(self, tag: Str) -> Bool {
+  range = @range_for(tag)
+  @wishes.any(wish => wish.weight == 0 and wish.range == range)
+}
+
+fn Preferences.place(self, tag: Str) -> Int {
+  range = @range_for(tag)
+  @wishes.find_where(wish => wish.asks_for(range)) else @wishes.size
+}
+
+// Returns the tag if the reader named that language, and otherwise "*".
+fn Preferences.range_for(self, tag: Str) -> Text {
+  if @wishes.any(wish => wish.range == tag or wish.asks_for(tag)) { tag } else { "*" }
+}
+
+fn Wish.asks_for(self, tag: Str) -> Bool { @weight > 0 and @range.cut('-').0 == tag }
