@@ -1,0 +1,133 @@
+// Fills in a template. It has been parsed already, so nothing ever looks inside a value.
+import ./completeness { is_complete, Placeholder, shows }
+import ./languages { Language }
+import ./names { Name }
+import ./numbers { NumberStyle }
+import ./plurals { Count, PluralRules }
+import ./template { Case, Part, Piece, Plural, Template }
+import ./values { Value, Values }
+
+// There has to be a value of the right kind for each placeholder.
+pub fn render(
+  template: Template,
+  placeholders: [Placeholder],
+  language: Language,
+  values: Values,
+) -> Text {
+  proved require is_complete(template, placeholders, language.plurals.forms())
+
+  spec chosen = chosen_pieces(template, language.plurals, values)
+
+  // **Names.** The result is the chosen pieces one after another, each filled in just once.
+  claim result.bytes == chosen.flat_map(piece => filled(piece, language.numbers, values).bytes)
+
+  // Whatever the counts are, the reader is told every value. The one exception is a count that has
+  // a case of its own, such as =0.
+  claim every placeholder in placeholders {
+    chosen.has(:slot(placeholder.name))
+      or any part in template.parts { has_own_case(part, placeholder.name, values) }
+  }
+
+  pieces = chosen_pieces(template, language.plurals, values)
+  var text = ""
+  for at, piece in pieces {
+    invariant text.bytes
+      == pieces[..at].flat_map(done => filled(done, language.numbers, values).bytes)
+
+    text.add(filled(piece, language.numbers, values))
+  }
+
+  text
+}
+
+fn filled(piece: Piece, style: NumberStyle, values: Values) -> Text {
+  claim if piece is :text(text) { result == text }
+  claim if piece is :slot(slot) and values.get(slot) is some(:name(name)) { result == name }
+  claim if piece is :slot(slot) and values.get(slot) is some(:amount(amount)) {
+    result == style.write(amount)
+  }
+
+  claim if piece is :slot(slot) and values.get(slot) is some(:count(count)) {
+    numbers.read_back(result.chars.remaining())
+      == numbers.read_back(digits_of(count).chars.remaining())
+  }
+
+  match piece {
+    :text(text) => text
+    :slot(slot) => match values.get(slot) else panic("each placeholder has a value") {
+      :name(name) => name
+      :count(count) => style.write(digits_of(count))
+      :amount(amount) => style.write(amount)
+    }
+  }
+}
+
+fn digits_of(count: Count) -> Text {
+  claim result.bytes == signed_decimal(count)
+
+  "{count}"
+}
+
+// Replaces each plural with the pieces of one of its cases.
+fn chosen_pieces(template: Template, rules: PluralRules, values: Values) -> List<Piece> {
+  claim every name: Name {
+    if (any part in template.parts { shows(part, name) }) {
+      result.has(:slot(name)) or any part in template.parts { has_own_case(part, name, values) }
+    }
+  }
+
+  var pieces = List<Piece>()
+  for at, part in template.parts {
+    invariant every name: Name {
+      every done in template.parts[..at] {
+        if shows(done, name) { pieces.has(:slot(name)) or has_own_case(done, name, values) }
+      }
+    }
+
+    pieces.append(pieces_of(part, rules, values))
+  }
+
+  pieces
+}
+
+fn pieces_of(part: Part, rules: PluralRules, values: Values) -> List<Piece> {
+  claim every name: Name {
+    if shows(part, name) { result.has(:slot(name)) or has_own_case(part, name, values) }
+  }
+
+  match part {
+    :piece(piece) => [piece]
+    :plural(plural) => {
+      some(:count(count)) = values.get(plural.count) else panic("a plural's value is a count")
+      case = case_for(plural, rules, count) else panic("a complete plural has every form")
+      case.pieces
+    }
+  }
+}
+
+// A case for the exact count wins over the one for its form.
+pub fn case_for(plural: Plural, rules: PluralRules, count: Count) -> read Case? {
+  form = rules.form_of(count)
+  plural.cases.first_where(case => case.selector == :exactly(count))
+    else plural.cases.first_where(case => case.selector == :form(form))
+}
+
+// No count is left without a case in a complete template.
+pub proof fn every_count_has_a_case(
+  template: Template,
+  placeholders: [Placeholder],
+  rules: PluralRules,
+  plural: Plural,
+  count: Count,
+) {
+  require is_complete(template, placeholders, rules.forms()), template.parts.has(:plural(plural))
+
+  claim case_for(plural, rules, count) is not none
+}
+
+spec fn has_own_case(part: Part, name: Name, values: Values) -> Bool {
+  part is :plural(plural)
+    and plural.count == name
+    and values.get(name) is some(:count(count))
+    and any case in plural.cases { case.selector == :exactly(count) }
+}

@@ -1,0 +1,52 @@
+fn rendered(text: Str, tag: Str, given: [(Name, Value)]) -> Text {
+  offered = languages.parse(languages.built_in)
+  language = offered.first_where(each => each.tag == tag) else panic("it's built in")
+  template = Template.parse(text)
+  placeholders = given.map(((name, value)) => Placeholder { name, kind: kind_of(value) })
+  expect completeness.problems(template, placeholders, language.plurals.forms()) == []
+  render(template, placeholders, language, Map.of_pairs(given))
+}
+
+fn kind_of(value: Value) -> completeness.Kind {
+  match value {
+    :name(_) => :name
+    :count(_) => :count
+    :amount(_) => :amount
+  }
+}
+
+const bills = `{n, plural, one {{n} bill} other {{n} bills} =2 {a pair}}`
+
+test "the language's own rules choose the case" {
+  expect rendered(bills, "en", [("n", :count(0))]) == "0 bills"
+  expect rendered(bills, "hi", [("n", :count(0))]) == "० bill"
+  expect rendered(bills, "mr", [("n", :count(0))]) == "० bills"
+  expect rendered(bills, "en", [("n", :count(1))]) == "1 bill"
+  expect rendered(bills, "bn", [("n", :count(100_000))]) == "১,০০,০০০ bills"
+}
+
+test "a case for the exact count wins, wherever it's written" {
+  expect rendered(bills, "en", [("n", :count(2))]) == "a pair"
+}
+
+test "each plural follows its own count" {
+  text = `{bills} in {days} day{days, plural, one {} other {s}}`.replace(`{bills}`, bills)
+  expect rendered(text, "en", [("n", :count(5)), ("days", :count(1))]) == "5 bills in 1 day"
+}
+
+test "only values that are numbers get the language's numerals" {
+  expect rendered(`Form 16: {who} ₹{fee}`, "gu", [
+    ("who", :name("1000")),
+    ("fee", :amount("1000.50")),
+  ]) == "Form 16: 1000 ₹૧,૦૦૦.૫૦"
+}
+
+test "a name that looks like a template is shown as it is" {
+  name = each(`{fee}`, `{who}`, `\{`, `}`, bills)
+  expect rendered(`{who} {fee}`, "en", [("who", :name(name)), ("fee", :amount("5"))]) == "{name} 5"
+}
+
+test "the largest count is shown exactly" {
+  expect rendered(bills, "en", [("n", :count(Int.max_value()))])
+    == "92,23,37,20,36,85,47,75,807 bills"
+}
