@@ -2,6 +2,7 @@
 // language.
 import ./names { Name }
 import ./plurals { Form }
+import ./refusal { refuse }
 import ./template { Case, Part, Piece, Plural, Template }
 
 pub type Kind = name | count | amount
@@ -73,6 +74,15 @@ pub spec fn is_declared(piece: Piece, placeholders: [Placeholder]) -> Bool {
 }
 
 // ## Finding what breaks it
+
+pub fn check_complete(template: Template, placeholders: [Placeholder], forms: [Form]) {
+  claim succeeds == is_complete(template, placeholders, forms)
+
+  found = problems(template, placeholders, forms)
+  if not found.is_empty() {
+    fail refuse(:incomplete, Set.of(found.map(problem => problem.text())).keys().join("; "))
+  }
+}
 
 // `forms` are the ones that the template's language has.
 pub fn problems(template: Template, placeholders: [Placeholder], forms: [Form]) -> List<Problem> {

@@ -1,6 +1,144 @@
-// One message of the portal.
+// One message of the portal: its original and its translations. Other modules can't write its
+// fields, and each method makes its own checks.
 import server/store
+import ./completeness { check_complete, is_complete, Placeholder }
+import ./languages { Language, Tag }
+import ./refusal { refuse }
+import ./template { Template }
 
-pub type Message { pub readonly revision: Int }
+// Each version of an original has a number, which is greater than those before it.
+pub type Revision = Int where it >= 0
+
+// The message in one language. `revision` is the original's that it was written for.
+pub data Wording { template: Template, revision: Revision, editor: Text, is_marked: Bool = false }
+
+pub type Message {
+  pub readonly revision: Revision,
+  pub readonly original: Tag,
+  pub readonly placeholders: List<Placeholder>,
+  pub readonly wordings: Map<Tag, Wording>,
+}
+  claim every _, wording in @wordings { wording.revision <= @revision }
 
 pub Message is store.Row
+
+// ## What readers get
+
+// A wording is `incomplete` only if the operator has changed its language's plural forms since it
+// was published.
+pub type Status = live | missing | outdated | incomplete
+
+pub spec fn Message.is_live(self, language: Language) -> Bool {
+  @wordings.get(language.tag) is some(wording)
+    and not wording.is_marked
+    and wording.revision == @revision
+    and is_complete(wording.template, @placeholders, language.plurals.forms())
+}
+
+pub fn Message.status(self, language: Language) -> Status {
+  claim (result is :live) == @is_live(language)
+
+  wording = @wordings.get(language.tag) else return :missing
+  if wording.is_marked or wording.revision != @revision { return :outdated }
+
+  problems = completeness.problems(wording.template, @placeholders, language.plurals.forms())
+  if problems.is_empty() { :live } else { :incomplete }
+}
+
+// ## Changes
+
+pub fn Message.new(
+  revision: Revision,
+  language: Language,
+  placeholders: [Placeholder],
+  template: Template,
+  editor: Str,
+) -> Message {
+  claim succeeds == is_complete(template, placeholders, language.plurals.forms())
+  claim if succeeds { result.is_live(language) and result.wordings.size == 1 }
+
+  check_complete(template, placeholders, language.plurals.forms())
+
+  var wordings = Map<Tag, Wording>()
+  wordings[language.tag] = Wording { template, revision, editor }
+  Message { revision, original: language.tag, placeholders: copy placeholders, wordings }
+}
+
+// Replaces the original. The translations are kept for their translators to start from.
+pub fn Message.revise(
+  edit self,
+  revision: Revision,
+  language: Language,
+  placeholders: [Placeholder],
+  template: Template,
+  editor: Str,
+) {
+  require revision > @revision
+
+  claim succeeds == is_complete(template, placeholders, language.plurals.forms())
+
+  // Nobody goes on reading a translation of what the message used to say.
+  claim if succeeds {
+    every other: Language {
+      if @is_live(other) { other.tag == language.tag }
+    }
+  }
+
+  claim if succeeds {
+    @is_live(language) and @wordings[language.tag].template == template
+  }
+
+  check_complete(template, placeholders, language.plurals.forms())
+  @revision = revision
+  @original = language.tag
+  @placeholders = copy placeholders
+  @wordings[language.tag] = Wording { template, revision, editor }
+}
+
+// `revision` is the original's that the translator worked from.
+pub fn Message.translate(
+  edit self,
+  revision: Revision,
+  language: Language,
+  template: Template,
+  editor: Str,
+) {
+  // **Going live.** A translation is accepted exactly when it's complete, and is of the original as
+  // that stands now.
+  claim succeeds
+    == (revision == old @revision
+      and language.tag != old @original
+      and is_complete(template, old @placeholders, language.plurals.forms()))
+  claim if succeeds {
+    @is_live(language) and @wordings[language.tag].template == template
+  }
+
+  claim every other: Language {
+    if fails or other.tag != language.tag { @is_live(other) == (old self).is_live(other) }
+  }
+
+  @check_not_original(language.tag)
+  if revision != @revision {
+    fail refuse(:changed, "the original is now revision {@revision}")
+  }
+
+  check_complete(template, @placeholders, language.plurals.forms())
+  @wordings[language.tag] = Wording { template, revision, editor }
+}
+
+pub fn Message.mark_outdated(edit self, tag: Tag) {
+  claim succeeds == (tag != old @original and (old @wordings).has(tag))
+  claim every language: Language {
+    @is_live(language) == ((old self).is_live(language) and (fails or language.tag != tag))
+  }
+
+  @check_not_original(tag)
+  edit wording = @wordings.get(tag) else fail refuse(:missing, "there's no translation into {tag}")
+  wording.is_marked = true
+}
+
+fn Message.check_not_original(self, tag: Tag) {
+  if tag == @original {
+    fail refuse(:bad, "{tag} is the original, and not a translation")
+  }
+}

@@ -7,6 +7,12 @@ pub table Code | closes_connection: Bool {
   too_long     | true
   // An argument is missing or malformed.
   bad          | false
+  // There's no such section, message, language or translation.
+  missing      | false
+  // The template lacks a placeholder or a plural case, or has one that it shouldn't.
+  incomplete   | false
+  // Someone else has changed what the draft was based on.
+  changed      | false
   // The server has no room.
   full         | false
 }

@@ -1,6 +1,7 @@
+import ./helpers
+
 fn rendered(text: Str, tag: Str, given: [(Name, Value)]) -> Text {
-  offered = languages.parse(languages.built_in)
-  language = offered.first_where(each => each.tag == tag) else panic("it's built in")
+  language = helpers.language(tag)
   template = Template.parse(text)
   placeholders = given.map(((name, value)) => Placeholder { name, kind: kind_of(value) })
   expect completeness.problems(template, placeholders, language.plurals.forms()) == []
