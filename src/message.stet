@@ -4,7 +4,9 @@ import server/store
 import ./completeness { check_complete, is_complete, Placeholder }
 import ./languages { Language, Tag }
 import ./refusal { refuse }
+import ./rendering { render }
 import ./template { Template }
+import ./values { Values }
 
 // Each version of an original has a number, which is greater than those before it.
 pub type Revision = Int where it >= 0
@@ -43,6 +45,35 @@ pub fn Message.status(self, language: Language) -> Status {
 
   problems = completeness.problems(wording.template, @placeholders, language.plurals.forms())
   if problems.is_empty() { :live } else { :incomplete }
+}
+
+pub data Reply { tag: Tag, text: Text }
+
+// Gives the message in the first of the reader's languages that's live.
+pub fn Message.reply(self, ranking: [Language], values: Values) -> Reply? {
+  claim (result is not none) == any language in ranking { @is_live(language) }
+
+  // **One language.** The wording, the plural rules and the numerals all belong to the language
+  // that the reply names, and no better one was live.
+  claim if result is some(reply) {
+    any at, language in ranking {
+      @is_live(language)
+        and (every better in ranking[..at] { not @is_live(better) })
+        and reply.tag == language.tag
+        and reply.text == render(@wordings[language.tag].template, @placeholders, language, values)
+    }
+  }
+
+  for at, language in ranking {
+    invariant every better in ranking[..at] { not @is_live(better) }
+
+    if @status(language) is :live {
+      text = render(@wordings[language.tag].template, @placeholders, language, values)
+      return Reply { tag: language.tag, text }
+    }
+  }
+
+  none
 }
 
 // ## Changes

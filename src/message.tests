@@ -65,3 +65,18 @@ test "a translation stops being live if its language gains a plural form" {
   plurals = PluralRules.parse(Map.of_pairs([("one", "n = 1"), ("two", "n = 2")]))
   expect translated().status(Language { ..language("hi"), plurals }) == :incomplete
 }
+
+fn reply_to(message: Message, tags: [Str]) -> Text {
+  values: Values = Map.of_pairs([("n", :count(1000))])
+  reply = message.reply(tags.map(tag => language(tag)), values) else return "none"
+  "{reply.tag}: {reply.text}"
+}
+
+test "a reply skips what's missing or out of date, and its numerals follow its words" {
+  var message = translated()
+  expect reply_to(message, ["ta", "hi", "en"]) == "hi: १,००० बिल"
+
+  message.mark_outdated("hi")
+  expect reply_to(message, ["ta", "hi", "en"]) == "en: 1,000 bills"
+  expect reply_to(message, ["ta", "hi"]) == "none"
+}
