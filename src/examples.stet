@@ -1,0 +1,84 @@
+// Generates the examples that an editor inspects before a template is published.
+import ./completeness { is_complete, Placeholder }
+import ./languages { Language }
+import ./names { Name }
+import ./plurals { Count, PluralRules, sample_counts }
+import ./rendering { case_for, render }
+import ./template { Case, Plural, Template }
+import ./values { Value, Values }
+
+// Two, so that a Hindi translator sees that the case `one` is used for 0 as well as for 1.
+const examples_per_form = 2
+
+pub data Example { values: Values, text: Text }
+
+// Returns examples of each plural case that can be reached, and then one with large numbers.
+pub fn generate(
+  template: Template,
+  placeholders: [Placeholder],
+  language: Language,
+) -> List<Example> {
+  proved require is_complete(template, placeholders, language.plurals.forms())
+
+  var large = Values()
+  for position, placeholder in placeholders {
+    large[placeholder.name] = sample_value(placeholder, position)
+  }
+
+  var examples = List<Example>()
+  for (name, count) in counts_to_show(template, language.plurals) {
+    var values = copy large
+    values[name] = :count(count)
+    examples.push(Example { values, text: render(template, placeholders, language, values) })
+  }
+
+  examples.push(Example { values: large, text: render(template, placeholders, language, large) })
+  examples
+}
+
+// Each placeholder's value is different, so that two that were swapped stand out.
+fn sample_value(placeholder: Placeholder, position: Size) -> Value {
+  match placeholder.kind {
+    :name => :name("[{placeholder.name}]")
+    :count => :count(Count(100_000 * position + 123_456))
+    :amount => :amount("{position + 1}2345678.50")
+  }
+}
+
+fn counts_to_show(template: Template, rules: PluralRules) -> List<(Name, Count)> {
+  var counts = Set<(Name, Count)>()
+  for part in template.parts {
+    :plural(plural) = part else continue
+    for case in plural.cases {
+      for count in counts_reaching(case, plural, rules) { counts.add((plural.count, count)) }
+    }
+  }
+
+  counts.keys()
+}
+
+fn counts_reaching(case: Case, plural: Plural, rules: PluralRules) -> List<Count> {
+  if case.selector is :exactly(count) { return [count] }
+
+  var counts = List<Count>()
+  for count in sample_counts {
+    if case_for(plural, rules, count)?.selector == case.selector { counts.push(count) }
+    if counts.size == examples_per_form { break }
+  }
+
+  counts
+}
+
+// A line with the arguments, as a caller would write them, and then the text, indented.
+pub fn Example.lines(self) -> List<Text> {
+  arguments = @values.map((name, value) => match value {
+    :name(text) => " {name}={text}"
+    :count(count) => " {name}={count}"
+    :amount(amount) => " {name}={amount}"
+  })
+
+  var lines: List<Text> = ["EXAMPLE{arguments.join("")}"]
+  for line in @text.split('\n') { lines.push("  {line}") }
+
+  lines
+}
