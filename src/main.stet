@@ -1,15 +1,18 @@
 // message-desk --listen HOST:PORT [--data DIR] [--languages FILE]
 //
 // Serves a portal's messages in the reader's language. README.md describes the protocol.
+// EDITORS has the editors' tokens, as "name:token,name:token". Without it, nobody can edit.
 import cli
 import io
 import net
+import settings
 import system
 import tasks
 import server/config
 import server/listener
 import server/saved_state
 import ./languages { Language }
+import ./session { Desk }
 import ./state { database }
 import ./talk
 
@@ -28,13 +31,17 @@ fn read_languages(file: cli.File?) -> List<Language> {
   languages.parse(source) catch e { fail config.exit_error(2, "--languages: {e.explanation}") }
 }
 
-fn serve(address: net.Address, offered: [Language]) {
+fn read_editors() -> config.Tokens {
+  if settings.has("EDITORS") { config.tokens_from_env("EDITORS") } else { config.empty_tokens() }
+}
+
+fn serve(address: net.Address, desk: Desk) {
   has_listened = listener.serve(
     address.host,
     address.port,
     talk.options,
     port => Console.line("listening on {address.line_with_port(port)}"),
-    connection => talk.handle_connection(edit connection, offered),
+    connection => talk.handle_connection(edit connection, desk),
     talk.send_goodbye,
   )
   if not has_listened { tasks.quit(1) }
@@ -45,9 +52,9 @@ fn serve(address: net.Address, offered: [Language]) {
 fn main() {
   system.private_file_modes()  // so that this machine's other users can't read what it saves
   options = cli.read<Options>("message-desk")
-  offered = read_languages(options.languages)
+  desk = Desk { offered: read_languages(options.languages), editors: read_editors() }
   data: Path = options.data?.path() else "data"
   with saved_state.Store = database.open_in(data, saved_state.Options {}) {
-    database.upkeep().run(() => serve(options.listen, offered))
+    database.upkeep().run(() => serve(options.listen, desk))
   }
 }

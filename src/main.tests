@@ -1,10 +1,12 @@
 // These tests run the real main on a simulated network, disk and clock.
-import server/scenarios { checkpoint, run_command, send_sigterm, write_bytes }
+import server/scenarios { checkpoint, run_command, send_sigterm, wait, write_bytes }
 
 with scenarios
 
+const editors = "EDITORS=asha:token-of-editor-asha,ravi:token-of-editor-ravi"
+
 fn with_server(scenario: fn()) {
-  scenarios.run(main, settings: ["--listen", "127.0.0.1:8090"], scenario)
+  scenarios.run(main, settings: ["--listen", "127.0.0.1:8090", editors], scenario)
 }
 
 // Sends a request on the named connection, which stays open. Returns the reply without its last
@@ -18,6 +20,13 @@ fn closes_with(connection: Str, request: [u8], expected: Str) -> Bool {
   reply = write_bytes(connection, request, 10s)
   reply.bytes() == "{expected}\n" and reply.is_closed()
 }
+
+// Opens a connection with the editor's name, in editing mode and in the section "tax".
+fn sign_in(editor: Str) {
+  expect send(editor, "EDIT token-of-editor-{editor}\nSECTION tax") == "OK 0 {editor}\nOK 0 tax"
+}
+
+// ## Connections
 
 test "a new server has no sections" {
   with_server(() => {
@@ -70,5 +79,35 @@ test "a shutdown doesn't wait for an idle client" {
     send_sigterm()
     expect since.exit_codes() == [0]
     expect checkpoint().at - since.at < 1000
+  })
+}
+
+// ## Editing mode
+
+test "only an editor's token opens editing mode, and DONE closes it" {
+  with_server(() => {
+    request = each("EDIT", "EDIT asha", "EDIT token-of-editor-ash")
+    expect closes_with("stranger", "{request}\nDONE\n", "ERR denied that isn't an editor's token")
+
+    sign_in("asha")
+    expect send("reader", "DONE") == "ERR mode send EDIT first"
+    expect send("asha", "DONE\nDONE") == "OK 0\nERR mode send EDIT first"
+    expect send("asha", "SECTION tax") == "ERR missing there's no section tax"
+  })
+}
+
+test "nobody can edit if there are no tokens" {
+  scenarios.run(main, settings: ["--listen", "127.0.0.1:8090"], () => {
+    expect closes_with("stranger", "EDIT \n", "ERR denied that isn't an editor's token")
+  })
+}
+
+test "an editor may be silent for longer than a reader" {
+  with_server(() => {
+    sign_in("asha")
+    expect send("reader", "SECTIONS") == "OK 0"
+    wait(30m)
+    expect write_bytes("reader", "", 1s).is_closed()
+    expect send("asha", "SECTIONS") == "OK 0"
   })
 }

@@ -1,27 +1,38 @@
 // Parses requests and frames replies. README.md describes the protocol.
-import ./preferences { Preferences }
+import ./names { Name, name_rule }
 import ./refusal { refuse }
 
-pub type Request = languages | prefer(Preferences) | sections | quit
+pub type ReaderCommand = languages | prefer | sections | section | start_editing | quit
+pub type EditorCommand = done
+pub type Command = reading(ReaderCommand) | editing(EditorCommand)
+
+table command_named(word: Str) -> Command? {
+  "LANGUAGES" => :reading(:languages)
+  "PREFER"    => :reading(:prefer)
+  "SECTIONS"  => :reading(:sections)
+  "SECTION"   => :reading(:section)
+  "EDIT"      => :reading(:start_editing)
+  "QUIT"      => :reading(:quit)
+  "DONE"      => :editing(:done)
+  else        => none
+}
+
+// Each command reads its own arguments.
+pub data Request { command: Command, arguments: Text }
 
 pub fn parse(line: [u8]) -> Request {
   text = line.utf8() else fail refuse(:unknown, "a request has to be UTF-8")
-  (command, after_command) = text.cut(' ')
-  rest = after_command else ""
-  match command {
-    "LANGUAGES" => alone(:languages, rest)
-    "PREFER" => :prefer(
-      Preferences.parse(rest) else fail refuse(:bad, "write a list such as ta-IN, hi;q=0.8, *;q=0")
-    )
-    "SECTIONS" => alone(:sections, rest)
-    "QUIT" => alone(:quit, rest)
-    else => fail refuse(:unknown, "there's no such command")
-  }
+  (word, rest) = text.cut(' ')
+  command = command_named(word) else fail refuse(:unknown, "there's no such command")
+  Request { command, arguments: (rest else "").trim() }
 }
 
-fn alone(take request: Request, rest: Str) -> Request {
-  if not rest.is_blank() { fail refuse(:bad, "that command takes no arguments") }
-  request
+pub fn Request.check_no_arguments(self) {
+  if not @arguments.is_empty() { fail refuse(:bad, "that command takes no arguments") }
+}
+
+pub fn parse_name(word: Str) -> Name {
+  Name.of(word) else fail refuse(:bad, "a name is {name_rule}")
 }
 
 // The header counts the lines that follow, so no line of a message can pass for another reply.

@@ -5,6 +5,10 @@ pub table Code | closes_connection: Bool {
   unknown      | true
   // The rest of the request hasn't been read.
   too_long     | true
+  // The token was wrong.
+  denied       | true
+  // The command needs another one first, such as EDIT or SECTION.
+  mode         | false
   // An argument is missing or malformed.
   bad          | false
   // There's no such section, message, language or translation.

@@ -1,26 +1,95 @@
 // What one connection has chosen so far, and the replies to its requests.
+import net
+import server/config
+import ./editing { Editor }
 import ./languages { Language }
-import ./protocol { ok, Request }
+import ./names { Name }
+import ./preferences { Preferences }
+import ./protocol { EditorCommand, ok, parse_name, ReaderCommand, Request }
 import ./refusal { refuse }
 import ./state { database }
 
+// What the operator supplied at startup.
+pub data Desk { offered: List<Language>, editors: config.Tokens }
+
 pub type Session {
-  offered: [Language],
-  ranking: List<Language>,  // The ones that this reader accepts, best first.
+  desk: read Desk,
+  ranking: List<Language>,  // The languages that this reader accepts, best first.
+  section: Name? = none,
+  editor: Editor? = none,
 }
 
-pub fn Session.new(offered: [Language]) -> Session { Session { offered, ranking: copy offered } }
+pub fn Session.new(desk: Desk) -> Session { Session { desk, ranking: desk.offered } }
 
-pub fn Session.respond(edit self, request: Request) -> Text {
-  match request {
-    :languages => ok(lines: @offered.map(language => language.summary()))
-    :prefer(preferences) => {
-      ranking = preferences.rank(@offered)
-      if ranking.is_empty() { fail refuse(:bad, "that refuses every language") }
-      @ranking = ranking
-      ok(@ranking.map(language => "{language.tag}").join(" "))
-    }
-    :sections => ok(lines: database.state().sections().map((name, count) => "{name} {count}"))
-    :quit => ok()
+pub fn Session.is_editing(self) -> Bool { @editor is not none }
+
+pub fn Session.respond(edit self, request: Request, socket: net.Conn) -> Text {
+  match request.command {
+    :reading(command) => @respond_to_reader(command, request, socket)
+    :editing(command) => @respond_to_editor(command, request)
   }
+}
+
+fn Session.respond_to_reader(
+  edit self,
+  command: ReaderCommand,
+  request: Request,
+  socket: net.Conn,
+) -> Text {
+  match command {
+    :languages => {
+      request.check_no_arguments()
+      ok(lines: @desk.offered.map(language => language.summary()))
+    }
+    :prefer => @prefer(request.arguments)
+    :sections => {
+      request.check_no_arguments()
+      ok(lines: database.state().sections().map((name, count) => "{name} {count}"))
+    }
+    :section => @select_section(request.arguments)
+    :start_editing => {
+      editor = editing.sign_in(socket, request.arguments, @desk.editors)
+      @editor = editor
+      ok(editor.name)
+    }
+    :quit => {
+      request.check_no_arguments()
+      ok()
+    }
+  }
+}
+
+fn Session.respond_to_editor(edit self, command: EditorCommand, request: Request) -> Text {
+  if @editor is none { fail refuse(:mode, "send EDIT first") }
+  match command {
+    :done => {
+      request.check_no_arguments()
+      @editor = none
+      ok()
+    }
+  }
+}
+
+fn Session.prefer(edit self, list: Str) -> Text {
+  preferences =
+    Preferences.parse(list) else fail refuse(:bad, "write a list such as ta-IN, hi;q=0.8, *;q=0")
+  ranking = preferences.rank(@desk.offered)
+  if ranking.is_empty() { fail refuse(:bad, "that refuses every language") }
+
+  @ranking = ranking
+  ok(@ranking.map(language => "{language.tag}").join(" "))
+}
+
+// An editor may select a section that has no messages yet.
+fn Session.select_section(edit self, word: Str) -> Text {
+  // If this fails, the requests that were sent after it mustn't go to the previous section.
+  @section = none
+
+  section = parse_name(word)
+  if database.state().section_size(section) == 0 and not @is_editing() {
+    fail refuse(:missing, "there's no section {section}")
+  }
+
+  @section = section
+  ok(section)
 }

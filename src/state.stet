@@ -26,3 +26,5 @@ pub fn State.sections(self) -> Map<Name, Int> {
 
   sections
 }
+
+pub fn State.section_size(self, section: Name) -> Int { @messages.count_under(section) }

@@ -2,12 +2,12 @@
 import net
 import tasks
 import server/listener
-import ./languages { Language }
 import ./protocol
 import ./refusal { Refusal, refuse }
-import ./session { Session }
+import ./session { Desk, Session }
 
 const max_line_size = 16 << 10
+const editor_idle_timeout = 1h  // A translator may take a while over the examples.
 
 pub const options: listener.Options = listener.Options {
   shutdown_timeout: 4s,
@@ -16,14 +16,20 @@ pub const options: listener.Options = listener.Options {
   limits: tasks.Limits { cpu: :per_slice(10s), memory: 64 << 20 },
 }
 
-pub fn handle_connection(edit connection: listener.Connection, offered: [Language]) {
-  var session = Session(offered)
+pub fn handle_connection(edit connection: listener.Connection, desk: Desk) {
+  var session = Session(desk)
   loop {
+    connection.idle_timeout = if session.is_editing() {
+      editor_idle_timeout
+    } else {
+      options.idle_timeout
+    }
+
     connection.mark_idle()  // A shutdown doesn't wait for a connection that is between requests.
     {
       request = protocol.parse(connection.read_line(max_line_size))
-      connection.send(session.respond(request))
-      if request is :quit { return }
+      connection.send(session.respond(request, connection.socket))
+      if request.command is :reading(:quit) { return }
     } catch Refusal(refused) {
       connection.send(refused.reply())
       if refused.code.closes_connection { return }
