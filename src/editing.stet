@@ -1,15 +1,67 @@
 // Editing mode. Its commands are methods of Editor, and only `sign_in` makes one.
+import error
 import net
 import server/auth_throttle
 import server/config
-import ./refusal { refuse }
+import server/rules
+import ./draft { Draft }
+import ./languages { Language }
+import ./names { Name }
+import ./protocol { ok, parse_name, parse_placeholders, Request }
+import ./refusal { Refusal, refuse }
+import ./state { database, MessageKey, State }
 
-pub type Editor { pub readonly name: Text }
+pub type Editor { pub readonly name: Text, draft: Draft? = none }
 
 pub fn sign_in(socket: net.Conn, token: Str, editors: config.Tokens) -> Editor {
   match auth_throttle.verify_token_text(socket, token, editors) {
     :valid(name) => Editor { name }
     :invalid => fail refuse(:denied, "that isn't an editor's token")
     :try_later => fail refuse(:denied, "there have been too many wrong tokens, so try later")
+  }
+}
+
+// ## Drafts
+
+// Call this before anything about a new draft can fail. Otherwise a PUBLISH that was sent after it
+// would publish the previous one.
+pub fn Editor.discard_draft(edit self) { @draft = none }
+
+pub fn Editor.draft_original(
+  edit self,
+  offered: [Language],
+  section: Name,
+  request: Request,
+) -> Text {
+  words = request.arguments.words().list()
+  [name, tag, ..] = words[..] else fail refuse(:bad, "write SOURCE message language placeholders")
+  key: MessageKey = (section, parse_name(name))
+  language = languages.find(offered, tag)
+  placeholders = parse_placeholders(words[2..])
+  @draft =
+    Draft.of_original(key, database.state().find(key), language, placeholders, request.template())
+  ok()
+}
+
+pub fn Editor.preview(edit self) -> Text {
+  edit draft = @draft else fail refuse(:mode, "there's no draft")
+  lines = draft.preview().flat_map(example => example.lines())
+  ok(draft.language.tag, lines)
+}
+
+pub fn Editor.publish(edit self) -> Text {
+  draft = @draft else fail refuse(:mode, "there's no draft")
+  revision = change(state => state.publish(draft, @name))
+  Log.line("{@name} published {draft.key.0} {draft.key.1} in {draft.language.tag}")
+  @discard_draft()
+  ok("{revision}")
+}
+
+// Returns once the change is on disk. If `apply` fails, nothing is saved.
+fn change<T: Copy + Owned>(apply: pure fn(edit State) -> T fails Refusal uses nothing) -> T {
+  database.change(rules.no_caller(), (state, _) => apply(edit state)) catch error.Error(failure) {
+    Log.line("can't save a change: {failure}")
+    if failure.had_no_effect() { fail refuse(:unsaved, "nothing was changed, so try later") }
+    fail refuse(:unsure, "the change may or may not have been saved")
   }
 }

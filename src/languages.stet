@@ -2,6 +2,7 @@
 import json { Json }
 import ./numbers { Grouping, NumberStyle, Numerals }
 import ./plurals { PluralRules }
+import ./refusal { refuse }
 
 // The twelve that are used if the operator doesn't name a file.
 pub const built_in: [u8] = embed "languages.json"
@@ -67,4 +68,9 @@ fn Entry.invalid(self, explanation: Str) -> InvalidLanguages {
 pub fn Language.summary(self) -> Text {
   forms = @plurals.forms().map(form => form.name).join(",")
   "{@tag} {forms} {@numbers.write("1234567.89")} {@name}"
+}
+
+pub fn find(offered: [Language], tag: Str) -> read Language {
+  offered.first_where(language => language.tag == tag)
+    else fail refuse(:missing, "that language isn't in LANGUAGES")
 }

@@ -1,5 +1,5 @@
 // These tests run the real main on a simulated network, disk and clock.
-import server/scenarios { checkpoint, run_command, send_sigterm, wait, write_bytes }
+import server/scenarios { checkpoint, close, run_command, send_sigterm, wait, write_bytes }
 
 with scenarios
 
@@ -109,5 +109,109 @@ test "an editor may be silent for longer than a reader" {
     wait(30m)
     expect write_bytes("reader", "", 1s).is_closed()
     expect send("asha", "SECTIONS") == "OK 0"
+  })
+}
+
+// ## Originals
+
+const bills_in_english =
+  `Dear {who},` + "\n" + `{n, plural, one {{n} bill} other {{n} bills}}: ₹{fee}`
+
+const bills_source = "SOURCE bills en who:name n:count fee:amount\n{bills_in_english}\n."
+
+// Sends a draft and asks for its examples.
+fn prepare(editor: Str, draft: Str) {
+  expect send(editor, draft) == "OK 0"
+  expect send(editor, "PREVIEW").starts_with("OK ")
+}
+
+// Returns the reply to PUBLISH.
+fn publish(editor: Str, draft: Str) -> Text {
+  prepare(editor, draft)
+  send(editor, "PUBLISH")
+}
+
+test "a draft goes live only once its examples have been shown" {
+  with_server(() => {
+    sign_in("asha")
+    expect send("asha", bills_source) == "OK 0"
+    expect send("asha", "PUBLISH") == "ERR mode send PREVIEW first"
+    expect send("asha", "PREVIEW") == """
+      OK 12 en
+      EXAMPLE who=[who] n=1 fee=32345678.50
+        Dear [who],
+        1 bill: ₹3,23,45,678.50
+      EXAMPLE who=[who] n=0 fee=32345678.50
+        Dear [who],
+        0 bills: ₹3,23,45,678.50
+      EXAMPLE who=[who] n=2 fee=32345678.50
+        Dear [who],
+        2 bills: ₹3,23,45,678.50
+      EXAMPLE who=[who] n=223456 fee=32345678.50
+        Dear [who],
+        2,23,456 bills: ₹3,23,45,678.50
+      """
+    expect send("reader", "SECTIONS") == "OK 0"
+
+    expect send("asha", "PUBLISH") == "OK 0 1"
+    expect send("asha", "PUBLISH") == "ERR mode there's no draft"
+    expect send("reader", "SECTIONS") == "OK 1\ntax 1"
+  })
+}
+
+test "a new draft needs its own examples, and one that's refused leaves none to publish" {
+  with_server(() => {
+    sign_in("asha")
+    prepare("asha", "SOURCE a en\nFirst\n.")
+    expect send("asha", "SOURCE a en\nSecond\n.\nPUBLISH") == "OK 0\nERR mode send PREVIEW first"
+
+    for (draft, refusal) in [
+      ("SOURCE a\nx", "bad write SOURCE message language placeholders"),
+      ("SOURCE a fr\nx", "missing that language isn't in LANGUAGES"),
+      ("SOURCE a en n\nx", "bad write n:name, n:count or n:amount"),
+      ("SOURCE a en n:name n:count\nx", "bad n comes twice"),
+      ("SOURCE a en{" n:name".repeat(33)}\nx", "bad a message may have at most 32 placeholders"),
+      ("SOURCE a en\nx\n}", `syntax line 2, column 1: this } closes nothing, so write \}`),
+      ("SOURCE a en who:name\nx", `incomplete {who} isn't always shown`),
+    ] {
+      prepare("asha", "SOURCE a en\nFirst\n.")
+      expect send("asha", "{draft}\n.\nPUBLISH") == "ERR {refusal}\nERR mode there's no draft"
+    }
+  })
+}
+
+test "a template's lines never run as commands, and one that's cut off is dropped" {
+  with_server(() => {
+    expect send("reader", "SOURCE a en\nQUIT\n.\nSECTIONS") == "ERR mode send EDIT first\nOK 0"
+
+    sign_in("asha")
+    expect send("asha", "SOURCE a en\r\nQUIT\r\n..\n\n...x\n.\r\nPREVIEW")
+      == "OK 0\nOK 5 en\nEXAMPLE\n  QUIT\n  .\n  \n  ..x"
+    expect send("asha", "SOURCE a en\nPUBLISH") == ""
+    close("asha")
+    expect send("reader", "SECTIONS") == "OK 0"
+  })
+}
+
+test "a template may have 16 KB" {
+  with_server(() => {
+    sign_in("asha")
+    lines = "x\n".repeat(8191)
+    expect send("asha", "SOURCE a en\n{lines}xx\n.") == "OK 0"
+    expect closes_with(
+      "asha",
+      "SOURCE a en\n{lines}xxx\n.\n",
+      "ERR too_long a template may have at most 16384 bytes",
+    )
+  })
+}
+
+test "an original gets a new revision only if it's different" {
+  with_server(() => {
+    sign_in("asha")
+    expect publish("asha", "SOURCE a en\nFirst\n.") == "OK 0 1"
+    expect publish("asha", "SOURCE a en\nFirst\n.") == "OK 0 1"
+    expect publish("asha", "SOURCE a en\nSecond\n.") == "OK 0 2"
+    expect publish("asha", "SOURCE a hi\nSecond\n.") == "OK 0 3"
   })
 }

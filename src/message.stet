@@ -95,6 +95,17 @@ pub fn Message.new(
   Message { revision, original: language.tag, placeholders: copy placeholders, wordings }
 }
 
+pub fn Message.has_original(
+  self,
+  tag: Tag,
+  placeholders: [Placeholder],
+  template: Template,
+) -> Bool {
+  @original == tag
+    and @placeholders == placeholders
+    and @wordings.get(tag)?.template.text == template.text
+}
+
 // Replaces the original. The translations are kept for their translators to start from.
 pub fn Message.revise(
   edit self,

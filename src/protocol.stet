@@ -1,9 +1,13 @@
 // Parses requests and frames replies. README.md describes the protocol.
+import ./completeness { Kind, Placeholder }
 import ./names { Name, name_rule }
 import ./refusal { refuse }
+import ./template { Template }
+
+const max_placeholders = 32
 
 pub type ReaderCommand = languages | prefer | sections | section | start_editing | quit
-pub type EditorCommand = done
+pub type EditorCommand = source | preview | publish | done
 pub type Command = reading(ReaderCommand) | editing(EditorCommand)
 
 table command_named(word: Str) -> Command? {
@@ -13,26 +17,62 @@ table command_named(word: Str) -> Command? {
   "SECTION"   => :reading(:section)
   "EDIT"      => :reading(:start_editing)
   "QUIT"      => :reading(:quit)
+  "SOURCE"    => :editing(:source)
+  "PREVIEW"   => :editing(:preview)
+  "PUBLISH"   => :editing(:publish)
   "DONE"      => :editing(:done)
   else        => none
 }
 
-// Each command reads its own arguments.
-pub data Request { command: Command, arguments: Text }
+pub fn Command.has_body(self) -> Bool { self is :editing(:source) }
+
+fn Command.stands_alone(self) -> Bool {
+  self is :reading(:languages | :sections | :quit) | :editing(:preview | :publish | :done)
+}
+
+// Each command reads its own arguments. The body is the lines that follow some commands.
+pub data Request { command: Command, arguments: Text, body: List<u8> = [] }
 
 pub fn parse(line: [u8]) -> Request {
   text = line.utf8() else fail refuse(:unknown, "a request has to be UTF-8")
   (word, rest) = text.cut(' ')
   command = command_named(word) else fail refuse(:unknown, "there's no such command")
-  Request { command, arguments: (rest else "").trim() }
-}
+  arguments = (rest else "").trim()
+  if command.stands_alone() and not arguments.is_empty() {
+    fail refuse(:bad, "{word} takes no arguments")
+  }
 
-pub fn Request.check_no_arguments(self) {
-  if not @arguments.is_empty() { fail refuse(:bad, "that command takes no arguments") }
+  Request { command, arguments }
 }
 
 pub fn parse_name(word: Str) -> Name {
   Name.of(word) else fail refuse(:bad, "a name is {name_rule}")
+}
+
+// Reads words such as "fee:amount".
+pub fn parse_placeholders(words: [Str]) -> List<Placeholder> {
+  if words.size > max_placeholders {
+    fail refuse(:bad, "a message may have at most {max_placeholders} placeholders")
+  }
+
+  var placeholders = List<Placeholder>()
+  for word in words {
+    (before_colon, after_colon) = word.cut(':')
+    name = parse_name(before_colon)
+    kind = Kind.from_name(after_colon else "")
+      else fail refuse(:bad, "write {name}:name, {name}:count or {name}:amount")
+    if placeholders.any(earlier => earlier.name == name) { fail refuse(:bad, "{name} comes twice") }
+    placeholders.push(Placeholder { name, kind })
+  }
+
+  placeholders
+}
+
+pub fn Request.template(self) -> Template {
+  text = @body.utf8() else fail refuse(:syntax, "a template has to be UTF-8")
+  Template.parse(text) catch e {
+    fail refuse(:syntax, "line {e.line}, column {e.column}: {e.message}")
+  }
 }
 
 // The header counts the lines that follow, so no line of a message can pass for another reply.

@@ -13,10 +13,16 @@ pub table Code | closes_connection: Bool {
   bad          | false
   // There's no such section, message, language or translation.
   missing      | false
+  // The template can't be parsed.
+  syntax       | false
   // The template lacks a placeholder or a plural case, or has one that it shouldn't.
   incomplete   | false
   // Someone else has changed what the draft was based on.
   changed      | false
+  // The change couldn't be saved, and nothing has changed.
+  unsaved      | false
+  // The disk failed partway, so the change may or may not have been saved.
+  unsure       | false
   // The server has no room.
   full         | false
 }

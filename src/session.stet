@@ -37,38 +37,34 @@ fn Session.respond_to_reader(
   socket: net.Conn,
 ) -> Text {
   match command {
-    :languages => {
-      request.check_no_arguments()
-      ok(lines: @desk.offered.map(language => language.summary()))
-    }
+    :languages => ok(lines: @desk.offered.map(language => language.summary()))
     :prefer => @prefer(request.arguments)
-    :sections => {
-      request.check_no_arguments()
-      ok(lines: database.state().sections().map((name, count) => "{name} {count}"))
-    }
+    :sections => ok(lines: database.state().sections().map((name, count) => "{name} {count}"))
     :section => @select_section(request.arguments)
     :start_editing => {
       editor = editing.sign_in(socket, request.arguments, @desk.editors)
       @editor = editor
       ok(editor.name)
     }
-    :quit => {
-      request.check_no_arguments()
-      ok()
-    }
+    :quit => ok()
   }
 }
 
 fn Session.respond_to_editor(edit self, command: EditorCommand, request: Request) -> Text {
-  if @editor is none { fail refuse(:mode, "send EDIT first") }
+  edit editor = @editor else fail refuse(:mode, "send EDIT first")
+  if request.command.has_body() { editor.discard_draft() }
   match command {
+    :source => editor.draft_original(@desk.offered, selected(@section), request)
+    :preview => editor.preview()
+    :publish => editor.publish()
     :done => {
-      request.check_no_arguments()
       @editor = none
       ok()
     }
   }
 }
+
+fn selected(section: Name?) -> Name { section else fail refuse(:mode, "send SECTION first") }
 
 fn Session.prefer(edit self, list: Str) -> Text {
   preferences =

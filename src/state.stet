@@ -1,15 +1,21 @@
 // The stored messages.
 import server/saved_state
 import server/store
-import ./message { Message }
+import ./draft { Draft }
+import ./message { Message, Revision }
 import ./names { Name }
+import ./refusal { refuse }
 
 const max_messages = 10_000
 
 // A section, and a message's name in it. A section exists for as long as it has a message.
 pub type MessageKey = (Name, Name)
 
-pub type State { messages: store.Table<MessageKey, Message> = store.Table(max_rows: max_messages) }
+pub type State {
+  messages: store.Table<MessageKey, Message> = store.Table(max_rows: max_messages),
+  // One count for all messages, so that a name that's removed and used again can't repeat a number.
+  last_revision: Revision = 0,
+}
 
 pub State is store.Tables
 
@@ -18,6 +24,8 @@ pub const database = saved_state.Database<State>.new()
 pub State is saved_state.Stored {
   fn rules(_before: State, _after: State, edit _tx: saved_state.Tx) {}
 }
+
+// ## Reading
 
 // Returns each section and how many messages it has, in alphabetical order.
 pub fn State.sections(self) -> Map<Name, Int> {
@@ -28,3 +36,47 @@ pub fn State.sections(self) -> Map<Name, Int> {
 }
 
 pub fn State.section_size(self, section: Name) -> Int { @messages.count_under(section) }
+
+pub fn State.find(self, key: MessageKey) -> Message? { @messages.get(key) }
+
+// ## Changing
+
+// Makes a draft live, and returns the message's revision.
+pub fn State.publish(edit self, draft: Draft, editor: Str) -> Revision {
+  claim if succeeds { draft.was_previewed }
+
+  if not draft.was_previewed { fail refuse(:mode, "send PREVIEW first") }
+  message = match draft.purpose {
+    :original(replaces) => @with_original(draft, replaces, editor)
+  }
+
+  @messages.put(draft.key, message)
+  message.revision
+}
+
+fn State.with_original(edit self, draft: Draft, replaces: Revision?, editor: Str) -> Message {
+  current = @find(draft.key)
+  if current?.revision != replaces {
+    fail refuse(:changed, "the original has changed since you sent this draft")
+  }
+
+  var message = current else {
+    if @messages.size() >= max_messages {
+      fail refuse(:full, "there are {max_messages} messages already")
+    }
+
+    return Message(@next_revision(), draft.language, draft.placeholders, draft.template, editor)
+  }
+
+  // Sending the same original again mustn't put its translations out of date.
+  if not message.has_original(draft.language.tag, draft.placeholders, draft.template) {
+    message.revise(@next_revision(), draft.language, draft.placeholders, draft.template, editor)
+  }
+
+  message
+}
+
+fn State.next_revision(edit self) -> Revision {
+  @last_revision += 1
+  @last_revision
+}

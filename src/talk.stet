@@ -2,11 +2,12 @@
 import net
 import tasks
 import server/listener
-import ./protocol
+import ./protocol { Request }
 import ./refusal { Refusal, refuse }
 import ./session { Desk, Session }
 
 const max_line_size = 16 << 10
+const max_body_size = 16 << 10
 const editor_idle_timeout = 1h  // A translator may take a while over the examples.
 
 pub const options: listener.Options = listener.Options {
@@ -27,7 +28,7 @@ pub fn handle_connection(edit connection: listener.Connection, desk: Desk) {
 
     connection.mark_idle()  // A shutdown doesn't wait for a connection that is between requests.
     {
-      request = protocol.parse(connection.read_line(max_line_size))
+      request = read_request(edit connection)
       connection.send(session.respond(request, connection.socket))
       if request.command is :reading(:quit) { return }
     } catch Refusal(refused) {
@@ -35,6 +36,33 @@ pub fn handle_connection(edit connection: listener.Connection, desk: Desk) {
       if refused.code.closes_connection { return }
     }
   }
+}
+
+// The body is read even if the command will be refused, so that its lines can't run as commands.
+fn read_request(edit connection: listener.Connection) -> Request {
+  var request = protocol.parse(connection.read_line(max_line_size))
+  if request.command.has_body() { request.body = read_body(edit connection) }
+
+  request
+}
+
+// A line with just a dot ends the body. Any other line loses its first dot, if it begins with one.
+fn read_body(edit connection: listener.Connection) -> List<u8> {
+  var body = List<u8>()
+  loop {
+    line = connection.read_line(max_line_size)
+    if line == "." { break }
+
+    body.extend(line.strip_prefix(".") else line)
+    if body.size > max_body_size {
+      fail refuse(:too_long, "a template may have at most {max_body_size} bytes")
+    }
+
+    body.push('\n')
+  }
+
+  _ = body.pop()  // The last line's ending isn't part of the template.
+  body
 }
 
 // The listener calls this whenever a connection ends, unless handle_connection returned normally.
