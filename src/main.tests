@@ -215,3 +215,61 @@ test "an original gets a new revision only if it's different" {
     expect publish("asha", "SOURCE a hi\nSecond\n.") == "OK 0 3"
   })
 }
+
+// ## Reading
+
+const ask_for_bills = `MESSAGE bills who="Meera Iyer" n=0 fee=1234567.50`
+const bills_reply_in_english = "OK 2 en\nDear Meera Iyer,\n0 bills: ₹12,34,567.50"
+
+// Signs in both editors, publishes the message "bills" in English, and selects its section for the
+// connection "reader".
+fn with_bills(scenario: fn()) {
+  with_server(() => {
+    for editor in ["asha", "ravi"] { sign_in(editor) }
+    expect publish("asha", bills_source) == "OK 0 1"
+    expect send("reader", "SECTION tax") == "OK 0 tax"
+    scenario()
+  })
+}
+
+test "a reader lists a section, and gets a message filled in" {
+  with_bills(() => {
+    expect send("reader", "LIST") == "OK 1\nbills who:name n:count fee:amount"
+    expect send("reader", ask_for_bills) == bills_reply_in_english
+    expect send("reader", "MESSAGE fines") == "ERR missing there's no message fines in tax"
+    expect send("reader", "MESSAGE bills who=a n=1") == "ERR bad the message needs fee:amount"
+    expect send("reader", "LIST tax") == "ERR bad LIST takes no arguments"
+  })
+}
+
+test "a name is shown as it is, and can't add a line" {
+  with_bills(() => {
+    expect send("reader", `MESSAGE bills who="{fee} \"1000\" {n, plural, other {x}}" n=1 fee=5`)
+      == "OK 2 en\n" + `Dear {fee} "1000" {n, plural, other {x}},` + "\n1 bill: ₹5"
+    expect send("reader", "MESSAGE bills who=\"a\rOK 0\" n=1 fee=5")
+      .starts_with("ERR bad who has to")
+  })
+}
+
+test "sections keep their messages apart, and a SECTION that fails leaves none selected" {
+  with_bills(() => {
+    expect send("asha", "SECTION taxi") == "OK 0 taxi"
+    expect publish("asha", "SOURCE bills en\nFares\n\n.") == "OK 0 2"
+    expect send("reader", ask_for_bills) == bills_reply_in_english
+    expect send("reader", "SECTION taxi\nLIST\nMESSAGE bills")
+      == "OK 0 taxi\nOK 1\nbills\nOK 2 en\nFares\n"
+
+    expect send("reader", "SECTION {each("rail", "Tax")}").starts_with("ERR ")
+    expect send("reader", "MESSAGE bills") == "ERR mode send SECTION first"
+  })
+}
+
+test "a reader gets another language's words and numerals, unless they refuse it" {
+  with_bills(() => {
+    expect send("reader", "PREFER ta").starts_with("OK 0 ta en")
+    expect send("reader", ask_for_bills) == bills_reply_in_english
+    expect send("reader", "PREFER ta, *;q=0") == "OK 0 ta"
+    expect send("reader", ask_for_bills)
+      == "ERR unavailable bills isn't ready in any language that you accept"
+  })
+}

@@ -6,7 +6,16 @@ import ./template { Template }
 
 const max_placeholders = 32
 
-pub type ReaderCommand = languages | prefer | sections | section | start_editing | quit
+pub type ReaderCommand =
+  | languages
+  | prefer
+  | sections
+  | section
+  | list
+  | message
+  | start_editing
+  | quit
+
 pub type EditorCommand = source | preview | publish | done
 pub type Command = reading(ReaderCommand) | editing(EditorCommand)
 
@@ -15,6 +24,8 @@ table command_named(word: Str) -> Command? {
   "PREFER"    => :reading(:prefer)
   "SECTIONS"  => :reading(:sections)
   "SECTION"   => :reading(:section)
+  "LIST"      => :reading(:list)
+  "MESSAGE"   => :reading(:message)
   "EDIT"      => :reading(:start_editing)
   "QUIT"      => :reading(:quit)
   "SOURCE"    => :editing(:source)
@@ -27,7 +38,7 @@ table command_named(word: Str) -> Command? {
 pub fn Command.has_body(self) -> Bool { self is :editing(:source) }
 
 fn Command.stands_alone(self) -> Bool {
-  self is :reading(:languages | :sections | :quit) | :editing(:preview | :publish | :done)
+  self is :reading(:languages | :sections | :list | :quit) | :editing(:preview | :publish | :done)
 }
 
 // Each command reads its own arguments. The body is the lines that follow some commands.
@@ -82,6 +93,9 @@ pub fn ok(details: Str = "", lines: [Text] = []) -> Text {
 
   reply
 }
+
+// Unlike `Str.lines`, this keeps an empty last line.
+pub fn lines_of(text: Str) -> List<Text> { text.split('\n').map(line => "{line}") }
 
 expect ok() == "OK 0\n"
 expect ok("hi", ["OK 0", ""]) == "OK 2 hi\nOK 0\n\n"

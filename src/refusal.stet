@@ -13,6 +13,8 @@ pub table Code | closes_connection: Bool {
   bad          | false
   // There's no such section, message, language or translation.
   missing      | false
+  // The message isn't live in any language that the reader accepts.
+  unavailable  | false
   // The template can't be parsed.
   syntax       | false
   // The template lacks a placeholder or a plural case, or has one that it shouldn't.

@@ -1,6 +1,7 @@
 // What one connection has chosen so far, and the replies to its requests.
 import net
 import server/config
+import ./arguments
 import ./editing { Editor }
 import ./languages { Language }
 import ./names { Name }
@@ -8,6 +9,7 @@ import ./preferences { Preferences }
 import ./protocol { EditorCommand, ok, parse_name, ReaderCommand, Request }
 import ./refusal { refuse }
 import ./state { database }
+import ./values
 
 // What the operator supplied at startup.
 pub data Desk { offered: List<Language>, editors: config.Tokens }
@@ -41,6 +43,8 @@ fn Session.respond_to_reader(
     :prefer => @prefer(request.arguments)
     :sections => ok(lines: database.state().sections().map((name, count) => "{name} {count}"))
     :section => @select_section(request.arguments)
+    :list => ok(lines: database.state().listing(selected(@section)))
+    :message => @give_message(request.arguments)
     :start_editing => {
       editor = editing.sign_in(socket, request.arguments, @desk.editors)
       @editor = editor
@@ -88,4 +92,13 @@ fn Session.select_section(edit self, word: Str) -> Text {
 
   @section = section
   ok(section)
+}
+
+fn Session.give_message(self, line: Str) -> Text {
+  (name, rest) = line.cut(' ')
+  message = database.state().message((selected(@section), parse_name(name)))
+  given = values.bind(message.placeholders, arguments.parse(rest else ""))
+  reply = message.reply(@ranking, given)
+    else fail refuse(:unavailable, "{name} isn't ready in any language that you accept")
+  ok(reply.tag, protocol.lines_of(reply.text))
 }

@@ -7,6 +7,7 @@ import ./names { Name }
 import ./refusal { refuse }
 
 const max_messages = 10_000
+const max_section_size = 1_000  // This bounds the reply to LIST, which anyone may ask for.
 
 // A section, and a message's name in it. A section exists for as long as it has a message.
 pub type MessageKey = (Name, Name)
@@ -39,6 +40,17 @@ pub fn State.section_size(self, section: Name) -> Int { @messages.count_under(se
 
 pub fn State.find(self, key: MessageKey) -> Message? { @messages.get(key) }
 
+pub fn State.message(self, key: MessageKey) -> Message {
+  @find(key) else fail refuse(:missing, "there's no message {key.1} in {key.0}")
+}
+
+// Returns a line for each message of a section, with its name and its placeholders.
+pub fn State.listing(self, section: Name) -> List<Text> {
+  @messages.all().under(section).map(row => {
+    "{row.key().1}{row.value().placeholders.map(each => " {each.text()}").join("")}"
+  })
+}
+
 // ## Changing
 
 // Makes a draft live, and returns the message's revision.
@@ -61,10 +73,7 @@ fn State.with_original(edit self, draft: Draft, replaces: Revision?, editor: Str
   }
 
   var message = current else {
-    if @messages.size() >= max_messages {
-      fail refuse(:full, "there are {max_messages} messages already")
-    }
-
+    @check_room(draft.key.0)
     return Message(@next_revision(), draft.language, draft.placeholders, draft.template, editor)
   }
 
@@ -74,6 +83,16 @@ fn State.with_original(edit self, draft: Draft, replaces: Revision?, editor: Str
   }
 
   message
+}
+
+fn State.check_room(self, section: Name) {
+  if @messages.size() >= max_messages {
+    fail refuse(:full, "there may be at most {max_messages} messages")
+  }
+
+  if @section_size(section) >= max_section_size {
+    fail refuse(:full, "a section may have at most {max_section_size} messages")
+  }
 }
 
 fn State.next_revision(edit self) -> Revision {
