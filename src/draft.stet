@@ -3,13 +3,13 @@
 import ./completeness { check_complete, is_complete, Placeholder }
 import ./examples { Example }
 import ./languages { Language }
-import ./message { Message, Revision }
+import ./message { Message, Revision, Wording }
 import ./state { MessageKey }
 import ./template { Template }
 
 // What the draft will become, and what it replaces, so that it can't undo a change that someone
 // else has made meanwhile.
-pub type Purpose = original(replaces: Revision?)
+pub type Purpose = original(replaces: Revision?) | translation(of: Revision, replaces: Wording?)
 
 pub type Draft {
   pub readonly key: MessageKey,
@@ -34,6 +34,23 @@ pub fn Draft.of_original(
     purpose: :original(current?.revision),
     language,
     placeholders: copy placeholders,
+    template,
+  }
+}
+
+pub fn Draft.of_translation(
+  key: MessageKey,
+  message: Message,
+  revision: Revision,
+  language: Language,
+  template: Template,
+) -> Draft {
+  message.check_translation(revision, language, template)
+  Draft {
+    key,
+    purpose: :translation(revision, message.wordings.get(language.tag)),
+    language,
+    placeholders: message.placeholders,
     template,
   }
 }

@@ -7,7 +7,7 @@ import server/rules
 import ./draft { Draft }
 import ./languages { Language }
 import ./names { Name }
-import ./protocol { ok, parse_name, parse_placeholders, Request }
+import ./protocol { ok, parse_name, parse_placeholders, parse_revision, Request }
 import ./refusal { Refusal, refuse }
 import ./state { database, MessageKey, State }
 
@@ -40,6 +40,22 @@ pub fn Editor.draft_original(
   placeholders = parse_placeholders(words[2..])
   @draft =
     Draft.of_original(key, database.state().find(key), language, placeholders, request.template())
+  ok()
+}
+
+pub fn Editor.draft_translation(
+  edit self,
+  offered: [Language],
+  section: Name,
+  request: Request,
+) -> Text {
+  [name, tag, digits] = request.arguments.words().list()[..]
+    else fail refuse(:bad, "write TRANSLATE message language revision")
+  key: MessageKey = (section, parse_name(name))
+  language = languages.find(offered, tag)
+  revision = parse_revision(digits)
+  message = database.state().message(key)
+  @draft = Draft.of_translation(key, message, revision, language, request.template())
   ok()
 }
 

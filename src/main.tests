@@ -273,3 +273,103 @@ test "a reader gets another language's words and numerals, unless they refuse it
       == "ERR unavailable bills isn't ready in any language that you accept"
   })
 }
+
+// ## Translations
+
+const bills_in_hindi = `{who}, {n, plural, one {{n} बिल बाकी है} other {{n} बिल बाकी हैं}}: ₹{fee}`
+const hindi_translation = "TRANSLATE bills hi 1\n{bills_in_hindi}\n."
+const bills_reply_in_hindi = "OK 1 hi\nMeera Iyer, ० बिल बाकी है: ₹१२,३४,५६७.५०"
+
+// Like `with_bills`, but the message is in Hindi too, which the reader prefers.
+fn with_hindi(scenario: fn()) {
+  with_bills(() => {
+    expect publish("ravi", hindi_translation) == "OK 0 1"
+    expect send("reader", "PREFER hi").starts_with("OK 0 hi en")
+    expect send("reader", ask_for_bills) == bills_reply_in_hindi
+    scenario()
+  })
+}
+
+test "a translation reaches readers once it's published, with its own plurals and numerals" {
+  with_bills(() => {
+    expect send("reader", "PREFER ta, hi;q=0.5").starts_with("OK 0 ta hi en")
+    expect send("ravi", "{hindi_translation}\nPUBLISH") == "OK 0\nERR mode send PREVIEW first"
+    expect send("ravi", "PREVIEW").starts_with("""
+      OK 10 hi
+      EXAMPLE who=[who] n=0 fee=32345678.50
+        [who], ० बिल बाकी है: ₹३,२३,४५,६७८.५०
+      """)
+    expect send("reader", ask_for_bills) == bills_reply_in_english
+
+    expect send("ravi", "PUBLISH") == "OK 0 1"
+    expect send("reader", ask_for_bills) == bills_reply_in_hindi
+  })
+}
+
+test "a translation that's refused can't be published, and the one that's live stays" {
+  with_hindi(() => {
+    for (arguments, template, refusal) in [
+      (
+        "bills hi 1",
+        `{n, plural, one {{n}} other {{n}}} {fee}`,
+        `incomplete {who} isn't always shown`,
+      ),
+      (
+        "bills hi 1",
+        `{who} {n, plural, one {{n}} other {{n} {fee}}}`,
+        `incomplete {fee} isn't always shown`,
+      ),
+      (
+        "bills hi 1",
+        `{who} {n, plural, other {{n}}} {fee}`,
+        "incomplete the plural of n lacks the case one",
+      ),
+      ("bills hi 1", `{who} {n} {fee}`, "incomplete the count n needs a plural"),
+      ("bills hi 2", bills_in_hindi, "changed the original is now revision 1"),
+      ("bills en 1", bills_in_hindi, "bad en is the original, and not a translation"),
+      ("fines hi 1", bills_in_hindi, "missing there's no message fines in tax"),
+      ("bills hi -1", bills_in_hindi, "bad a revision is a whole number"),
+      ("bills hi", bills_in_hindi, "bad write TRANSLATE message language revision"),
+    ] {
+      prepare("ravi", hindi_translation)
+      expect send("ravi", "TRANSLATE {arguments}\n{template}\n.\nPUBLISH")
+        == "ERR {refusal}\nERR mode there's no draft"
+      expect send("reader", ask_for_bills) == bills_reply_in_hindi
+    }
+  })
+}
+
+const revised_source =
+  "SOURCE bills en who:name n:count fee:amount\nOverdue!\n{bills_in_english}\n."
+
+const revised_reply = "OK 3 en\nOverdue!\nDear Meera Iyer,\n0 bills: ₹12,34,567.50"
+
+test "a new original puts the translations out of date, and also those that are being drafted" {
+  with_hindi(() => {
+    expect publish("asha", bills_source) == "OK 0 1"
+    expect send("reader", ask_for_bills) == bills_reply_in_hindi
+
+    prepare("ravi", hindi_translation)
+    expect publish("asha", revised_source) == "OK 0 2"
+    expect send("ravi", "PUBLISH") == "ERR changed the original is now revision 2"
+    expect send("reader", ask_for_bills) == revised_reply
+
+    expect publish("ravi", "TRANSLATE bills hi 2\n{bills_in_hindi}\n.") == "OK 0 2"
+    expect send("reader", ask_for_bills) == bills_reply_in_hindi
+  })
+}
+
+test "a draft doesn't undo what another editor has published meanwhile" {
+  with_bills(() => {
+    prepare("asha", "TRANSLATE bills hi 1\nनमस्ते {bills_in_hindi}\n.")
+    expect publish("ravi", hindi_translation) == "OK 0 1"
+    expect send("asha", "PUBLISH")
+      == "ERR changed the translation has changed since you sent this draft"
+
+    prepare("asha", bills_source)
+    expect publish("ravi", revised_source) == "OK 0 2"
+    expect send("asha", "PUBLISH")
+      == "ERR changed the original has changed since you sent this draft"
+    expect send("reader", ask_for_bills) == revised_reply
+  })
+}

@@ -159,13 +159,17 @@ pub fn Message.translate(
     if fails or other.tag != language.tag { @is_live(other) == (old self).is_live(other) }
   }
 
+  @check_translation(revision, language, template)
+  @wordings[language.tag] = Wording { template, revision, editor }
+}
+
+pub fn Message.check_translation(self, revision: Revision, language: Language, template: Template) {
   @check_not_original(language.tag)
   if revision != @revision {
     fail refuse(:changed, "the original is now revision {@revision}")
   }
 
   check_complete(template, @placeholders, language.plurals.forms())
-  @wordings[language.tag] = Wording { template, revision, editor }
 }
 
 pub fn Message.mark_outdated(edit self, tag: Tag) {

@@ -1,5 +1,6 @@
 // Parses requests and frames replies. README.md describes the protocol.
 import ./completeness { Kind, Placeholder }
+import ./message { Revision }
 import ./names { Name, name_rule }
 import ./refusal { refuse }
 import ./template { Template }
@@ -16,7 +17,7 @@ pub type ReaderCommand =
   | start_editing
   | quit
 
-pub type EditorCommand = source | preview | publish | done
+pub type EditorCommand = source | translate | preview | publish | done
 pub type Command = reading(ReaderCommand) | editing(EditorCommand)
 
 table command_named(word: Str) -> Command? {
@@ -29,13 +30,14 @@ table command_named(word: Str) -> Command? {
   "EDIT"      => :reading(:start_editing)
   "QUIT"      => :reading(:quit)
   "SOURCE"    => :editing(:source)
+  "TRANSLATE" => :editing(:translate)
   "PREVIEW"   => :editing(:preview)
   "PUBLISH"   => :editing(:publish)
   "DONE"      => :editing(:done)
   else        => none
 }
 
-pub fn Command.has_body(self) -> Bool { self is :editing(:source) }
+pub fn Command.has_body(self) -> Bool { self is :editing(:source | :translate) }
 
 fn Command.stands_alone(self) -> Bool {
   self is :reading(:languages | :sections | :list | :quit) | :editing(:preview | :publish | :done)
@@ -58,6 +60,10 @@ pub fn parse(line: [u8]) -> Request {
 
 pub fn parse_name(word: Str) -> Name {
   Name.of(word) else fail refuse(:bad, "a name is {name_rule}")
+}
+
+pub fn parse_revision(word: Str) -> Revision {
+  word.parse_digits(10) else fail refuse(:bad, "a revision is a whole number")
 }
 
 // Reads words such as "fee:amount".

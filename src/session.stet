@@ -59,6 +59,7 @@ fn Session.respond_to_editor(edit self, command: EditorCommand, request: Request
   if request.command.has_body() { editor.discard_draft() }
   match command {
     :source => editor.draft_original(@desk.offered, selected(@section), request)
+    :translate => editor.draft_translation(@desk.offered, selected(@section), request)
     :preview => editor.preview()
     :publish => editor.publish()
     :done => {

@@ -2,7 +2,7 @@
 import server/saved_state
 import server/store
 import ./draft { Draft }
-import ./message { Message, Revision }
+import ./message { Message, Revision, Wording }
 import ./names { Name }
 import ./refusal { refuse }
 
@@ -60,6 +60,7 @@ pub fn State.publish(edit self, draft: Draft, editor: Str) -> Revision {
   if not draft.was_previewed { fail refuse(:mode, "send PREVIEW first") }
   message = match draft.purpose {
     :original(replaces) => @with_original(draft, replaces, editor)
+    :translation(revision, replaces) => @with_translation(draft, revision, replaces, editor)
   }
 
   @messages.put(draft.key, message)
@@ -82,6 +83,22 @@ fn State.with_original(edit self, draft: Draft, replaces: Revision?, editor: Str
     message.revise(@next_revision(), draft.language, draft.placeholders, draft.template, editor)
   }
 
+  message
+}
+
+fn State.with_translation(
+  self,
+  draft: Draft,
+  revision: Revision,
+  replaces: Wording?,
+  editor: Str,
+) -> Message {
+  var message = @message(draft.key)
+  if message.wordings.get(draft.language.tag) != replaces {
+    fail refuse(:changed, "the translation has changed since you sent this draft")
+  }
+
+  message.translate(revision, draft.language, draft.template, editor)
   message
 }
 
