@@ -1,4 +1,5 @@
-// Editing mode. Its commands are methods of Editor, and only `sign_in` makes one.
+// Editing mode. The commands that change anything are methods of Editor, and only `sign_in` makes
+// one.
 import error
 import net
 import server/auth_throttle
@@ -7,7 +8,7 @@ import server/rules
 import ./draft { Draft }
 import ./languages { Language }
 import ./names { Name }
-import ./protocol { ok, parse_name, parse_placeholders, parse_revision, Request }
+import ./protocol { lines_of, ok, parse_name, parse_placeholders, parse_revision, Request }
 import ./refusal { Refusal, refuse }
 import ./state { database, MessageKey, State }
 
@@ -19,6 +20,25 @@ pub fn sign_in(socket: net.Conn, token: Str, editors: config.Tokens) -> Editor {
     :invalid => fail refuse(:denied, "that isn't an editor's token")
     :try_later => fail refuse(:denied, "there have been too many wrong tokens, so try later")
   }
+}
+
+// ## Finding work
+
+pub fn status(offered: [Language], section: Name) -> Text {
+  ok(lines: database.state().progress(section, offered))
+}
+
+// Gives a template as it was written. Without a language, it's the original.
+pub fn show(offered: [Language], section: Name, request: Request) -> Text {
+  (name, tag) = request.arguments.cut(' ')
+  message = database.state().message((section, parse_name(name)))
+  language = languages.find(offered, tag?.trim() else message.original)
+  wording = message.wordings.get(language.tag)
+    else fail refuse(:missing, "there's no translation into {language.tag}")
+  ok(
+    "{language.tag} {wording.revision} {message.status(language).name} {wording.editor}",
+    lines_of(wording.template.text),
+  )
 }
 
 // ## Drafts

@@ -373,3 +373,27 @@ test "a draft doesn't undo what another editor has published meanwhile" {
     expect send("reader", ask_for_bills) == revised_reply
   })
 }
+
+// ## Finding work
+
+const other_languages = ["bn", "mr", "te", "ta", "gu", "ur", "kn", "or", "ml", "pa"]
+
+test "STATUS tells an editor what's live, missing and out of date" {
+  with_hindi(() => {
+    others = other_languages.map(tag => "{tag}:missing").join(" ")
+    expect send("ravi", "STATUS") == "OK 1\nbills en 1 en:live hi:live {others}"
+    expect publish("asha", revised_source) == "OK 0 2"
+    expect send("ravi", "STATUS") == "OK 1\nbills en 2 en:live hi:outdated {others}"
+    expect send("ravi", "SECTION rail\nSTATUS") == "OK 0 rail\nOK 0"
+  })
+}
+
+test "SHOW gives a template as it was written, even if it's out of date" {
+  with_hindi(() => {
+    expect publish("asha", revised_source) == "OK 0 2"
+    expect send("ravi", "SHOW bills") == "OK 3 en 2 live asha\nOverdue!\n{bills_in_english}"
+    expect send("ravi", "SHOW bills hi") == "OK 1 hi 1 outdated ravi\n{bills_in_hindi}"
+    expect send("ravi", "SHOW bills ta") == "ERR missing there's no translation into ta"
+    expect send("ravi", "SHOW fines") == "ERR missing there's no message fines in tax"
+  })
+}

@@ -17,7 +17,7 @@ pub type ReaderCommand =
   | start_editing
   | quit
 
-pub type EditorCommand = source | translate | preview | publish | done
+pub type EditorCommand = status | show | source | translate | preview | publish | done
 pub type Command = reading(ReaderCommand) | editing(EditorCommand)
 
 table command_named(word: Str) -> Command? {
@@ -29,6 +29,8 @@ table command_named(word: Str) -> Command? {
   "MESSAGE"   => :reading(:message)
   "EDIT"      => :reading(:start_editing)
   "QUIT"      => :reading(:quit)
+  "STATUS"    => :editing(:status)
+  "SHOW"      => :editing(:show)
   "SOURCE"    => :editing(:source)
   "TRANSLATE" => :editing(:translate)
   "PREVIEW"   => :editing(:preview)
@@ -40,7 +42,8 @@ table command_named(word: Str) -> Command? {
 pub fn Command.has_body(self) -> Bool { self is :editing(:source | :translate) }
 
 fn Command.stands_alone(self) -> Bool {
-  self is :reading(:languages | :sections | :list | :quit) | :editing(:preview | :publish | :done)
+  self is :reading(:languages | :sections | :list | :quit)
+    | :editing(:status | :preview | :publish | :done)
 }
 
 // Each command reads its own arguments. The body is the lines that follow some commands.

@@ -58,6 +58,8 @@ fn Session.respond_to_editor(edit self, command: EditorCommand, request: Request
   edit editor = @editor else fail refuse(:mode, "send EDIT first")
   if request.command.has_body() { editor.discard_draft() }
   match command {
+    :status => editing.status(@desk.offered, selected(@section))
+    :show => editing.show(@desk.offered, selected(@section), request)
     :source => editor.draft_original(@desk.offered, selected(@section), request)
     :translate => editor.draft_translation(@desk.offered, selected(@section), request)
     :preview => editor.preview()

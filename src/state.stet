@@ -2,6 +2,7 @@
 import server/saved_state
 import server/store
 import ./draft { Draft }
+import ./languages { Language }
 import ./message { Message, Revision, Wording }
 import ./names { Name }
 import ./refusal { refuse }
@@ -48,6 +49,16 @@ pub fn State.message(self, key: MessageKey) -> Message {
 pub fn State.listing(self, section: Name) -> List<Text> {
   @messages.all().under(section).map(row => {
     "{row.key().1}{row.value().placeholders.map(each => " {each.text()}").join("")}"
+  })
+}
+
+// Returns a line for each message of a section, with its name, its original's language and
+// revision, and its status in each language.
+pub fn State.progress(self, section: Name, offered: [Language]) -> List<Text> {
+  @messages.all().under(section).map(row => {
+    message = row.value()
+    statuses = offered.map(language => "{language.tag}:{message.status(language).name}")
+    "{row.key().1} {message.original} {message.revision} {statuses.join(" ")}"
   })
 }
 
