@@ -93,6 +93,27 @@ pub fn Editor.publish(edit self) -> Text {
   ok("{revision}")
 }
 
+// ## Withdrawing
+
+pub fn Editor.mark_outdated(self, offered: [Language], section: Name, request: Request) -> Text {
+  [name, tag] =
+    request.arguments.words().list()[..] else fail refuse(:bad, "write OUTDATE message language")
+  key: MessageKey = (section, parse_name(name))
+  language = languages.find(offered, tag)
+  change(state => state.mark_outdated(key, language.tag))
+  Log.line("{@name} marked {section} {name} in {tag} as out of date")
+  ok()
+}
+
+pub fn Editor.remove(self, section: Name, request: Request) -> Text {
+  key: MessageKey = (section, parse_name(request.arguments))
+  change(state => state.remove(key))
+  Log.line("{@name} removed {section} {key.1}")
+  ok()
+}
+
+// ## Saving
+
 // Returns once the change is on disk. If `apply` fails, nothing is saved.
 fn change<T: Copy + Owned>(apply: pure fn(edit State) -> T fails Refusal uses nothing) -> T {
   database.change(rules.no_caller(), (state, _) => apply(edit state)) catch error.Error(failure) {

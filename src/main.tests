@@ -397,3 +397,62 @@ test "SHOW gives a template as it was written, even if it's out of date" {
     expect send("ravi", "SHOW fines") == "ERR missing there's no message fines in tax"
   })
 }
+
+// ## Withdrawing
+
+test "a translation that's marked out of date is skipped until it's published again" {
+  with_hindi(() => {
+    prepare("ravi", hindi_translation)
+    expect send("asha", "OUTDATE bills hi") == "OK 0"
+    expect send("reader", ask_for_bills) == bills_reply_in_english
+    expect send("ravi", "PUBLISH")
+      == "ERR changed the translation has changed since you sent this draft"
+
+    expect publish("ravi", hindi_translation) == "OK 0 1"
+    expect send("reader", ask_for_bills) == bills_reply_in_hindi
+  })
+}
+
+test "only a translation that's there can be marked" {
+  with_hindi(() => {
+    expect send("asha", "OUTDATE bills en") == "ERR bad en is the original, and not a translation"
+    expect send("asha", "OUTDATE bills ta") == "ERR missing there's no translation into ta"
+    expect send("asha", "OUTDATE fines hi") == "ERR missing there's no message fines in tax"
+    expect send("asha", "OUTDATE bills") == "ERR bad write OUTDATE message language"
+  })
+}
+
+test "nothing of a removed message carries over to a new one with its name" {
+  with_hindi(() => {
+    prepare("ravi", "TRANSLATE bills ta 1\n{bills_in_hindi}\n.")
+    expect send("asha", "REMOVE bills") == "OK 0"
+    expect send("asha", "REMOVE bills") == "ERR missing there's no message bills in tax"
+    expect send("reader", "SECTIONS") == "OK 0"
+    expect send("reader", ask_for_bills) == "ERR missing there's no message bills in tax"
+    expect send("ravi", "PUBLISH") == "ERR missing there's no message bills in tax"
+
+    expect publish("asha", revised_source) == "OK 0 2"
+    expect send("ravi", "PUBLISH") == "ERR changed the original is now revision 2"
+    expect send("reader", ask_for_bills) == revised_reply
+  })
+}
+
+test "a reader can use none of the editors' commands" {
+  with_hindi(() => {
+    for request in [
+      "STATUS",
+      "SHOW bills",
+      revised_source,
+      hindi_translation,
+      "PREVIEW",
+      "PUBLISH",
+      "OUTDATE bills hi",
+      "REMOVE bills",
+      "DONE",
+    ] {
+      expect send("reader", request) == "ERR mode send EDIT first"
+    }
+
+    expect send("reader", ask_for_bills) == bills_reply_in_hindi
+  })
+}

@@ -17,7 +17,17 @@ pub type ReaderCommand =
   | start_editing
   | quit
 
-pub type EditorCommand = status | show | source | translate | preview | publish | done
+pub type EditorCommand =
+  | status
+  | show
+  | source
+  | translate
+  | preview
+  | publish
+  | outdate
+  | remove
+  | done
+
 pub type Command = reading(ReaderCommand) | editing(EditorCommand)
 
 table command_named(word: Str) -> Command? {
@@ -35,6 +45,8 @@ table command_named(word: Str) -> Command? {
   "TRANSLATE" => :editing(:translate)
   "PREVIEW"   => :editing(:preview)
   "PUBLISH"   => :editing(:publish)
+  "OUTDATE"   => :editing(:outdate)
+  "REMOVE"    => :editing(:remove)
   "DONE"      => :editing(:done)
   else        => none
 }

@@ -2,7 +2,7 @@
 import server/saved_state
 import server/store
 import ./draft { Draft }
-import ./languages { Language }
+import ./languages { Language, Tag }
 import ./message { Message, Revision, Wording }
 import ./names { Name }
 import ./refusal { refuse }
@@ -111,6 +111,18 @@ fn State.with_translation(
 
   message.translate(revision, draft.language, draft.template, editor)
   message
+}
+
+pub fn State.mark_outdated(edit self, key: MessageKey, tag: Tag) {
+  var message = @message(key)
+  message.mark_outdated(tag)
+  @messages.put(key, message)
+}
+
+// Removes a message with all its translations.
+pub fn State.remove(edit self, key: MessageKey) {
+  _ = @message(key)
+  @messages.remove(key)
 }
 
 fn State.check_room(self, section: Name) {
