@@ -5,3 +5,5 @@ limits src/main.stet
   may listen on $--listen
   may read $BACKUP_SENT, $--languages
   may edit $--data, data
+  // Every change to the messages goes through editing mode.
+  only src/editing may use server/saved_state.Database.change

@@ -101,9 +101,7 @@ pub fn Message.has_original(
   placeholders: [Placeholder],
   template: Template,
 ) -> Bool {
-  @original == tag
-    and @placeholders == placeholders
-    and @wordings.get(tag)?.template.text == template.text
+  @original == tag and @placeholders == placeholders and @wordings.get(tag)?.template == template
 }
 
 // Replaces the original. The translations are kept for their translators to start from.

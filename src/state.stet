@@ -66,7 +66,16 @@ pub fn State.progress(self, section: Name, offered: [Language]) -> List<Text> {
 
 // Makes a draft live, and returns the message's revision.
 pub fn State.publish(edit self, draft: Draft, editor: Str) -> Revision {
-  claim if succeeds { draft.was_previewed }
+  // **Publishing.** What's stored is the template whose examples were generated.
+  claim if succeeds {
+    draft.was_previewed
+      and @messages.get(draft.key) is some(stored)
+      and stored.wordings.get(draft.language.tag)?.template == draft.template
+  }
+
+  claim every key: MessageKey {
+    if fails or key != draft.key { @messages.get(key) == (old @messages).get(key) }
+  }
 
   if not draft.was_previewed { fail refuse(:mode, "send PREVIEW first") }
   message = match draft.purpose {
