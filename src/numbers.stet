@@ -48,18 +48,26 @@ pub fn NumberStyle.write(self, number: Number) -> Text {
   // given.
   claim read_back(result.chars.remaining()) == read_back(number.chars.remaining())
 
+  // Every digit is in this style's own script.
+  claim every c in result.chars.remaining() { c == ',' or @is_own(c) }
+
   point = number.find_or_end('.')
   first_digit = if number.starts_with("-") { 1 } else { 0 }
   chars = number.char_list()
   var written = List<Char>()
   for at, c in chars {
     invariant read_back(written) == read_back(chars[..at])
+    invariant every done in written { done == ',' or @is_own(done) }
 
     if at > first_digit and @grouping.starts_group(point - at) { written.push(',') }
     written.push(if unicode.digit_value(c) is some(value) { @numerals[value] } else { c })
   }
 
   text_of(written)
+}
+
+spec fn NumberStyle.is_own(self, c: Char) -> Bool {
+  unicode.digit_value(c) is none or @numerals.has(c)
 }
 
 fn text_of(chars: [Char]) -> Text {
