@@ -1,5 +1,10 @@
 // These tests run the real main on a simulated network, disk and clock.
-import server/scenarios { checkpoint, close, run_command, send_sigterm, wait, write_bytes }
+import tasks
+import server/scenarios {
+  checkpoint, close, power_loss, run_command, send_sigterm, set_disk_fault, start, wait,
+  write_bytes, write_file,
+}
+import ./languages
 
 with scenarios
 
@@ -454,5 +459,133 @@ test "a reader can use none of the editors' commands" {
     }
 
     expect send("reader", ask_for_bills) == bills_reply_in_hindi
+  })
+}
+
+// ## Races
+
+// Sends the requests at the same time, each on its own connection, and returns their replies.
+fn send_together(requests: [(Str, Str)]) -> List<Text> {
+  tasks.map(requests, ((connection, request)) => send(connection, request))
+}
+
+test "when two editors publish one translation at once, the loser is told and changes nothing" {
+  with_bills(() => {
+    for editor in ["asha", "ravi"] {
+      prepare(editor, "TRANSLATE bills hi 1\n{editor}: {bills_in_hindi}\n.")
+    }
+
+    replies = simulate(only: [], () => send_together([("asha", "PUBLISH"), ("ravi", "PUBLISH")]))
+    expect replies.sorted()
+      == ["ERR changed the translation has changed since you sent this draft", "OK 0 1"]
+    winner = if replies[0] == "OK 0 1" { "asha" } else { "ravi" }
+    expect send("asha", "SHOW bills hi") == "OK 1 hi 1 live {winner}\n{winner}: {bills_in_hindi}"
+  })
+}
+
+test "when two editors translate into different languages at once, both are kept" {
+  with_bills(() => {
+    prepare("asha", "TRANSLATE bills mr 1\n{bills_in_hindi}\n.")
+    prepare("ravi", hindi_translation)
+    replies = simulate(only: [], () => send_together([("asha", "PUBLISH"), ("ravi", "PUBLISH")]))
+    expect replies == ["OK 0 1", "OK 0 1"]
+    expect send("asha", "STATUS").contains("en:live hi:live bn:missing mr:live")
+  })
+}
+
+test "a translation that races with a new original never outlives the old one" {
+  with_bills(() => {
+    expect send("reader", "PREFER hi").starts_with("OK 0 hi en")
+    prepare("asha", revised_source)
+    prepare("ravi", hindi_translation)
+    replies = simulate(only: [], () => {
+      send_together([("asha", "PUBLISH"), ("ravi", "PUBLISH"), ("reader", ask_for_bills)])
+    })
+
+    expect replies[0] == "OK 0 2"
+    if replies[1] == "OK 0 1" {
+      expect [bills_reply_in_english, bills_reply_in_hindi, revised_reply].has(replies[2])
+    } else {
+      expect replies[1] == "ERR changed the original is now revision 2"
+      expect [bills_reply_in_english, revised_reply].has(replies[2])
+    }
+
+    expect send("reader", ask_for_bills) == revised_reply
+  })
+}
+
+// ## Failures and restarts
+
+// Asks for the message "bills" on a new connection, preferring Hindi.
+fn ask_afresh() -> Text {
+  close("reader")
+  expect send("reader", "SECTION tax") == "OK 0 tax"
+  expect send("reader", "PREFER hi").starts_with("OK 0 hi en")
+  send("reader", ask_for_bills)
+}
+
+fn cut_power_and_restart() {
+  power_loss()
+  start([])
+  close("asha")
+  sign_in("asha")
+}
+
+test "each kind of change that was confirmed survives a power failure" {
+  with_hindi(() => {
+    cut_power_and_restart()
+    expect ask_afresh() == bills_reply_in_hindi
+
+    expect send("asha", "OUTDATE bills hi") == "OK 0"
+    cut_power_and_restart()
+    expect ask_afresh() == bills_reply_in_english
+
+    expect send("asha", "REMOVE bills") == "OK 0"
+    cut_power_and_restart()
+    expect send("asha", "SECTIONS") == "OK 0"
+    expect publish("asha", bills_source) == "OK 0 2"
+  })
+}
+
+test "whatever fails, a new original arrives whole or not at all, as its editor was told" {
+  with_hindi(() => {
+    prepare("asha", revised_source)
+    reply = simulate(() => send("asha", "PUBLISH"))
+
+    shown = ask_afresh()
+    match reply {
+      "OK 0 2" => expect shown == revised_reply
+      "ERR unsaved nothing was changed, so try later" => expect shown == bills_reply_in_hindi
+      "ERR unsure the change may or may not have been saved" | "" => {
+        expect shown == revised_reply or shown == bills_reply_in_hindi
+      }
+      else => panic("PUBLISH got {reply}")
+    }
+  })
+}
+
+test "while the disk is full, readers are served and an editor keeps their draft" {
+  with_hindi(() => {
+    prepare("asha", revised_source)
+    set_disk_fault(:full)
+    expect send("asha", "PUBLISH") == "ERR unsaved nothing was changed, so try later"
+    expect send("reader", ask_for_bills) == bills_reply_in_hindi
+
+    set_disk_fault(:ok)
+    expect send("asha", "PUBLISH") == "OK 0 2"
+    expect send("reader", ask_for_bills) == revised_reply
+  })
+}
+
+test "if the operator gives a language a new plural form, a translation without it is skipped" {
+  with_hindi(() => {
+    rules = languages.built_in.replace(`"one": "n = 0..1"`, `"one": "n = 0..1", "two": "n = 2"`)
+    write_file("own.json", rules)
+    start(["--listen", "127.0.0.1:8090", "--languages", "own.json"])
+    expect ask_afresh() == bills_reply_in_english
+
+    close("asha")
+    sign_in("asha")
+    expect send("asha", "STATUS").contains("en:live hi:incomplete")
   })
 }
