@@ -589,3 +589,114 @@ test "if the operator gives a language a new plural form, a translation without 
     expect send("asha", "STATUS").contains("en:live hi:incomplete")
   })
 }
+
+// ## Against a model
+
+type Staff = asha | ravi
+type Spoken = en | hi | ta
+type Phrase = due | paid
+
+type Step =
+  | draft_original(Staff, Spoken, Phrase)
+  | draft_translation(Staff, Spoken, Phrase)
+  | publish_draft(Staff)
+  | translate_at_once(Staff, Spoken, Phrase)
+  | outdate(Spoken)
+  | remove
+
+// `era` is the model's when the draft was sent.
+data Pending { is_original: Bool, language: Spoken, phrase: Phrase, era: Int }
+
+// What the editors have been told about one message. It doesn't say which changes are accepted,
+// only what has to follow from those that were.
+type Model {
+  original: (Spoken, Phrase)? = none,
+  era: Int = 0,  // How many times the original has changed or gone.
+  current: Map<Spoken, Phrase> = Map<Spoken, Phrase>(),
+  drafts: Map<Staff, Pending> = Map<Staff, Pending>(),
+}
+
+fn Model.run(edit self, step: Step) {
+  match step {
+    :draft_original(staff, language, phrase) => {
+      prepare(staff.name, "SOURCE note {language.name}\n{phrase.name} {language.name}\n.")
+      @drafts[staff] = Pending { is_original: true, language, phrase, era: @era }
+    }
+    :draft_translation(staff, language, phrase) => @draft_translation(staff, language, phrase)
+    :publish_draft(staff) => _ = @publish(staff)
+    :translate_at_once(staff, language, phrase) => {
+      @draft_translation(staff, language, phrase)
+      expect @publish(staff) == @can_translate_into(language)
+    }
+    :outdate(language) => {
+      was_marked = send("asha", "OUTDATE note {language.name}") == "OK 0"
+      if @current.has(language) { expect was_marked == @can_translate_into(language) }
+      if was_marked { _ = @current.swap_remove(language) }
+    }
+    :remove => {
+      expect (send("asha", "REMOVE note") == "OK 0") == (@original is not none)
+      @begin_era(none)
+    }
+  }
+}
+
+fn Model.can_translate_into(self, language: Spoken) -> Bool {
+  @original is some((first, _)) and first != language
+}
+
+fn Model.draft_translation(edit self, staff: Staff, language: Spoken, phrase: Phrase) {
+  header = send(staff.name, "SHOW note")
+  revision = if header.starts_with("OK") { header.words().get(3) else "" } else { "0" }
+  request = "TRANSLATE note {language.name} {revision}\n{phrase.name} {language.name}\n.\nPREVIEW"
+  _ = @drafts.swap_remove(staff)
+  if send(staff.name, request).starts_with("OK 0\nOK ") {
+    @drafts[staff] = Pending { is_original: false, language, phrase, era: @era }
+  }
+}
+
+// Returns whether the server accepted the draft.
+fn Model.publish(edit self, staff: Staff) -> Bool {
+  if not send(staff.name, "PUBLISH").starts_with("OK") { return false }
+
+  draft = @drafts.swap_remove(staff) else panic("something was published without a draft")
+  wording = (draft.language, draft.phrase)
+  if not draft.is_original {
+    expect draft.era == @era
+  } else if @original != wording {
+    @begin_era(wording)
+  }
+
+  @current[draft.language] = draft.phrase
+  true
+}
+
+fn Model.begin_era(edit self, original: (Spoken, Phrase)?) {
+  @original = original
+  @era += 1
+  @current = Map<Spoken, Phrase>()
+}
+
+fn Model.reply_for(self, preferred: [Spoken]) -> Text {
+  for language in preferred {
+    if @current.get(language) is some(phrase) {
+      return "OK 1 {language.name}\n{phrase.name} {language.name}"
+    }
+  }
+
+  "ERR missing there's no message note in tax"
+}
+
+test "whatever editors do, readers get their best language that's up to date" (steps: List<Step>) {
+  with_bills(() => {
+    var model = Model {}
+    for step in [Step.draft_original(:asha, :en, :due), :publish_draft(:asha)] { model.run(step) }
+
+    for step in steps {
+      model.run(step)
+      for preferred in [[Spoken.ta, :hi, :en], [:hi, :en, :ta], [:en, :ta, :hi]] {
+        _ = send("reader", "PREFER {preferred.map(language => language.name).join(",")}")
+        expect send("reader", "MESSAGE note") == model.reply_for(preferred)
+      }
+    }
+  })
+}
