@@ -8,7 +8,7 @@ import server/rules
 import ./draft { Draft }
 import ./languages { Language }
 import ./names { Name }
-import ./protocol { lines_of, ok, parse_name, parse_placeholders, parse_revision, Request }
+import ./protocol { ok, parse_name, parse_placeholders, parse_revision, Request }
 import ./refusal { Refusal, refuse }
 import ./state { database, MessageKey, State }
 
@@ -25,7 +25,7 @@ pub fn sign_in(socket: net.Conn, token: Str, editors: config.Tokens) -> Editor {
 // ## Finding work
 
 pub fn status(offered: [Language], section: Name) -> Text {
-  ok(lines: database.state().progress(section, offered))
+  ok(texts: database.state().progress(section, offered))
 }
 
 // Gives a template as it was written. Without a language, it's the original.
@@ -35,10 +35,9 @@ pub fn show(offered: [Language], section: Name, request: Request) -> Text {
   language = languages.find(offered, tag?.trim() else message.original)
   wording = message.wordings.get(language.tag)
     else fail refuse(:missing, "there's no translation into {language.tag}")
-  ok(
-    "{language.tag} {wording.revision} {message.status(language).name} {wording.editor}",
-    lines_of(wording.template.text),
-  )
+  ok("{language.tag} {wording.revision} {message.status(language).name} {wording.editor}", [
+    wording.template.text,
+  ])
 }
 
 // ## Drafts
@@ -81,8 +80,8 @@ pub fn Editor.draft_translation(
 
 pub fn Editor.preview(edit self) -> Text {
   edit draft = @draft else fail refuse(:mode, "there's no draft")
-  lines = draft.preview().flat_map(example => example.lines())
-  ok(draft.language.tag, lines)
+  reports = draft.preview().map(example => example.report())
+  ok(draft.language.tag, reports)
 }
 
 pub fn Editor.publish(edit self) -> Text {

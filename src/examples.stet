@@ -70,15 +70,12 @@ fn counts_reaching(case: Case, plural: Plural, rules: PluralRules) -> List<Count
 }
 
 // A line with the arguments, as a caller would write them, and then the text, indented.
-pub fn Example.lines(self) -> List<Text> {
+pub fn Example.report(self) -> Text {
   arguments = @values.map((name, value) => match value {
     :name(text) => " {name}={text}"
     :count(count) => " {name}={count}"
     :amount(amount) => " {name}={amount}"
   })
 
-  var lines: List<Text> = ["EXAMPLE{arguments.join("")}"]
-  for line in @text.split('\n') { lines.push("  {line}") }
-
-  lines
+  "EXAMPLE{arguments.join("")}\n  {@text.replace("\n", "\n  ")}"
 }

@@ -6,7 +6,8 @@ fn shown(text: Str, placeholders: [Placeholder], tag: Str) -> List<Text> {
   template = Template.parse(text)
   language = helpers.language(tag)
   completeness.check_complete(template, placeholders, language.plurals.forms())
-  generate(template, placeholders, language).flat_map(example => example.lines())
+  generate(template, placeholders, language)
+    .flat_map(example => example.report().split('\n').map(line => "{line}"))
 }
 
 fn texts(text: Str, placeholders: [Placeholder], tag: Str) -> List<Text> {

@@ -107,16 +107,16 @@ pub fn Request.template(self) -> Template {
   }
 }
 
-// The header counts the lines that follow, so no line of a message can pass for another reply.
-pub fn ok(details: Str = "", lines: [Text] = []) -> Text {
-  var reply = if details.is_empty() { "OK {lines.size}\n" } else { "OK {lines.size} {details}\n" }
-  for line in lines { reply.add("{line}\n") }
+// Each text begins a line, and may have several. The header counts them all, so no line of a
+// message can pass for another reply.
+pub fn ok(details: Str = "", texts: [Text] = []) -> Text {
+  var body = ""
+  for text in texts { body.add("{text}\n") }
 
-  reply
+  count = body.count("\n")
+  if details.is_empty() { "OK {count}\n{body}" } else { "OK {count} {details}\n{body}" }
 }
-
-// Unlike `Str.lines`, this keeps an empty last line.
-pub fn lines_of(text: Str) -> List<Text> { text.split('\n').map(line => "{line}") }
 
 expect ok() == "OK 0\n"
 expect ok("hi", ["OK 0", ""]) == "OK 2 hi\nOK 0\n\n"
+expect ok("hi", ["a\nb\n", "c"]) == "OK 4 hi\na\nb\n\nc\n"

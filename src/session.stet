@@ -39,11 +39,11 @@ fn Session.respond_to_reader(
   socket: net.Conn,
 ) -> Text {
   match command {
-    :languages => ok(lines: @desk.offered.map(language => language.summary()))
+    :languages => ok(texts: @desk.offered.map(language => language.summary()))
     :prefer => @prefer(request.arguments)
-    :sections => ok(lines: database.state().sections().map((name, count) => "{name} {count}"))
+    :sections => ok(texts: database.state().sections().map((name, count) => "{name} {count}"))
     :section => @select_section(request.arguments)
-    :list => ok(lines: database.state().listing(selected(@section)))
+    :list => ok(texts: database.state().listing(selected(@section)))
     :message => @give_message(request.arguments)
     :start_editing => {
       editor = editing.sign_in(socket, request.arguments, @desk.editors)
@@ -105,5 +105,5 @@ fn Session.give_message(self, line: Str) -> Text {
   given = values.bind(message.placeholders, arguments.parse(rest else ""))
   reply = message.reply(@ranking, given)
     else fail refuse(:unavailable, "{name} isn't ready in any language that you accept")
-  ok(reply.tag, protocol.lines_of(reply.text))
+  ok(reply.tag, [reply.text])
 }
