@@ -198,6 +198,15 @@ test "a template's lines never run as commands, and one that's cut off is droppe
   })
 }
 
+test "an editor may pause for a long time in the middle of a template" {
+  with_server(() => {
+    sign_in("asha")
+    expect send("asha", "SOURCE a en\nFirst") == ""
+    wait(30m)
+    expect send("asha", "Second\n.") == "OK 0"
+  })
+}
+
 test "a template may have 16 KB" {
   with_server(() => {
     sign_in("asha")
@@ -574,6 +583,21 @@ test "while the disk is full, readers are served and an editor keeps their draft
     set_disk_fault(:ok)
     expect send("asha", "PUBLISH") == "OK 0 2"
     expect send("reader", ask_for_bills) == revised_reply
+  })
+}
+
+test "a shutdown waits for a change that's being saved" {
+  with_hindi(() => {
+    prepare("asha", revised_source)
+    set_disk_fault(:slow(1s))
+    (reply, _) = tasks.all(
+      () => send("asha", "PUBLISH"),
+      () => {
+        wait(100ms)
+        send_sigterm()
+      },
+    )
+    expect reply == "OK 0 2"
   })
 }
 
