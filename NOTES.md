@@ -5,6 +5,8 @@
 - **What does a reader get when none of their languages is ready?** Another language that is, and the reply names it. A reader who'd rather have nothing says so.
 - **Who may edit what?** Anyone with an editor's token may edit every section in every language. Nobody else has to approve a change.
 - **When is a translation out of date?** When an editor marks it, and whenever its original changes, even by a comma.
+- **Which digits should each language show?** Its own script's, so Tamil shows ௧௨ for 12. Many readers are more used to 0 to 9, which the operator can choose in the file of languages.
+- **Do editors connect over a network that can't be trusted?** It's assumed that they don't, so nothing is encrypted.
 
 ## Rules that must always hold
 1. No translation goes live with a placeholder or a plural case missing.
@@ -14,3 +16,16 @@
 5. A name is shown as it was given, and is never treated as a template.
 6. Only an editor changes what readers see, and only to text whose examples that editor was shown.
 7. A change that was confirmed is never lost to a crash.
+
+## Other rules
+- A connection has one draft, which stays with the section it was sent in. It's lost at `DONE`, `EDIT` or a disconnection, and at the next `SOURCE` or `TRANSLATE`, even if that's refused.
+- `PUBLISH` is refused if what the draft replaces has been changed, marked or removed since the draft was sent.
+- Publishing an original again with the same language, placeholders and text keeps its revision and its translations.
+- An original can't be marked out of date, or replaced by `TRANSLATE`.
+- Revisions are counted across all messages, so one message's may skip numbers.
+- A section exists while it has a message, but an editor may select an empty one. A `SECTION` that's refused leaves none selected.
+- If the operator changes a language's plural forms, the templates that no longer fit are `incomplete`, and are skipped. Those in a language that's dropped are kept, but not shown.
+- `MESSAGE` needs exactly the message's placeholders. An amount can't have commas, a plus sign or leading zeros.
+- An inserted name can't have control characters or marks of direction. A template may have tabs and marks of direction, but not the two overrides.
+- The name of a section, a message or a placeholder is 1 to 64 of a-z, 0-9, `_`, `-` and `.`, and begins with a letter.
+- Commands are in upper case, and explanations of errors are in English.

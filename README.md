@@ -1,2 +1,127 @@
 # Twelve Language Message Desk
-A TCP server that gives a portal its messages in the reader's language.
+
+A TCP server for a portal's notices. A caller states a reader's languages and asks for a message with names, counts and amounts. It gets the best translation that's up to date, with that language's plurals, numerals and digit grouping. Translators send templates in a separate editing mode, and see generated examples before anything goes live.
+
+## Running it
+
+    stet build
+    mkdir -pm 700 data
+    EDITORS=asha:a-long-secret-of-ashas tmp/main --listen 127.0.0.1:7012
+
+`EDITORS` lists `name:token` pairs, with commas between them. Without it, nobody can edit. Tokens cross the network unencrypted, so listen on a private address. `--data DIR` says where the messages are kept, and `--languages FILE` replaces the [languages](#languages). SIGTERM stops the server. It exits with 2 for a bad setting, 3 if the data is in use, and 4 if that's damaged.
+
+Connect with any line-based client, such as `nc 127.0.0.1 7012`. Here `>` marks what you send:
+
+    > EDIT a-long-secret-of-ashas
+    OK 0 asha
+    > SECTION tax
+    OK 0 tax
+    > SOURCE bills en who:name n:count fee:amount
+    > Dear {who},
+    > {n, plural, one {{n} bill is} other {{n} bills are}} due: ₹{fee}
+    > .
+    OK 0
+    > PREVIEW
+    OK 12 en
+    EXAMPLE who=[who] n=1 fee=32345678.50
+      Dear [who],
+      1 bill is due: ₹3,23,45,678.50
+    …
+    > PUBLISH
+    OK 0 1
+    > TRANSLATE bills hi 1
+    > {who}, {n, plural, other {{n} बिल बाकी हैं}}
+    > .
+    ERR incomplete {fee} isn't always shown; the plural of n lacks the case one
+    > TRANSLATE bills hi 1
+    > {who}, {n, plural, one {{n} बिल बाकी है} other {{n} बिल बाकी हैं}}: ₹{fee}
+    > .
+    OK 0
+    > PREVIEW
+    OK 10 hi
+    EXAMPLE who=[who] n=0 fee=32345678.50
+      [who], ० बिल बाकी है: ₹३,२३,४५,६७८.५०
+    …
+    > PUBLISH
+    OK 0 1
+    > DONE
+    OK 0
+    > PREFER ta-IN, hi;q=0.8
+    OK 0 ta hi en bn mr te gu ur kn or ml pa
+    > MESSAGE bills who="Meera Iyer" n=3 fee=1234567.50
+    OK 1 hi
+    Meera Iyer, ३ बिल बाकी हैं: ₹१२,३४,५६७.५०
+
+## The protocol
+
+A request is a line of UTF-8 that ends with LF or CR LF. You may send several without waiting. The reply is `OK n details` followed by n more lines, or the one line `ERR code explanation`. [src/refusal.stet](src/refusal.stet) lists the codes. After `unknown`, `too_long` and `denied`, the server closes the connection.
+
+| Anyone may send | What it does | Details | Lines |
+|-|-|-|-|
+| `LANGUAGES` | | | Each one's tag, plural forms, a sample number and name |
+| `PREFER list` | Ranks the languages, written as in HTTP's Accept-Language. Those not named come last, unless it has `*;q=0` | The ranking | |
+| `SECTIONS` | | | Each one's name and number of messages |
+| `SECTION name` | Selects the section for later requests | The name | |
+| `LIST` | | | Each message's name and placeholders |
+| `MESSAGE name key=value …` | Fills in a message | Its language | The text |
+| `EDIT token` | Enters editing mode | The editor's name | |
+| `QUIT` | Closes the connection | | |
+
+Put a value that has a space or a quote in double quotes, with `\"` and `\\` inside. A count is a whole number from 0. An amount is a decimal such as `-1234.50`, and is never rounded.
+
+| An editor may also send | What it does | Details | Lines |
+|-|-|-|-|
+| `STATUS` | | | Each message's name, its original's language and revision, and whether each language is `live`, `missing`, `outdated` or `incomplete` |
+| `SHOW name [language]` | Gives the original, or a translation | Its language, revision, status and editor | The template |
+| `SOURCE name language key:kind …` | Drafts an original. A kind is `name`, `count` or `amount` | | |
+| `TRANSLATE name language revision` | Drafts a translation of that revision of the original | | |
+| `PREVIEW` | Generates examples of the draft | Its language | For each, `EXAMPLE` and the values, and then the text, indented |
+| `PUBLISH` | Makes the previewed draft live | The original's revision | |
+| `OUTDATE name language` | Hides a translation until it's published again | | |
+| `REMOVE name` | Removes a message in every language | | |
+| `DONE` | Leaves editing mode | | |
+
+A template follows `SOURCE` and `TRANSLATE`, and ends at a line with just a dot. Double the dot of any other line that begins with one.
+
+### Templates
+
+`{key}` inserts a value, and `{n, plural, =0 {…} one {…} other {…}}` chooses text by a count. A case for an exact count is optional, and wins over the others. Plurals can't be nested. Write `\{`, `\}` and `\\` for those characters.
+
+A template is **complete** if:
+- it shows every placeholder whichever cases are chosen, and uses no others. Only a case such as `=0` may put its own count into words, since Hindi's `one` is also used for 0.
+- each count has a plural, unless the language has just one form.
+- each plural has exactly the language's forms.
+
+### Languages
+
+English, Hindi, Bengali, Marathi, Telugu, Tamil, Gujarati, Urdu, Kannada, Odia, Malayalam and Punjabi are built in. To change them, copy [src/languages.json](src/languages.json) and pass it as `--languages`. Its order is the one that replies fall back in. Each entry has a tag, a name, the ten numerals, the sizes of the last group of digits and of the others, and a condition for each plural form but `other`. Conditions are written as in Unicode's CLDR, with the operand `n`, as in `n % 10 = 2..4 and n != 12,13`.
+
+### Limits
+
+A line or a template may have 16 KB, a template 200 opening braces, a message 32 placeholders, an inserted name 1,024 bytes and an amount 64 characters. There may be 1,000 messages in a section, and 10,000 in all. A reader may be silent for a minute, and an editor for an hour.
+
+## What's proved, and what isn't
+
+The numbers are those of the rules in [NOTES.md](NOTES.md).
+
+| Rule | Proved | Only tested |
+|-|-|-|
+| 1. Nothing missing | A message takes a parsed template only if it's complete, and takes every complete translation of its current original. Only a complete one is ever filled in, and then each count has a case, and each value is shown unless it's a count with a case of its own | Parsing templates and plural rules. That a count gets the *right* case |
+| 2. Nothing out of date | A reply never uses a translation that's marked, or was written for another revision. A new original leaves no other language live | That `OUTDATE` and `PUBLISH` apply those changes to the stored message, even in a race |
+| 3. One language | A reply's words, plurals and numerals all belong to the language that it names. That's the first live one in the reader's ranking, and there's a reply whenever any is live | Making the ranking from `PREFER`. Framing the reply |
+| 4. Numbers | Ignoring commas, a written number has just the sign, digits and point that it was given, and every digit is one of the language's numerals | Where the commas go. Splitting a request into its values |
+| 5. Names | The text is the template's chosen pieces, each filled in once, and a name is inserted unchanged | Unquoting a name, and refusing control characters in it |
+| 6. Editors | Publishing stores the draft's own template, only if the draft was previewed, and touches no other message. The compiler checks that only editing mode's module publishes, marks or removes | Signing in. That the examples reach every case |
+| 7. Crashes | | With simulated crashes, power failures and full disks, and by killing the built program |
+
+The proofs rely on two checks that are made on every call: that each placeholder has a value when a template is filled in, and that a new original's revision is greater than the last. They take the libraries' storage and Unicode's table of digits on trust.
+
+## The code
+
+| In src/ | |
+|-|-|
+| main, talk, protocol, arguments, refusal | Starting up, and reading requests |
+| session, editing, draft | The commands, and what a connection remembers |
+| state, message | The stored messages, and which translations are live |
+| template, completeness, values, rendering, examples | Parsing, checking and filling in templates |
+| languages, preferences, plurals, numbers, names | The languages' rules, and choosing among languages |
