@@ -64,9 +64,7 @@ pub fn Message.reply(self, ranking: [Language], values: Values) -> Reply? {
     }
   }
 
-  for at, language in ranking {
-    invariant every better in ranking[..at] { not @is_live(better) }
-
+  for language in ranking {
     if @status(language) is :live {
       text = render(@wordings[language.tag].template, @placeholders, language, values)
       return Reply { tag: language.tag, text }

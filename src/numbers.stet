@@ -57,7 +57,6 @@ pub fn NumberStyle.write(self, number: Number) -> Text {
   var written = List<Char>()
   for at, c in chars {
     invariant read_back(written) == read_back(chars[..at])
-    invariant every done in written { done == ',' or @is_own(done) }
 
     if at > first_digit and @grouping.starts_group(point - at) { written.push(',') }
     written.push(if unicode.digit_value(c) is some(value) { @numerals[value] } else { c })

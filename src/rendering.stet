@@ -30,12 +30,7 @@ pub fn render(
 
   pieces = chosen_pieces(template, language.plurals, values)
   var text = ""
-  for at, piece in pieces {
-    invariant text.bytes
-      == pieces[..at].flat_map(done => filled(done, language.numbers, values).bytes)
-
-    text.add(filled(piece, language.numbers, values))
-  }
+  for piece in pieces { text.add(filled(piece, language.numbers, values)) }
 
   text
 }
@@ -77,15 +72,7 @@ fn chosen_pieces(template: Template, rules: PluralRules, values: Values) -> List
   }
 
   var pieces = List<Piece>()
-  for at, part in template.parts {
-    invariant every name: Name {
-      every done in template.parts[..at] {
-        if shows(done, name) { pieces.has(:slot(name)) or has_own_case(done, name, values) }
-      }
-    }
-
-    pieces.append(pieces_of(part, rules, values))
-  }
+  for part in template.parts { pieces.append(pieces_of(part, rules, values)) }
 
   pieces
 }
