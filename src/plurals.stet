@@ -56,10 +56,35 @@ pub fn PluralRules.forms(self) -> List<Form> { @rules.map(rule => rule.form) + [
 pub fn PluralRules.form_of(self, count: Count) -> Form {
   claim @forms().has(result)
 
+  // It's the form of the first rule that the count meets, or `other` if it meets none.
+  claim match @rules.find_where(rule => meets(count, rule.condition)) {
+    some(at) => result == @rules[at].form
+    none => result is :other
+  }
+
   @rules.first_where(rule => rule.condition.holds(count))?.form else :other
 }
 
+spec fn meets(count: Count, condition: Condition) -> Bool {
+  any relations in condition.alternatives {
+    every relation in relations {
+      if relation.is_negated { not is_listed(count, relation) } else { is_listed(count, relation) }
+    }
+  }
+}
+
+spec fn is_listed(count: Count, relation: Relation) -> Bool {
+  any span in relation.spans {
+    match relation.divisor {
+      some(divisor) => span.low <= count % divisor <= span.high
+      none => span.low <= count <= span.high
+    }
+  }
+}
+
 fn Condition.holds(self, count: Count) -> Bool {
+  claim result == meets(count, self)
+
   @alternatives.any(relations => relations.all(relation => relation.holds(count)))
 }
 

@@ -4,8 +4,34 @@ import ./languages { Language }
 import ./names { Name }
 import ./numbers { NumberStyle }
 import ./plurals { Count, PluralRules }
-import ./template { Case, Part, Piece, Plural, Template }
+import ./template { Case, Part, Piece, Plural, Selector, Template }
 import ./values { Value, Values }
+
+// ## The rule
+
+// The case that a count calls for: its own if the plural has one, and otherwise its form's.
+pub spec fn selector_for(plural: Plural, rules: PluralRules, count: Count) -> Selector {
+  if any case in plural.cases { case.selector == :exactly(count) } {
+    :exactly(count)
+  } else {
+    :form(rules.form_of(count))
+  }
+}
+
+// What a reader should be shown of one part of a template.
+spec fn due_pieces(part: Part, rules: PluralRules, values: Values) -> [Piece] {
+  match part {
+    :piece(piece) => [piece]
+    :plural(plural) => {
+      some(:count(count)) = values.get(plural.count) else return []
+      selector = selector_for(plural, rules, count)
+      at = plural.cases.find_where(case => case.selector == selector) else return []
+      plural.cases[at].pieces
+    }
+  }
+}
+
+// ## Filling in
 
 // There has to be a value of the right kind for each placeholder.
 pub fn render(
@@ -16,9 +42,10 @@ pub fn render(
 ) -> Text {
   proved require is_complete(template, placeholders, language.plurals.forms())
 
-  spec chosen = chosen_pieces(template, language.plurals, values)
+  spec chosen = template.parts.flat_map(part => due_pieces(part, language.plurals, values))
 
-  // **Names.** The result is the chosen pieces one after another, each filled in just once.
+  // **Names.** The result is the template's pieces in order, with the right case of each plural,
+  // and each is filled in just once.
   claim result.bytes == chosen.flat_map(piece => filled(piece, language.numbers, values).bytes)
 
   // Whatever the counts are, the reader is told every value. The one exception is a count that has
@@ -65,6 +92,7 @@ fn digits_of(count: Count) -> Text {
 
 // Replaces each plural with the pieces of one of its cases.
 fn chosen_pieces(template: Template, rules: PluralRules, values: Values) -> List<Piece> {
+  claim result == template.parts.flat_map(part => due_pieces(part, rules, values))
   claim every name: Name {
     if (any part in template.parts { shows(part, name) }) {
       result.has(:slot(name)) or any part in template.parts { has_own_case(part, name, values) }
@@ -78,6 +106,7 @@ fn chosen_pieces(template: Template, rules: PluralRules, values: Values) -> List
 }
 
 fn pieces_of(part: Part, rules: PluralRules, values: Values) -> List<Piece> {
+  claim result == due_pieces(part, rules, values)
   claim every name: Name {
     if shows(part, name) { result.has(:slot(name)) or has_own_case(part, name, values) }
   }
@@ -94,6 +123,8 @@ fn pieces_of(part: Part, rules: PluralRules, values: Values) -> List<Piece> {
 
 // A case for the exact count wins over the one for its form.
 pub fn case_for(plural: Plural, rules: PluralRules, count: Count) -> read Case? {
+  claim if result is some(case) { case.selector == selector_for(plural, rules, count) }
+
   form = rules.form_of(count)
   plural.cases.first_where(case => case.selector == :exactly(count))
     else plural.cases.first_where(case => case.selector == :form(form))
