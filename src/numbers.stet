@@ -38,7 +38,41 @@ pub data Grouping is Json { last: GroupSize, others: GroupSize }
 
 // Whether a comma comes before a digit that is this many places from the end of the whole part.
 fn Grouping.starts_group(self, places: Int) -> Bool {
+  claim result == @fills_groups(places)
+
   places >= @last and (places - @last) % @others == 0
+}
+
+// Whether cutting groups off the end of a number can leave a cut with this many digits after it.
+spec fn Grouping.fills_groups(self, places: Int) -> Bool {
+  claim result == (places >= @last and (places - @last) % @others == 0)
+  decreases max(places, 0)
+
+  if places <= @last { places == @last } else { @fills_groups(places - @others) }
+}
+
+// A number's characters, with a comma before each group of its whole part but the first.
+spec fn Grouping.grouped(self, chars: [Char]) -> [Char] {
+  point = chars.find_where(c => c == '.') else chars.size
+  first_digit = if chars.first() == '-' { 1 } else { 0 }
+  range_list(0, chars.size).flat_map(at => {
+    if at > first_digit and @fills_groups(point - at) { [',', chars[at]] } else { [chars[at]] }
+  })
+}
+
+fn Grouping.add_commas(self, chars: [Char]) -> List<Char> {
+  claim result == @grouped(chars)
+  claim result.filter(c => c != ',') == chars.filter(c => c != ',')
+
+  point = chars.find('.') else chars.size
+  first_digit = if chars.first() == '-' { 1 } else { 0 }
+  var written = List<Char>()
+  for at, c in chars {
+    if at > first_digit and @starts_group(point - at) { written.push(',') }
+    written.push(c)
+  }
+
+  written
 }
 
 pub data NumberStyle { numerals: Numerals, grouping: Grouping }
@@ -51,31 +85,35 @@ pub fn NumberStyle.write(self, number: Number) -> Text {
   // Every digit is in this style's own script.
   claim every c in result.chars.remaining() { c == ',' or @is_own(c) }
 
-  point = number.find_or_end('.')
-  first_digit = if number.starts_with("-") { 1 } else { 0 }
-  chars = number.char_list()
-  var written = List<Char>()
-  for at, c in chars {
-    invariant read_back(written) == read_back(chars[..at])
+  // The commas are just those between this style's groups.
+  claim result.chars.remaining().map(c => reading_of(c))
+    == @grouping.grouped(number.chars.remaining()).map(c => reading_of(c))
 
-    if at > first_digit and @grouping.starts_group(point - at) { written.push(',') }
-    written.push(if unicode.digit_value(c) is some(value) { @numerals[value] } else { c })
-  }
-
-  text_of(written)
+  @spell(@grouping.add_commas(number.char_list()))
 }
 
-spec fn NumberStyle.is_own(self, c: Char) -> Bool {
+pub spec fn NumberStyle.is_own(self, c: Char) -> Bool {
   unicode.digit_value(c) is none or @numerals.has(c)
 }
 
-fn text_of(chars: [Char]) -> Text {
-  claim result.chars.remaining() == chars
+fn NumberStyle.spell(self, chars: [Char]) -> Text {
+  claim result.chars.remaining() == chars.map(c => @numeral_for(c))
+  claim read_back(result.chars.remaining()) == read_back(chars) by {
+    read_alike(result.chars.remaining(), chars)
+  }
 
   var text = ""
-  for c in chars { text.push_char(c) }
+  for c in chars { text.push_char(@numeral_for(c)) }
 
   text
+}
+
+// Leaves anything but a digit as it is.
+fn NumberStyle.numeral_for(self, c: Char) -> Char {
+  claim reading_of(result) == reading_of(c) and (result == ',') == (c == ',')
+  claim result == ',' or @is_own(result)
+
+  if unicode.digit_value(c) is some(value) { @numerals[value] } else { c }
 }
 
 // What a character means to a reader, whatever its script.
@@ -87,4 +125,19 @@ pub spec fn read_back(chars: [Char]) -> [Reading] {
 
 spec fn reading_of(c: Char) -> Reading {
   if unicode.digit_value(c) is some(value) { :digit(value) } else { :sign(c) }
+}
+
+proof fn read_alike(a: [Char], b: [Char]) {
+  require a.size == b.size
+  require every at, c in a {
+    reading_of(c) == reading_of(b[at]) and (c == ',') == (b[at] == ',')
+  }
+
+  claim read_back(a) == read_back(b)
+
+  if not a.is_empty() {
+    last = a.size - 1
+    read_alike(a[..last], b[..last])
+    prove a == a[..last] + [a[last]] and b == b[..last] + [b[last]]
+  }
 }

@@ -70,8 +70,14 @@ fn filled(piece: Piece, style: NumberStyle, values: Values) -> Text {
   }
 
   claim if piece is :slot(slot) and values.get(slot) is some(:count(count)) {
-    numbers.read_back(result.chars.remaining())
-      == numbers.read_back(digits_of(count).chars.remaining())
+    result == style.write(digits_of(count))
+      and numbers.read_back(result.chars.remaining())
+        == numbers.read_back(digits_of(count).chars.remaining())
+  }
+
+  // No number is shown in another language's numerals.
+  claim if piece is :slot(slot) and values.get(slot) is some(:count(_) | :amount(_)) {
+    every c in result.chars.remaining() { c == ',' or style.is_own(c) }
   }
 
   match piece {
