@@ -26,8 +26,51 @@ pub spec fn is_of_kind(value: Value, kind: Kind) -> Bool {
   }
 }
 
+// A name or an amount is kept as it was given, and a count has the value of its digits.
+pub spec fn is_given_as(value: Value, text: Str) -> Bool {
+  match value {
+    :name(name) => name == text
+    :count(count) => text.parse_digits(10) == some(Int(count))
+    :amount(amount) => amount == text
+  }
+}
+
+pub spec fn suits(text: Str, kind: Kind) -> Bool {
+  match kind {
+    :name => GivenName.of(text) is not none
+    :count => text.parse_digits(10) is not none
+    :amount => Number.of(text) is not none
+  }
+}
+
 // Reads the caller's arguments, which have to be just the ones that the message has.
 pub fn bind(placeholders: [Placeholder], arguments: Map<Name, Text>) -> Values {
+  claim succeeds
+    == ((every name, _ in arguments {
+      any placeholder in placeholders { placeholder.name == name }
+    })
+      and (every placeholder in placeholders {
+        arguments.get(placeholder.name) is some(text) and suits(text, placeholder.kind)
+      }))
+
+  // Each placeholder gets the value that was given under its own name.
+  claim if succeeds {
+    every placeholder in placeholders {
+      result.get(placeholder.name) is some(value)
+        and arguments.get(placeholder.name) is some(text)
+        and is_given_as(value, text)
+    }
+  }
+
+  // A name that looks like a number is still a name.
+  claim if succeeds {
+    every name, value in result {
+      any placeholder in placeholders {
+        placeholder.name == name and is_of_kind(value, placeholder.kind)
+      }
+    }
+  }
+
   for name, _ in arguments {
     if not placeholders.any(placeholder => placeholder.name == name) {
       fail refuse(:bad, "the message has no placeholder {name}")
@@ -46,11 +89,8 @@ pub fn bind(placeholders: [Placeholder], arguments: Map<Name, Text>) -> Values {
 }
 
 fn parse_value(kind: Kind, text: Str) -> Value? {
-  // A name or an amount is kept as it was given, and a count has the value of its digits.
-  claim if result is some(:name(name)) { name == text }
-  claim if result is some(:amount(amount)) { amount == text }
-  claim if result is some(:count(count)) { text.parse_digits(10) == some(Int(count)) }
-  claim if result is some(value) { is_of_kind(value, kind) }
+  claim (result is not none) == suits(text, kind)
+  claim if result is some(value) { is_given_as(value, text) and is_of_kind(value, kind) }
 
   match kind {
     :name => :name(try GivenName.of(text))

@@ -22,6 +22,11 @@ test "an argument is read as its placeholder's kind" {
     == [:name("1"), :count(1), :amount("-0.50")]
 }
 
+test "an argument goes to the placeholder with its name, whatever their order" {
+  arguments: Map<Name, Text> = Map.of_pairs([("fee", "1"), ("who", "2"), ("n", "003")])
+  expect bind(placeholders, arguments).values() == [:name("2"), :count(3), :amount("1")]
+}
+
 test "the arguments have to be just the message's" {
   expect fault_in(Map()) == "the message needs who:name"
   expect fault_in(arguments_with("fees", "1")) == "the message has no placeholder fees"
