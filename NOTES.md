@@ -19,7 +19,8 @@
 
 ## Other rules
 - A connection has one draft, which stays with the section it was sent in. It's lost at `DONE`, `EDIT` or a disconnection, and at the next `SOURCE` or `TRANSLATE`, even if that's refused.
-- `PUBLISH` is refused if what the draft replaces has been changed, marked or removed since the draft was sent.
+- `PUBLISH` is refused if what the draft replaces has been changed, marked or removed since the draft was sent. That includes a second mark, and a change that has been undone. A translation isn't changed when its editor publishes it again as it stands.
+- A draft of a new message replaces nothing, so it's refused as `changed` only while another message has its name.
 - Publishing an original again with the same language, placeholders and text keeps its revision and its translations.
 - An original can't be marked out of date, or replaced by `TRANSLATE`.
 - Revisions are counted across all messages, so one message's may skip numbers.

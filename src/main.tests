@@ -388,6 +388,16 @@ test "a draft doesn't undo what another editor has published meanwhile" {
   })
 }
 
+test "a draft is refused even if the change since has been undone" {
+  with_hindi(() => {
+    prepare("asha", "TRANSLATE bills hi 1\nनमस्ते {bills_in_hindi}\n.")
+    expect publish("ravi", "TRANSLATE bills hi 1\nप्रिय {bills_in_hindi}\n.") == "OK 0 1"
+    expect publish("ravi", hindi_translation) == "OK 0 1"
+    expect send("asha", "PUBLISH")
+      == "ERR changed the translation has changed since you sent this draft"
+  })
+}
+
 // ## Finding work
 
 const other_languages = ["bn", "mr", "te", "ta", "gu", "ur", "kn", "or", "ml", "pa"]
@@ -424,6 +434,17 @@ test "a translation that's marked out of date is skipped until it's published ag
 
     expect publish("ravi", hindi_translation) == "OK 0 1"
     expect send("reader", ask_for_bills) == bills_reply_in_hindi
+  })
+}
+
+test "a second mark stops a draft that was sent after the first" {
+  with_hindi(() => {
+    expect send("asha", "OUTDATE bills hi") == "OK 0"
+    prepare("ravi", hindi_translation)
+    expect send("asha", "OUTDATE bills hi") == "OK 0"
+    expect send("ravi", "PUBLISH")
+      == "ERR changed the translation has changed since you sent this draft"
+    expect send("reader", ask_for_bills) == bills_reply_in_english
   })
 }
 
@@ -617,110 +638,206 @@ test "if the operator gives a language a new plural form, a translation without 
 // ## Against a model
 
 type Staff = asha | ravi
-type Spoken = en | hi | ta
-type Phrase = due | paid
+
+// How each language shows the values n=0 and fee=1000.
+table Spoken | zero: Str | form_of_zero: Str | thousand: Str {
+  en         | "0"       | "other"           | "1,000"
+  hi         | "०"       | "one"             | "१,०००"
+  ta         | "௦"       | "other"           | "௧,௦௦௦"
+}
+
+// What a template says. Only `fined` has the placeholder fee, and `unfinished` lacks a case.
+type Phrase = due | paid | fined | unfinished
+
+data Note { language: Spoken, phrase: Phrase }
+
+fn Note.has_fee(self) -> Bool { @phrase is :fined }
+
+fn Note.template(self) -> Text {
+  one = if @phrase is :unfinished { "" } else { `one {{n} one} ` }
+  fee = if @has_fee() { ` ₹{fee}` } else { "" }
+  "{@phrase.name} {@language.name} " + `{who} {n, plural, ` + one + `other {{n} other}}` + fee
+}
+
+fn Note.reply(self) -> Text {
+  tag = @language.name
+  fee = if @has_fee() { " ₹{@language.thousand}" } else { "" }
+  "OK 1 {tag}\n{@phrase.name} {tag} \{n} {@language.zero} {@language.form_of_zero}{fee}"
+}
+
+type Role = original | translation
 
 type Step =
-  | draft_original(Staff, Spoken, Phrase)
-  | draft_translation(Staff, Spoken, Phrase)
+  | draft(Staff, Role, Note)
   | publish_draft(Staff)
-  | translate_at_once(Staff, Spoken, Phrase)
+  | publish_at_once(Staff, Role, Note)
   | outdate(Spoken)
   | remove
 
-// `era` is the model's when the draft was sent.
-data Pending { is_original: Bool, language: Spoken, phrase: Phrase, era: Int }
+data Published { note: Note, staff: Staff, is_live: Bool = true }
 
-// What the editors have been told about one message. It doesn't say which changes are accepted,
-// only what has to follow from those that were.
+// `is_first` says that there was no message when the draft was sent.
+data Pending { role: Role, note: Note, is_first: Bool, is_overtaken: Bool = false }
+
+// One message, as NOTES.md describes it. The server compares a draft with what's stored, but here
+// each change notes the drafts that it overtakes.
 type Model {
-  original: (Spoken, Phrase)? = none,
-  era: Int = 0,  // How many times the original has changed or gone.
-  current: Map<Spoken, Phrase> = Map<Spoken, Phrase>(),
+  original: Note? = none,
+  revision: Int = 0,
+  published: Map<Spoken, Published> = Map<Spoken, Published>(),
   drafts: Map<Staff, Pending> = Map<Staff, Pending>(),
+}
+
+// Sends a request, and returns the reply without a refusal's explanation.
+fn outcome(connection: Str, request: Str) -> Text {
+  reply = send(connection, request)
+  if reply.starts_with("ERR ") { reply.words().list()[..2].join(" ") } else { reply }
 }
 
 fn Model.run(edit self, step: Step) {
   match step {
-    :draft_original(staff, language, phrase) => {
-      prepare(staff.name, "SOURCE note {language.name}\n{phrase.name} {language.name}\n.")
-      @drafts[staff] = Pending { is_original: true, language, phrase, era: @era }
+    :draft(staff, role, note) => {
+      expect outcome(staff.name, @request_for(role, note)) == @draft(staff, role, note)
+      expect send(staff.name, "PREVIEW").starts_with("OK ") == @drafts.has(staff)
     }
-    :draft_translation(staff, language, phrase) => @draft_translation(staff, language, phrase)
-    :publish_draft(staff) => _ = @publish(staff)
-    :translate_at_once(staff, language, phrase) => {
-      @draft_translation(staff, language, phrase)
-      expect @publish(staff) == @can_translate_into(language)
+    :publish_draft(staff) => expect outcome(staff.name, "PUBLISH") == @publish(staff)
+    :publish_at_once(staff, role, note) => {
+      @run(:draft(staff, role, note))
+      @run(:publish_draft(staff))
     }
-    :outdate(language) => {
-      was_marked = send("asha", "OUTDATE note {language.name}") == "OK 0"
-      if @current.has(language) { expect was_marked == @can_translate_into(language) }
-      if was_marked { _ = @current.swap_remove(language) }
-    }
-    :remove => {
-      expect (send("asha", "REMOVE note") == "OK 0") == (@original is not none)
-      @begin_era(none)
-    }
+    :outdate(language) =>
+      expect outcome("asha", "OUTDATE note {language.name}") == @outdate(language)
+    :remove => expect outcome("asha", "REMOVE note") == @remove()
   }
 }
 
-fn Model.can_translate_into(self, language: Spoken) -> Bool {
-  @original is some((first, _)) and first != language
+fn Model.request_for(self, role: Role, note: Note) -> Text {
+  fee = if note.has_fee() { " fee:amount" } else { "" }
+  match role {
+    :original => "SOURCE note {note.language.name} who:name n:count{fee}\n{note.template()}\n."
+    :translation => "TRANSLATE note {note.language.name} {@revision}\n{note.template()}\n."
+  }
 }
 
-fn Model.draft_translation(edit self, staff: Staff, language: Spoken, phrase: Phrase) {
-  header = send(staff.name, "SHOW note")
-  revision = if header.starts_with("OK") { header.words().get(3) else "" } else { "0" }
-  request = "TRANSLATE note {language.name} {revision}\n{phrase.name} {language.name}\n.\nPREVIEW"
+fn Model.draft(edit self, staff: Staff, role: Role, note: Note) -> Text {
   _ = @drafts.swap_remove(staff)
-  if send(staff.name, request).starts_with("OK 0\nOK ") {
-    @drafts[staff] = Pending { is_original: false, language, phrase, era: @era }
-  }
-}
-
-// Returns whether the server accepted the draft.
-fn Model.publish(edit self, staff: Staff) -> Bool {
-  if not send(staff.name, "PUBLISH").starts_with("OK") { return false }
-
-  draft = @drafts.swap_remove(staff) else panic("something was published without a draft")
-  wording = (draft.language, draft.phrase)
-  if not draft.is_original {
-    expect draft.era == @era
-  } else if @original != wording {
-    @begin_era(wording)
+  if role is :translation {
+    original = @original else return "ERR missing"
+    if note.language == original.language { return "ERR bad" }
+    if note.has_fee() != original.has_fee() { return "ERR incomplete" }
   }
 
-  @current[draft.language] = draft.phrase
-  true
+  if note.phrase is :unfinished { return "ERR incomplete" }
+  @drafts[staff] = Pending { role, note, is_first: @original is none }
+  "OK 0"
 }
 
-fn Model.begin_era(edit self, original: (Spoken, Phrase)?) {
-  @original = original
-  @era += 1
-  @current = Map<Spoken, Phrase>()
+fn Model.publish(edit self, staff: Staff) -> Text {
+  Pending { role, note, is_overtaken, .. } = @drafts.get(staff) else return "ERR mode"
+  if role is :translation and @original is none { return "ERR missing" }
+  if is_overtaken { return "ERR changed" }
+
+  _ = @drafts.swap_remove(staff)
+  published = Published { note, staff }
+  if role is :original and @original != note {
+    for _, edit draft in @drafts { draft.is_overtaken = true }
+    for _, edit earlier in @published { earlier.is_live = false }
+    @original = note
+    @revision += 1
+    @published[note.language] = published
+  } else if role is :translation and @published.get(note.language) != published {
+    @overtake_translations(note.language)
+    @published[note.language] = published
+  }
+
+  "OK 0 {@revision}"
+}
+
+fn Model.outdate(edit self, language: Spoken) -> Text {
+  if @original?.language == language { return "ERR bad" }
+  edit published = @published.get(language) else return "ERR missing"
+  published.is_live = false
+  @overtake_translations(language)
+  "OK 0"
+}
+
+fn Model.remove(edit self) -> Text {
+  if @original is none { return "ERR missing" }
+  @original = none
+  @published.clear()
+  for _, edit draft in @drafts { draft.is_overtaken = not draft.is_first }
+  "OK 0"
+}
+
+fn Model.overtake_translations(edit self, language: Spoken) {
+  for _, edit draft in @drafts {
+    if draft.role is :translation and draft.note.language == language { draft.is_overtaken = true }
+  }
 }
 
 fn Model.reply_for(self, preferred: [Spoken]) -> Text {
   for language in preferred {
-    if @current.get(language) is some(phrase) {
-      return "OK 1 {language.name}\n{phrase.name} {language.name}"
+    if @published.get(language) is some(published) and published.is_live {
+      return published.note.reply()
     }
   }
 
   "ERR missing there's no message note in tax"
 }
 
-test "whatever editors do, readers get their best language that's up to date" (steps: List<Step>) {
-  with_bills(() => {
-    var model = Model {}
-    for step in [Step.draft_original(:asha, :en, :due), :publish_draft(:asha)] { model.run(step) }
+fn Model.check_readers(self) {
+  fee = if @original?.has_fee() == true { " fee=1000" } else { "" }
+  for preferred in [[Spoken.ta, :hi, :en], [:hi, :en, :ta], [:en, :ta, :hi]] {
+    _ = send("reader", "PREFER {preferred.map(language => language.name).join(",")}")
+    expect send("reader", "MESSAGE note n=0 who=\{n}{fee}") == @reply_for(preferred)
+  }
+}
 
+const due_in_english = Note { language: :en, phrase: :due }
+const due_in_hindi = Note { language: :hi, phrase: :due }
+const paid_in_english = Note { language: :en, phrase: :paid }
+const paid_in_hindi = Note { language: :hi, phrase: :paid }
+
+// Publishes an original in English, and then takes the steps on both the server and the model.
+fn compare_with_model(steps: [Step]) {
+  with_server(() => {
+    for staff in Staff.all { sign_in(staff.name) }
+
+    var model = Model {}
+    model.run(:publish_at_once(:asha, :original, due_in_english))
+    expect send("reader", "SECTION tax") == "OK 0 tax"
     for step in steps {
       model.run(step)
-      for preferred in [[Spoken.ta, :hi, :en], [:hi, :en, :ta], [:en, :ta, :hi]] {
-        _ = send("reader", "PREFER {preferred.map(language => language.name).join(",")}")
-        expect send("reader", "MESSAGE note") == model.reply_for(preferred)
-      }
+      model.check_readers()
     }
   })
+}
+
+test "whatever editors do, they and their readers get the model's replies" (steps: List<Step>) {
+  compare_with_model(steps + [Step.publish_draft(:asha), :publish_draft(:ravi)])
+}
+
+const changes_by_asha: List<Step> = [
+  :publish_at_once(:asha, :translation, due_in_hindi),
+  :publish_at_once(:asha, :translation, paid_in_hindi),
+  :publish_at_once(:asha, :translation, Note { language: :ta, phrase: :due }),
+  :publish_at_once(:asha, :original, due_in_english),
+  :publish_at_once(:asha, :original, due_in_hindi),
+  :outdate(:hi),
+  :remove,
+]
+
+// Drawn runs seldom leave a draft waiting while the same thing changes twice.
+test "a draft gets the model's reply after any one change before it and any two since" {
+  draft = each(
+    Step.draft(:ravi, :translation, paid_in_hindi),
+    Step.draft(:ravi, :original, paid_in_english),
+  )
+  compare_with_model([
+    each(changes_by_asha),
+    draft,
+    each(changes_by_asha),
+    each(changes_by_asha),
+    :publish_draft(:ravi),
+  ])
 }

@@ -12,7 +12,15 @@ import ./values { Values }
 pub type Revision = Int where it >= 0
 
 // The message in one language. `revision` is the original's that it was written for.
-pub data Wording { template: Template, revision: Revision, editor: Text, is_marked: Bool = false }
+pub data Wording {
+  template: Template,
+  revision: Revision,
+  editor: Text,
+  is_marked: Bool = false,
+  // Counts a translation's changes and marks, so that a draft notices those that leave no other
+  // trace, such as a second mark.
+  changes: Int = 0,
+}
 
 pub type Message {
   pub readonly revision: Revision,
@@ -156,7 +164,10 @@ pub fn Message.translate(
   }
 
   @check_translation(revision, language, template)
-  @wordings[language.tag] = Wording { template, revision, editor }
+  current: read Wording? = @wordings.get(language.tag)
+  var wording = Wording { template, revision, editor, changes: current?.changes else 0 }
+  if current != wording { wording.changes += 1 }
+  @wordings[language.tag] = wording
 }
 
 pub fn Message.check_translation(self, revision: Revision, language: Language, template: Template) {
@@ -177,6 +188,7 @@ pub fn Message.mark_outdated(edit self, tag: Tag) {
   @check_not_original(tag)
   edit wording = @wordings.get(tag) else fail refuse(:missing, "there's no translation into {tag}")
   wording.is_marked = true
+  wording.changes += 1
 }
 
 fn Message.check_not_original(self, tag: Tag) {
