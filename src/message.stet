@@ -29,6 +29,10 @@ pub type Message {
   pub readonly wordings: Map<Tag, Wording>,
 }
   claim every _, wording in @wordings { wording.revision <= @revision }
+  // The original is never out of date.
+  claim @wordings.get(@original) is some(wording)
+    and not wording.is_marked
+    and wording.revision == @revision
 
 pub Message is store.Row
 

@@ -64,6 +64,43 @@ pub fn State.progress(self, section: Name, offered: [Language]) -> List<Text> {
 
 // ## Changing
 
+// Whether what the draft replaces is still as it was when the draft was sent.
+spec fn State.is_fresh(self, draft: Draft) -> Bool {
+  match draft.purpose {
+    :original(replaces) => @messages.row(draft.key)?.revision == replaces
+    :translation(revision, replaces) => @messages.row(draft.key) is some(message)
+      and message.revision == revision
+      and message.wordings.get(draft.language.tag) == replaces
+  }
+}
+
+// Whether there's room for a new message, or a translation suits the original that's stored.
+spec fn State.has_place_for(self, draft: Draft) -> Bool {
+  match @messages.row(draft.key) {
+    none =>
+      @messages.size() < max_messages and @messages.count_under(draft.key.0) < max_section_size
+    some(message) => draft.purpose is :original(_)
+      or (message.original != draft.language.tag and message.placeholders == draft.placeholders)
+  }
+}
+
+// Whether the draft is an original that differs from the one that's stored, if there is one.
+spec fn State.is_new_original(self, draft: Draft) -> Bool {
+  draft.purpose is :original(_)
+    and not (@messages.row(draft.key) is some(message)
+      and message.original == draft.language.tag
+      and message.placeholders == draft.placeholders
+      and message.wordings.get(message.original)?.template == draft.template)
+}
+
+spec fn State.is_live(self, key: MessageKey, language: Language) -> Bool {
+  @messages.row(key) is some(message) and message.is_live(language)
+}
+
+spec fn State.wording(self, key: MessageKey, tag: Tag) -> Wording? {
+  if @messages.row(key) is some(message) { message.wordings.get(tag) } else { none }
+}
+
 // Makes a draft live, and returns the message's revision.
 pub fn State.publish(edit self, draft: Draft, editor: Str) -> Revision {
   // **Publishing.** What's stored is the template whose examples were generated.
@@ -71,6 +108,28 @@ pub fn State.publish(edit self, draft: Draft, editor: Str) -> Revision {
     draft.was_previewed
       and @messages.get(draft.key) is some(stored)
       and stored.wordings.get(draft.language.tag)?.template == draft.template
+  }
+
+  claim if succeeds {
+    @is_live(draft.key, draft.language) and @messages.row(draft.key)?.revision == result
+  }
+
+  // A draft never overwrites a change that its editor hasn't seen, and a valid one is accepted.
+  claim if succeeds { (old self).is_fresh(draft) }
+  claim if draft.was_previewed and (old self).is_fresh(draft) and (old self).has_place_for(draft) {
+    succeeds
+  }
+
+  // The other languages keep their words. A new original hides them all, and any other draft
+  // neither hides one nor brings one back.
+  claim if succeeds {
+    every other: Language {
+      if other.tag != draft.language.tag {
+        @wording(draft.key, other.tag) == (old self).wording(draft.key, other.tag)
+          and @is_live(draft.key, other)
+            == ((old self).is_live(draft.key, other) and not (old self).is_new_original(draft))
+      }
+    }
   }
 
   claim every key: MessageKey {
@@ -123,6 +182,22 @@ fn State.with_translation(
 }
 
 pub fn State.mark_outdated(edit self, key: MessageKey, tag: Tag) {
+  claim succeeds
+    == ((old @messages).row(key) is some(before)
+      and before.original != tag
+      and before.wordings.has(tag))
+
+  // Just that translation is hidden, and no words are changed.
+  claim every language: Language {
+    @is_live(key, language)
+        == ((old self).is_live(key, language) and (fails or language.tag != tag))
+      and @wording(key, language.tag)?.template == (old self).wording(key, language.tag)?.template
+  }
+
+  claim every other: MessageKey {
+    if fails or other != key { @messages.row(other) == (old @messages).row(other) }
+  }
+
   var message = @message(key)
   message.mark_outdated(tag)
   @messages.put(key, message)
@@ -130,6 +205,12 @@ pub fn State.mark_outdated(edit self, key: MessageKey, tag: Tag) {
 
 // Removes a message with all its translations.
 pub fn State.remove(edit self, key: MessageKey) {
+  claim succeeds == ((old @messages).row(key) is not none)
+  claim @messages.row(key) is none
+  claim every other: MessageKey {
+    if other != key { @messages.row(other) == (old @messages).row(other) }
+  }
+
   _ = @message(key)
   @messages.remove(key)
 }
