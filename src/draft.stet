@@ -4,6 +4,7 @@ import ./completeness { check_complete, is_complete, Placeholder }
 import ./examples { Example }
 import ./languages { Language }
 import ./message { Message, Revision, Wording }
+import ./rendering { render }
 import ./state { MessageKey }
 import ./template { Template }
 
@@ -21,6 +22,21 @@ pub type Draft {
 }
   claim is_complete(@template, @placeholders, @language.plurals.forms())
 
+// Whether it's a draft of just what was sent, and still needs its examples.
+pub spec fn Draft.is_unseen(
+  self,
+  key: MessageKey,
+  language: Language,
+  placeholders: [Placeholder],
+  template: Template,
+) -> Bool {
+  @key == key
+    and @language == language
+    and @placeholders == placeholders
+    and @template == template
+    and not @was_previewed
+}
+
 pub fn Draft.of_original(
   key: MessageKey,
   current: Message?,
@@ -28,6 +44,12 @@ pub fn Draft.of_original(
   placeholders: [Placeholder],
   template: Template,
 ) -> Draft {
+  claim succeeds == is_complete(template, placeholders, language.plurals.forms())
+  claim if succeeds {
+    result.is_unseen(key, language, placeholders, template)
+      and result.purpose == :original(current?.revision)
+  }
+
   check_complete(template, placeholders, language.plurals.forms())
   Draft {
     key,
@@ -45,6 +67,15 @@ pub fn Draft.of_translation(
   language: Language,
   template: Template,
 ) -> Draft {
+  claim succeeds
+    == (revision == message.revision
+      and language.tag != message.original
+      and is_complete(template, message.placeholders, language.plurals.forms()))
+  claim if succeeds {
+    result.is_unseen(key, language, message.placeholders, template)
+      and result.purpose == :translation(revision, message.wordings.get(language.tag))
+  }
+
   message.check_translation(revision, language, template)
   Draft {
     key,
@@ -56,6 +87,14 @@ pub fn Draft.of_translation(
 }
 
 pub fn Draft.preview(edit self) -> List<Example> {
+  claim identical(self, Draft { ..old self, was_previewed: true })
+
+  // Each example is what a reader with those values will be shown.
+  claim not result.is_empty()
+  claim every example in result {
+    example.text == render(@template, @placeholders, @language, example.values)
+  }
+
   @was_previewed = true
   examples.generate(@template, @placeholders, @language)
 }

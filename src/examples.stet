@@ -20,6 +20,11 @@ pub fn generate(
 ) -> List<Example> {
   proved require is_complete(template, placeholders, language.plurals.forms())
 
+  claim not result.is_empty()
+  claim every example in result {
+    example.text == render(template, placeholders, language, example.values)
+  }
+
   var large = Values()
   for position, placeholder in placeholders {
     large[placeholder.name] = sample_value(placeholder, position)
