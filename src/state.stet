@@ -24,7 +24,43 @@ pub State is store.Tables
 pub const database = saved_state.Database<State>.new()
 
 pub State is saved_state.Stored {
-  fn rules(_before: State, _after: State, edit _tx: saved_state.Tx) {}
+  // These cover every change that's saved, including those of commands that are added later.
+  fn rules(before: State, after: State, edit tx: saved_state.Tx) {
+    kept_revisions =
+      tx.keeps_rule("a revision stands for one original", keeps_revisions(before, after))
+    proved require kept_revisions
+
+    kept_translations =
+      tx.keeps_rule("no translation outlives its original", retires_translations(before, after))
+    proved require kept_translations
+  }
+}
+
+// A translator names an original by its revision, so a number mustn't ever stand for other words.
+fn keeps_revisions(before: State, after: State) -> Bool {
+  before.last_revision <= after.last_revision
+    and after.messages.all_changes(before.messages, (_, was, now) => {
+      message = now else return true
+      (has_same_original(was, message) and was?.revision == message.revision)
+        or before.last_revision < message.revision <= after.last_revision
+    })
+}
+
+fn retires_translations(before: State, after: State) -> Bool {
+  after.messages.all_changes(before.messages, (_, was, now) => {
+    message = now else return true
+    has_same_original(was, message)
+      or message.wordings.all(
+        (tag, wording) => tag == message.original or wording.revision < message.revision
+      )
+  })
+}
+
+fn has_same_original(was: Message?, now: Message) -> Bool {
+  was is some(earlier)
+    and earlier.original == now.original
+    and earlier.placeholders == now.placeholders
+    and earlier.wordings[earlier.original].template == now.wordings[now.original].template
 }
 
 // ## Reading
