@@ -5,6 +5,7 @@ import net
 import server/auth_throttle
 import server/config
 import server/rules
+import server/saved_state
 import ./draft { Draft }
 import ./languages { Language }
 import ./names { Name }
@@ -15,6 +16,10 @@ import ./state { database, MessageKey, State }
 pub type Editor { pub readonly name: Text, draft: Draft? = none }
 
 pub fn sign_in(socket: net.Conn, token: Str, editors: config.Tokens) -> Editor {
+  claim if succeeds {
+    auth_throttle.verify_token_text(_, token, editors) returned :valid(_)
+  }
+
   match auth_throttle.verify_token_text(socket, token, editors) {
     :valid(name) => Editor { name }
     :invalid => fail refuse(:denied, "that isn't an editor's token")
@@ -85,6 +90,9 @@ pub fn Editor.preview(edit self) -> Text {
 }
 
 pub fn Editor.publish(edit self) -> Text {
+  // **Crashes.** A change is confirmed only once the store has said that it's on disk.
+  claim if succeeds { saved_state.Database.change returned _ }
+
   draft = @draft else fail refuse(:mode, "there's no draft")
   revision = change(state => state.publish(draft, @name))
   Log.line("{@name} published {draft.key.0} {draft.key.1} in {draft.language.tag}")
@@ -95,6 +103,8 @@ pub fn Editor.publish(edit self) -> Text {
 // ## Withdrawing
 
 pub fn Editor.mark_outdated(self, offered: [Language], section: Name, request: Request) -> Text {
+  claim if succeeds { saved_state.Database.change returned _ }
+
   [name, tag] =
     request.arguments.words().list()[..] else fail refuse(:bad, "write OUTDATE message language")
   key: MessageKey = (section, parse_name(name))
@@ -105,6 +115,8 @@ pub fn Editor.mark_outdated(self, offered: [Language], section: Name, request: R
 }
 
 pub fn Editor.remove(self, section: Name, request: Request) -> Text {
+  claim if succeeds { saved_state.Database.change returned _ }
+
   key: MessageKey = (section, parse_name(request.arguments))
   change(state => state.remove(key))
   Log.line("{@name} removed {section} {key.1}")

@@ -577,20 +577,36 @@ test "each kind of change that was confirmed survives a power failure" {
   })
 }
 
+// Has asha send a request amid faults. The reader then gets `changed` if she was told that it was
+// saved, and the Hindi translation if she was told that it wasn't.
+fn change_amid_faults(request: Str, confirmation: Str, changed: Str) {
+  reply = simulate(() => send("asha", request))
+
+  shown = ask_afresh()
+  match reply {
+    "ERR unsaved nothing was changed, so try later" => expect shown == bills_reply_in_hindi
+    "ERR unsure the change may or may not have been saved" | "" => {
+      expect shown == changed or shown == bills_reply_in_hindi
+    }
+    else => expect reply == confirmation and shown == changed
+  }
+}
+
 test "whatever fails, a new original arrives whole or not at all, as its editor was told" {
   with_hindi(() => {
     prepare("asha", revised_source)
-    reply = simulate(() => send("asha", "PUBLISH"))
+    change_amid_faults("PUBLISH", "OK 0 2", revised_reply)
+  })
+}
 
-    shown = ask_afresh()
-    match reply {
-      "OK 0 2" => expect shown == revised_reply
-      "ERR unsaved nothing was changed, so try later" => expect shown == bills_reply_in_hindi
-      "ERR unsure the change may or may not have been saved" | "" => {
-        expect shown == revised_reply or shown == bills_reply_in_hindi
-      }
-      else => panic("PUBLISH got {reply}")
-    }
+test "whatever fails, a translation is marked or not, as its editor was told" {
+  with_hindi(() => change_amid_faults("OUTDATE bills hi", "OK 0", bills_reply_in_english))
+}
+
+test "whatever fails, a message is removed or not, as its editor was told" {
+  with_hindi(() => {
+    expect publish("asha", "SOURCE other en\nThis keeps the section.\n.") == "OK 0 2"
+    change_amid_faults("REMOVE bills", "OK 0", "ERR missing there's no message bills in tax")
   })
 }
 
