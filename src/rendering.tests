@@ -1,4 +1,6 @@
+import scan
 import ./helpers
+import ./sketches { Few, Given, Stroke, Tongue }
 
 fn rendered(text: Str, tag: Str, given: [(Name, Value)]) -> Text {
   language = helpers.language(tag)
@@ -50,4 +52,34 @@ test "a name that looks like a template is shown as it is" {
 test "the largest count is shown exactly" {
   expect rendered(bills, "en", [("n", :count(Int.max_value()))])
     == "92,23,37,20,36,85,47,75,807 bills"
+}
+
+test "what's written in a drawn template is what's shown" (
+  opening: List<Stroke>,
+  ending: List<Stroke>,
+  tongue: Tongue,
+  few: Few,
+  many: u32,
+  rupees: u32,
+) {
+  strokes = opening + sketches.essentials() + ending
+  text = sketches.written(strokes)
+  if text.count("\{") > 200 {
+    expect Template.parse(text) fails scan.ParseError {
+      message: "a template may have at most 200 opening braces",
+      ..,
+    }
+
+    return
+  }
+
+  who = `{fee} \{ 1000`
+  for (n, m) in [(u32(few), many), (many, u32(few))] {
+    expect rendered(text, tongue.name, [
+      ("who", :name(who)),
+      ("n", :count(n)),
+      ("m", :count(m)),
+      ("fee", :amount("-{rupees}.50")),
+    ]) == Given { tongue, who, n, m, rupees }.shown(strokes)
+  }
 }
