@@ -65,8 +65,22 @@ fn counts_to_show(template: Template, rules: PluralRules) -> List<(Name, Count)>
 fn counts_reaching(case: Case, plural: Plural, rules: PluralRules) -> List<Count> {
   if case.selector is :exactly(count) { return [count] }
 
+  usual = first_reaching(sample_counts, case, plural, rules)
+  if not usual.is_empty() { return usual }
+
+  // Each usual sample of this form has a case of its own, but a rarer count may still get here.
+  taken = plural.cases.filter_map(each => if each.selector is :exactly(count) {
+    some(count)
+  } else {
+    none
+  })
+
+  first_reaching(rules.further_samples(taken), case, plural, rules)
+}
+
+fn first_reaching(samples: [Count], case: Case, plural: Plural, rules: PluralRules) -> List<Count> {
   var counts = List<Count>()
-  for count in sample_counts {
+  for count in samples {
     if case_for(plural, rules, count)?.selector == case.selector { counts.push(count) }
     if counts.size == examples_per_form { break }
   }

@@ -1,10 +1,14 @@
 import ./helpers
+import ./sketches { Few }
 
 const n = Placeholder { name: "n", kind: :count }
 
 fn shown(text: Str, placeholders: [Placeholder], tag: Str) -> List<Text> {
+  shown_in(text, placeholders, helpers.language(tag))
+}
+
+fn shown_in(text: Str, placeholders: [Placeholder], language: Language) -> List<Text> {
   template = Template.parse(text)
-  language = helpers.language(tag)
   completeness.check_complete(template, placeholders, language.plurals.forms())
   generate(template, placeholders, language)
     .flat_map(example => example.report().split('\n').map(line => "{line}"))
@@ -52,4 +56,91 @@ test "two counts are varied one at a time, and no example comes twice" {
     "1,23,456b 2d",
     "1,23,456b 2,23,456d",
   ]
+}
+
+// ## An operator's own rules
+
+fn with_rule(condition: Str) -> Language {
+  plurals = PluralRules.parse(Map.of_pairs([("one", condition)]))
+  Language { ..helpers.language("en"), plurals }
+}
+
+test "a case is shown even if only a rare count reaches it" {
+  for (condition, taken, expected) in [
+    ("n = 999..1001", `=999 {} =1000 {}`, "  1,001 rare"),
+    ("n = 1,1500", `=1 {}`, "  1,500 rare"),
+    ("n % 1000 = 7", `=7 {} =1007 {}`, "  2,007 rare"),
+    ("n % 10 = 1 and n % 1000 = 0..5", `=1 {} =1001 {}`, "  2,001 rare"),
+    ("n = 1,9223372036854775807", `=1 {}`, "  92,23,37,20,36,85,47,75,807 rare"),
+  ] {
+    text = `{n, plural, one {{n} rare} other {{n}} ` + taken + "}"
+    expect shown_in(text, [n], with_rule(condition)).has(expected)
+  }
+}
+
+table Operand | text: Str {
+  whole       | "n"
+  tens        | "n % 10"
+  thousands   | "n % 1000"
+}
+
+// These lie on both sides of the last small count that's a sample.
+table Listed | text: Str {
+  zero       | "0"
+  one        | "1"
+  few        | "2..4"
+  most       | "2..999"
+  across     | "999..1001"
+  beyond     | "1500"
+}
+
+data Clause { operand: Operand, is_negated: Bool, first: Listed, second: Listed }
+
+fn Clause.text(self) -> Text {
+  "{@operand.text} {if @is_negated { "!=" } else { "=" }} {@first.text},{@second.text}"
+}
+
+// Returns the selectors of a plural in which the first `taken` counts of each form have cases of
+// their own, and whether any count reaches each. It tries far more counts than the rules name.
+fn selectors(rules: PluralRules, taken: Few) -> Map<Text, Bool> {
+  var is_reached: Map<Text, Bool> = Map.of_pairs([("one", false), ("other", false)])
+  var seen = Map<Text, Int>()
+  for count in 0..6000 {
+    form = rules.form_of(count).name
+    seen.increment(form)
+    is_reached[if seen[form] <= taken { "={count}" } else { "{form}" }] = true
+  }
+
+  is_reached
+}
+
+test "the examples show every case that a count can reach, and no other" (
+  first: Clause,
+  second: Clause,
+  is_either: Bool,
+  drawn: [(Bool, Few); 3],
+) {
+  joiner = if is_either { "or" } else { "and" }
+  language = with_rule("{first.text()} {joiner} {second.text()}") catch plurals.RuleError(e) {
+    expect e.explanation.starts_with("no likely count has the form")
+    return
+  }
+
+  // Each case has a label of its own, so the examples' text says which were reached.
+  var text = "", is_reached = Map<Text, Bool>(), placeholders = List<Placeholder>()
+  for at, (is_by_m, taken) in drawn {
+    name: Name = if is_by_m { "m" } else { "n" }
+    placeholders.push_unique(Placeholder { name, kind: :count })
+    text.add("\{{name}}\{{name}, plural,")
+    for selector, reached in selectors(language.plurals, taken) {
+      label = "<{at} {selector}>"
+      is_reached[label] = reached
+      text.add(" {selector} \{{label}}")
+    }
+
+    text.add("}")
+  }
+
+  report = shown_in(text, placeholders, language).join("\n")
+  for label, reached in is_reached { expect report.contains(label) == reached }
 }

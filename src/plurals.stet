@@ -50,6 +50,34 @@ pub fn PluralRules.parse(conditions: Map<Text, Text>) -> PluralRules {
 pub const sample_counts: List<Count> =
   List.filled_by(1000, n => Count(n)) + List.filled_by(16, power => Count(10.pow(power + 3)))
 
+// The counts to try when all of a form's samples are `taken`. They're just after each count that's
+// taken, and where a relation next starts or stops holding. If each divisor is a multiple of the
+// smaller ones, as in CLDR, they include the first count of that form that isn't taken.
+pub fn PluralRules.further_samples(self, taken: [Count]) -> List<Count> {
+  relations = @rules.flat_map(rule => rule.condition.alternatives.join([]))
+  var counts = Set.of(edges_of(relations, none) + taken.filter_map(count => added(count, 1)))
+
+  // A larger divisor picks out a stretch of counts, within which a smaller one then looks.
+  divisors = Set.of(relations.filter_map(relation => relation.divisor)).keys().sorted()
+  for divisor in reverse divisors {
+    starts = counts.keys()
+    for edge in edges_of(relations, divisor) {
+      counts.extend(starts.filter_map(start => added(start, (edge - start).floor_mod(divisor))))
+    }
+  }
+
+  counts.keys().sorted()
+}
+
+// The operands at which a relation with this divisor may start or stop holding.
+fn edges_of(relations: [Relation], divisor: Divisor?) -> List<Count> {
+  spans =
+    relations.filter(relation => relation.divisor == divisor).flat_map(relation => relation.spans)
+  [Count(0)] + spans.map(span => span.low) + spans.filter_map(span => added(span.high, 1))
+}
+
+fn added(count: Count, more: Count) -> Count? { Count.of(try count.checked_add(more)) }
+
 // The forms that the language has.
 pub fn PluralRules.forms(self) -> List<Form> { @rules.map(rule => rule.form) + [Form.other] }
 
