@@ -7,7 +7,11 @@ type Weight = Int where 0 <= it <= 1000  // In thousandths. 0 means "never this"
 // A range is a language such as "ta", a regional one such as "ta-in", or "*" for those not named.
 data Wish { range: Text, weight: Weight }
 
-pub type Preferences { wishes: List<Wish> }  // The heaviest come first.
+pub type Preferences { wishes: List<Wish> }
+  // The heaviest come first.
+  claim every at, wish in @wishes {
+    every earlier in 0..at { @wishes[earlier].weight >= wish.weight }
+  }
 
 // Reads a list such as "ta-IN, hi;q=0.8, *;q=0".
 pub fn Preferences.parse(text: Str) -> Preferences? {
@@ -40,7 +44,37 @@ fn parse_weight(parameter: Str) -> Weight? {
 // Returns the languages that the reader accepts, best first. Those that the reader didn't ask for
 // come last, in the operator's order.
 pub fn Preferences.rank(self, offered: [Language]) -> List<Language> {
+  // A language that the reader refused by name is left out.
+  claim every language in result { offered.has(language) and not @has_refusal(language.tag) }
+
+  // Otherwise only "*;q=0" leaves one out, and never one that the reader asked for.
+  claim every language in offered {
+    if not @has_refusal(language.tag)
+        and (not @has_refusal("*") or any wish in @wishes { wish.asks_for(language.tag) }) {
+      result.has(language)
+    }
+  }
+
+  // Whatever comes before a language that was asked for was wanted at least as much.
+  claim every at, language in result {
+    every earlier in 0..at {
+      every wish in @wishes {
+        if wish.asks_for(language.tag) { @wants(result[earlier].tag, wish.weight) }
+      }
+    }
+  }
+
   offered.filter(language => not @refuses(language.tag)).sorted_by(language => @place(language.tag))
+}
+
+spec fn Preferences.has_refusal(self, range: Str) -> Bool {
+  any wish in @wishes { wish.range == range and wish.weight == 0 }
+}
+
+spec fn Preferences.wants(self, tag: Str, at_least: Weight) -> Bool {
+  any wish in @wishes {
+    wish.weight >= at_least and (wish.asks_for(tag) or wish.asks_for("*"))
+  }
 }
 
 // Refusing one region's form of a language, as in "en-us;q=0", doesn't refuse the language.
