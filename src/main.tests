@@ -185,6 +185,31 @@ test "a new draft needs its own examples, and one that's refused leaves none to 
   })
 }
 
+test "a draft is lost at DONE, EDIT or a disconnection, and no other editor can publish it" {
+  with_server(() => {
+    for editor in ["asha", "ravi"] { sign_in(editor) }
+    prepare("asha", bills_source)
+    expect send("ravi", "PUBLISH") == "ERR mode there's no draft"
+
+    match each("DONE", "disconnection", "EDIT") {
+      "DONE" => expect send("asha", "DONE") == "OK 0"
+      "disconnection" => close("asha")
+      else => {}
+    }
+
+    sign_in("asha")
+    expect send("asha", "PUBLISH") == "ERR mode there's no draft"
+  })
+}
+
+test "a draft stays with the section that it was sent in" {
+  with_server(() => {
+    sign_in("asha")
+    prepare("asha", bills_source)
+    expect send("asha", "SECTION rail\nPUBLISH\nSECTIONS") == "OK 0 rail\nOK 0 1\nOK 1\ntax 1"
+  })
+}
+
 test "a template's lines never run as commands, and one that's cut off is dropped" {
   with_server(() => {
     expect send("reader", "SOURCE a en\nQUIT\n.\nSECTIONS") == "ERR mode send EDIT first\nOK 0"
@@ -492,6 +517,50 @@ test "a reader can use none of the editors' commands" {
   })
 }
 
+// The replies to every command, for a new client who wants Hindi and has no token.
+fn strangers_view(connection: Str) -> List<Text> {
+  requests: List<Str> = [
+    "LANGUAGES",
+    "SECTIONS",
+    "SECTION rail",
+    "SECTION tax",
+    "LIST",
+    "PREFER hi",
+    ask_for_bills,
+    "MESSAGE bills",
+    "MESSAGE fines",
+    "PREFER hi, *;q=0",
+    ask_for_bills,
+    "STATUS",
+    "SHOW bills hi",
+    revised_source,
+    hindi_translation,
+    "PREVIEW",
+    "PUBLISH",
+    "OUTDATE bills hi",
+    "REMOVE bills",
+    "DONE",
+    "EDIT token-of-editor-nobody",
+  ]
+  requests.map(request => send(connection, request))
+}
+
+test "a reader can't tell that there's a draft or a hidden translation, and is never sent a token" {
+  with_bills(() => {
+    before = strangers_view("first")
+    expect not before.any(
+      reply => reply.is_empty() or reply.contains("asha") or reply.contains("ravi")
+    )
+
+    expect publish("ravi", hindi_translation) == "OK 0 1"
+    expect send("asha", "OUTDATE bills hi") == "OK 0"
+    prepare("asha", revised_source)
+    expect send("ravi", "SECTION {each("tax", "rail")}").starts_with("OK 0 ")
+    prepare("ravi", "SOURCE fines en\nNot announced yet\n.")
+    expect strangers_view("second") == before
+  })
+}
+
 // ## Races
 
 // Sends the requests at the same time, each on its own connection, and returns their replies.
@@ -648,6 +717,20 @@ test "if the operator gives a language a new plural form, a translation without 
     close("asha")
     sign_in("asha")
     expect send("asha", "STATUS").contains("en:live hi:incomplete")
+  })
+}
+
+test "a language that the operator drops isn't shown, and its translations come back with it" {
+  with_hindi(() => {
+    write_file("own.json", languages.built_in.replace(`"hi"`, `"ne"`))
+    start(["--listen", "127.0.0.1:8090", "--languages", "own.json"])
+    close("reader")
+    expect send("reader", "SECTION tax\nPREFER hi").starts_with("OK 0 tax\nOK 0 en ne")
+    expect send("reader", ask_for_bills) == bills_reply_in_english
+
+    write_file("own.json", languages.built_in)
+    start(["--listen", "127.0.0.1:8090", "--languages", "own.json"])
+    expect ask_afresh() == bills_reply_in_hindi
   })
 }
 
