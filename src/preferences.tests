@@ -78,7 +78,7 @@ fn plain_ranking(items: [Item], tags: [Text]) -> List<Text> {
   unnamed = tags.filter(tag => not (asking + refusing).any(item => item.range.language == tag))
 
   var ranking = List<Text>()
-  for thousandths in reverse 1..=1000 {
+  for thousandths in reverse Quality.all.map(quality => quality.thousandths).sorted() {
     for item in asking {
       if item.quality.thousandths == thousandths { ranking.append(item.covered(tags, unnamed)) }
     }
