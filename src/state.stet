@@ -150,7 +150,14 @@ pub fn State.publish(edit self, draft: Draft, editor: Str) -> Revision {
     @is_live(draft.key, draft.language) and @messages.row(draft.key)?.revision == result
   }
 
-  // A draft never overwrites a change that its editor hasn't seen, and a valid one is accepted.
+  // An original brings its language and its placeholders with it.
+  claim if succeeds and draft.purpose is :original(_) {
+    @messages.row(draft.key) is some(stored)
+      and stored.original == draft.language.tag
+      and stored.placeholders == draft.placeholders
+  }
+
+  // A draft replaces only what was there when it was sent, and a valid one is accepted.
   claim if succeeds { (old self).is_fresh(draft) }
   claim if draft.was_previewed and (old self).is_fresh(draft) and (old self).has_place_for(draft) {
     succeeds
