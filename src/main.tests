@@ -345,6 +345,21 @@ test "a translation reaches readers once it's published, with its own plurals an
   })
 }
 
+test "a PREFER that refuses every language leaves none to reply in" {
+  with_hindi(() => {
+    expect send("reader", "PREFER hi;q=0, *;q=0") == "ERR bad that refuses every language"
+    expect send("reader", ask_for_bills)
+      == "ERR unavailable bills isn't ready in any language that you accept"
+  })
+}
+
+test "a PREFER that can't be read doesn't leave the previous reader's languages in force" {
+  with_hindi(() => {
+    expect send("reader", "PREFER en_IN") == "ERR bad write a list such as ta-IN, hi;q=0.8, *;q=0"
+    expect send("reader", ask_for_bills) == bills_reply_in_english
+  })
+}
+
 test "a translation that's refused can't be published, and the one that's live stays" {
   with_hindi(() => {
     for (arguments, template, refusal) in [
