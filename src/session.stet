@@ -76,6 +76,13 @@ fn Session.respond_to_editor(edit self, command: EditorCommand, request: Request
 fn selected(section: Name?) -> Name { section else fail refuse(:mode, "send SECTION first") }
 
 fn Session.prefer(edit self, list: Str) -> Text {
+  // A portal may serve many readers on one connection, so nothing of the last one's ranking is
+  // left, even if this list is refused.
+  claim match Preferences.parse(list) {
+    some(stated) => @ranking == stated.rank(@desk.offered)
+    none => @ranking == @desk.offered
+  }
+
   preferences =
     Preferences.parse(list) else fail refuse(:bad, "write a list such as ta-IN, hi;q=0.8, *;q=0")
   ranking = preferences.rank(@desk.offered)
