@@ -25,6 +25,7 @@
 - An original can't be marked out of date, or replaced by `TRANSLATE`.
 - Revisions are counted across all messages, so one message's may skip numbers.
 - A section exists while it has a message, but an editor may select an empty one. A `SECTION` that's refused leaves none selected.
+- Each `PREFER` replaces the last, even if it's refused. One that can't be read leaves the operator's order, as on a new connection. After one that refuses every language, each message is `unavailable`.
 - If the operator changes a language's plural forms, the templates that no longer fit are `incomplete`, and are skipped. Those in a language that's dropped are kept, but not shown.
 - `MESSAGE` needs exactly the message's placeholders. An amount can't have commas, a plus sign or leading zeros.
 - An inserted name can't have control characters or marks of direction. A template may have tabs and marks of direction, but not the two overrides.

@@ -83,12 +83,12 @@ fn Session.prefer(edit self, list: Str) -> Text {
     none => @ranking == @desk.offered
   }
 
+  @ranking = @desk.offered
   preferences =
     Preferences.parse(list) else fail refuse(:bad, "write a list such as ta-IN, hi;q=0.8, *;q=0")
-  ranking = preferences.rank(@desk.offered)
-  if ranking.is_empty() { fail refuse(:bad, "that refuses every language") }
+  @ranking = preferences.rank(@desk.offered)
+  if @ranking.is_empty() { fail refuse(:bad, "that refuses every language") }
 
-  @ranking = ranking
   ok(@ranking.map(language => "{language.tag}").join(" "))
 }
 
