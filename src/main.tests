@@ -1,7 +1,7 @@
 // These tests run the real main on a simulated network, disk and clock.
 import tasks
 import server/scenarios {
-  checkpoint, close, power_loss, run_command, send_sigterm, set_disk_fault, start, wait,
+  checkpoint, close, kill, power_loss, run_command, send_sigterm, set_disk_fault, start, wait,
   write_bytes, write_file,
 }
 import ./languages
@@ -719,6 +719,20 @@ test "a shutdown waits for a change that's being saved" {
       },
     )
     expect reply == "OK 0 2"
+  })
+}
+
+test "a draft's examples are sent before it's saved, even if PUBLISH came with PREVIEW" {
+  with_hindi(() => {
+    expect send("asha", revised_source) == "OK 0"
+    set_disk_fault(:slow(2s))
+    received = write_bytes("asha", "PREVIEW\nPUBLISH\n", 1s)
+    kill()
+
+    set_disk_fault(:ok)
+    start([])
+    expect ask_afresh() == revised_reply
+    expect received.bytes().starts_with("OK 16 en\nEXAMPLE")
   })
 }
 
