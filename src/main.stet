@@ -16,6 +16,12 @@ import ./session { Desk }
 import ./state { database }
 import ./talk
 
+// **Examples first.** The listener holds replies back while more requests are waiting. They're
+// sent before anything is saved, so no text goes live ahead of its examples.
+claim before saved_state.Database.change inside talk.answer {
+  listener.Connection.flush returned _ and listener.Connection.send never called
+}
+
 data Options is cli.Cli {
   listen: net.Address,   // where clients connect
   data: cli.File?,       // the folder that holds the messages (data by default)

@@ -29,13 +29,17 @@ pub fn handle_connection(edit connection: listener.Connection, desk: Desk) {
     connection.mark_idle()  // A shutdown doesn't wait for a connection that is between requests.
     {
       request = read_request(edit connection)
-      connection.send(session.respond(request, connection.socket))
+      answer(edit connection, edit session, request)
       if request.command is :reading(:quit) { return }
     } catch Refusal(refused) {
       connection.send(refused.reply())
       if refused.code.closes_connection { return }
     }
   }
+}
+
+fn answer(edit connection: listener.Connection, edit session: Session, request: Request) {
+  connection.send(session.respond(request, connection.socket))
 }
 
 // The body is read even if the command will be refused, so that its lines can't run as commands.
