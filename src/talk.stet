@@ -39,6 +39,7 @@ pub fn handle_connection(edit connection: listener.Connection, desk: Desk) {
 }
 
 fn answer(edit connection: listener.Connection, edit session: Session, request: Request) {
+  if request.command is :editing(_) { connection.flush() }
   connection.send(session.respond(request, connection.socket))
 }
 
