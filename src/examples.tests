@@ -71,6 +71,7 @@ test "a case is shown even if only a rare count reaches it" {
     ("n = 1,1500", `=1 {}`, "  1,500 rare"),
     ("n % 1000 = 7", `=7 {} =1007 {}`, "  2,007 rare"),
     ("n % 10 = 1 and n % 1000 = 0..5", `=1 {} =1001 {}`, "  2,001 rare"),
+    ("n % 7 = 1 and n % 1000 = 1", `=1 {}`, "  7,001 rare"),
     ("n = 1,9223372036854775807", `=1 {}`, "  92,23,37,20,36,85,47,75,807 rare"),
   ] {
     text = `{n, plural, one {{n} rare} other {{n}} ` + taken + "}"

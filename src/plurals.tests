@@ -53,3 +53,7 @@ test "a form that no count has is refused" {
   expect rules_of([("one", "n = 1 or n != 1")]) fails RuleError { .. }
   expect rules_of([("many", "n != 0 and n % 1000000 = 0")]).form_of(2_000_000) == :many
 }
+
+test "a form that only rare counts have is accepted" {
+  expect rules_of([("many", "n = 2000..2999")]).form_of(2500) == :many
+}
