@@ -145,3 +145,28 @@ test "the examples show every case that a count can reach, and no other" (
   report = shown_in(text, placeholders, language).join("\n")
   for label, reached in is_reached { expect report.contains(label) == reached }
 }
+
+type SmallDivisor = Int where 1 <= it <= 10
+type LargeDivisor = Int where 1 <= it <= 2000
+
+test "whatever the divisors, a rule is accepted and its case is shown" (
+  small: [SmallDivisor; 2],
+  large: LargeDivisor,
+  alike: u16,
+  skipped: u16,
+  taken: Few,
+) {
+  divisors: List<Int> = [small[0], large, small[1]]
+  relations = divisors.map(divisor => "n % {divisor} = {alike % divisor}")
+  language = with_rule("n != 0..{skipped} and {relations.join(" and ")}")
+
+  var counts = List<Int>(), count = Int(skipped)
+  while counts.size < taken {
+    count += 1
+    if divisors.all(divisor => count % divisor == alike % divisor) { counts.push(count) }
+  }
+
+  own_cases = counts.map(each => " ={each} \{}").join("")
+  text = `{n, plural, one {{n} rare} other {{n}}` + own_cases + "}"
+  expect shown_in(text, [n], language).any(line => line.ends_with(" rare"))
+}
