@@ -94,7 +94,7 @@ A template is **complete** if:
 
 ### Languages
 
-English, Hindi, Bengali, Marathi, Telugu, Tamil, Gujarati, Urdu, Kannada, Odia, Malayalam and Punjabi are built in. To change them, copy [src/languages.json](src/languages.json) and pass it as `--languages`. Its order is the one that replies fall back in. Each entry has a tag, a name, the ten numerals, the sizes of the last group of digits and of the others, and a condition for each plural form but `other`. Conditions are written as in Unicode's CLDR, with the operand `n`, as in `n % 10 = 2..4 and n != 12,13`.
+English, Hindi, Bengali, Marathi, Telugu, Tamil, Gujarati, Urdu, Kannada, Odia, Malayalam and Punjabi are built in. To change them, copy [src/languages.json](src/languages.json) and pass it as `--languages`. Its order is the one that replies fall back in. Each entry has a tag, a name, the ten numerals, the sizes of the last group of digits and of the others, and a condition for each plural form but `other`. Conditions are written as in Unicode's CLDR, with the operand `n`, as in `n % 10 = 2..4 and n != 12,13`. The file is refused if no count has one of a language's forms, or if its divisors are too large and unrelated to search for examples, such as `n % 1001` with `n % 1002`.
 
 ### Limits
 
@@ -115,8 +115,6 @@ The numbers are those of the rules in [NOTES.md](NOTES.md).
 | 7. Crashes | `PUBLISH`, `OUTDATE` and `REMOVE` succeed only after the store has confirmed a change | That the change then survives: with simulated crashes, power failures and full disks, and by killing the built program |
 
 The proofs rely on two checks that are made on every call: that each placeholder has a value when a template is filled in, which for a plural is a count, and that a new original's revision is greater than the last. The two rules about every saved change are checked on each write as well as proved. The proofs take the libraries' storage and tokens, and Unicode's table of digits, on trust.
-
-`PREVIEW` could miss a case that only counts over 999 reach, if an operator's rules have two divisors of which neither is a multiple of the other, such as `n % 7` and `n % 1000`. The built-in languages have none.
 
 ## The code
 

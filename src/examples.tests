@@ -123,7 +123,7 @@ test "the examples show every case that a count can reach, and no other" (
 ) {
   joiner = if is_either { "or" } else { "and" }
   language = with_rule("{first.text()} {joiner} {second.text()}") catch plurals.RuleError(e) {
-    expect e.explanation.starts_with("no likely count has the form")
+    expect e.explanation.starts_with("no count has the form")
     return
   }
 

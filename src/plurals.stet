@@ -15,7 +15,14 @@ data Condition { alternatives: List<List<Relation>> }
 
 data Rule { form: Form, condition: Condition }
 
-pub type PluralRules { rules: List<Rule> }
+// After `laps` times this divisor, its remainders and those of every smaller one repeat together.
+// In CLDR that takes one lap, since each divisor is a multiple of the smaller ones.
+data Cycle { divisor: Divisor, laps: Int }
+
+// This bounds the search for examples, which grows with the product of all the cycles' laps.
+const max_laps = 1000
+
+pub type PluralRules { rules: List<Rule>, cycles: List<Cycle> }
 
 pub data RuleError { explanation: Text }
 
@@ -34,12 +41,15 @@ pub fn PluralRules.parse(conditions: Map<Text, Text>) -> PluralRules {
   }
 
   rules.sort_by(rule => Int(rule.form))
-  plurals = PluralRules { rules }
+  cycles = cycles_of(relations_of(rules))
+    else fail RuleError { explanation: "its divisors have too many remainders to try together" }
+  plurals = PluralRules { rules, cycles }
 
   // Translators would have to write a case that they could never see an example of.
+  samples = sample_counts + plurals.further_samples([])
   for form in plurals.forms() {
-    if not sample_counts.any(count => plurals.form_of(count) == form) {
-      fail RuleError { explanation: "no likely count has the form {form.name}" }
+    if not samples.any(count => plurals.form_of(count) == form) {
+      fail RuleError { explanation: "no count has the form {form.name}" }
     }
   }
 
@@ -51,22 +61,42 @@ pub const sample_counts: List<Count> =
   List.filled_by(1000, n => Count(n)) + List.filled_by(16, power => Count(10.pow(power + 3)))
 
 // The counts to try when all of a form's samples are `taken`. They're just after each count that's
-// taken, and where a relation next starts or stops holding. If each divisor is a multiple of the
-// smaller ones, as in CLDR, they include the first count of that form that isn't taken.
+// taken, and where a relation next starts or stops holding. They include the first count of each
+// form that isn't taken.
 pub fn PluralRules.further_samples(self, taken: [Count]) -> List<Count> {
-  relations = @rules.flat_map(rule => rule.condition.alternatives.join([]))
+  relations = relations_of(@rules)
   var counts = Set.of(edges_of(relations, none) + taken.filter_map(count => added(count, 1)))
 
   // A larger divisor picks out a stretch of counts, within which a smaller one then looks.
-  divisors = Set.of(relations.filter_map(relation => relation.divisor)).keys().sorted()
-  for divisor in reverse divisors {
+  for cycle in reverse @cycles {
+    Cycle { divisor, laps } = cycle
     starts = counts.keys()
     for edge in edges_of(relations, divisor) {
-      counts.extend(starts.filter_map(start => added(start, (edge - start).floor_mod(divisor))))
+      nearest = starts.filter_map(start => added(start, (edge - start).floor_mod(divisor)))
+      for lap in 0..laps {
+        counts.extend(nearest.filter_map(count => added(count, lap * divisor)))
+      }
     }
   }
 
   counts.keys().sorted()
+}
+
+fn relations_of(rules: [Rule]) -> List<Relation> {
+  rules.flat_map(rule => rule.condition.alternatives.join([]))
+}
+
+// Returns a cycle for each divisor, smallest first, or none if they're too long to search.
+fn cycles_of(relations: [Relation]) -> List<Cycle>? {
+  var cycles = List<Cycle>(), period = 1, all_laps = 1
+  for divisor in Set.of(relations.filter_map(relation => relation.divisor)).keys().sorted() {
+    laps = period / period.gcd(divisor)
+    period = try laps.checked_mul(divisor)
+    all_laps = try all_laps.checked_mul(laps)
+    cycles.push(Cycle { divisor, laps })
+  }
+
+  if all_laps <= max_laps { cycles } else { none }
 }
 
 // The operands at which a relation with this divisor may start or stop holding.

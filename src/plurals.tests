@@ -57,3 +57,29 @@ test "a form that no count has is refused" {
 test "a form that only rare counts have is accepted" {
   expect rules_of([("many", "n = 2000..2999")]).form_of(2500) == :many
 }
+
+test "divisors are refused if finding their examples would take too long" {
+  expect rules_of([("one", "n % 1000 = 999 and n % 1001 = 1000")]).form_of(1_000_999) == :one
+
+  text = each("n % 1001 = 1 and n % 1002 = 1", "n % 2 = 1 and n % 9223372036854775807 = 1")
+  expect rules_of([("one", text)]) fails RuleError {
+    explanation: "its divisors have too many remainders to try together",
+  }
+}
+
+test "CLDR's longest rules, which are Cornish, are accepted" {
+  cornish = rules_of([
+    ("zero", "n = 0"),
+    ("one", "n = 1"),
+    (
+      "two",
+      "n % 100 = 2,22,42,62,82"
+        + " or n % 1000 = 0 and n % 100000 = 1000..20000,40000,60000,80000"
+        + " or n != 0 and n % 1000000 = 100000",
+    ),
+    ("few", "n % 100 = 3,23,43,63,83"),
+    ("many", "n != 1 and n % 100 = 1,21,41,61,81"),
+  ])
+  counts: List<Count> = [0, 1, 1_100_000, 123, 41, 21_000]
+  expect counts.map(count => cornish.form_of(count)) == Form.all
+}
