@@ -1,3 +1,4 @@
+import tasks
 import ./helpers { language }
 import ./template { Template }
 
@@ -36,4 +37,11 @@ test "the rules refuse a revision that has been used, or could be again" {
 
 test "the rules refuse a new original that keeps a translation live" {
   expect verdicts(saying("Paid", 3, is_translated: true), 3) == (true, false)
+}
+
+test "listing a message takes far less memory than its templates do" {
+  var state = State { last_revision: 1 }
+  state.messages.put(key, saying(`\\`.repeat(8000), 1))
+  listing = tasks.isolated(limits: tasks.Limits { memory: 128 << 10 }, () => state.listing("tax"))
+  expect listing == ["bills"]
 }
