@@ -108,9 +108,10 @@ fn Session.select_section(edit self, word: Str) -> Text {
 
 fn Session.give_message(self, line: Str) -> Text {
   (name, rest) = line.cut(' ')
-  message = database.state().message((selected(@section), parse_name(name)))
-  given = values.bind(message.placeholders, arguments.parse(rest else ""))
-  reply = message.reply(@ranking, given)
-    else fail refuse(:unavailable, "{name} isn't ready in any language that you accept")
-  ok(reply.tag, [reply.text])
+  database.state().read_message((selected(@section), parse_name(name)), message => {
+    given = values.bind(message.placeholders, arguments.parse(rest else ""))
+    reply = message.reply(@ranking, given)
+      else fail refuse(:unavailable, "{name} isn't ready in any language that you accept")
+    ok(reply.tag, [reply.text])
+  })
 }

@@ -5,7 +5,7 @@ import ./draft { Draft }
 import ./languages { Language, Tag }
 import ./message { Message, Revision, Wording }
 import ./names { Name }
-import ./refusal { refuse }
+import ./refusal { Refusal, refuse }
 
 const max_messages = 10_000
 const max_section_size = 1_000  // This bounds the reply to LIST, which anyone may ask for.
@@ -77,25 +77,36 @@ pub fn State.section_size(self, section: Name) -> Int { @messages.count_under(se
 
 pub fn State.find(self, key: MessageKey) -> Message? { @messages.get(key) }
 
-pub fn State.message(self, key: MessageKey) -> Message {
-  @find(key) else fail refuse(:missing, "there's no message {key.1} in {key.0}")
+pub fn State.message(self, key: MessageKey) -> Message { @find(key) else fail no_message(key) }
+
+// Unlike `message`, this doesn't copy all the translations, so use it for what anyone may ask.
+pub fn State.read_message<T: Owned>(
+  self,
+  key: MessageKey,
+  use: fn(Message) -> T fails Refusal,
+) -> T {
+  @messages.read(key, use) else fail no_message(key)
+}
+
+fn no_message(key: MessageKey) -> Refusal {
+  refuse(:missing, "there's no message {key.1} in {key.0}")
 }
 
 // Returns a line for each message of a section, with its name and its placeholders.
 pub fn State.listing(self, section: Name) -> List<Text> {
   @messages.all().under(section).map(row => {
-    "{row.key().1}{row.value().placeholders.map(each => " {each.text()}").join("")}"
+    placeholders = row.read(message => message.placeholders.map(each => " {each.text()}"))
+    "{row.key().1}{placeholders.join("")}"
   })
 }
 
 // Returns a line for each message of a section, with its name, its original's language and
 // revision, and its status in each language.
 pub fn State.progress(self, section: Name, offered: [Language]) -> List<Text> {
-  @messages.all().under(section).map(row => {
-    message = row.value()
+  @messages.all().under(section).map(row => row.read(message => {
     statuses = offered.map(language => "{language.tag}:{message.status(language).name}")
     "{row.key().1} {message.original} {message.revision} {statuses.join(" ")}"
-  })
+  }))
 }
 
 // ## Changing
