@@ -47,7 +47,15 @@ pub fn Preferences.rank(self, offered: [Language]) -> List<Language> {
   // A language that the reader refused by name is left out.
   claim every language in result { offered.has(language) and not @has_refusal(language.tag) }
 
-  // Otherwise only "*;q=0" leaves one out, and never one that the reader asked for.
+  // A reader who says "*;q=0" gets no language that they didn't ask for.
+  claim if @has_refusal("*") {
+    every language in result {
+      any wish in @wishes { wish.asks_for(language.tag) }
+    }
+  }
+
+  // Apart from a refusal by name, only "*;q=0" leaves one out, and never one that the reader asked
+  // for.
   claim every language in offered {
     if not @has_refusal(language.tag)
         and (not @has_refusal("*") or any wish in @wishes { wish.asks_for(language.tag) }) {
