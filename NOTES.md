@@ -7,6 +7,12 @@
 - **When is a translation out of date?** When an editor marks it, and whenever its original changes, even by a comma.
 - **Which digits should each language show?** Its own script's, so Tamil shows ௧௨ for 12. Many readers are more used to 0 to 9, which the operator can choose in the file of languages.
 - **Do editors connect over a network that can't be trusted?** It's assumed that they don't, so nothing is encrypted.
+- **Can strangers reach the port, or only the portal?** It's assumed that only the portal can, so callers have no quotas. Many clients that ask for long replies and don't read them can use up the memory for other callers' long replies. Quotas, or a `LIST` in pages, would limit that.
+- **Who keeps a name from turning the text beside it around?** The portal does, since no marks of direction are added to a value. With an Urdu name, a screen shows the English `{who}: -500` as `500- :` and then the name. Wrapping each value in Unicode's isolates would mend that, but would put invisible characters in replies.
+- **Must a person read the examples?** They only have to be sent, so a script may send `PREVIEW` and `PUBLISH` together. `PUBLISH` could ask for a code from the preview.
+- **Should translations be checked again when the operator changes a plural condition, but not the forms?** They stay live. A case that no count reached before, and that so had no example, may then be shown, against rule 6. They could be put out of date instead.
+- **May a case for an exact count say nothing?** Yes, so `=0 {}` can drop a sentence, and can leave a whole notice empty. `PREVIEW` shows that. Empty notices could be refused.
+- **Must a language's ten numerals be from one script?** No, they only need the right values. So a stray Bengali ৪, which is 4 and looks like 8, is accepted among 0 to 9. Mixed scripts could be refused.
 
 ## Rules that must always hold
 1. No translation goes live with a placeholder or a plural case missing.
@@ -30,4 +36,4 @@
 - `MESSAGE` needs exactly the message's placeholders. An amount can't have commas, a plus sign or leading zeros.
 - An inserted name can't have control characters or marks of direction. A template may have tabs and marks of direction, but not the two overrides.
 - The name of a section, a message or a placeholder is 1 to 64 of a-z, 0-9, `_`, `-` and `.`, and begins with a letter.
-- Commands are in upper case, and explanations of errors are in English.
+- Commands are in upper case, and explanations of errors are in English. A blank line between requests is an `unknown` command, so it closes the connection.

@@ -18,8 +18,8 @@ fn is_number(text: Str) -> Bool {
 
 fn is_digits(text: Str) -> Bool { not text.is_empty() and text.bytes.all(c => c.is_digit()) }
 
-// A script's ten digits. Unicode has to agree that they're 0 to 9 in order, so that a slip in the
-// operator's file can't change a number's value.
+// A language's ten digits. Unicode has to agree that they're 0 to 9 in order, so that a slip in the
+// operator's file can't change a number's value. They needn't all be from one script.
 pub type Numerals = List<Char> where are_numerals(it)
 
 fn are_numerals(chars: [Char]) -> Bool {
@@ -82,7 +82,7 @@ pub fn NumberStyle.write(self, number: Number) -> Text {
   // given.
   claim read_back(result.chars.remaining()) == read_back(number.chars.remaining())
 
-  // Every digit is in this style's own script.
+  // Every digit is one of this style's numerals.
   claim every c in result.chars.remaining() { c == ',' or @is_own(c) }
 
   // The commas are just those between this style's groups.
