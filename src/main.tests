@@ -164,6 +164,42 @@ test "a draft goes live only once its examples have been shown" {
   })
 }
 
+const unfinished_bills = `{n, plural, =1 {One bill} one {TODO {n}} other {{n} bills}}`
+
+test "PREVIEW shows a case that no count reaches, after its examples" {
+  with_server(() => {
+    sign_in("asha")
+    expect send("asha", "SOURCE bills en n:count\n{unfinished_bills}\n.") == "OK 0"
+    expect send("asha", "PREVIEW") == """
+      OK 10 en
+      EXAMPLE n=1
+        One bill
+      EXAMPLE n=0
+        0 bills
+      EXAMPLE n=2
+        2 bills
+      EXAMPLE n=123456
+        1,23,456 bills
+      UNUSED n=1
+        TODO 1
+      """
+    expect send("asha", "PUBLISH\nMESSAGE bills n=1") == "OK 0 1\nOK 1 en\nOne bill"
+  })
+}
+
+test "whether a case is unused depends on the language's rules" {
+  with_server(() => {
+    sign_in("asha")
+    reached = send("asha", "SOURCE bills hi n:count\n{unfinished_bills}\n.\nPREVIEW")
+    expect reached.contains("\nEXAMPLE n=0\n  TODO ०\n") and not reached.contains("UNUSED")
+
+    template = unfinished_bills.replace("=1", `=0 {None} =1`)
+    hidden = send("asha", "SOURCE bills hi n:count\n{template}\n.\nPREVIEW")
+    expect hidden.contains("\nEXAMPLE n=0\n  None\n")
+    expect hidden.ends_with("\nUNUSED n=0\n  TODO ०") and hidden.count("UNUSED") == 1
+  })
+}
+
 test "a new draft needs its own examples, and one that's refused leaves none to publish" {
   with_server(() => {
     sign_in("asha")
