@@ -115,7 +115,7 @@ fn selectors(rules: PluralRules, taken: Few) -> Map<Text, Bool> {
   is_reached
 }
 
-test "the examples show every case that a count can reach, and no other" (
+test "every case is shown, and is in an example just if a count can reach it" (
   first: Clause,
   second: Clause,
   is_either: Bool,
@@ -143,7 +143,11 @@ test "the examples show every case that a count can reach, and no other" (
   }
 
   report = shown_in(text, placeholders, language).join("\n")
-  for label, reached in is_reached { expect report.contains(label) == reached }
+  (examples, _) = report.cut_text("\nUNUSED")
+  for label, reached in is_reached {
+    expect report.contains(label)
+    expect examples.contains(label) == reached
+  }
 }
 
 type SmallDivisor = Int where 1 <= it <= 10
