@@ -10,7 +10,6 @@
 - **Can strangers reach the port, or only the portal?** It's assumed that only the portal can, so callers have no quotas. Many clients that ask for long replies and don't read them can use up the memory for other callers' long replies. Quotas, or a `LIST` in pages, would limit that.
 - **Who keeps a name from turning the text beside it around?** The portal does, since no marks of direction are added to a value. With an Urdu name, a screen shows the English `{who}: -500` as `500- :` and then the name. Wrapping each value in Unicode's isolates would mend that, but would put invisible characters in replies.
 - **Must a person read the examples?** They only have to be sent, so a script may send `PREVIEW` and `PUBLISH` together. `PUBLISH` could ask for a code from the preview.
-- **Should translations be checked again when the operator changes a plural condition, but not the forms?** They stay live. A case that no count reached before, and that so had no example, may then be shown, against rule 6. They could be put out of date instead.
 - **May a case for an exact count say nothing?** Yes, so `=0 {}` can drop a sentence, and can leave a whole notice empty. `PREVIEW` shows that. Empty notices could be refused.
 - **Must a language's ten numerals be from one script?** No, they only need the right values. So a stray Bengali ৪, which is 4 and looks like 8, is accepted among 0 to 9. Mixed scripts could be refused.
 
@@ -20,7 +19,7 @@
 3. A reply is in one language, which it names, and that's the reader's best one that's ready.
 4. Formatting never changes a number's value.
 5. A name is shown as it was given, and is never treated as a template.
-6. Only an editor changes what readers see, and only to text whose examples that editor was shown.
+6. Only an editor changes what readers see, and only to text whose examples that editor was shown. `PREVIEW` shows every case of a draft, whether or not a count reaches it today.
 7. A change that was confirmed is never lost to a crash.
 
 ## Other rules

@@ -75,13 +75,15 @@ Put a value that has a space or a quote in double quotes, with `\"` and `\\` ins
 | `SHOW name [language]` | Gives the original, or a translation | Its language, revision, status and editor | The template |
 | `SOURCE name language key:kind …` | Drafts an original. A kind is `name`, `count` or `amount` | | |
 | `TRANSLATE name language revision` | Drafts a translation of that revision of the original | | |
-| `PREVIEW` | Generates examples of the draft | Its language | For each, `EXAMPLE` and the values, and then the text, indented |
+| `PREVIEW` | Generates examples of the draft | Its language | For each, `EXAMPLE` or `UNUSED` and the values, and then the text, indented |
 | `PUBLISH` | Makes the previewed draft live | The original's revision | |
 | `OUTDATE name language` | Hides a translation until it's published again | | |
 | `REMOVE name` | Removes a message in every language | | |
 | `DONE` | Leaves editing mode | | |
 
 A template follows `SOURCE` and `TRANSLATE`, and ends at a line with just a dot. Double the dot of any other line that begins with one.
+
+`PREVIEW` shows every case. After the examples comes an `UNUSED` block for each count placeholder and form with a case that no count reaches, as when `=1` hides English's `one`. They're in the order of the placeholders, and then of the forms. That placeholder has the form's least count, and the text is filled in as if it had no cases for exact counts.
 
 ### Templates
 
@@ -95,6 +97,8 @@ A template is **complete** if:
 ### Languages
 
 English, Hindi, Bengali, Marathi, Telugu, Tamil, Gujarati, Urdu, Kannada, Odia, Malayalam and Punjabi are built in. To change them, copy [src/languages.json](src/languages.json) and pass it as `--languages`. Its order is the one that replies fall back in. Each entry has a tag, a name, the ten numerals, the sizes of the last group of digits and of the others, and a condition for each plural form but `other`. Conditions are written as in Unicode's CLDR, with the operand `n`, as in `n % 10 = 2..4 and n != 12,13`. The file is refused if no count has one of a language's forms, or if its divisors are too large and unrelated to search for examples, such as `n % 1001` with `n % 1002`.
+
+Changing a condition takes nothing off the portal, and may bring an unused case into use. Text that was published before `PREVIEW` had `UNUSED` blocks stays live too, so a reader could then get a case of it that nobody previewed. Read such text with `SHOW` before you change a condition.
 
 ### Limits
 

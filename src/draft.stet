@@ -89,10 +89,11 @@ pub fn Draft.of_translation(
 pub fn Draft.preview(edit self) -> List<Example> {
   claim identical(self, Draft { ..old self, was_previewed: true })
 
-  // Each example is what a reader with those values will be shown.
+  // Each example is what a reader with those values will be shown, or for an unused case, would be
+  // if its count had no exact cases.
   claim not result.is_empty()
   claim every example in result {
-    example.text == render(@template, @placeholders, @language, example.values)
+    example.text == render(example.view_of(@template), @placeholders, @language, example.values)
   }
 
   @was_previewed = true

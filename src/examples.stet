@@ -2,7 +2,7 @@
 import ./completeness { is_complete, Placeholder }
 import ./languages { Language }
 import ./names { Name }
-import ./plurals { Count, PluralRules, sample_counts }
+import ./plurals { Count, Form, PluralRules, sample_counts }
 import ./rendering { case_for, render }
 import ./template { Case, Plural, Template }
 import ./values { Value, Values }
@@ -10,9 +10,16 @@ import ./values { Value, Values }
 // Two, so that a Hindi translator sees that the case `one` is used for 0 as well as for 1.
 const examples_per_form = 2
 
-pub data Example { values: Values, text: Text }
+// An example of a case that no count reaches sets aside the exact cases of the count `unused`.
+pub data Example { values: Values, text: Text, unused: Name? = none }
 
-// Returns examples of each plural case that can be reached, and then one with large numbers.
+// The template that an example fills in.
+pub spec fn Example.view_of(self, template: Template) -> Template {
+  if @unused is some(count) { template.without_exact_cases(count) } else { template }
+}
+
+// Returns examples of each plural case that can be reached, and then one with large numbers. The
+// other cases come last, since a change to the language's rules could bring them into use.
 pub fn generate(
   template: Template,
   placeholders: [Placeholder],
@@ -22,7 +29,7 @@ pub fn generate(
 
   claim not result.is_empty()
   claim every example in result {
-    example.text == render(template, placeholders, language, example.values)
+    example.text == render(example.view_of(template), placeholders, language, example.values)
   }
 
   var large = Values()
@@ -30,15 +37,44 @@ pub fn generate(
     large[placeholder.name] = sample_value(placeholder, position)
   }
 
+  rules = language.plurals
+  counts = counts_to_show(template, rules)
   var examples = List<Example>()
-  for (name, count) in counts_to_show(template, language.plurals) {
+  for (name, count) in counts {
     var values = copy large
     values[name] = :count(count)
     examples.push(Example { values, text: render(template, placeholders, language, values) })
   }
 
   examples.push(Example { values: large, text: render(template, placeholders, language, large) })
+  for placeholder in placeholders {
+    name = placeholder.name
+    for form in rules.forms() {
+      if not has_unused_case(template, name, form, rules, counts) { continue }
+
+      var values = copy large
+      values[name] = :count(rules.least_count(form) else panic("each form has a count"))
+      text = render(template.without_exact_cases(name), placeholders, language, values)
+      examples.push(Example { values, text, unused: name })
+    }
+  }
+
   examples
+}
+
+// Whether a plural of the count `name` has a case for this form that none of `counts` reaches.
+fn has_unused_case(
+  template: Template,
+  name: Name,
+  form: Form,
+  rules: PluralRules,
+  counts: [(Name, Count)],
+) -> Bool {
+  template.parts.any(part => {
+    part is :plural(plural) and plural.count == name and not counts.any(((varied, count)) => {
+      varied == name and case_for(plural, rules, count)?.selector == :form(form)
+    })
+  })
 }
 
 // Each placeholder's value is different, so that two that were swapped stand out.
@@ -96,5 +132,6 @@ pub fn Example.report(self) -> Text {
     :amount(amount) => " {name}={amount}"
   })
 
-  "EXAMPLE{arguments.join("")}\n  {@text.replace("\n", "\n  ")}"
+  heading = if @unused is none { "EXAMPLE" } else { "UNUSED" }
+  "{heading}{arguments.join("")}\n  {@text.replace("\n", "\n  ")}"
 }

@@ -2,6 +2,7 @@ import ./helpers
 import ./sketches { Few }
 
 const n = Placeholder { name: "n", kind: :count }
+const m = Placeholder { name: "m", kind: :count }
 
 fn shown(text: Str, placeholders: [Placeholder], tag: Str) -> List<Text> {
   shown_in(text, placeholders, helpers.language(tag))
@@ -42,12 +43,12 @@ test "each case is shown, with the counts that the language's rules send to it" 
 
 test "a form's examples avoid the counts that have cases of their own" {
   text = `{n, plural, =0 {none} =1 {one} one {{n} a} other {{n} b}}`
-  expect texts(text, [n], "en") == ["none", "one", "2 b", "3 b", "1,23,456 b"]
+  expect texts(text, [n], "en") == ["none", "one", "2 b", "3 b", "1,23,456 b", "1 a"]
 }
 
 test "two counts are varied one at a time, and no example comes twice" {
   text = `{n}{n, plural, one {a} other {b}}{n, plural, one {} other {}} {m}{m, plural, one {c} other {d}}`
-  expect texts(text, [n, Placeholder { name: "m", kind: :count }], "en") == [
+  expect texts(text, [n, m], "en") == [
     "1a 2,23,456d",
     "0b 2,23,456d",
     "2b 2,23,456d",
@@ -56,6 +57,22 @@ test "two counts are varied one at a time, and no example comes twice" {
     "1,23,456b 2d",
     "1,23,456b 2,23,456d",
   ]
+}
+
+fn unused_in(text: Str, placeholders: [Placeholder], language: Language) -> List<Text> {
+  lines = shown_in(text, placeholders, language)
+  copy lines[(lines.find_where(line => line.starts_with("UNUSED")) else lines.size)..]
+}
+
+test "an unused case sets aside its own count's exact cases in every plural, and no other's" {
+  text = `{n}{n, plural, =1 {x} one {a} other {b}}{n, plural, =1 {y} one {c} other {d}} `
+    + `{m, plural, =223456 {exact} one {{m}} other {{m}}}`
+  expect unused_in(text, [n, m], helpers.language("en")) == ["UNUSED n=1 m=223456", "  1ac exact"]
+}
+
+test "a case is unused even if its form is reached in another plural" {
+  text = `{n}{n, plural, one {a} other {b}}{n, plural, =1 {x} one {c} other {d}}`
+  expect unused_in(text, [n], helpers.language("en")) == ["UNUSED n=1", "  1ac"]
 }
 
 // ## An operator's own rules
@@ -77,6 +94,27 @@ test "a case is shown even if only a rare count reaches it" {
     text = `{n, plural, one {{n} rare} other {{n}} ` + taken + "}"
     expect shown_in(text, [n], with_rule(condition)).has(expected)
   }
+}
+
+test "unused cases come in the order of the placeholders, and then of the forms" {
+  plurals = PluralRules.parse(Map.of_pairs([("many", "n != 0,5"), ("one", "n = 5")]))
+  cases = `plural, other {c} many {b} one {a} =0 {} =5 {}}`
+  text = `{m}{m, ` + cases + ` {n}{n, ` + cases
+  expect unused_in(text, [n, m], Language { ..helpers.language("en"), plurals }) == [
+    "UNUSED n=5 m=223456",
+    "  2,23,456b 5a",
+    "UNUSED n=0 m=223456",
+    "  2,23,456b 0c",
+    "UNUSED n=123456 m=5",
+    "  5a 1,23,456b",
+    "UNUSED n=123456 m=0",
+    "  0c 1,23,456b",
+  ]
+}
+
+test "an unused case has its form's least count, even if that's rare" {
+  text = `{n, plural, =10000 {a} =1500 {b} one {{n} rare} other {{n}}}`
+  expect unused_in(text, [n], with_rule("n = 10000,1500")) == ["UNUSED n=1500", "  1,500 rare"]
 }
 
 table Operand | text: Str {
@@ -173,4 +211,6 @@ test "whatever the divisors, a rule is accepted and its case is shown" (
   own_cases = counts.map(each => " ={each} \{}").join("")
   text = `{n, plural, one {{n} rare} other {{n}}` + own_cases + "}"
   expect shown_in(text, [n], language).any(line => line.ends_with(" rare"))
+  expect unused_in(text, [n], language) == []
+  if counts.first() is some(least) { expect language.plurals.least_count(:one) == least }
 }

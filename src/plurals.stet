@@ -46,14 +46,20 @@ pub fn PluralRules.parse(conditions: Map<Text, Text>) -> PluralRules {
   plurals = PluralRules { rules, cycles }
 
   // Translators would have to write a case that they could never see an example of.
-  samples = sample_counts + plurals.further_samples([])
   for form in plurals.forms() {
-    if not samples.any(count => plurals.form_of(count) == form) {
+    if plurals.least_count(form) is none {
       fail RuleError { explanation: "no count has the form {form.name}" }
     }
   }
 
   plurals
+}
+
+// Returns none only for a form that the language doesn't have, since `parse` checks the others.
+pub fn PluralRules.least_count(self, form: Form) -> Count? {
+  claim if result is some(count) { @form_of(count) == form }
+
+  (sample_counts + @further_samples([])).filter(count => @form_of(count) == form).min()
 }
 
 // The counts that are tried, in order, to find examples of a form.

@@ -29,6 +29,20 @@ pub fn Selector.text(self) -> Text {
   }
 }
 
+// Returns the template as if this count had no cases such as =0. It's only for filling in, since
+// its `text` still has them.
+pub fn Template.without_exact_cases(self, count: Name) -> Template {
+  Template { text: @text, parts: @parts.map(part => part.without_exact_cases(count)) }
+}
+
+fn Part.without_exact_cases(self, count: Name) -> Part {
+  if self is :plural(plural) and plural.count == count {
+    :plural(Plural { count, cases: plural.cases.filter(case => case.selector is :form(_)) })
+  } else {
+    self
+  }
+}
+
 const special = ascii_set(`{}\`)
 const word_bytes = ascii_set_where(c => c.is_letter() or c.is_digit() or c is '_' | '-' | '.' | '=')
 
