@@ -429,6 +429,23 @@ test "a translation that's refused can't be published, and the one that's live s
   })
 }
 
+test "a template is refused if some counts together would leave its notice blank" {
+  with_server(() => {
+    sign_in("asha")
+    bills = `{n, plural, =0 {} one {{n} bill} other {{n} bills}}`
+    fines = `{m, plural, =0 {} one {{m} fine} other {{m} fines}}`
+    refusal = "ERR incomplete the notice could be blank"
+    expect send("asha", "SOURCE due en n:count m:count\n{bills} {fines}\n.") == refusal
+
+    worded = fines.replace(`=0 {}`, `=0 {no fines}`)
+    expect publish("asha", "SOURCE due en n:count m:count\n{bills} {worded}\n.") == "OK 0 1"
+    expect send("asha", "MESSAGE due n=0 m=0") == "OK 1 en\n no fines"
+
+    expect send("asha", "TRANSLATE due hi 1\n{bills} {fines}\n.") == refusal
+    expect send("asha", "TRANSLATE due hi 1\nबाकी: {bills} {fines}\n.") == "OK 0"
+  })
+}
+
 const revised_source =
   "SOURCE bills en who:name n:count fee:amount\nOverdue!\n{bills_in_english}\n."
 
@@ -782,6 +799,23 @@ test "if the operator gives a language a new plural form, a translation without 
     close("asha")
     sign_in("asha")
     expect send("asha", "STATUS").contains("en:live hi:incomplete")
+  })
+}
+
+// The data of a build that accepted templates which could be blank, without the zeros that padded
+// its log. It has the message "bills" in English and Hindi.
+const old_data = embed "old_data/"
+
+test "a stored template that could be blank still opens, and is skipped" {
+  scenarios.run(main, autostart: false, settings: [editors], () => {
+    for (name, contents) in old_data { write_file("data/{name}", contents) }
+    start(["--listen", "127.0.0.1:8090"])
+    sign_in("asha")
+    expect send("asha", "STATUS").contains("en:live hi:incomplete")
+    expect send("asha", "SHOW bills hi")
+      == "OK 1 hi 1 incomplete asha\n" + `{n, plural, =0 {} one {{n} बिल} other {{n} बिल}}`
+    expect send("asha", "PREFER hi").starts_with("OK 0 hi en")
+    expect send("asha", "MESSAGE bills n=0") == "OK 1 en\n0 bills"
   })
 }
 

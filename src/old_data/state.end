@@ -1,0 +1,2 @@
+
+3296655207 2425 6 2 1784
