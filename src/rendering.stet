@@ -55,6 +55,11 @@ pub fn render(
       or any part in template.parts { has_own_case(part, placeholder.name, values) }
   }
 
+  // **No blank notices.** Only a caller's blank name can leave the reader with nothing to read.
+  claim if result.is_blank() {
+    any _, value in values { value is :name(name) and name.is_blank() }
+  }
+
   pieces = chosen_pieces(template, language.plurals, values)
   var text = ""
   for piece in pieces { text.add(filled(piece, language.numbers, values)) }
