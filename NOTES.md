@@ -10,7 +10,6 @@
 - **Can strangers reach the port, or only the portal?** It's assumed that only the portal can, so callers have no quotas. Many clients that ask for long replies and don't read them can use up the memory for other callers' long replies. Quotas, or a `LIST` in pages, would limit that.
 - **Who keeps a name from turning the text beside it around?** The portal does, since no marks of direction are added to a value. With an Urdu name, a screen shows the English `{who}: -500` as `500- :` and then the name. Wrapping each value in Unicode's isolates would mend that, but would put invisible characters in replies.
 - **Must a person read the examples?** They only have to be sent, so a script may send `PREVIEW` and `PUBLISH` together. `PUBLISH` could ask for a code from the preview.
-- **May a case for an exact count say nothing?** Yes, so `=0 {}` can drop a sentence, and can leave a whole notice empty. `PREVIEW` shows that. Empty notices could be refused.
 - **Must a language's ten numerals be from one script?** No, they only need the right values. So a stray Bengali ৪, which is 4 and looks like 8, is accepted among 0 to 9. Mixed scripts could be refused.
 
 ## Rules that must always hold
@@ -21,6 +20,7 @@
 5. A name is shown as it was given, and is never treated as a template.
 6. Only an editor changes what readers see, and only to text whose examples that editor was shown. `PREVIEW` shows every case of a draft, whether or not a count reaches it today.
 7. A change that was confirmed is never lost to a crash.
+8. No choice of counts makes a notice blank, unless the caller gave a blank name.
 
 ## Other rules
 - A connection has one draft, which stays with the section it was sent in. It's lost at `DONE`, `EDIT` or a disconnection, and at the next `SOURCE` or `TRANSLATE`, even if that's refused.
@@ -34,5 +34,6 @@
 - If the operator changes a language's plural forms, the templates that no longer fit are `incomplete`, and are skipped. Those in a language that's dropped are kept, but not shown.
 - `MESSAGE` needs exactly the message's placeholders. An amount can't have commas, a plus sign or leading zeros.
 - An inserted name can't have control characters or marks of direction. A template may have tabs and marks of direction, but not the two overrides.
+- White space in a template is Unicode's, and the zero-width characters U+200B to U+200D, U+2060 and U+FEFF.
 - The name of a section, a message or a placeholder is 1 to 64 of a-z, 0-9, `_`, `-` and `.`, and begins with a letter.
 - Commands are in upper case, and explanations of errors are in English. A blank line between requests is an `unknown` command, so it closes the connection.

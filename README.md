@@ -93,6 +93,9 @@ A template is **complete** if:
 - it shows every placeholder whichever cases are chosen, and uses no others. Only a case such as `=0` may put its own count into words, since Hindi's `one` is also used for 0.
 - each count has a plural, unless the language has just one form.
 - each plural has exactly the language's forms.
+- it has an inserted value, or text besides white space, either outside its plurals or in every case of one plural. So `=0 {}` may drop a sentence from a longer notice, but can't leave it blank.
+
+A stored template that isn't complete is `incomplete`, and is skipped. `SHOW` still gives it.
 
 ### Languages
 

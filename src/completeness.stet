@@ -1,5 +1,5 @@
-// Whether a template has all the placeholders of its message, and all the plural cases of its
-// language.
+// Whether a template has all the placeholders of its message and all the plural cases of its
+// language, and says something whichever cases are chosen.
 import ./names { Name }
 import ./plurals { Form }
 import ./refusal { refuse }
@@ -17,6 +17,7 @@ pub type Problem =
   | not_a_count(Name)
   | missing_case(Name, Form)
   | needless_case(Name, Form)
+  | could_be_blank
 
 pub fn Problem.text(self) -> Text {
   match self {
@@ -26,6 +27,7 @@ pub fn Problem.text(self) -> Text {
     :not_a_count(name) => "the message has no count {name}"
     :missing_case(name, form) => "the plural of {name} lacks the case {form.name}"
     :needless_case(name, form) => "the plural of {name} can't have the case {form.name}"
+    :could_be_blank => "the notice could be blank"
   }
 }
 
@@ -34,6 +36,7 @@ pub fn Problem.text(self) -> Text {
 pub spec fn is_complete(template: Template, placeholders: [Placeholder], forms: [Form]) -> Bool {
   (every placeholder in placeholders { is_covered(template.parts, placeholder, forms) })
     and (every part in template.parts { is_sound(part, placeholders, forms) })
+    and (any part in template.parts { says_something(part) })
 }
 
 pub spec fn is_covered(parts: [Part], placeholder: Placeholder, forms: [Form]) -> Bool {
@@ -73,6 +76,21 @@ pub spec fn is_declared(piece: Piece, placeholders: [Placeholder]) -> Bool {
   }
 }
 
+pub fn says_something(part: Part) -> Bool {
+  match part {
+    :piece(piece) => is_content(piece)
+    :plural(plural) => plural.cases.all(case => case.pieces.any(piece => is_content(piece)))
+  }
+}
+
+// Whether it's an inserted value, or text besides white space.
+pub fn is_content(piece: Piece) -> Bool {
+  match piece {
+    :text(text) => not text.is_blank()
+    :slot(_) => true
+  }
+}
+
 // ## Finding what breaks it
 
 pub fn check_complete(template: Template, placeholders: [Placeholder], forms: [Form]) {
@@ -88,8 +106,12 @@ pub fn check_complete(template: Template, placeholders: [Placeholder], forms: [F
 pub fn problems(template: Template, placeholders: [Placeholder], forms: [Form]) -> List<Problem> {
   claim result.is_empty() == is_complete(template, placeholders, forms)
 
-  placeholders.flat_map(placeholder => placeholder_problems(template.parts, placeholder, forms))
-    + template.parts.flat_map(part => part_problems(part, placeholders, forms))
+  var found = placeholders.flat_map(
+    placeholder => placeholder_problems(template.parts, placeholder, forms)
+  ) + template.parts.flat_map(part => part_problems(part, placeholders, forms))
+  if not template.parts.any(part => says_something(part)) { found.push(:could_be_blank) }
+
+  found
 }
 
 fn placeholder_problems(parts: [Part], placeholder: Placeholder, forms: [Form]) -> List<Problem> {

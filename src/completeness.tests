@@ -43,3 +43,19 @@ test "a template can't use what the message doesn't have" {
   expect found_in(`{n} {n, plural, one {{m}} other {}}`, [n]) == "the message has no placeholder m"
   expect found_in(`{who} {who, plural, one {} other {}}`, [who]) == "the message has no count who"
 }
+
+test "a template has to say something outside its plurals, or in every case of one" {
+  silent = `{n, plural, =0 {} one {{n}} other {{n}}}`
+  expect found_in(silent, [n]) == "the notice could be blank"
+  expect found_in(silent + each(".", `\\`, `{n}`, `{n, plural, one {a} other {{n}}}`), [n]) == ""
+
+  // One of these always has words, but neither does by itself.
+  expect found_in(silent + `{n, plural, =0 {none} one {} other {}}`, [n])
+    == "the notice could be blank"
+}
+
+test "white space says nothing, whether or not it's ASCII" {
+  space = each(" ", "\t\n", "\u{a0}", "\u{3000}", "\u{200b}")
+  text = `_{n, plural, =0 {_} one {{n}} other {{n}}}`.replace("_", space)
+  expect found_in(text, [n]) == "the notice could be blank"
+}

@@ -84,12 +84,12 @@ fn with_rule(condition: Str) -> Language {
 
 test "a case is shown even if only a rare count reaches it" {
   for (condition, taken, expected) in [
-    ("n = 999..1001", `=999 {} =1000 {}`, "  1,001 rare"),
-    ("n = 1,1500", `=1 {}`, "  1,500 rare"),
-    ("n % 1000 = 7", `=7 {} =1007 {}`, "  2,007 rare"),
-    ("n % 10 = 1 and n % 1000 = 0..5", `=1 {} =1001 {}`, "  2,001 rare"),
-    ("n % 7 = 1 and n % 1000 = 1", `=1 {}`, "  7,001 rare"),
-    ("n = 1,9223372036854775807", `=1 {}`, "  92,23,37,20,36,85,47,75,807 rare"),
+    ("n = 999..1001", `=999 {x} =1000 {x}`, "  1,001 rare"),
+    ("n = 1,1500", `=1 {x}`, "  1,500 rare"),
+    ("n % 1000 = 7", `=7 {x} =1007 {x}`, "  2,007 rare"),
+    ("n % 10 = 1 and n % 1000 = 0..5", `=1 {x} =1001 {x}`, "  2,001 rare"),
+    ("n % 7 = 1 and n % 1000 = 1", `=1 {x}`, "  7,001 rare"),
+    ("n = 1,9223372036854775807", `=1 {x}`, "  92,23,37,20,36,85,47,75,807 rare"),
   ] {
     text = `{n, plural, one {{n} rare} other {{n}} ` + taken + "}"
     expect shown_in(text, [n], with_rule(condition)).has(expected)
@@ -208,7 +208,7 @@ test "whatever the divisors, a rule is accepted and its case is shown" (
     if divisors.all(divisor => count % divisor == alike % divisor) { counts.push(count) }
   }
 
-  own_cases = counts.map(each => " ={each} \{}").join("")
+  own_cases = counts.map(each => " ={each} \{x}").join("")
   text = `{n, plural, one {{n} rare} other {{n}}` + own_cases + "}"
   expect shown_in(text, [n], language).any(line => line.ends_with(" rare"))
   expect unused_in(text, [n], language) == []

@@ -39,7 +39,7 @@ pub Message is store.Row
 // ## What readers get
 
 // A wording is `incomplete` only if the operator has changed its language's plural forms since it
-// was published.
+// was published, or if an earlier build accepted it although it could be blank.
 pub type Status = live | missing | outdated | incomplete
 
 pub spec fn Message.is_live(self, language: Language) -> Bool {

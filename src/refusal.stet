@@ -17,7 +17,8 @@ pub table Code | closes_connection: Bool {
   unavailable  | false
   // The template can't be parsed.
   syntax       | false
-  // The template lacks a placeholder or a plural case, or has one that it shouldn't.
+  // The template lacks a placeholder or a plural case, has one that it shouldn't, or could be
+  // blank.
   incomplete   | false
   // Someone else has changed what the draft was based on.
   changed      | false

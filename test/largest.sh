@@ -12,7 +12,7 @@ start_server
 {
   printf 'SOURCE long en n:count\n{n, plural, '
   printf '=%s {} ' $(seq 3 197)
-  printf 'one {{n}} other {{n}}}'
+  printf 'one {{n}} other {{n}}} due'
   yes '' | head -n 14001
   printf '.\nPREVIEW\n'
 } | edit big > replies
