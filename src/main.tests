@@ -60,6 +60,23 @@ test "the server doesn't start if the file of languages is missing or wrong" {
   })
 }
 
+test "the server starts only if each language's numerals are one set of digits" {
+  mixed = languages.built_in.replace("0123456789", "0123৪56789")
+  ascii = languages.built_in.replace("௦௧௨௩௪௫௬௭௮௯", "0123456789")
+  scenarios.run(
+    main,
+    autostart: false,
+    files: [("mixed.json", mixed), ("ascii.json", ascii)],
+    () => {
+      refused = run_command("--listen 127.0.0.1:8090 --languages mixed.json")
+      expect refused.exit_code == 2 and refused.stderr.contains("en: its numerals")
+
+      start(["--listen", "127.0.0.1:8090", "--languages", "ascii.json"])
+      expect send("reader", "LANGUAGES").contains("\nta one,other 12,34,567.89 ")
+    },
+  )
+}
+
 test "PREFER replies with the order that languages will be tried in" {
   with_server(() => {
     expect send("reader", "PREFER ta-IN, hi;q=0.8") == "OK 0 ta hi en bn mr te gu ur kn or ml pa"
