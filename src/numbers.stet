@@ -85,6 +85,11 @@ pub fn NumberStyle.write(self, number: Number) -> Text {
   // Every digit is one of this style's numerals.
   claim every c in result.chars.remaining() { c == ',' or @is_own(c) }
 
+  // No number mixes sets of digits, since one set's 4 can look like another's 8.
+  claim every c in result.chars.remaining() {
+    if c != ',' and unicode.digit_value(c) is some(value) { Int(c) - value == Int(@numerals[0]) }
+  }
+
   // The commas are just those between this style's groups.
   claim result.chars.remaining().map(c => reading_of(c))
     == @grouping.grouped(number.chars.remaining()).map(c => reading_of(c))
