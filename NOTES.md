@@ -10,7 +10,6 @@
 - **Can strangers reach the port, or only the portal?** It's assumed that only the portal can, so callers have no quotas. Many clients that ask for long replies and don't read them can use up the memory for other callers' long replies. Quotas, or a `LIST` in pages, would limit that.
 - **Who keeps a name from turning the text beside it around?** The portal does, since no marks of direction are added to a value. With an Urdu name, a screen shows the English `{who}: -500` as `500- :` and then the name. Wrapping each value in Unicode's isolates would mend that, but would put invisible characters in replies.
 - **Must a person read the examples?** They only have to be sent, so a script may send `PREVIEW` and `PUBLISH` together. `PUBLISH` could ask for a code from the preview.
-- **Must a language's ten numerals be from one script?** No, they only need the right values. So a stray Bengali ৪, which is 4 and looks like 8, is accepted among 0 to 9. Mixed scripts could be refused.
 
 ## Rules that must always hold
 1. No translation goes live with a placeholder or a plural case missing.

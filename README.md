@@ -99,7 +99,7 @@ A stored template that isn't complete is `incomplete`, and is skipped. `SHOW` st
 
 ### Languages
 
-English, Hindi, Bengali, Marathi, Telugu, Tamil, Gujarati, Urdu, Kannada, Odia, Malayalam and Punjabi are built in. To change them, copy [src/languages.json](src/languages.json) and pass it as `--languages`. Its order is the one that replies fall back in. Each entry has a tag, a name, the ten numerals, the sizes of the last group of digits and of the others, and a condition for each plural form but `other`. Conditions are written as in Unicode's CLDR, with the operand `n`, as in `n % 10 = 2..4 and n != 12,13`. The file is refused if no count has one of a language's forms, or if its divisors are too large and unrelated to search for examples, such as `n % 1001` with `n % 1002`.
+English, Hindi, Bengali, Marathi, Telugu, Tamil, Gujarati, Urdu, Kannada, Odia, Malayalam and Punjabi are built in. To change them, copy [src/languages.json](src/languages.json) and pass it as `--languages`. Its order is the one that replies fall back in. Each entry has a tag, a name, the ten numerals, the sizes of the last group of digits and of the others, and a condition for each plural form but `other`. The numerals have to be the ten consecutive characters of one set of Unicode digits. Conditions are written as in Unicode's CLDR, with the operand `n`, as in `n % 10 = 2..4 and n != 12,13`. The file is refused if no count has one of a language's forms, or if its divisors are too large and unrelated to search for examples, such as `n % 1001` with `n % 1002`.
 
 Changing a condition takes nothing off the portal, and may bring an unused case into use. Text that was published before `PREVIEW` had `UNUSED` blocks stays live too, so a reader could then get a case of it that nobody previewed. Read such text with `SHOW` before you change a condition.
 

@@ -50,7 +50,7 @@ fn Entry.to_language(self) -> Language {
   }
 
   numerals = Numerals.of(@numerals.char_list())
-    else fail @invalid("its numerals have to be the digits 0 to 9 in order")
+    else fail @invalid("its numerals have to be the digits 0 to 9 in order, all from one set")
   rules = PluralRules.parse(@plurals) catch e { fail @invalid(e.explanation) }
   Language {
     tag: @tag,

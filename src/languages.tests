@@ -37,7 +37,7 @@ test "a mistake in the file is refused, and named" {
   expect fault_in("[]") == "there are none"
   expect fault_in("[{tamil}, {tamil}]") == "ta: it's listed twice"
   expect fault_after_replacing("89", "98")
-    == "ta: its numerals have to be the digits 0 to 9 in order"
+    == "ta: its numerals have to be the digits 0 to 9 in order, all from one set"
   expect fault_after_replacing("Tamil", `a\nb`) == "ta: its name has to be one line of text"
   expect fault_after_replacing("n = 1", "n is 1") == "ta: can't read the condition for one: n is 1"
   expect fault_after_replacing(`"ta"`, `"TA"`).contains("two or three lower-case letters")

@@ -19,13 +19,14 @@ fn is_number(text: Str) -> Bool {
 fn is_digits(text: Str) -> Bool { not text.is_empty() and text.bytes.all(c => c.is_digit()) }
 
 // A language's ten digits. Unicode has to agree that they're 0 to 9 in order, so that a slip in the
-// operator's file can't change a number's value. They needn't all be from one script.
+// operator's file can't change a number's value. They're consecutive, and so from one set.
 pub type Numerals = List<Char> where are_numerals(it)
 
 fn are_numerals(chars: [Char]) -> Bool {
   if chars.size != 10 { return false }
   for value, c in chars {
     if c == ',' or unicode.digit_value(c) != some(value) { return false }
+    if Int(c) != Int(chars[0]) + value { return false }
   }
 
   true

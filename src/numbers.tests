@@ -50,3 +50,18 @@ expect not is_number(each("", "-", "--1", "+1", "1.", ".5", "1.2.3", "1,000", "1
 expect not is_number("9".repeat(65))
 
 expect not are_numerals(each("", "012345678", "0123456798", "०१२३४५६७८८", "abcdefghij").char_list())
+
+// The Arabic script has two sets, and the mathematical ones are next to each other in Unicode.
+const digit_sets: List<Text> = [
+  "0123456789", "০১২৩৪৫৬৭৮৯", "٠١٢٣٤٥٦٧٨٩", "۰۱۲۳۴۵۶۷۸۹", "𝟎𝟏𝟐𝟑𝟒𝟓𝟔𝟕𝟖𝟗", "𝟘𝟙𝟚𝟛𝟜𝟝𝟞𝟟𝟠𝟡",
+]
+
+test "numerals are refused if any one of them is from another set" {
+  own = each(digit_sets)
+  other = each(digit_sets)
+  for value, stray in other.char_list() {
+    var chars = own.char_list()
+    chars[value] = stray
+    expect are_numerals(chars) == (own == other)
+  }
+}
