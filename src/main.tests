@@ -276,6 +276,16 @@ test "a template's lines never run as commands, and one that's cut off is droppe
   })
 }
 
+test "blank lines after a template are skipped, and one inside it is kept" {
+  with_server(() => {
+    sign_in("asha")
+    expect send("asha", "SOURCE hello en\nHello\n\nthere\n.\n\n  ") == "OK 0"
+    expect send("asha", "PREVIEW\nPUBLISH").ends_with("\nOK 0 1")
+    expect send("asha", "MESSAGE hello") == "OK 3 en\nHello\n\nthere"
+    expect closes_with("asha", "preview\n", "ERR unknown there's no such command")
+  })
+}
+
 test "an editor may pause for a long time in the middle of a template" {
   with_server(() => {
     sign_in("asha")
