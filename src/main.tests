@@ -286,6 +286,37 @@ test "blank lines after a template are skipped, and one inside it is kept" {
   })
 }
 
+table BlankLine | text: Str {
+  empty         | "\n"
+  crlf          | "\r\n"
+  spaces        | "  \n"
+  tab           | "\t\n"
+  mixed         | " \t \r\n"
+}
+
+const dialogue: [(Str, Str); 8] = [
+  ("SECTIONS", "OK 0"),
+  ("LIST", "ERR mode send SECTION first"),
+  ("EDIT token-of-editor-asha", "OK 0 asha"),
+  ("SECTION tax", "OK 0 tax"),
+  ("SOURCE a en\n \t\nHello\n\n.", "OK 0"),
+  ("PREVIEW", "OK 4 en\nEXAMPLE\n   \t\n  Hello\n  "),
+  ("PUBLISH", "OK 0 1"),
+  ("MESSAGE a", "OK 3 en\n \t\nHello\n"),
+]
+
+test "blank lines around requests neither change a reply nor hold it back" (
+  blanks: [(List<BlankLine>, List<BlankLine>); 8],
+) {
+  with_server(() => {
+    for at, (request, reply) in dialogue {
+      leading = blanks[at].0.map(line => line.text).join("")
+      trailing = blanks[at].1.map(line => line.text).join("")
+      expect write_bytes("asha", "{leading}{request}\n{trailing}", 1s).bytes() == "{reply}\n"
+    }
+  })
+}
+
 test "an editor may pause for a long time in the middle of a template" {
   with_server(() => {
     sign_in("asha")
