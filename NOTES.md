@@ -35,4 +35,5 @@
 - An inserted name can't have control characters or marks of direction. A template may have tabs and marks of direction, but not the two overrides.
 - White space in a template is Unicode's, and the zero-width characters U+200B to U+200D, U+2060 and U+FEFF.
 - The name of a section, a message or a placeholder is 1 to 64 of a-z, 0-9, `_`, `-` and `.`, and begins with a letter.
-- Commands are in upper case, and explanations of errors are in English. A blank line between requests is an `unknown` command, so it closes the connection.
+- Commands are in upper case, and explanations of errors are in English.
+- A blank line between requests never delays an earlier reply. It isn't silence, so it keeps a connection open.

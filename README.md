@@ -54,7 +54,7 @@ Connect with any line-based client, such as `nc 127.0.0.1 7012`. Here `>` marks 
 
 ## The protocol
 
-A request is a line of UTF-8 that ends with LF or CR LF. You may send several without waiting. The reply is `OK n details` followed by n more lines, or the one line `ERR code explanation`. [src/refusal.stet](src/refusal.stet) lists the codes. After `unknown`, `too_long` and `denied`, the server closes the connection.
+A request is a line of UTF-8 that ends with LF or CR LF. You may send several without waiting. Between requests, a line that's empty, or has only spaces and tabs, is skipped with no reply. The reply is `OK n details` followed by n more lines, or the one line `ERR code explanation`. [src/refusal.stet](src/refusal.stet) lists the codes. After `unknown`, `too_long` and `denied`, the server closes the connection.
 
 | Anyone may send | What it does | Details | Lines |
 |-|-|-|-|

@@ -91,12 +91,15 @@ test "a line that isn't a command closes the connection, and the lines after it 
     expect closes_with("a", "HELLO\nSECTIONS\n", "ERR unknown there's no such command")
     expect closes_with("b", [0xff, '\n'], "ERR unknown a request has to be UTF-8")
     expect closes_with("c", "x".repeat(20_000), "ERR too_long a line may have at most 16384 bytes")
+
+    line = each(" SECTIONS", ".", "\u{c}", "\u{a0}", "\r\r")
+    expect closes_with("d", "\n{line}\n", "ERR unknown there's no such command")
   })
 }
 
 test "a shutdown doesn't wait for an idle client" {
   with_server(() => {
-    expect send("reader", "SECTIONS") == "OK 0"
+    expect send("reader", each("SECTIONS", "SECTIONS\n")) == "OK 0"
     since = checkpoint()
     send_sigterm()
     expect since.exit_codes() == [0]

@@ -61,6 +61,9 @@ fn Command.stands_alone(self) -> Bool {
 // Each command reads its own arguments. The body is the lines that follow some commands.
 pub data Request { command: Command, arguments: Text, body: List<u8> = [] }
 
+// Such a line is skipped between requests.
+pub fn is_blank_line(line: [u8]) -> Bool { line.all(c => c is ' ' | '\t') }
+
 pub fn parse(line: [u8]) -> Request {
   text = line.utf8() else fail refuse(:unknown, "a request has to be UTF-8")
   (word, rest) = text.cut(' ')

@@ -27,8 +27,11 @@ pub fn handle_connection(edit connection: listener.Connection, desk: Desk) {
     }
 
     connection.mark_idle()  // A shutdown doesn't wait for a connection that is between requests.
+    line = connection.read_line(max_line_size)
+    if protocol.is_blank_line(line) { continue }
+
     {
-      request = read_request(edit connection)
+      request = read_request(edit connection, line)
       answer(edit connection, edit session, request)
       if request.command is :reading(:quit) { return }
     } catch Refusal(refused) {
@@ -44,8 +47,8 @@ fn answer(edit connection: listener.Connection, edit session: Session, request: 
 }
 
 // The body is read even if the command will be refused, so that its lines can't run as commands.
-fn read_request(edit connection: listener.Connection) -> Request {
-  var request = protocol.parse(connection.read_line(max_line_size))
+fn read_request(edit connection: listener.Connection, first_line: [u8]) -> Request {
+  var request = protocol.parse(first_line)
   if request.command.has_body() { request.body = read_body(edit connection) }
 
   request

@@ -1,6 +1,7 @@
 #!/bin/bash
 # Checks that the built program keeps what it confirmed through a kill, serves many readers while an
-# editor works, runs no command from a web page's POST, and stops on SIGTERM.
+# editor works, replies amid blank lines, runs no command from a web page's POST, and stops on
+# SIGTERM.
 set -e
 source "$(dirname "$0")/client.bash"
 
@@ -39,6 +40,14 @@ for reader in $(seq 20); do
 done
 wait "${clients[@]}"
 check 'many readers' "$(cat reader-* | grep -cxF -e "$in_english" -e "$in_tamil")" 20000
+
+# Replies are held back while more input is waiting, but blank lines mustn't hold one back forever.
+connect
+{ echo SECTIONS; yes ''; } | dd bs=1M iflag=fullblock >&3 2> /dev/null &
+read -rt 20 reply <&3 || true
+kill $! || give_up 'blank lines closed the connection'
+exec 3>&-
+check 'a request before endless blank lines' "$reply" 'OK 1'
 
 # The server closes this connection early, so both the write and the read may fail.
 printf 'POST / HTTP/1.1\r\n\r\nEDIT token-of-editor-asha\nSECTION tax\nREMOVE due\n' |
