@@ -1,15 +1,7 @@
 # Notes
 
 ## Open questions
-- **Who supplies the plural rules, numerals and grouping?** The operator does, in a file that's read at startup. Twelve languages are built in. Translators can't change them.
-- **What does a reader get when none of their languages is ready?** Another language that is, and the reply names it. A reader who'd rather have nothing says so.
-- **Who may edit what?** Anyone with an editor's token may edit every section in every language. Nobody else has to approve a change.
-- **When is a translation out of date?** When an editor marks it, and whenever its original changes, even by a comma.
-- **Which digits should each language show?** Its own script's, so Tamil shows ௧௨ for 12. Many readers are more used to 0 to 9, which the operator can choose in the file of languages.
-- **Do editors connect over a network that can't be trusted?** It's assumed that they don't, so nothing is encrypted.
-- **Can strangers reach the port, or only the portal?** It's assumed that only the portal can, so callers have no quotas. Many clients that ask for long replies and don't read them can use up the memory for other callers' long replies. Quotas, or a `LIST` in pages, would limit that.
-- **Who keeps a name from turning the text beside it around?** The portal does, since no marks of direction are added to a value. With an Urdu name, a screen shows the English `{who}: -500` as `500- :` and then the name. Wrapping each value in Unicode's isolates would mend that, but would put invisible characters in replies.
-- **Must a person read the examples?** They only have to be sent, so a script may send `PREVIEW` and `PUBLISH` together. `PUBLISH` could ask for a code from the preview.
+- **Should invisible characters count as white space?** Marks of direction and soft hyphens aren't white space, so they count as text. A template is then complete even if some counts leave nothing but such a mark, and that notice looks blank. Those could be refused too.
 
 ## Rules that must always hold
 1. No translation goes live with a placeholder or a plural case missing.
@@ -20,8 +12,14 @@
 6. Only an editor changes what readers see, and only to text whose examples that editor was shown. `PREVIEW` shows every case of a draft, whether or not a count reaches it today.
 7. A change that was confirmed is never lost to a crash.
 8. No choice of counts makes a notice blank, unless the caller gave a blank name.
+9. `ISOLATE` adds its pairs of marks, and changes nothing else in a reply.
 
 ## Other rules
+- The operator supplies the plural rules and the grouping, and chooses the digits. Editors can't change them.
+- Any editor may edit every section in every language, and nobody has to approve a change.
+- Any change to an original, even of a comma, puts its translations out of date.
+- Only the portal and the editors reach the port, so nothing is encrypted and callers have no quotas.
+- Examples only have to be sent, so a script may send `PREVIEW` and `PUBLISH` together.
 - A connection has one draft, which stays with the section it was sent in. It's lost at `DONE`, `EDIT` or a disconnection, and at the next `SOURCE` or `TRANSLATE`, even if that's refused.
 - `PUBLISH` is refused if what the draft replaces has been changed, marked or removed since the draft was sent. That includes a second mark, and a change that has been undone. A translation isn't changed when its editor publishes it again as it stands.
 - A draft of a new message replaces nothing, so it's refused as `changed` only while another message has its name.
