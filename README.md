@@ -60,6 +60,7 @@ A request is a line of UTF-8 that ends with LF or CR LF. You may send several wi
 |-|-|-|-|
 | `LANGUAGES` | | | Each one's tag, plural forms, a sample number and name |
 | `PREFER list` | Ranks the languages, written as in HTTP's Accept-Language. Those not named come last, unless it has `*;q=0` | The ranking | |
+| `ISOLATE on`, `ISOLATE off` | Says whether `MESSAGE` isolates the direction of each value | `on` or `off` | |
 | `SECTIONS` | | | Each one's name and number of messages |
 | `SECTION name` | Selects the section for later requests | The name | |
 | `LIST` | | | Each message's name and placeholders |
@@ -68,6 +69,8 @@ A request is a line of UTF-8 that ends with LF or CR LF. You may send several wi
 | `QUIT` | Closes the connection | | |
 
 Put a value that has a space or a quote in double quotes, with `\"` and `\\` inside. A count is a whole number from 0. An amount is a decimal such as `-1234.50`, and is never rounded.
+
+An Urdu name in an English notice can make a following `-500` display as `500-`. To prevent that, send `ISOLATE on`. `MESSAGE` then puts U+2068 before, and U+2069 after, each name, count and amount that it inserts. It's off on a new connection, and no other command changes it. `PREVIEW` and `SHOW` ignore it.
 
 | An editor may also send | What it does | Details | Lines |
 |-|-|-|-|

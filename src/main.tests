@@ -410,6 +410,74 @@ test "a reader gets another language's words and numerals, unless they refuse it
   })
 }
 
+// ## Direction
+
+const owed_source = "SOURCE owed en who:name n:count fee:amount\n"
+  + `{who}: {fee}, {n, plural, =0 {no bills} one {{n} bill} other {{n} bills}}`
+  + "\n."
+
+// Returns the reply with brackets in place of its marks.
+fn owed(connection: Str, count: Int) -> Text {
+  send(connection, "MESSAGE owed who=علی n={count} fee=-123456.50")
+    .replace("\u{2068}", "⟦")
+    .replace("\u{2069}", "⟧")
+}
+
+const plain_owed = "OK 1 en\nعلی: -1,23,456.50, 2 bills"
+const isolated_owed = "OK 1 en\n⟦علی⟧: ⟦-1,23,456.50⟧, ⟦2⟧ bills"
+
+fn with_owed(scenario: fn()) {
+  with_bills(() => {
+    expect publish("asha", owed_source) == "OK 0 2"
+    scenario()
+  })
+}
+
+test "ISOLATE puts marks around each inserted value, on that connection alone" {
+  with_owed(() => {
+    expect send("reader", "ISOLATE on") == "OK 0 on"
+    expect owed("reader", 2) == isolated_owed
+    expect owed("reader", 0) == "OK 1 en\n⟦علی⟧: ⟦-1,23,456.50⟧, no bills"
+
+    expect send("second", "SECTION tax") == "OK 0 tax"
+    expect owed("second", 2) == plain_owed
+
+    expect send("reader", "ISOLATE off") == "OK 0 off"
+    expect owed("reader", 2) == plain_owed
+  })
+}
+
+test "neither an ISOLATE that's refused nor another command turns the marks on or off" {
+  with_owed(() => {
+    (setting, expected) = each(("on", isolated_owed), ("off", plain_owed))
+    expect send("asha", "ISOLATE {setting}") == "OK 0 {setting}"
+    for request in ["ISOLATE", "ISOLATE yes", "ISOLATE ON", "ISOLATE on off"] {
+      expect send("asha", request) == "ERR bad write ISOLATE on or ISOLATE off"
+      expect owed("asha", 2) == expected
+    }
+
+    for request in ["PREFER en", "DONE", "SECTION tax", "EDIT token-of-editor-asha"] {
+      expect send("asha", request).starts_with("OK 0")
+      expect owed("asha", 2) == expected
+    }
+  })
+}
+
+test "PREVIEW, SHOW and the listings ignore ISOLATE" {
+  with_owed(() => {
+    requests = "{owed_source}\nPREVIEW\nSHOW owed\nLANGUAGES\nLIST\nSTATUS"
+    expect send("asha", "ISOLATE on") == "OK 0 on"
+    expect send("asha", requests) == send("ravi", requests)
+  })
+}
+
+test "a name can't end its own isolation" {
+  with_owed(() => {
+    expect send("reader", "MESSAGE owed who=a{each("\u{2068}", "\u{2069}")} n=1 fee=5")
+      .starts_with("ERR bad who has to")
+  })
+}
+
 // ## Translations
 
 const bills_in_hindi = `{who}, {n, plural, one {{n} बिल बाकी है} other {{n} बिल बाकी हैं}}: ₹{fee}`
@@ -658,6 +726,8 @@ fn strangers_view(connection: Str) -> List<Text> {
     ask_for_bills,
     "MESSAGE bills",
     "MESSAGE fines",
+    "ISOLATE on",
+    ask_for_bills,
     "PREFER hi, *;q=0",
     ask_for_bills,
     "STATUS",

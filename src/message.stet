@@ -62,7 +62,12 @@ pub fn Message.status(self, language: Language) -> Status {
 pub data Reply { tag: Tag, text: Text }
 
 // Gives the message in the first of the reader's languages that's live.
-pub fn Message.reply(self, ranking: [Language], values: Values) -> Reply? {
+pub fn Message.reply(
+  self,
+  ranking: [Language],
+  values: Values,
+  isolates_values: Bool = false,
+) -> Reply? {
   claim (result is not none) == any language in ranking { @is_live(language) }
 
   // **One language.** The wording, the plural rules and the numerals all belong to the language
@@ -72,13 +77,20 @@ pub fn Message.reply(self, ranking: [Language], values: Values) -> Reply? {
       @is_live(language)
         and (every better in ranking[..at] { not @is_live(better) })
         and reply.tag == language.tag
-        and reply.text == render(@wordings[language.tag].template, @placeholders, language, values)
+        and reply.text == render(
+          @wordings[language.tag].template,
+          @placeholders,
+          language,
+          values,
+          isolates_values,
+        )
     }
   }
 
   for language in ranking {
     if @status(language) is :live {
-      text = render(@wordings[language.tag].template, @placeholders, language, values)
+      text =
+        render(@wordings[language.tag].template, @placeholders, language, values, isolates_values)
       return Reply { tag: language.tag, text }
     }
   }

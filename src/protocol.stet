@@ -10,6 +10,7 @@ const max_placeholders = 32
 pub type ReaderCommand =
   | languages
   | prefer
+  | isolate
   | sections
   | section
   | list
@@ -33,6 +34,7 @@ pub type Command = reading(ReaderCommand) | editing(EditorCommand)
 table command_named(word: Str) -> Command? {
   "LANGUAGES" => :reading(:languages)
   "PREFER"    => :reading(:prefer)
+  "ISOLATE"   => :reading(:isolate)
   "SECTIONS"  => :reading(:sections)
   "SECTION"   => :reading(:section)
   "LIST"      => :reading(:list)

@@ -7,6 +7,10 @@ import ./plurals { Count, PluralRules }
 import ./template { Case, Part, Piece, Plural, Selector, Template }
 import ./values { Value, Values }
 
+// Unicode's marks that keep the text between them from changing the direction of what's around it.
+const isolate_start = "\u{2068}"
+const isolate_end = "\u{2069}"
+
 // ## The rule
 
 // The case that a count calls for: its own if the plural has one, and otherwise its form's.
@@ -39,14 +43,22 @@ pub fn render(
   placeholders: [Placeholder],
   language: Language,
   values: Values,
+  isolates_values: Bool = false,
 ) -> Text {
   proved require is_complete(template, placeholders, language.plurals.forms())
 
   spec chosen = template.parts.flat_map(part => due_pieces(part, language.plurals, values))
 
   // **Names.** The result is the template's pieces in order, with the right case of each plural,
-  // and each is filled in just once.
-  claim result.bytes == chosen.flat_map(piece => filled(piece, language.numbers, values).bytes)
+  // and each is filled in just once. Isolating adds a pair of marks to each value, and nothing
+  // else.
+  claim result.bytes == chosen.flat_map(piece => {
+    if isolates_values and piece is :slot(_) {
+      isolate_start.bytes + filled(piece, language.numbers, values).bytes + isolate_end.bytes
+    } else {
+      filled(piece, language.numbers, values).bytes
+    }
+  })
 
   // Whatever the counts are, the reader is told every value. The one exception is a count that has
   // a case of its own, such as =0.
@@ -62,7 +74,12 @@ pub fn render(
 
   pieces = chosen_pieces(template, language.plurals, values)
   var text = ""
-  for piece in pieces { text.add(filled(piece, language.numbers, values)) }
+  for piece in pieces {
+    is_isolated = isolates_values and piece is :slot(_)
+    if is_isolated { text.add(isolate_start) }
+    text.add(filled(piece, language.numbers, values))
+    if is_isolated { text.add(isolate_end) }
+  }
 
   text
 }

@@ -2,12 +2,12 @@ import scan
 import ./helpers
 import ./sketches { Few, Given, Stroke, Tongue }
 
-fn rendered(text: Str, tag: Str, given: [(Name, Value)]) -> Text {
+fn rendered(text: Str, tag: Str, given: [(Name, Value)], is_isolated: Bool = false) -> Text {
   language = helpers.language(tag)
   template = Template.parse(text)
   placeholders = given.map(((name, value)) => Placeholder { name, kind: kind_of(value) })
   expect completeness.problems(template, placeholders, language.plurals.forms()) == []
-  render(template, placeholders, language, Map.of_pairs(given))
+  render(template, placeholders, language, Map.of_pairs(given), is_isolated)
 }
 
 fn kind_of(value: Value) -> completeness.Kind {
@@ -61,6 +61,7 @@ test "what's written in a drawn template is what's shown" (
   few: Few,
   many: u32,
   rupees: u32,
+  is_isolated: Bool,
 ) {
   strokes = opening + sketches.essentials() + ending
   text = sketches.written(strokes)
@@ -75,11 +76,13 @@ test "what's written in a drawn template is what's shown" (
 
   who = `{fee} \{ 1000`
   for (n, m) in [(u32(few), many), (many, u32(few))] {
-    expect rendered(text, tongue.name, [
+    given: List<(Name, Value)> = [
       ("who", :name(who)),
       ("n", :count(n)),
       ("m", :count(m)),
       ("fee", :amount("-{rupees}.50")),
-    ]) == Given { tongue, who, n, m, rupees }.shown(strokes)
+    ]
+    expect rendered(text, tongue.name, given, is_isolated)
+      == Given { tongue, who, n, m, rupees }.shown(strokes, is_isolated)
   }
 }

@@ -17,6 +17,7 @@ pub data Desk { offered: List<Language>, editors: config.Tokens }
 pub type Session {
   desk: read Desk,
   ranking: List<Language>,  // The languages that this reader accepts, best first.
+  isolates_values: Bool = false,
   section: Name? = none,
   editor: Editor? = none,
 }
@@ -26,6 +27,14 @@ pub fn Session.new(desk: Desk) -> Session { Session { desk, ranking: desk.offere
 pub fn Session.is_editing(self) -> Bool { @editor is not none }
 
 pub fn Session.respond(edit self, request: Request, socket: net.Conn) -> Text {
+  // Only an ISOLATE that's accepted turns the marks on or off.
+  claim @isolates_values
+    == if request.command is :reading(:isolate) and succeeds {
+      request.arguments == "on"
+    } else {
+      old @isolates_values
+    }
+
   match request.command {
     :reading(command) => @respond_to_reader(command, request, socket)
     :editing(command) => @respond_to_editor(command, request)
@@ -41,6 +50,7 @@ fn Session.respond_to_reader(
   match command {
     :languages => ok(texts: @desk.offered.map(language => language.summary()))
     :prefer => @prefer(request.arguments)
+    :isolate => @set_isolation(request.arguments)
     :sections => ok(texts: database.state().sections().map((name, count) => "{name} {count}"))
     :section => @select_section(request.arguments)
     :list => ok(texts: database.state().listing(selected(@section)))
@@ -92,6 +102,16 @@ fn Session.prefer(edit self, list: Str) -> Text {
   ok(@ranking.map(language => "{language.tag}").join(" "))
 }
 
+fn Session.set_isolation(edit self, word: Str) -> Text {
+  @isolates_values = match word {
+    "on" => true
+    "off" => false
+    else => fail refuse(:bad, "write ISOLATE on or ISOLATE off")
+  }
+
+  ok(word)
+}
+
 // An editor may select a section that has no messages yet.
 fn Session.select_section(edit self, word: Str) -> Text {
   // If this fails, the requests that were sent after it mustn't go to the previous section.
@@ -110,7 +130,7 @@ fn Session.give_message(self, line: Str) -> Text {
   (name, rest) = line.cut(' ')
   database.state().read_message((selected(@section), parse_name(name)), message => {
     given = values.bind(message.placeholders, arguments.parse(rest else ""))
-    reply = message.reply(@ranking, given)
+    reply = message.reply(@ranking, given, @isolates_values)
       else fail refuse(:unavailable, "{name} isn't ready in any language that you accept")
     ok(reply.tag, [reply.text])
   })

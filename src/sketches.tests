@@ -80,15 +80,16 @@ fn Choice.written(self) -> Text {
   (opening + cases[first..] + cases[..first]).join(gap) + "{gap}}"
 }
 
-pub fn Given.shown(self, strokes: [Stroke]) -> Text {
+pub fn Given.shown(self, strokes: [Stroke], is_isolated: Bool) -> Text {
+  (start, end) = if is_isolated { ("\u{2068}", "\u{2069}") } else { ("", "") }
   bits = strokes.flat_map(stroke => @bits_of(stroke))
   bits
     .map(bit => match bit {
       :word(word) => "{word.shown}"
-      :slot(:who, _) => "{@who}"
-      :slot(:n, _) => @number(@n)
-      :slot(:m, _) => @number(@m)
-      :slot(:fee, _) => "-{@number(@rupees)}.{@number(50)}"
+      :slot(:who, _) => "{start}{@who}{end}"
+      :slot(:n, _) => "{start}{@number(@n)}{end}"
+      :slot(:m, _) => "{start}{@number(@m)}{end}"
+      :slot(:fee, _) => "{start}-{@number(@rupees)}.{@number(50)}{end}"
     })
     .join("")
 }

@@ -24,6 +24,9 @@ name=$(repeat x 1024)
 publishing 'SOURCE echo en who:name' "$(repeat '{who}' 200)" | edit big > /dev/null
 check 'the longest reply' "$(printf 'SECTION big\nMESSAGE echo who=%s\n' "$name" | talk | sed -n 3p)" \
   "$(repeat "$name" 200)"
+check 'with its values isolated' \
+  "$(printf 'ISOLATE on\nSECTION big\nMESSAGE echo who=%s\n' "$name" | talk | sed -n 4p)" \
+  "$(repeat $'\xe2\x81\xa8'"$name"$'\xe2\x81\xa9' 200)"
 
 # The largest message: 32 placeholders with the longest names, and 16 KB in all twelve languages.
 names=$(printf "p%02d$(repeat x 61) " $(seq 32))
