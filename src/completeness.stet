@@ -91,6 +91,44 @@ pub fn is_content(piece: Piece) -> Bool {
   }
 }
 
+// A complete template needs none of its exact cases.
+pub proof fn stays_complete(
+  template: Template,
+  placeholders: [Placeholder],
+  forms: [Form],
+  count: Name,
+) {
+  require is_complete(template, placeholders, forms), forms.has(:other)
+
+  claim is_complete(template.without_exact_cases(count), placeholders, forms)
+
+  prove every part in template.parts {
+    is_as_complete(part.without_exact_cases(count), part, placeholders, forms)
+  } by {
+    part_stays_complete(part, placeholders, forms, count)
+  }
+}
+
+spec fn is_as_complete(
+  after: Part,
+  before: Part,
+  placeholders: [Placeholder],
+  forms: [Form],
+) -> Bool {
+  is_sound(after, placeholders, forms)
+    and (if says_something(before) { says_something(after) })
+    and (every name: Name {
+      if shows(before, name) { shows(after, name) }
+    })
+    and (if before is :plural(was) { after is :plural(now) and now.count == was.count })
+}
+
+proof fn part_stays_complete(part: Part, placeholders: [Placeholder], forms: [Form], count: Name) {
+  require is_sound(part, placeholders, forms), forms.has(:other)
+
+  claim is_as_complete(part.without_exact_cases(count), part, placeholders, forms)
+}
+
 // ## Finding what breaks it
 
 pub fn check_complete(template: Template, placeholders: [Placeholder], forms: [Form]) {

@@ -93,7 +93,9 @@ pub fn Draft.preview(edit self) -> List<Example> {
   // if its count had no exact cases.
   claim not result.is_empty()
   claim every example in result {
-    example.text == render(example.view_of(@template), @placeholders, @language, example.values)
+    is_complete(example.view_of(@template), @placeholders, @language.plurals.forms())
+      and example.text
+        == render(example.view_of(@template), @placeholders, @language, example.values)
   }
 
   @was_previewed = true

@@ -29,7 +29,8 @@ pub fn generate(
 
   claim not result.is_empty()
   claim every example in result {
-    example.text == render(example.view_of(template), placeholders, language, example.values)
+    is_complete(example.view_of(template), placeholders, language.plurals.forms())
+      and example.text == render(example.view_of(template), placeholders, language, example.values)
   }
 
   var large = Values()
@@ -38,6 +39,7 @@ pub fn generate(
   }
 
   rules = language.plurals
+  forms = rules.forms()
   counts = counts_to_show(template, rules)
   var examples = List<Example>()
   for (name, count) in counts {
@@ -47,34 +49,15 @@ pub fn generate(
   }
 
   examples.push(Example { values: large, text: render(template, placeholders, language, large) })
-  for placeholder in placeholders {
-    name = placeholder.name
-    for form in rules.forms() {
-      if not has_unused_case(template, name, form, rules, counts) { continue }
-
-      var values = copy large
-      values[name] = :count(rules.least_count(form) else panic("each form has a count"))
-      text = render(template.without_exact_cases(name), placeholders, language, values)
-      examples.push(Example { values, text, unused: name })
-    }
+  for (name, count) in unused_counts(template, placeholders, forms, rules, counts) {
+    var values = copy large
+    values[name] = :count(count)
+    proof completeness.stays_complete(template, placeholders, forms, name)
+    text = render(template.without_exact_cases(name), placeholders, language, values)
+    examples.push(Example { values, text, unused: name })
   }
 
   examples
-}
-
-// Whether a plural of the count `name` has a case for this form that none of `counts` reaches.
-fn has_unused_case(
-  template: Template,
-  name: Name,
-  form: Form,
-  rules: PluralRules,
-  counts: [(Name, Count)],
-) -> Bool {
-  template.parts.any(part => {
-    part is :plural(plural) and plural.count == name and not counts.any(((varied, count)) => {
-      varied == name and case_for(plural, rules, count)?.selector == :form(form)
-    })
-  })
 }
 
 // Each placeholder's value is different, so that two that were swapped stand out.
@@ -122,6 +105,41 @@ fn first_reaching(samples: [Count], case: Case, plural: Plural, rules: PluralRul
   }
 
   counts
+}
+
+// Returns the form's least count, for each placeholder and form with a case that `counts` miss.
+fn unused_counts(
+  template: Template,
+  placeholders: [Placeholder],
+  forms: [Form],
+  rules: PluralRules,
+  counts: [(Name, Count)],
+) -> List<(Name, Count)> {
+  var unused = List<(Name, Count)>()
+  for placeholder in placeholders {
+    for form in forms {
+      if has_unused_case(template, placeholder.name, form, rules, counts) {
+        unused.push((placeholder.name, rules.least_count(form) else panic("each form has a count")))
+      }
+    }
+  }
+
+  unused
+}
+
+// Whether a plural of the count `name` has a case for this form that none of `counts` reaches.
+fn has_unused_case(
+  template: Template,
+  name: Name,
+  form: Form,
+  rules: PluralRules,
+  counts: [(Name, Count)],
+) -> Bool {
+  template.parts.any(part => {
+    part is :plural(plural) and plural.count == name and not counts.any(((varied, count)) => {
+      varied == name and case_for(plural, rules, count)?.selector == :form(form)
+    })
+  })
 }
 
 // A line with the arguments, as a caller would write them, and then the text, indented.

@@ -95,6 +95,9 @@ pub fn NumberStyle.write(self, number: Number) -> Text {
   claim result.chars.remaining().map(c => reading_of(c))
     == @grouping.grouped(number.chars.remaining()).map(c => reading_of(c))
 
+  claim not result.is_blank()
+
+  proof is_not_blank(number)
   @spell(@grouping.add_commas(number.char_list()))
 }
 
@@ -108,6 +111,10 @@ fn NumberStyle.spell(self, chars: [Char]) -> Text {
     read_alike(result.chars.remaining(), chars)
   }
 
+  claim if result.is_blank() {
+    every c in chars { is_blank_char(Int(c)) }
+  }
+
   var text = ""
   for c in chars { text.push_char(@numeral_for(c)) }
 
@@ -118,6 +125,7 @@ fn NumberStyle.spell(self, chars: [Char]) -> Text {
 fn NumberStyle.numeral_for(self, c: Char) -> Char {
   claim reading_of(result) == reading_of(c) and (result == ',') == (c == ',')
   claim result == ',' or @is_own(result)
+  claim is_blank_char(Int(result)) == is_blank_char(Int(c))
 
   if unicode.digit_value(c) is some(value) { @numerals[value] } else { c }
 }
@@ -146,4 +154,11 @@ proof fn read_alike(a: [Char], b: [Char]) {
     read_alike(a[..last], b[..last])
     prove a == a[..last] + [a[last]] and b == b[..last] + [b[last]]
   }
+}
+
+proof fn is_not_blank(number: Number) {
+  claim any c in number.chars.remaining() { c != ',' and not is_blank_char(Int(c)) }
+
+  prove number.size > 0 and number[0] is '-' | '0'..='9'
+  prove Int(number.chars.remaining()[0]) == number[0]
 }

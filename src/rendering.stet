@@ -1,5 +1,5 @@
 // Fills in a template. It has been parsed already, so nothing ever looks inside a value.
-import ./completeness { is_complete, Placeholder, shows }
+import ./completeness { is_complete, is_content, Placeholder, says_something, shows }
 import ./languages { Language }
 import ./names { Name }
 import ./numbers { NumberStyle }
@@ -35,6 +35,10 @@ spec fn due_pieces(part: Part, rules: PluralRules, values: Values) -> [Piece] {
   }
 }
 
+spec fn has_blank_name(values: Values) -> Bool {
+  any _, value in values { value is :name(name) and name.is_blank() }
+}
+
 // ## Filling in
 
 // There has to be a value of the right kind for each placeholder.
@@ -50,15 +54,9 @@ pub fn render(
   spec chosen = template.parts.flat_map(part => due_pieces(part, language.plurals, values))
 
   // **Names.** The result is the template's pieces in order, with the right case of each plural,
-  // and each is filled in just once. Isolating adds a pair of marks to each value, and nothing
-  // else.
-  claim result.bytes == chosen.flat_map(piece => {
-    if isolates_values and piece is :slot(_) {
-      isolate_start.bytes + filled(piece, language.numbers, values).bytes + isolate_end.bytes
-    } else {
-      filled(piece, language.numbers, values).bytes
-    }
-  })
+  // and each is filled in just once.
+  claim result.bytes
+    == chosen.flat_map(piece => marked(piece, language.numbers, values, isolates_values).bytes)
 
   // Whatever the counts are, the reader is told every value. The one exception is a count that has
   // a case of its own, such as =0.
@@ -68,20 +66,35 @@ pub fn render(
   }
 
   // **No blank notices.** Only a caller's blank name can leave the reader with nothing to read.
-  claim if result.is_blank() {
-    any _, value in values { value is :name(name) and name.is_blank() }
-  }
+  claim if result.is_blank() { has_blank_name(values) }
 
   pieces = chosen_pieces(template, language.plurals, values)
   var text = ""
-  for piece in pieces {
-    is_isolated = isolates_values and piece is :slot(_)
-    if is_isolated { text.add(isolate_start) }
-    text.add(filled(piece, language.numbers, values))
-    if is_isolated { text.add(isolate_end) }
+  for at, piece in pieces {
+    invariant if text.is_blank() and any done in pieces[..at] { is_content(done) } {
+      has_blank_name(values)
+    }
+
+    next = marked(piece, language.numbers, values, isolates_values)
+    proof utf8_chars_join(text, next)
+    text.add(next)
   }
 
   text
+}
+
+fn marked(piece: Piece, style: NumberStyle, values: Values, isolates_values: Bool) -> Text {
+  // **Direction.** Isolating adds a pair of marks to each value, and changes nothing else.
+  claim if isolates_values and piece is :slot(_) {
+    result.bytes == "\u{2068}".bytes + filled(piece, style, values).bytes + "\u{2069}".bytes
+  } else {
+    result == filled(piece, style, values)
+  }
+
+  claim if is_content(piece) and result.is_blank() { has_blank_name(values) }
+
+  text = filled(piece, style, values)
+  if isolates_values and piece is :slot(_) { "{isolate_start}{text}{isolate_end}" } else { text }
 }
 
 fn filled(piece: Piece, style: NumberStyle, values: Values) -> Text {
@@ -101,6 +114,8 @@ fn filled(piece: Piece, style: NumberStyle, values: Values) -> Text {
   claim if piece is :slot(slot) and values.get(slot) is some(:count(_) | :amount(_)) {
     every c in result.chars.remaining() { c == ',' or style.is_own(c) }
   }
+
+  claim if is_content(piece) and result.is_blank() { has_blank_name(values) }
 
   match piece {
     :text(text) => text
@@ -127,6 +142,10 @@ fn chosen_pieces(template: Template, rules: PluralRules, values: Values) -> List
     }
   }
 
+  claim if (any part in template.parts { says_something(part) }) {
+    any piece in result { is_content(piece) }
+  }
+
   var pieces = List<Piece>()
   for part in template.parts { pieces.append(pieces_of(part, rules, values)) }
 
@@ -137,6 +156,10 @@ fn pieces_of(part: Part, rules: PluralRules, values: Values) -> List<Piece> {
   claim result == due_pieces(part, rules, values)
   claim every name: Name {
     if shows(part, name) { result.has(:slot(name)) or has_own_case(part, name, values) }
+  }
+
+  claim if says_something(part) {
+    any piece in result { is_content(piece) }
   }
 
   match part {

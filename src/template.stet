@@ -35,7 +35,7 @@ pub fn Template.without_exact_cases(self, count: Name) -> Template {
   Template { text: @text, parts: @parts.map(part => part.without_exact_cases(count)) }
 }
 
-fn Part.without_exact_cases(self, count: Name) -> Part {
+pub fn Part.without_exact_cases(self, count: Name) -> Part {
   if self is :plural(plural) and plural.count == count {
     :plural(Plural { count, cases: plural.cases.filter(case => case.selector is :form(_)) })
   } else {
