@@ -89,6 +89,9 @@ pub fn Draft.of_translation(
 pub fn Draft.preview(edit self) -> List<Example> {
   claim identical(self, Draft { ..old self, was_previewed: true })
 
+  // **No unseen cases.** Each one is shown, whether or not a count reaches it today.
+  claim examples.show_every_case(result, @template, @language.plurals)
+
   // Each example is what a reader with those values will be shown, or for an unused case, would be
   // if its count had no exact cases.
   claim not result.is_empty()

@@ -3,8 +3,8 @@ import ./completeness { is_complete, Placeholder }
 import ./languages { Language }
 import ./names { Name }
 import ./plurals { Count, Form, PluralRules, sample_counts }
-import ./rendering { case_for, render }
-import ./template { Case, Plural, Template }
+import ./rendering { case_for, render, selector_for }
+import ./template { Case, Plural, Selector, Template }
 import ./values { Value, Values }
 
 // Two, so that a Hindi translator sees that the case `one` is used for 0 as well as for 1.
@@ -18,6 +18,34 @@ pub spec fn Example.view_of(self, template: Template) -> Template {
   if @unused is some(count) { template.without_exact_cases(count) } else { template }
 }
 
+// Whether each case of each plural is the one that some example fills in.
+pub spec fn show_every_case(examples: [Example], template: Template, rules: PluralRules) -> Bool {
+  every part in template.parts {
+    if part is :plural(plural) { show_plural(examples, plural, rules) }
+  }
+}
+
+spec fn show_plural(examples: [Example], plural: Plural, rules: PluralRules) -> Bool {
+  every case in plural.cases {
+    any example in examples { example.selects(case.selector, plural, rules) }
+  }
+}
+
+spec fn Example.selects(self, selector: Selector, plural: Plural, rules: PluralRules) -> Bool {
+  some(:count(count)) = @values.get(plural.count) else return false
+  if @unused == plural.count {
+    selector == :form(rules.form_of(count))
+  } else {
+    selector == selector_for(plural, rules, count)
+  }
+}
+
+spec fn has_example(examples: [Example], name: Name, count: Count, unused: Name?) -> Bool {
+  any example in examples {
+    example.unused == unused and example.values.get(name) == some(:count(count))
+  }
+}
+
 // Returns examples of each plural case that can be reached, and then one with large numbers. The
 // other cases come last, since a change to the language's rules could bring them into use.
 pub fn generate(
@@ -28,6 +56,7 @@ pub fn generate(
   proved require is_complete(template, placeholders, language.plurals.forms())
 
   claim not result.is_empty()
+  claim show_every_case(result, template, language.plurals)
   claim every example in result {
     is_complete(example.view_of(template), placeholders, language.plurals.forms())
       and example.text == render(example.view_of(template), placeholders, language, example.values)
@@ -42,19 +71,31 @@ pub fn generate(
   forms = rules.forms()
   counts = counts_to_show(template, rules)
   var examples = List<Example>()
-  for (name, count) in counts {
+  for at, (name, count) in counts {
+    invariant every each in counts[..at] { has_example(examples, each.0, each.1, none) }
+
     var values = copy large
     values[name] = :count(count)
     examples.push(Example { values, text: render(template, placeholders, language, values) })
   }
 
   examples.push(Example { values: large, text: render(template, placeholders, language, large) })
-  for (name, count) in unused_counts(template, placeholders, forms, rules, counts) {
+  unused = unused_counts(template, placeholders, forms, rules, counts)
+  for at, (name, count) in unused {
+    invariant every each in counts { has_example(examples, each.0, each.1, none) }
+    invariant every each in unused[..at] { has_example(examples, each.0, each.1, each.0) }
+
     var values = copy large
     values[name] = :count(count)
     proof completeness.stays_complete(template, placeholders, forms, name)
     text = render(template.without_exact_cases(name), placeholders, language, values)
     examples.push(Example { values, text, unused: name })
+  }
+
+  prove every part in template.parts {
+    if part is :plural(plural) { show_plural(examples, plural, rules) }
+  } by {
+    if part is :plural(plural) { plural_is_shown(plural, rules, counts, unused, examples) }
   }
 
   examples
@@ -70,6 +111,14 @@ fn sample_value(placeholder: Placeholder, position: Size) -> Value {
 }
 
 fn counts_to_show(template: Template, rules: PluralRules) -> List<(Name, Count)> {
+  claim every part in template.parts {
+    if part is :plural(plural) {
+      every case in plural.cases {
+        if case.selector is :exactly(count) { result.has((plural.count, count)) }
+      }
+    }
+  }
+
   var counts = Set<(Name, Count)>()
   for part in template.parts {
     :plural(plural) = part else continue
@@ -115,10 +164,26 @@ fn unused_counts(
   rules: PluralRules,
   counts: [(Name, Count)],
 ) -> List<(Name, Count)> {
+  claim every part in template.parts {
+    if part is :plural(plural)
+        and placeholders.has(Placeholder { name: plural.count, kind: :count }) {
+      every form in forms {
+        is_reached(form, plural, rules, counts)
+          or any each in result { each.0 == plural.count and rules.form_of(each.1) == form }
+      }
+    }
+  }
+
   var unused = List<(Name, Count)>()
   for placeholder in placeholders {
     for form in forms {
-      if has_unused_case(template, placeholder.name, form, rules, counts) {
+      is_unused = template.parts.any(part => {
+        part is :plural(plural)
+          and plural.count == placeholder.name
+          and not is_reached(form, plural, rules, counts)
+      })
+
+      if is_unused {
         unused.push((placeholder.name, rules.least_count(form) else panic("each form has a count")))
       }
     }
@@ -127,18 +192,15 @@ fn unused_counts(
   unused
 }
 
-// Whether a plural of the count `name` has a case for this form that none of `counts` reaches.
-fn has_unused_case(
-  template: Template,
-  name: Name,
-  form: Form,
-  rules: PluralRules,
-  counts: [(Name, Count)],
-) -> Bool {
-  template.parts.any(part => {
-    part is :plural(plural) and plural.count == name and not counts.any(((varied, count)) => {
-      varied == name and case_for(plural, rules, count)?.selector == :form(form)
-    })
+fn is_reached(form: Form, plural: Plural, rules: PluralRules, counts: [(Name, Count)]) -> Bool {
+  claim if result {
+    any each in counts {
+      each.0 == plural.count and selector_for(plural, rules, each.1) == :form(form)
+    }
+  }
+
+  counts.any(((name, count)) => {
+    name == plural.count and case_for(plural, rules, count)?.selector == :form(form)
   })
 }
 
@@ -152,4 +214,25 @@ pub fn Example.report(self) -> Text {
 
   heading = if @unused is none { "EXAMPLE" } else { "UNUSED" }
   "{heading}{arguments.join("")}\n  {@text.replace("\n", "\n  ")}"
+}
+
+proof fn plural_is_shown(
+  plural: Plural,
+  rules: PluralRules,
+  counts: [(Name, Count)],
+  unused: [(Name, Count)],
+  examples: [Example],
+) {
+  require every case in plural.cases {
+    match case.selector {
+      :exactly(count) => counts.has((plural.count, count))
+      :form(form) => is_reached(form, plural, rules, counts)
+        or any each in unused { each.0 == plural.count and rules.form_of(each.1) == form }
+    }
+  }
+
+  require every each in counts { has_example(examples, each.0, each.1, none) }
+  require every each in unused { has_example(examples, each.0, each.1, each.0) }
+
+  claim show_plural(examples, plural, rules)
 }

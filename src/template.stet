@@ -32,6 +32,17 @@ pub fn Selector.text(self) -> Text {
 // Returns the template as if this count had no cases such as =0. It's only for filling in, since
 // its `text` still has them.
 pub fn Template.without_exact_cases(self, count: Name) -> Template {
+  claim result.parts.size == @parts.size
+  claim every at, part in @parts {
+    if part is :plural(plural) and plural.count == count {
+      result.parts[at] is :plural(kept) and kept.count == count and every case: Case {
+        kept.cases.has(case) == (plural.cases.has(case) and case.selector is not :exactly(_))
+      }
+    } else {
+      result.parts[at] == part
+    }
+  }
+
   Template { text: @text, parts: @parts.map(part => part.without_exact_cases(count)) }
 }
 
