@@ -40,12 +40,6 @@ spec fn Example.selects(self, selector: Selector, plural: Plural, rules: PluralR
   }
 }
 
-spec fn has_example(examples: [Example], name: Name, count: Count, unused: Name?) -> Bool {
-  any example in examples {
-    example.unused == unused and example.values.get(name) == some(:count(count))
-  }
-}
-
 // Returns examples of each plural case that can be reached, and then one with large numbers. The
 // other cases come last, since a change to the language's rules could bring them into use.
 pub fn generate(
@@ -214,6 +208,14 @@ pub fn Example.report(self) -> Text {
 
   heading = if @unused is none { "EXAMPLE" } else { "UNUSED" }
   "{heading}{arguments.join("")}\n  {@text.replace("\n", "\n  ")}"
+}
+
+// ## Why every case is shown
+
+spec fn has_example(examples: [Example], name: Name, count: Count, unused: Name?) -> Bool {
+  any example in examples {
+    example.unused == unused and example.values.get(name) == some(:count(count))
+  }
 }
 
 proof fn plural_is_shown(

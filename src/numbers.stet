@@ -158,7 +158,4 @@ proof fn read_alike(a: [Char], b: [Char]) {
 
 proof fn is_not_blank(number: Number) {
   claim any c in number.chars.remaining() { c != ',' and not is_blank_char(Int(c)) }
-
-  prove number.size > 0 and number[0] is '-' | '0'..='9'
-  prove Int(number.chars.remaining()[0]) == number[0]
 }

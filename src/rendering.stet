@@ -75,9 +75,7 @@ pub fn render(
       has_blank_name(values)
     }
 
-    next = marked(piece, language.numbers, values, isolates_values)
-    proof utf8_chars_join(text, next)
-    text.add(next)
+    text.add(marked(piece, language.numbers, values, isolates_values))
   }
 
   text
