@@ -121,12 +121,14 @@ The numbers are those of the rules in [NOTES.md](NOTES.md).
 | 1. Nothing missing | A message takes a parsed template only if it's complete, and takes every complete translation of its current original. Only a complete one is ever filled in, and then each value is shown unless it's a count with a case of its own. A count gets that case if there is one, and otherwise the case for the first plural rule that it meets, or `other` | Parsing templates: drawn ones are shown as they were written. Parsing plural rules, and putting them in order |
 | 2. Nothing out of date | A reply never uses a translation that's marked, or was written for another revision. No saved change, by any command, leaves a translation live when its original changes, or gives a new original a revision that has been used. Marking hides just that translation, and removing takes away just that message. Each is accepted whenever there's one to mark or remove | That `OUTDATE` and `REMOVE` act on what the request names. Races between editors |
 | 3. One language | A reply's words, plurals, and the numerals of its counts and amounts all belong to the language that it names. That's the first live one in the reader's ranking, and there's a reply whenever any of those is live. The ranking leaves out just the languages that are refused by name and, with `*;q=0`, those that weren't asked for. It depends only on the latest `PREFER`, even one that's refused. A language comes before one that was asked for only if it, or `*`, has at least that weight | Parsing `PREFER`, which language a regional range stands for, ties, and where the languages that weren't named go: drawn lists are ranked as a plain model does. That `MESSAGE` uses the connection's ranking. Framing the reply |
-| 4. Numbers | Ignoring commas, a written amount has just the sign, digits and point that it was given, and a count has its value's digits. Every digit is one of the language's numerals, and the commas are just those between its groups | Splitting a request into its values. Which texts are valid amounts. Reading the file of languages |
+| 4. Numbers | Ignoring commas, a written amount has just the sign, digits and point that it was given, and a count has its value's digits. Every digit is one of the language's numerals, which are all from one set, and the commas are just those between its groups | Splitting a request into its values. Which texts are valid amounts. Reading the file of languages |
 | 5. Names | Each placeholder gets the value that was given under its own name, and values are accepted exactly when there's a valid one for each placeholder and no other. The text is the parsed template's pieces in order, with one case of each plural. Each is filled in once, and a name is inserted unchanged | Unquoting a name, and refusing control characters in it |
-| 6. Editors | Signing in needs a token that the library has accepted. A new draft holds its template and isn't yet previewed. Previewing changes nothing else in it, and each example is what a reader with those values would get. A draft is published only if it was previewed and what it replaces is still equal to what it recorded. It's then accepted if there's room, and for a translation, if it suits the original. Its own template is stored and is live, other messages are untouched, and other languages keep their words, and are hidden only by a new original. The replies that a connection has held back are handed to the operating system before it starts a change, though a client that isn't reading may still lose them in a crash. The compiler checks that only editing mode's module publishes, marks or removes | That the examples reach every case that a count can, with drawn plural rules, and are all in the reply to `PREVIEW`. That a draft notices a second mark, or a change that was undone: drawn runs of editors' steps get a plain model's replies. That a reader can't use the editors' commands, or learn of drafts, hidden translations or tokens |
+| 6. Editors | Signing in needs a token that the library has accepted. A new draft holds its template and isn't yet previewed. Previewing changes nothing else in it. Each example is what a reader with those values would get, and each `UNUSED` block is what they'd get without that count's exact cases. Every form and exact count of every plural is chosen in one or the other. A draft is published only if it was previewed and what it replaces is still equal to what it recorded. It's then accepted if there's room, and for a translation, if it suits the original. Its own template is stored and is live, other messages are untouched, and other languages keep their words, and are hidden only by a new original. The replies that a connection has held back are handed to the operating system before it starts a change, though a client that isn't reading may still lose them in a crash. The compiler checks that only editing mode's module publishes, marks or removes | That a case is `UNUSED` only if no count reaches it, and gets its form's least count, with drawn plural rules. That a plural can't have the same case twice. That the blocks are all in the reply to `PREVIEW`, in order. That a draft notices a second mark, or a change that was undone: drawn runs of editors' steps get a plain model's replies. That a reader can't use the editors' commands, or learn of drafts, hidden translations or tokens |
 | 7. Crashes | `PUBLISH`, `OUTDATE` and `REMOVE` succeed only after the store has confirmed a change | That the change then survives: with simulated crashes, power failures and full disks, and by killing the built program |
+| 8. No blank notices | A filled-in template has something besides white space, unless one of the caller's names is blank | That no more templates are refused than [Templates](#templates) says. That an earlier build's data still opens, with its blank templates skipped |
+| 9. `ISOLATE` | Filling in with it on gives the same pieces, with one pair of marks around each value. A connection's setting is changed only by an `ISOLATE` that's accepted | Which arguments are accepted, and that it starts off. That `MESSAGE` uses the connection's setting, and that `PREVIEW`, `SHOW` and the listings don't |
 
-The proofs rely on two checks that are made on every call: that each placeholder has a value when a template is filled in, which for a plural is a count, and that a new original's revision is greater than the last. The two rules about every saved change are checked on each write as well as proved. The proofs take the libraries' storage and tokens, and Unicode's table of digits, on trust.
+The proofs rely on three checks that are made on every call: that each placeholder has a value when a template is filled in, which for a plural is a count, that an unused case's form has some count, and that a new original's revision is greater than the last. The two rules about every saved change are checked on each write as well as proved. The proofs take the libraries' storage and tokens, and Unicode's table of digits, on trust.
 
 ## The code
 
