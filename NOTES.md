@@ -1,7 +1,7 @@
 # Notes
 
 ## Open questions
-- **Should invisible characters count as white space?** Marks of direction and soft hyphens aren't white space, so they count as text. A template is then complete even if some counts leave nothing but such a mark, and that notice looks blank. Those could be refused too.
+- **Should a release bring in a pending text that's out of date, over a newer live one?** The ticket says that each pending text replaces its language's, so it does. After an urgent correction has been translated, a release that names that language swaps the corrected words for the older pending ones. Readers get neither, but the translator can no longer start from the corrected words. The newer of the two could be kept instead.
 
 ## Rules that must always hold
 1. No translation goes live with a placeholder or a plural case missing.
@@ -9,20 +9,27 @@
 3. A reply is in one language, which it names, and that's the reader's best one that's ready.
 4. Formatting never changes a number's value.
 5. A name is shown as it was given, and is never treated as a template.
-6. Only an editor changes what readers see, and only to text whose examples that editor was shown. `PREVIEW` shows every case of a draft, whether or not a count reaches it today.
+6. Only an editor changes what readers see, and only to text whose examples were shown to the editor who published or staged it. `PREVIEW` shows every case of a draft, whether or not a count reaches it today.
 7. A change that was confirmed is never lost to a crash.
 8. No choice of counts makes a notice blank, unless the caller gave a blank name.
 9. `ISOLATE` adds its pairs of marks, and changes nothing else in a reply.
+10. Until an edition is released, nothing done to it changes any reply that a reader gets.
+11. A release is whole or doesn't happen, even in a crash.
+12. A release never takes a language off the portal unless the request names it.
+13. A release never undoes a correction to the original that was published after its own original was staged.
 
 ## Other rules
 - The operator supplies the plural rules and the grouping, and chooses the digits. Editors can't change them.
 - Any editor may edit every section in every language, and nobody has to approve a change.
 - Any change to an original, even of a comma, puts its translations out of date.
 - Only the portal and the editors reach the port, so nothing is encrypted and callers have no quotas.
-- Examples only have to be sent, so a script may send `PREVIEW` and `PUBLISH` together.
+- Examples only have to be sent, so a script may send `PREVIEW` together with `PUBLISH` or `STAGE`.
 - A connection has one draft, which stays with the section it was sent in. It's lost at `DONE`, `EDIT` or a disconnection, and at the next `SOURCE` or `TRANSLATE`, even if that's refused.
-- `PUBLISH` is refused if what the draft replaces has been changed, marked or removed since the draft was sent. That includes a second mark, and a change that has been undone. A translation isn't changed when its editor publishes it again as it stands.
-- A draft of a new message replaces nothing, so it's refused as `changed` only while another message has its name.
+- `PUBLISH` or `STAGE` is refused if what the draft replaces has been changed, marked or removed since the draft was sent. That includes a second mark, and a change that has been undone. A translation isn't changed when its editor publishes or stages it again as it stands.
+- A draft of a new message replaces nothing, so `PUBLISH` refuses it as `changed` only while a live message has its name. Likewise, an edition that was both staged and discarded since a draft was sent doesn't stop `STAGE`.
+- A translation's draft that has gone stale gets the same refusal from `PUBLISH` and `STAGE`, so `ERR mode` means that the other command would take it. One for a pending edition that's gone is `changed`, or `missing` if the message has no live edition either.
+- A pending original isn't ready if the operator has dropped its language or changed its plural forms, and naming that language in `RELEASE` doesn't help. A language that's dropped isn't live, so it never holds up a release.
+- A message with both editions counts once toward the limits.
 - Publishing an original again with the same language, placeholders and text keeps its revision and its translations.
 - An original can't be marked out of date, or replaced by `TRANSLATE`.
 - Revisions are counted across all messages, so one message's may skip numbers.
@@ -31,7 +38,7 @@
 - If the operator changes a language's plural forms, the templates that no longer fit are `incomplete`, and are skipped. Those in a language that's dropped are kept, but not shown.
 - `MESSAGE` needs exactly the message's placeholders. An amount can't have commas, a plus sign or leading zeros.
 - An inserted name can't have control characters or marks of direction. A template may have tabs and marks of direction, but not the two overrides.
-- White space in a template is Unicode's, and the zero-width characters U+200B to U+200D, U+2060 and U+FEFF.
+- White space in a template is Unicode's, the zero-width characters U+200B to U+200D, U+2060 and U+FEFF, the soft hyphen U+00AD, and the marks of direction U+061C, U+200E, U+200F, U+202A to U+202C and U+2066 to U+2069.
 - The name of a section, a message or a placeholder is 1 to 64 of a-z, 0-9, `_`, `-` and `.`, and begins with a letter.
 - Commands are in upper case, and explanations of errors are in English.
 - A blank line between requests never delays an earlier reply. It isn't silence, so it keeps a connection open.
