@@ -38,7 +38,6 @@
 - If the operator changes a language's plural forms, the templates that no longer fit are `incomplete`, and are skipped. Those in a language that's dropped are kept, but not shown.
 - `MESSAGE` needs exactly the message's placeholders. An amount can't have commas, a plus sign or leading zeros.
 - An inserted name can't have control characters or marks of direction. A template may have tabs and marks of direction, but not the two overrides.
-- White space in a template is Unicode's, the zero-width characters U+200B to U+200D, U+2060 and U+FEFF, the soft hyphen U+00AD, and the marks of direction U+061C, U+200E, U+200F, U+202A to U+202C and U+2066 to U+2069.
 - The name of a section, a message or a placeholder is 1 to 64 of a-z, 0-9, `_`, `-` and `.`, and begins with a letter.
 - Commands are in upper case, and explanations of errors are in English.
 - A blank line between requests never delays an earlier reply. It isn't silence, so it keeps a connection open.

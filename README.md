@@ -98,6 +98,8 @@ A template is **complete** if:
 - each plural has exactly the language's forms.
 - it has an inserted value, or text besides white space, either outside its plurals or in every case of one plural. So `=0 {}` may drop a sentence from a longer notice, but can't leave it blank.
 
+White space is Unicode's, the zero-width characters U+200B to U+200D, U+2060 and U+FEFF, the soft hyphen U+00AD, and the marks of direction U+061C, U+200E, U+200F, U+202A to U+202C and U+2066 to U+2069. Any other invisible character counts as text.
+
 A stored template that isn't complete is `incomplete`, and is skipped. `SHOW` still gives it.
 
 ### Languages
@@ -137,5 +139,5 @@ The proofs rely on three checks that are made on every call: that each placehold
 | main, talk, protocol, arguments, refusal | Starting up, and reading requests |
 | session, editing, draft | The commands, and what a connection remembers |
 | state, message | The stored messages, and which translations are live |
-| template, completeness, values, rendering, examples | Parsing, checking and filling in templates |
+| template, completeness, white_space, values, rendering, examples | Parsing, checking and filling in templates |
 | languages, preferences, plurals, numbers, names | The languages' rules, and choosing among languages |

@@ -4,6 +4,7 @@ import ./names { Name }
 import ./plurals { Form }
 import ./refusal { refuse }
 import ./template { Case, Part, Piece, Plural, Template }
+import ./white_space { looks_blank }
 
 pub type Kind = name | count | amount
 pub data Placeholder { name: Name, kind: Kind }
@@ -86,7 +87,7 @@ pub fn says_something(part: Part) -> Bool {
 // Whether it's an inserted value, or text besides white space.
 pub fn is_content(piece: Piece) -> Bool {
   match piece {
-    :text(text) => not text.is_blank()
+    :text(text) => not looks_blank(text)
     :slot(_) => true
   }
 }

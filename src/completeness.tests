@@ -55,7 +55,7 @@ test "a template has to say something outside its plurals, or in every case of o
 }
 
 test "white space says nothing, whether or not it's ASCII" {
-  space = each(" ", "\t\n", "\u{a0}", "\u{3000}", "\u{200b}")
+  space = each(" ", "\t\n", "\u{a0}", "\u{3000}", "\u{200b}", "\u{ad}", "\u{200f}\u{2066}")
   text = `_{n, plural, =0 {_} one {{n}} other {{n}}}`.replace("_", space)
   expect found_in(text, [n]) == "the notice could be blank"
 }

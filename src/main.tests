@@ -575,6 +575,21 @@ test "a template is refused if some counts together would leave its notice blank
   })
 }
 
+test "a mark of direction or a soft hyphen isn't enough for a notice, but is kept in one" {
+  with_server(() => {
+    sign_in("asha")
+    expect send("asha", "SOURCE note ur\n{each(" ", "\u{200f}")}\n.")
+      == "ERR syntax line 1, column 1: the template is empty"
+
+    hyphen = `{n, plural, =0 {X} one {{n}} other {{n}}}`.replace("X", "\u{ad}")
+    expect send("asha", "SOURCE note ur n:count\n{hyphen}\n.")
+      == "ERR incomplete the notice could be blank"
+
+    expect publish("asha", "SOURCE note ur\n\u{200f}اردو\n.") == "OK 0 1"
+    expect send("reader", "SECTION tax\nMESSAGE note") == "OK 0 tax\nOK 1 ur\n\u{200f}اردو"
+  })
+}
+
 const revised_source =
   "SOURCE bills en who:name n:count fee:amount\nOverdue!\n{bills_in_english}\n."
 

@@ -5,6 +5,7 @@ import scan { Scanner }
 import server/store
 import ./names { Name, name_rule }
 import ./plurals { Count, Form, parse_count }
+import ./white_space { looks_blank }
 
 // This bounds the size of a reply, and the number of a template's examples.
 const max_opening_braces = 200
@@ -66,7 +67,7 @@ pub fn Template.parse(text: Str) -> Template fails scan.ParseError {
 }
 
 fn check_characters(take scanner: Scanner) {
-  if scanner.text.is_blank() { fail scanner.error("the template is empty") }
+  if looks_blank(scanner.text) { fail scanner.error("the template is empty") }
   if scanner.text.count("\{") > max_opening_braces {
     fail scanner.error("a template may have at most {max_opening_braces} opening braces")
   }
