@@ -80,6 +80,8 @@ An Urdu name in an English notice can make a following `-500` display as `500-`.
 | `TRANSLATE name language revision` | Drafts a translation of that revision of the original | | |
 | `PREVIEW` | Generates examples of the draft | Its language | For each, `EXAMPLE` or `UNUSED` and the values, and then the text, indented |
 | `PUBLISH` | Makes the previewed draft live | The original's revision | |
+| `STAGE` | Saves the previewed draft in the message's [pending edition](#pending-editions) | That edition's revision | |
+| `PENDING`, `PENDING name [language]` | `STATUS` and `SHOW` for the pending editions, with `ready` in place of `live` | As they have | As they have |
 | `OUTDATE name language` | Hides a translation until it's published again | | |
 | `REMOVE name` | Removes a message in every language | | |
 | `DONE` | Leaves editing mode | | |
@@ -87,6 +89,12 @@ An Urdu name in an English notice can make a following `-500` display as `500-`.
 A template follows `SOURCE` and `TRANSLATE`, and ends at a line with just a dot. Double the dot of any other line that begins with one.
 
 `PREVIEW` shows every case. After the examples comes an `UNUSED` block for each count placeholder and form with a case that no count reaches, as when `=1` hides English's `one`. They're in the order of the placeholders, and then of the forms. That placeholder has the form's least count, and the text is filled in as if it had no cases for exact counts.
+
+### Pending editions
+
+A message may have one pending edition, which all editors share, and which no reader sees. Send `STAGE` in place of `PUBLISH` to save a draft there. It has the same checks, and is also `changed` if the live original has changed since the draft was sent.
+
+- A staged original takes the next revision, even if it equals the live one, and may have another language and other placeholders. Staging it again unchanged keeps its revision. A different one takes a new revision, and outdates the pending translations.
 
 ### Templates
 
@@ -138,6 +146,6 @@ The proofs rely on three checks that are made on every call: that each placehold
 |-|-|
 | main, talk, protocol, arguments, refusal | Starting up, and reading requests |
 | session, editing, draft | The commands, and what a connection remembers |
-| state, message | The stored messages, and which translations are live |
+| state, pending, message | The stored messages, their pending editions, and which translations are live |
 | template, completeness, white_space, values, rendering, examples | Parsing, checking and filling in templates |
 | languages, preferences, plurals, numbers, names | The languages' rules, and choosing among languages |

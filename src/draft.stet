@@ -3,14 +3,14 @@
 import ./completeness { check_complete, is_complete, Placeholder }
 import ./examples { Example }
 import ./languages { Language }
-import ./message { Message, Revision, Wording }
+import ./message { Message, Revision, Revisions, Wording }
 import ./rendering { render }
 import ./state { MessageKey }
 import ./template { Template }
 
 // What the draft will become, and what it replaces, so that it can't undo a change that someone
 // else has made meanwhile.
-pub type Purpose = original(replaces: Revision?) | translation(of: Revision, replaces: Wording?)
+pub type Purpose = original(replaces: Revisions) | translation(of: Revision, replaces: Wording?)
 
 pub type Draft {
   pub readonly key: MessageKey,
@@ -39,25 +39,18 @@ pub spec fn Draft.is_unseen(
 
 pub fn Draft.of_original(
   key: MessageKey,
-  current: Message?,
+  current: Revisions,
   language: Language,
   placeholders: [Placeholder],
   template: Template,
 ) -> Draft {
   claim succeeds == is_complete(template, placeholders, language.plurals.forms())
   claim if succeeds {
-    result.is_unseen(key, language, placeholders, template)
-      and result.purpose == :original(current?.revision)
+    result.is_unseen(key, language, placeholders, template) and result.purpose == :original(current)
   }
 
   check_complete(template, placeholders, language.plurals.forms())
-  Draft {
-    key,
-    purpose: :original(current?.revision),
-    language,
-    placeholders: copy placeholders,
-    template,
-  }
+  Draft { key, purpose: :original(current), language, placeholders: copy placeholders, template }
 }
 
 pub fn Draft.of_translation(

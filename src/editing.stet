@@ -8,10 +8,11 @@ import server/rules
 import server/saved_state
 import ./draft { Draft }
 import ./languages { Language }
+import ./message { Message }
 import ./names { Name }
 import ./protocol { ok, parse_name, parse_placeholders, parse_revision, Request }
 import ./refusal { Refusal, refuse }
-import ./state { database, MessageKey, State }
+import ./state { database, MessageKey, readiness, State }
 
 pub type Editor { pub readonly name: Text, draft: Draft? = none }
 
@@ -33,14 +34,33 @@ pub fn status(offered: [Language], section: Name) -> Text {
   ok(texts: database.state().progress(section, offered))
 }
 
-// Gives a template as it was written. Without a language, it's the original.
 pub fn show(offered: [Language], section: Name, request: Request) -> Text {
   (name, tag) = request.arguments.cut(' ')
   message = database.state().message((section, parse_name(name)))
+  show_template(message, offered, tag, language => message.status(language).name)
+}
+
+// This is STATUS for the pending editions or, with a message's name, their SHOW.
+pub fn pending(offered: [Language], section: Name, request: Request) -> Text {
+  state = database.state()
+  if request.arguments.is_empty() { return ok(texts: state.pending_progress(section, offered)) }
+
+  (name, tag) = request.arguments.cut(' ')
+  edition = state.pending_edition((section, parse_name(name)))
+  show_template(edition, offered, tag, language => readiness(edition, language))
+}
+
+// Gives a template as it was written. Without a language, it's the original.
+fn show_template(
+  message: Message,
+  offered: [Language],
+  tag: Str?,
+  status_of: fn(Language) -> Text,
+) -> Text {
   language = languages.find(offered, tag?.trim() else message.original)
   wording = message.wordings.get(language.tag)
     else fail refuse(:missing, "there's no translation into {language.tag}")
-  ok("{language.tag} {wording.revision} {message.status(language).name} {wording.editor}", [
+  ok("{language.tag} {wording.revision} {status_of(language)} {wording.editor}", [
     wording.template.text,
   ])
 }
@@ -62,8 +82,8 @@ pub fn Editor.draft_original(
   key: MessageKey = (section, parse_name(name))
   language = languages.find(offered, tag)
   placeholders = parse_placeholders(words[2..])
-  @draft =
-    Draft.of_original(key, database.state().find(key), language, placeholders, request.template())
+  current = database.state().revisions(key)
+  @draft = Draft.of_original(key, current, language, placeholders, request.template())
   ok()
 }
 
@@ -96,6 +116,18 @@ pub fn Editor.publish(edit self) -> Text {
   draft = @draft else fail refuse(:mode, "there's no draft")
   revision = change(state => state.publish(draft, @name))
   Log.line("{@name} published {draft.key.0} {draft.key.1} in {draft.language.tag}")
+  @discard_draft()
+  ok("{revision}")
+}
+
+// ## Pending editions
+
+pub fn Editor.stage(edit self) -> Text {
+  claim if succeeds { saved_state.Database.change returned _ }
+
+  draft = @draft else fail refuse(:mode, "there's no draft")
+  revision = change(state => state.stage(draft, @name))
+  Log.line("{@name} staged {draft.key.0} {draft.key.1} in {draft.language.tag}")
   @discard_draft()
   ok("{revision}")
 }

@@ -8,7 +8,8 @@ import ./languages
 
 with scenarios
 
-const editors = "EDITORS=asha:token-of-editor-asha,ravi:token-of-editor-ravi"
+const editors =
+  "EDITORS=asha:token-of-editor-asha,ravi:token-of-editor-ravi,binu:token-of-editor-binu"
 
 fn with_server(scenario: fn()) {
   scenarios.run(main, settings: ["--listen", "127.0.0.1:8090", editors], scenario)
@@ -18,6 +19,12 @@ fn with_server(scenario: fn()) {
 // line ending, which is empty if there wasn't one.
 fn send(connection: Str, request: Str) -> Text {
   write_bytes(connection, "{request}\n", 10s).bytes().utf8_lossy().trim_suffix("\n")
+}
+
+// Sends a request, and returns the reply without a refusal's explanation.
+fn outcome(connection: Str, request: Str) -> Text {
+  reply = send(connection, request)
+  if reply.starts_with("ERR ") { reply.words().list()[..2].join(" ") } else { reply }
 }
 
 // Returns whether the request gets this reply, and the server then closes the connection.
@@ -718,6 +725,9 @@ test "a reader can use none of the editors' commands" {
       hindi_translation,
       "PREVIEW",
       "PUBLISH",
+      "STAGE",
+      "PENDING",
+      "PENDING bills",
       "OUTDATE bills hi",
       "REMOVE bills",
       "DONE",
@@ -751,6 +761,8 @@ fn strangers_view(connection: Str) -> List<Text> {
     hindi_translation,
     "PREVIEW",
     "PUBLISH",
+    "STAGE",
+    "PENDING",
     "OUTDATE bills hi",
     "REMOVE bills",
     "DONE",
@@ -979,6 +991,93 @@ test "a language that the operator drops isn't shown, and its translations come 
   })
 }
 
+// ## Pending editions
+
+table Due | march: Str                   | april: Str {
+  en      | `Pay ₹{fee} by March`        | `Pay ₹{fee} by April`
+  hi      | `मार्च तक ₹{fee} भरें`          | `अप्रैल तक ₹{fee} भरें`
+  ta      | `மார்ச்சுக்குள் ₹{fee} செலுத்துக` | `ஏப்ரலுக்குள் ₹{fee} செலுத்துக`
+}
+
+const march_reply = "OK 1 hi\nमार्च तक ₹१,५०,००० भरें"
+
+fn due_source(template: Str) -> Text { "SOURCE due en fee:amount\n{template}\n." }
+
+fn due_translation(tag: Str, revision: Int, template: Str) -> Text {
+  "TRANSLATE due {tag} {revision}\n{template}\n."
+}
+
+// Signs in asha and binu, and publishes March's three texts as the message "due".
+fn with_march(scenario: fn()) {
+  with_server(() => {
+    for editor in ["asha", "binu"] { sign_in(editor) }
+    expect publish("asha", due_source(Due.en.march)) == "OK 0 1"
+    for due in [Due.hi, :ta] {
+      expect publish("asha", due_translation(due.name, 1, due.march)) == "OK 0 1"
+    }
+
+    scenario()
+  })
+}
+
+// Returns the reply to STAGE.
+fn stage(editor: Str, draft: Str) -> Text {
+  prepare(editor, draft)
+  send(editor, "STAGE")
+}
+
+// Asks for the message "due" on a new connection.
+fn ask_for_due(preferred: Str = "hi") -> Text {
+  expect send("payer", "SECTION tax\nPREFER {preferred}").starts_with("OK 0 tax\nOK 0 {preferred}")
+  reply = send("payer", "MESSAGE due fee=150000")
+  close("payer")
+  reply
+}
+
+// Returns the reply to STATUS or PENDING, without the languages that are missing.
+fn progress(command: Str) -> Text {
+  send("asha", command).split(' ').filter(word => not word.ends_with(":missing")).join(" ")
+}
+
+test "a staged original is shown by PENDING, and the live edition stays as it was" {
+  with_march(() => {
+    status = send("asha", "STATUS")
+    expect send("asha", "PENDING") == "OK 0"
+    expect send("asha", "PENDING due") == "ERR missing there's no pending edition of due in tax"
+
+    expect send("asha", "{due_source(Due.en.april)}\nSTAGE") == "OK 0\nERR mode send PREVIEW first"
+    expect send("asha", "PREVIEW\nSTAGE now").ends_with("\nERR bad STAGE takes no arguments")
+    expect send("asha", "STAGE\nSTAGE") == "OK 0 2\nERR mode there's no draft"
+
+    others = other_languages.map(tag => "{tag}:missing").join(" ")
+    expect send("binu", "PENDING") == "OK 1\ndue en 2 en:ready hi:missing {others}"
+    expect send("binu", "PENDING due") == "OK 1 en 2 ready asha\n{Due.en.april}"
+    expect send("binu", "PENDING due hi") == "ERR missing there's no translation into hi"
+    expect send("binu", "SECTION rail\nPENDING") == "OK 0 rail\nOK 0"
+    expect send("asha", "STATUS") == status
+    expect ask_for_due() == march_reply
+  })
+}
+
+test "a staged original takes a new revision, unless it's the one that's staged already" {
+  with_march(() => {
+    expect stage("asha", due_source(Due.en.march)) == "OK 0 2"
+    expect stage("binu", due_source(Due.en.march)) == "OK 0 2"
+    expect send("asha", "PENDING due") == "OK 1 en 2 ready asha\n{Due.en.march}"
+    expect stage("binu", "SOURCE due hi\nभरें\n.") == "OK 0 3"
+    expect progress("PENDING") == "OK 1\ndue hi 3 en:outdated hi:ready"
+  })
+}
+
+test "an original isn't staged if either edition's has changed since it was sent" {
+  with_march(() => {
+    prepare("binu", due_source(Due.en.april))
+    prepare("asha", due_source(`Pay ₹{fee} by May`))
+    expect send("asha", each("STAGE", "PUBLISH")) == "OK 0 2"
+    expect send("binu", "STAGE") == "ERR changed the original has changed since you sent this draft"
+  })
+}
+
 // ## Against a model
 
 type Staff = asha | ravi
@@ -1030,12 +1129,6 @@ type Model {
   revision: Int = 0,
   published: Map<Spoken, Published> = Map<Spoken, Published>(),
   drafts: Map<Staff, Pending> = Map<Staff, Pending>(),
-}
-
-// Sends a request, and returns the reply without a refusal's explanation.
-fn outcome(connection: Str, request: Str) -> Text {
-  reply = send(connection, request)
-  if reply.starts_with("ERR ") { reply.words().list()[..2].join(" ") } else { reply }
 }
 
 fn Model.run(edit self, step: Step) {

@@ -1,4 +1,4 @@
-// One message of the portal: its original and its translations. Other modules can't write its
+// One edition of a message: its original and its translations. Other modules can't write its
 // fields, and each method makes its own checks.
 import server/store
 import ./completeness { check_complete, is_complete, Placeholder }
@@ -10,6 +10,9 @@ import ./values { Values }
 
 // Each version of an original has a number, which is greater than those before it.
 pub type Revision = Int where it >= 0
+
+// The revision of each edition that a message has.
+pub data Revisions { live: Revision?, pending: Revision? }
 
 // The message in one language. `revision` is the original's that it was written for.
 pub data Wording {

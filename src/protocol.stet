@@ -25,6 +25,8 @@ pub type EditorCommand =
   | translate
   | preview
   | publish
+  | stage
+  | pending
   | outdate
   | remove
   | done
@@ -47,6 +49,8 @@ table command_named(word: Str) -> Command? {
   "TRANSLATE" => :editing(:translate)
   "PREVIEW"   => :editing(:preview)
   "PUBLISH"   => :editing(:publish)
+  "STAGE"     => :editing(:stage)
+  "PENDING"   => :editing(:pending)
   "OUTDATE"   => :editing(:outdate)
   "REMOVE"    => :editing(:remove)
   "DONE"      => :editing(:done)
@@ -57,7 +61,7 @@ pub fn Command.has_body(self) -> Bool { self is :editing(:source | :translate) }
 
 fn Command.stands_alone(self) -> Bool {
   self is :reading(:languages | :sections | :list | :quit)
-    | :editing(:status | :preview | :publish | :done)
+    | :editing(:status | :preview | :publish | :stage | :done)
 }
 
 // Each command reads its own arguments. The body is the lines that follow some commands.

@@ -74,6 +74,8 @@ fn Session.respond_to_editor(edit self, command: EditorCommand, request: Request
     :translate => editor.draft_translation(@desk.offered, selected(@section), request)
     :preview => editor.preview()
     :publish => editor.publish()
+    :stage => editor.stage()
+    :pending => editing.pending(@desk.offered, selected(@section), request)
     :outdate => editor.mark_outdated(@desk.offered, selected(@section), request)
     :remove => editor.remove(selected(@section), request)
     :done => {

@@ -1,9 +1,11 @@
 // The stored messages.
+part pending
+
 import server/saved_state
 import server/store
 import ./draft { Draft }
 import ./languages { Language, Tag }
-import ./message { Message, Revision, Wording }
+import ./message { Message, Revision, Revisions, Wording }
 import ./names { Name }
 import ./refusal { Refusal, refuse }
 
@@ -15,6 +17,8 @@ pub type MessageKey = (Name, Name)
 
 pub type State {
   messages: store.Table<MessageKey, Message> = store.Table(max_rows: max_messages),
+  // These have a table of their own, which no reader's command looks at.
+  pending: store.Table<MessageKey, Message> = store.Table(max_rows: max_messages),
   // One count for all messages, so that a name that's removed and used again can't repeat a number.
   last_revision: Revision = 0,
 }
@@ -40,20 +44,36 @@ pub State is saved_state.Stored {
 fn keeps_revisions(before: State, after: State) -> Bool {
   before.last_revision <= after.last_revision
     and after.messages.all_changes(before.messages, (_, was, now) => {
-      message = now else return true
-      (has_same_original(was, message) and was?.revision == message.revision)
-        or before.last_revision < message.revision <= after.last_revision
+      keeps_revision(was, now, before.last_revision, after.last_revision)
+    })
+    and after.pending.all_changes(before.pending, (_, was, now) => {
+      keeps_revision(was, now, before.last_revision, after.last_revision)
     })
 }
 
+fn keeps_revision(
+  was: Message?,
+  now: Message?,
+  last_before: Revision,
+  last_after: Revision,
+) -> Bool {
+  message = now else return true
+  (has_same_original(was, message) and was?.revision == message.revision)
+    or last_before < message.revision <= last_after
+}
+
 fn retires_translations(before: State, after: State) -> Bool {
-  after.messages.all_changes(before.messages, (_, was, now) => {
-    message = now else return true
-    has_same_original(was, message)
-      or message.wordings.all(
-        (tag, wording) => tag == message.original or wording.revision < message.revision
-      )
-  })
+  after.messages.all_changes(before.messages, (_, was, now) => has_no_survivor(was, now))
+    and after.pending.all_changes(before.pending, (_, was, now) => has_no_survivor(was, now))
+}
+
+// Whether every translation is out of date, if the original has changed.
+fn has_no_survivor(was: Message?, now: Message?) -> Bool {
+  message = now else return true
+  has_same_original(was, message)
+    or message.wordings.all(
+      (tag, wording) => tag == message.original or wording.revision < message.revision
+    )
 }
 
 fn has_same_original(was: Message?, now: Message) -> Bool {
@@ -76,6 +96,13 @@ pub fn State.sections(self) -> Map<Name, Int> {
 pub fn State.section_size(self, section: Name) -> Int { @messages.count_under(section) }
 
 pub fn State.find(self, key: MessageKey) -> Message? { @messages.get(key) }
+
+pub fn State.revisions(self, key: MessageKey) -> Revisions {
+  Revisions {
+    live: @messages.read(key, message => message.revision),
+    pending: @pending.read(key, edition => edition.revision),
+  }
+}
 
 pub fn State.message(self, key: MessageKey) -> Message { @find(key) else fail no_message(key) }
 
@@ -104,9 +131,18 @@ pub fn State.listing(self, section: Name) -> List<Text> {
 // revision, and its status in each language.
 pub fn State.progress(self, section: Name, offered: [Language]) -> List<Text> {
   @messages.all().under(section).map(row => row.read(message => {
-    statuses = offered.map(language => "{language.tag}:{message.status(language).name}")
-    "{row.key().1} {message.original} {message.revision} {statuses.join(" ")}"
+    progress_line(row.key().1, message, offered, language => message.status(language).name)
   }))
+}
+
+fn progress_line(
+  name: Name,
+  message: Message,
+  offered: [Language],
+  status_of: fn(Language) -> Text,
+) -> Text {
+  statuses = offered.map(language => "{language.tag}:{status_of(language)}")
+  "{name} {message.original} {message.revision} {statuses.join(" ")}"
 }
 
 // ## Changing
@@ -114,7 +150,7 @@ pub fn State.progress(self, section: Name, offered: [Language]) -> List<Text> {
 // Whether what the draft replaces is still as it was when the draft was sent.
 spec fn State.is_fresh(self, draft: Draft) -> Bool {
   match draft.purpose {
-    :original(replaces) => @messages.row(draft.key)?.revision == replaces
+    :original(replaces) => @messages.row(draft.key)?.revision == replaces.live
     :translation(revision, replaces) => @messages.row(draft.key) is some(message)
       and message.revision == revision
       and message.wordings.get(draft.language.tag) == replaces
@@ -192,7 +228,7 @@ pub fn State.publish(edit self, draft: Draft, editor: Str) -> Revision {
 
   if not draft.was_previewed { fail refuse(:mode, "send PREVIEW first") }
   message = match draft.purpose {
-    :original(replaces) => @with_original(draft, replaces, editor)
+    :original(replaces) => @with_original(draft, replaces.live, editor)
     :translation(revision, replaces) => @with_translation(draft, revision, replaces, editor)
   }
 
@@ -202,9 +238,7 @@ pub fn State.publish(edit self, draft: Draft, editor: Str) -> Revision {
 
 fn State.with_original(edit self, draft: Draft, replaces: Revision?, editor: Str) -> Message {
   current = @find(draft.key)
-  if current?.revision != replaces {
-    fail refuse(:changed, "the original has changed since you sent this draft")
-  }
+  if current?.revision != replaces { fail original_changed() }
 
   var message = current else {
     @check_room(draft.key.0)
@@ -217,6 +251,10 @@ fn State.with_original(edit self, draft: Draft, replaces: Revision?, editor: Str
   }
 
   message
+}
+
+fn original_changed() -> Refusal {
+  refuse(:changed, "the original has changed since you sent this draft")
 }
 
 fn State.with_translation(

@@ -14,12 +14,14 @@ fn saying(text: Str, revision: Revision, is_translated: Bool = false) -> Message
   message
 }
 
-// Replaces revision 2 of a message that says "Due", and returns whether each rule is kept.
+// Replaces revision 2 of a live or a pending edition that says "Due", and returns whether each rule
+// is kept.
 fn verdicts(message: Message, last_revision: Revision) -> (Bool, Bool) {
   var before = State { last_revision: 2 }
   before.messages.put(key, saying("Due", 2))
+  before.pending.put(key, saying("Due", 2))
   var after = copy before
-  after.messages.put(key, message)
+  if each(true, false) { after.messages.put(key, message) } else { after.pending.put(key, message) }
   after.last_revision = last_revision
   (keeps_revisions(before, after), retires_translations(before, after))
 }

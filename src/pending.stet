@@ -1,0 +1,66 @@
+// A message's pending edition, which editors prepare while readers keep the live one.
+part of state
+
+// ## Reading
+
+pub fn State.pending_edition(self, key: MessageKey) -> Message {
+  @pending.get(key) else fail no_pending_edition(key)
+}
+
+fn no_pending_edition(key: MessageKey) -> Refusal {
+  refuse(:missing, "there's no pending edition of {key.1} in {key.0}")
+}
+
+// Like `progress`, for the section's pending editions.
+pub fn State.pending_progress(self, section: Name, offered: [Language]) -> List<Text> {
+  @pending.all().under(section).map(row => row.read(edition => {
+    progress_line(row.key().1, edition, offered, language => readiness(edition, language))
+  }))
+}
+
+// The status of one language of a pending edition, as editors are shown it.
+pub fn readiness(edition: Message, language: Language) -> Text {
+  status = edition.status(language)
+  if status is :live { "ready" } else { status.name }
+}
+
+// ## Changing
+
+// Saves a draft in its message's pending edition, and returns that edition's revision.
+pub fn State.stage(edit self, draft: Draft, editor: Str) -> Revision {
+  if not draft.was_previewed { fail refuse(:mode, "send PREVIEW first") }
+  edition = match draft.purpose {
+    :original(replaces) => @with_pending_original(draft, replaces, editor)
+    :translation(revision, replaces) => {
+      // A stale draft is refused as that, since PUBLISH wouldn't take it either.
+      _ = @with_translation(draft, revision, replaces, editor)
+      fail refuse(:mode, "this translates the live edition, so send PUBLISH")
+    }
+  }
+
+  @pending.put(draft.key, edition)
+  edition.revision
+}
+
+fn State.with_pending_original(
+  edit self,
+  draft: Draft,
+  replaces: Revisions,
+  editor: Str,
+) -> Message {
+  if @revisions(draft.key) != replaces { fail original_changed() }
+
+  var edition = @pending.get(draft.key) else return Message(
+    @next_revision(),
+    draft.language,
+    draft.placeholders,
+    draft.template,
+    editor,
+  )
+
+  if not edition.has_original(draft.language.tag, draft.placeholders, draft.template) {
+    edition.revise(@next_revision(), draft.language, draft.placeholders, draft.template, editor)
+  }
+
+  edition
+}
