@@ -95,6 +95,7 @@ A template follows `SOURCE` and `TRANSLATE`, and ends at a line with just a dot.
 A message may have one pending edition, which all editors share, and which no reader sees. Send `STAGE` in place of `PUBLISH` to save a draft there. It has the same checks, and is also `changed` if the live original has changed since the draft was sent.
 
 - A staged original takes the next revision, even if it equals the live one, and may have another language and other placeholders. Staging it again unchanged keeps its revision. A different one takes a new revision, and outdates the pending translations.
+- `TRANSLATE` also accepts the pending revision, and then checks against the pending original. Such a draft needs `STAGE`, and a translation of the live revision needs `PUBLISH`. The wrong command is `ERR mode`, and keeps the draft.
 
 ### Templates
 

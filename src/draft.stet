@@ -3,14 +3,16 @@
 import ./completeness { check_complete, is_complete, Placeholder }
 import ./examples { Example }
 import ./languages { Language }
-import ./message { Message, Revision, Revisions, Wording }
+import ./message { Edition, Message, Revision, Revisions, Wording }
 import ./rendering { render }
 import ./state { MessageKey }
 import ./template { Template }
 
 // What the draft will become, and what it replaces, so that it can't undo a change that someone
-// else has made meanwhile.
-pub type Purpose = original(replaces: Revisions) | translation(of: Revision, replaces: Wording?)
+// else has made meanwhile. An original may go into either edition.
+pub type Purpose = original(replaces: Revisions) | translation(Basis)
+
+pub data Basis { edition: Edition, revision: Revision, replaces: Wording? }
 
 pub type Draft {
   pub readonly key: MessageKey,
@@ -55,6 +57,7 @@ pub fn Draft.of_original(
 
 pub fn Draft.of_translation(
   key: MessageKey,
+  edition: Edition,
   message: Message,
   revision: Revision,
   language: Language,
@@ -66,13 +69,18 @@ pub fn Draft.of_translation(
       and is_complete(template, message.placeholders, language.plurals.forms()))
   claim if succeeds {
     result.is_unseen(key, language, message.placeholders, template)
-      and result.purpose == :translation(revision, message.wordings.get(language.tag))
+      and result.purpose
+        == :translation(Basis { edition, revision, replaces: message.wordings.get(language.tag) })
   }
 
   message.check_translation(revision, language, template)
   Draft {
     key,
-    purpose: :translation(revision, message.wordings.get(language.tag)),
+    purpose: :translation(Basis {
+      edition,
+      revision,
+      replaces: message.wordings.get(language.tag),
+    }),
     language,
     placeholders: message.placeholders,
     template,

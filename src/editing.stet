@@ -98,8 +98,10 @@ pub fn Editor.draft_translation(
   key: MessageKey = (section, parse_name(name))
   language = languages.find(offered, tag)
   revision = parse_revision(digits)
-  message = database.state().message(key)
-  @draft = Draft.of_translation(key, message, revision, language, request.template())
+  state = database.state()
+  edition = state.revisions(key).edition_for(revision)
+  message = state.translatable(key, edition)
+  @draft = Draft.of_translation(key, edition, message, revision, language, request.template())
   ok()
 }
 

@@ -1026,6 +1026,14 @@ fn stage(editor: Str, draft: Str) -> Text {
   send(editor, "STAGE")
 }
 
+// Has asha stage April's English as revision 2, and then these translations of it.
+fn stage_april(translations: [Due]) {
+  expect stage("asha", due_source(Due.en.april)) == "OK 0 2"
+  for due in translations {
+    expect stage("asha", due_translation(due.name, 2, due.april)) == "OK 0 2"
+  }
+}
+
 // Asks for the message "due" on a new connection.
 fn ask_for_due(preferred: Str = "hi") -> Text {
   expect send("payer", "SECTION tax\nPREFER {preferred}").starts_with("OK 0 tax\nOK 0 {preferred}")
@@ -1075,6 +1083,69 @@ test "an original isn't staged if either edition's has changed since it was sent
     prepare("asha", due_source(`Pay ₹{fee} by May`))
     expect send("asha", each("STAGE", "PUBLISH")) == "OK 0 2"
     expect send("binu", "STAGE") == "ERR changed the original has changed since you sent this draft"
+  })
+}
+
+test "a translation is checked against the edition that it names, and needs that one's command" {
+  with_march(() => {
+    source = "SOURCE due en who:name fee:amount\n" + `{who}, pay ₹{fee}` + "\n."
+    expect stage("asha", source) == "OK 0 2"
+    expect outcome("asha", due_translation("hi", 2, Due.hi.april)) == "ERR incomplete"
+    expect send("asha", due_translation("hi", 2, `{who}, ₹{fee} भरें`)) == "OK 0"
+    expect send("asha", "STAGE") == "ERR mode send PREVIEW first"
+    expect send("asha", "PREVIEW").starts_with("OK 2 hi")
+    expect send("asha", "PUBLISH") == "ERR mode this translates the pending edition, so send STAGE"
+    expect send("asha", "STAGE") == "OK 0 2"
+
+    expect stage("asha", due_translation("bn", 1, `₹{fee} দিন`))
+      == "ERR mode this translates the live edition, so send PUBLISH"
+    expect send("asha", "PUBLISH") == "OK 0 1"
+    expect send("asha", "OUTDATE due ta") == "OK 0"
+    expect progress("STATUS") == "OK 1\ndue en 1 en:live hi:live bn:live ta:outdated"
+    expect progress("PENDING") == "OK 1\ndue en 2 en:ready hi:ready"
+  })
+}
+
+test "a different pending original outdates its translations, and those that are being drafted" {
+  with_march(() => {
+    stage_april([:hi])
+    expect stage("asha", due_source(Due.en.april)) == "OK 0 2"
+    expect progress("PENDING") == "OK 1\ndue en 2 en:ready hi:ready"
+
+    prepare("binu", due_translation("ta", 2, Due.ta.april))
+    expect stage("asha", due_source(`Pay ₹{fee} by May`)) == "OK 0 3"
+    expect progress("PENDING") == "OK 1\ndue en 3 en:ready hi:outdated"
+    for request in ["STAGE", "PUBLISH", due_translation("ta", 2, Due.ta.april)] {
+      expect send("binu", request) == "ERR changed the original is now revision 3"
+    }
+  })
+}
+
+test "the live original's language may be a translation in the pending edition" {
+  with_march(() => {
+    expect stage("asha", "SOURCE due hi fee:amount\n{Due.hi.april}\n.") == "OK 0 2"
+    expect outcome("asha", due_translation("hi", 2, Due.hi.april)) == "ERR bad"
+    expect stage("asha", due_translation("en", 2, Due.en.april)) == "OK 0 2"
+    expect progress("PENDING") == "OK 1\ndue hi 2 en:ready hi:ready"
+  })
+}
+
+test "when two editors stage at once, both are kept unless they're in one language" {
+  with_march(() => {
+    stage_april([])
+    due = each(Due.hi, :ta)
+    prepare("asha", due_translation("hi", 2, Due.hi.april))
+    prepare("binu", due_translation(due.name, 2, due.april))
+    replies = simulate(only: [], () => send_together([("asha", "STAGE"), ("binu", "STAGE")]))
+    if due is :ta {
+      expect replies == ["OK 0 2", "OK 0 2"]
+      expect progress("PENDING") == "OK 1\ndue en 2 en:ready hi:ready ta:ready"
+    } else {
+      expect replies.sorted()
+        == ["ERR changed the translation has changed since you sent this draft", "OK 0 2"]
+      winner = if replies[0] == "OK 0 2" { "asha" } else { "binu" }
+      expect send("asha", "PENDING due hi") == "OK 1 hi 2 ready {winner}\n{Due.hi.april}"
+    }
   })
 }
 

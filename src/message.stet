@@ -11,8 +11,22 @@ import ./values { Values }
 // Each version of an original has a number, which is greater than those before it.
 pub type Revision = Int where it >= 0
 
+// `command` is the one that saves a draft there.
+pub table Edition | command: Str {
+  live            | "PUBLISH"
+  pending         | "STAGE"
+}
+
 // The revision of each edition that a message has.
 pub data Revisions { live: Revision?, pending: Revision? }
+
+// Returns the edition that a translator means by a revision. If neither has it, that's the one
+// whose refusal will name the revision to use.
+pub fn Revisions.edition_for(self, revision: Revision) -> Edition {
+  pending = @pending else return :live
+  live = @live else return :pending
+  if revision == pending or revision > live { :pending } else { :live }
+}
 
 // The message in one language. `revision` is the original's that it was written for.
 pub data Wording {

@@ -31,11 +31,7 @@ pub fn State.stage(edit self, draft: Draft, editor: Str) -> Revision {
   if not draft.was_previewed { fail refuse(:mode, "send PREVIEW first") }
   edition = match draft.purpose {
     :original(replaces) => @with_pending_original(draft, replaces, editor)
-    :translation(revision, replaces) => {
-      // A stale draft is refused as that, since PUBLISH wouldn't take it either.
-      _ = @with_translation(draft, revision, replaces, editor)
-      fail refuse(:mode, "this translates the live edition, so send PUBLISH")
-    }
+    :translation(basis) => @with_translation(draft, basis, :pending, editor)
   }
 
   @pending.put(draft.key, edition)

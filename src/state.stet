@@ -3,9 +3,9 @@ part pending
 
 import server/saved_state
 import server/store
-import ./draft { Draft }
+import ./draft { Basis, Draft }
 import ./languages { Language, Tag }
-import ./message { Message, Revision, Revisions, Wording }
+import ./message { Edition, Message, Revision, Revisions, Wording }
 import ./names { Name }
 import ./refusal { Refusal, refuse }
 
@@ -106,6 +106,16 @@ pub fn State.revisions(self, key: MessageKey) -> Revisions {
 
 pub fn State.message(self, key: MessageKey) -> Message { @find(key) else fail no_message(key) }
 
+// Returns an edition that a translation may go into.
+pub fn State.translatable(self, key: MessageKey, edition: Edition) -> Message {
+  if edition is :live { return @message(key) }
+
+  @pending.get(key) else {
+    if not @messages.has(key) { fail no_message(key) }
+    fail refuse(:changed, "the pending edition has been released or discarded")
+  }
+}
+
 // Unlike `message`, this doesn't copy all the translations, so use it for what anyone may ask.
 pub fn State.read_message<T: Owned>(
   self,
@@ -151,7 +161,8 @@ fn progress_line(
 spec fn State.is_fresh(self, draft: Draft) -> Bool {
   match draft.purpose {
     :original(replaces) => @messages.row(draft.key)?.revision == replaces.live
-    :translation(revision, replaces) => @messages.row(draft.key) is some(message)
+    :translation(Basis { edition, revision, replaces }) => edition is :live
+      and @messages.row(draft.key) is some(message)
       and message.revision == revision
       and message.wordings.get(draft.language.tag) == replaces
   }
@@ -229,7 +240,7 @@ pub fn State.publish(edit self, draft: Draft, editor: Str) -> Revision {
   if not draft.was_previewed { fail refuse(:mode, "send PREVIEW first") }
   message = match draft.purpose {
     :original(replaces) => @with_original(draft, replaces.live, editor)
-    :translation(revision, replaces) => @with_translation(draft, revision, replaces, editor)
+    :translation(basis) => @with_translation(draft, basis, :live, editor)
   }
 
   @messages.put(draft.key, message)
@@ -257,19 +268,27 @@ fn original_changed() -> Refusal {
   refuse(:changed, "the original has changed since you sent this draft")
 }
 
+// `target` is the edition that the editor's command saves to.
 fn State.with_translation(
   self,
   draft: Draft,
-  revision: Revision,
-  replaces: Wording?,
+  basis: Basis,
+  target: Edition,
   editor: Str,
 ) -> Message {
-  var message = @message(draft.key)
+  Basis { edition, revision, replaces } = basis
+  var message = @translatable(draft.key, edition)
   if message.wordings.get(draft.language.tag) != replaces {
     fail refuse(:changed, "the translation has changed since you sent this draft")
   }
 
   message.translate(revision, draft.language, draft.template, editor)
+
+  // This comes last, so that nobody is sent to a command that would refuse the draft too.
+  if edition != target {
+    fail refuse(:mode, "this translates the {edition.name} edition, so send {edition.command}")
+  }
+
   message
 }
 
