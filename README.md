@@ -82,8 +82,9 @@ An Urdu name in an English notice can make a following `-500` display as `500-`.
 | `PUBLISH` | Makes the previewed draft live | The original's revision | |
 | `STAGE` | Saves the previewed draft in the message's [pending edition](#pending-editions) | That edition's revision | |
 | `PENDING`, `PENDING name [language]` | `STATUS` and `SHOW` for the pending editions, with `ready` in place of `live` | As they have | As they have |
+| `DISCARD name revision` | Drops the pending edition, if it has that revision | | |
 | `OUTDATE name language` | Hides a translation until it's published again | | |
-| `REMOVE name` | Removes a message in every language | | |
+| `REMOVE name` | Removes a message in every language, and its pending edition | | |
 | `DONE` | Leaves editing mode | | |
 
 A template follows `SOURCE` and `TRANSLATE`, and ends at a line with just a dot. Double the dot of any other line that begins with one.
@@ -96,6 +97,7 @@ A message may have one pending edition, which all editors share, and which no re
 
 - A staged original takes the next revision, even if it equals the live one, and may have another language and other placeholders. Staging it again unchanged keeps its revision. A different one takes a new revision, and outdates the pending translations.
 - `TRANSLATE` also accepts the pending revision, and then checks against the pending original. Such a draft needs `STAGE`, and a translation of the live revision needs `PUBLISH`. The wrong command is `ERR mode`, and keeps the draft.
+- `DISCARD` is `missing` if there's no pending edition, and `changed` for another revision. A revision is never used again.
 
 ### Templates
 

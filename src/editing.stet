@@ -134,6 +134,18 @@ pub fn Editor.stage(edit self) -> Text {
   ok("{revision}")
 }
 
+pub fn Editor.discard_edition(self, section: Name, request: Request) -> Text {
+  claim if succeeds { saved_state.Database.change returned _ }
+
+  [name, digits] =
+    request.arguments.words().list()[..] else fail refuse(:bad, "write DISCARD message revision")
+  key: MessageKey = (section, parse_name(name))
+  revision = parse_revision(digits)
+  change(state => state.discard(key, revision))
+  Log.line("{@name} discarded revision {revision} of {section} {name}")
+  ok()
+}
+
 // ## Withdrawing
 
 pub fn Editor.mark_outdated(self, offered: [Language], section: Name, request: Request) -> Text {

@@ -728,6 +728,7 @@ test "a reader can use none of the editors' commands" {
       "STAGE",
       "PENDING",
       "PENDING bills",
+      "DISCARD bills 2",
       "OUTDATE bills hi",
       "REMOVE bills",
       "DONE",
@@ -763,6 +764,7 @@ fn strangers_view(connection: Str) -> List<Text> {
     "PUBLISH",
     "STAGE",
     "PENDING",
+    "DISCARD bills 2",
     "OUTDATE bills hi",
     "REMOVE bills",
     "DONE",
@@ -1146,6 +1148,61 @@ test "when two editors stage at once, both are kept unless they're in one langua
       winner = if replies[0] == "OK 0 2" { "asha" } else { "binu" }
       expect send("asha", "PENDING due hi") == "OK 1 hi 2 ready {winner}\n{Due.hi.april}"
     }
+  })
+}
+
+// March's three texts, as a build without pending editions saved them.
+const march_data = embed "march_data/"
+
+test "an earlier build's message gains an edition, and one that's dropped keeps its revision used" {
+  scenarios.run(main, autostart: false, settings: [editors], () => {
+    for (name, contents) in march_data { write_file("data/{name}", contents) }
+    start(["--listen", "127.0.0.1:8090"])
+    sign_in("asha")
+    expect send("asha", "PENDING") == "OK 0"
+
+    stage_april([])
+    expect send("asha", "DISCARD due") == "ERR bad write DISCARD message revision"
+    expect send("asha", "DISCARD due 1") == "ERR changed the pending edition is now revision 2"
+    expect send("asha", "DISCARD due 2") == "OK 0"
+    expect send("asha", "DISCARD due 2") == "ERR missing there's no pending edition of due in tax"
+    expect ask_for_due() == march_reply
+
+    start(["--listen", "127.0.0.1:8090"])
+    close("asha")
+    sign_in("asha")
+    expect stage("asha", due_source(Due.en.april)) == "OK 0 3"
+    expect send("asha", "REMOVE due\nPENDING\nSTATUS") == "OK 0\nOK 0\nOK 0"
+  })
+}
+
+test "a draft can't bring back an edition that was discarded or removed" {
+  with_march(() => {
+    stage_april([])
+    (draft, request, refusal) = each(
+      (due_source(Due.en.april), "DISCARD due 2", "ERR changed"),
+      (due_source(Due.en.april), "REMOVE due", "ERR changed"),
+      (due_translation("hi", 2, Due.hi.april), "DISCARD due 2", "ERR changed"),
+      (due_translation("hi", 2, Due.hi.april), "REMOVE due", "ERR missing"),
+    )
+    prepare("binu", draft)
+    expect send("asha", request) == "OK 0"
+    expect outcome("binu", "STAGE") == refusal
+    expect send("asha", "PENDING") == "OK 0"
+  })
+}
+
+test "STATUS, SHOW and OUTDATE don't know a message that's only staged, but REMOVE does" {
+  with_server(() => {
+    sign_in("asha")
+    expect stage("asha", due_source(Due.en.april)) == "OK 0 1"
+    expect stage("asha", due_translation("hi", 1, Due.hi.april)) == "OK 0 1"
+    expect send("asha", "STATUS\nLIST\nSECTIONS") == "OK 0\nOK 0\nOK 0"
+    for request in ["SHOW due", "OUTDATE due hi", "MESSAGE due fee=1"] {
+      expect send("asha", request) == "ERR missing there's no message due in tax"
+    }
+
+    expect send("asha", "REMOVE due\nPENDING") == "OK 0\nOK 0"
   })
 }
 

@@ -60,3 +60,15 @@ fn State.with_pending_original(
 
   edition
 }
+
+pub fn State.discard(edit self, key: MessageKey, revision: Revision) {
+  @check_pending_revision(key, revision)
+  @pending.remove(key)
+}
+
+fn State.check_pending_revision(self, key: MessageKey, revision: Revision) {
+  current = @revisions(key).pending else fail no_pending_edition(key)
+  if revision != current {
+    fail refuse(:changed, "the pending edition is now revision {current}")
+  }
+}

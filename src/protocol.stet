@@ -27,6 +27,7 @@ pub type EditorCommand =
   | publish
   | stage
   | pending
+  | discard
   | outdate
   | remove
   | done
@@ -51,6 +52,7 @@ table command_named(word: Str) -> Command? {
   "PUBLISH"   => :editing(:publish)
   "STAGE"     => :editing(:stage)
   "PENDING"   => :editing(:pending)
+  "DISCARD"   => :editing(:discard)
   "OUTDATE"   => :editing(:outdate)
   "REMOVE"    => :editing(:remove)
   "DONE"      => :editing(:done)

@@ -97,6 +97,8 @@ pub fn State.section_size(self, section: Name) -> Int { @messages.count_under(se
 
 pub fn State.find(self, key: MessageKey) -> Message? { @messages.get(key) }
 
+fn State.exists(self, key: MessageKey) -> Bool { @messages.has(key) or @pending.has(key) }
+
 pub fn State.revisions(self, key: MessageKey) -> Revisions {
   Revisions {
     live: @messages.read(key, message => message.revision),
@@ -314,16 +316,20 @@ pub fn State.mark_outdated(edit self, key: MessageKey, tag: Tag) {
   @messages.put(key, message)
 }
 
-// Removes a message with all its translations.
+// Removes both editions of a message, with all their translations.
 pub fn State.remove(edit self, key: MessageKey) {
-  claim succeeds == ((old @messages).row(key) is not none)
-  claim @messages.row(key) is none
+  claim succeeds == ((old @messages).row(key) is not none or (old @pending).row(key) is not none)
+  claim @messages.row(key) is none and @pending.row(key) is none
   claim every other: MessageKey {
-    if other != key { @messages.row(other) == (old @messages).row(other) }
+    if other != key {
+      @messages.row(other) == (old @messages).row(other)
+        and @pending.row(other) == (old @pending).row(other)
+    }
   }
 
-  _ = @message(key)
+  if not @exists(key) { fail no_message(key) }
   @messages.remove(key)
+  @pending.remove(key)
 }
 
 fn State.check_room(self, section: Name) {

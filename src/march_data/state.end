@@ -1,0 +1,2 @@
+
+1993013709 2823 7 2 1784
