@@ -98,6 +98,7 @@ A message may have one pending edition, which all editors share, and which no re
 - A staged original takes the next revision, even if it equals the live one, and may have another language and other placeholders. Staging it again unchanged keeps its revision. A different one takes a new revision, and outdates the pending translations.
 - `TRANSLATE` also accepts the pending revision, and then checks against the pending original. Such a draft needs `STAGE`, and a translation of the live revision needs `PUBLISH`. The wrong command is `ERR mode`, and keeps the draft.
 - `DISCARD` is `missing` if there's no pending edition, and `changed` for another revision. A revision is never used again.
+- `PUBLISH` and `OUTDATE` act on the live edition, at once. Publishing a first or a different original *overtakes* the pending edition, so that a release can't undo the correction. All its texts become `outdated`, and can still be read. Translating or releasing it is `changed` until an original is staged again, which takes a new revision even if it's the same text.
 
 ### Templates
 

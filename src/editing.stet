@@ -46,8 +46,10 @@ pub fn pending(offered: [Language], section: Name, request: Request) -> Text {
   if request.arguments.is_empty() { return ok(texts: state.pending_progress(section, offered)) }
 
   (name, tag) = request.arguments.cut(' ')
-  edition = state.pending_edition((section, parse_name(name)))
-  show_template(edition, offered, tag, language => readiness(edition, language))
+  key: MessageKey = (section, parse_name(name))
+  edition = state.pending_edition(key)
+  is_overtaken = state.revisions(key).is_overtaken()
+  show_template(edition, offered, tag, language => readiness(edition, language, is_overtaken))
 }
 
 // Gives a template as it was written. Without a language, it's the original.

@@ -1206,6 +1206,45 @@ test "STATUS, SHOW and OUTDATE don't know a message that's only staged, but REMO
   })
 }
 
+const overtaken = "ERR changed an original has been published since, so stage the original again"
+
+test "an urgent correction goes out at once, and overtakes the pending edition" {
+  with_march(() => {
+    stage_april([:hi, :ta])
+    prepare("binu", due_translation("bn", 2, `₹{fee} দিন`))
+    expect publish("asha", due_source(`Pay ₹{fee} by 15 March`)) == "OK 0 3"
+    expect ask_for_due() == "OK 1 en\nPay ₹1,50,000 by 15 March"
+    expect progress("PENDING") == "OK 1\ndue en 2 en:outdated hi:outdated ta:outdated"
+    expect send("asha", "PENDING due hi") == "OK 1 hi 2 outdated asha\n{Due.hi.april}"
+    expect send("asha", due_translation("hi", 2, Due.hi.april)) == overtaken
+    expect send("binu", "STAGE") == overtaken
+
+    expect stage("asha", due_source(Due.en.april)) == "OK 0 4"
+    expect progress("PENDING") == "OK 1\ndue en 4 en:ready hi:outdated ta:outdated"
+  })
+}
+
+test "a first original overtakes too, and the live edition can then be translated" {
+  with_server(() => {
+    sign_in("asha")
+    expect stage("asha", due_source(Due.en.april)) == "OK 0 1"
+    expect publish("asha", due_source(Due.en.april)) == "OK 0 2"
+    expect publish("asha", due_translation("hi", 2, Due.hi.april)) == "OK 0 2"
+    expect progress("PENDING") == "OK 1\ndue en 1 en:outdated"
+    expect send("asha", "DISCARD due 1") == "OK 0"
+  })
+}
+
+test "no other change to the live edition overtakes the pending one" {
+  with_march(() => {
+    stage_april([:hi])
+    expect publish("asha", due_source(Due.en.march)) == "OK 0 1"
+    expect publish("asha", due_translation("hi", 1, `₹{fee} भरें`)) == "OK 0 1"
+    expect send("asha", "OUTDATE due hi") == "OK 0"
+    expect progress("PENDING") == "OK 1\ndue en 2 en:ready hi:ready"
+  })
+}
+
 // ## Against a model
 
 type Staff = asha | ravi

@@ -20,6 +20,12 @@ pub table Edition | command: Str {
 // The revision of each edition that a message has.
 pub data Revisions { live: Revision?, pending: Revision? }
 
+// Whether an original has been published since the pending one was staged. Each takes the next
+// revision, so their order tells, and nothing more has to be stored.
+pub fn Revisions.is_overtaken(self) -> Bool {
+  @live is some(live) and @pending is some(pending) and live >= pending
+}
+
 // Returns the edition that a translator means by a revision. If neither has it, that's the one
 // whose refusal will name the revision to use.
 pub fn Revisions.edition_for(self, revision: Revision) -> Edition {

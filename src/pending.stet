@@ -14,14 +14,25 @@ fn no_pending_edition(key: MessageKey) -> Refusal {
 // Like `progress`, for the section's pending editions.
 pub fn State.pending_progress(self, section: Name, offered: [Language]) -> List<Text> {
   @pending.all().under(section).map(row => row.read(edition => {
-    progress_line(row.key().1, edition, offered, language => readiness(edition, language))
+    is_overtaken = @revisions(row.key()).is_overtaken()
+    progress_line(
+      row.key().1,
+      edition,
+      offered,
+      language => readiness(edition, language, is_overtaken),
+    )
   }))
 }
 
 // The status of one language of a pending edition, as editors are shown it.
-pub fn readiness(edition: Message, language: Language) -> Text {
-  status = edition.status(language)
-  if status is :live { "ready" } else { status.name }
+pub fn readiness(edition: Message, language: Language, is_overtaken: Bool) -> Text {
+  match edition.status(language) {
+    :missing => "missing"
+    _ if is_overtaken => "outdated"
+    :live => "ready"
+    :outdated => "outdated"
+    :incomplete => "incomplete"
+  }
 }
 
 // ## Changing
@@ -54,7 +65,8 @@ fn State.with_pending_original(
     editor,
   )
 
-  if not edition.has_original(draft.language.tag, draft.placeholders, draft.template) {
+  if replaces.is_overtaken()
+      or not edition.has_original(draft.language.tag, draft.placeholders, draft.template) {
     edition.revise(@next_revision(), draft.language, draft.placeholders, draft.template, editor)
   }
 
@@ -70,5 +82,11 @@ fn State.check_pending_revision(self, key: MessageKey, revision: Revision) {
   current = @revisions(key).pending else fail no_pending_edition(key)
   if revision != current {
     fail refuse(:changed, "the pending edition is now revision {current}")
+  }
+}
+
+fn State.check_not_overtaken(self, key: MessageKey) {
+  if @revisions(key).is_overtaken() {
+    fail refuse(:changed, "an original has been published since, so stage the original again")
   }
 }

@@ -112,6 +112,7 @@ pub fn State.message(self, key: MessageKey) -> Message { @find(key) else fail no
 pub fn State.translatable(self, key: MessageKey, edition: Edition) -> Message {
   if edition is :live { return @message(key) }
 
+  @check_not_overtaken(key)
   @pending.get(key) else {
     if not @messages.has(key) { fail no_message(key) }
     fail refuse(:changed, "the pending edition has been released or discarded")
