@@ -82,6 +82,7 @@ An Urdu name in an English notice can make a following `-500` display as `500-`.
 | `PUBLISH` | Makes the previewed draft live | The original's revision | |
 | `STAGE` | Saves the previewed draft in the message's [pending edition](#pending-editions) | That edition's revision | |
 | `PENDING`, `PENDING name [language]` | `STATUS` and `SHOW` for the pending editions, with `ready` in place of `live` | As they have | As they have |
+| `RELEASE name revision language …` | Makes the pending edition the live one. Any languages that are named may go out of date | Its revision | |
 | `DISCARD name revision` | Drops the pending edition, if it has that revision | | |
 | `OUTDATE name language` | Hides a translation until it's published again | | |
 | `REMOVE name` | Removes a message in every language, and its pending edition | | |
@@ -97,6 +98,10 @@ A message may have one pending edition, which all editors share, and which no re
 
 - A staged original takes the next revision, even if it equals the live one, and may have another language and other placeholders. Staging it again unchanged keeps its revision. A different one takes a new revision, and outdates the pending translations.
 - `TRANSLATE` also accepts the pending revision, and then checks against the pending original. Such a draft needs `STAGE`, and a translation of the live revision needs `PUBLISH`. The wrong command is `ERR mode`, and keeps the draft.
+- `RELEASE` puts each pending text in place of that language's, with its editor and revision. Other languages keep their words, as `outdated`. The releaser needn't preview anything. Drafts of the message that were sent before are then `changed`. These refusals come in this order, and change nothing:
+  - `missing`: there's no pending edition, or a named language isn't offered.
+  - `changed`: it has another revision, or was overtaken.
+  - `incomplete`: its original isn't ready, or some language is live now, isn't ready, and isn't named. The reply lists those, as in `ERR incomplete not ready: hi ta`. Naming any other language has no effect.
 - `DISCARD` is `missing` if there's no pending edition, and `changed` for another revision. A revision is never used again.
 - `PUBLISH` and `OUTDATE` act on the live edition, at once. Publishing a first or a different original *overtakes* the pending edition, so that a release can't undo the correction. All its texts become `outdated`, and can still be read. Translating or releasing it is `changed` until an original is staged again, which takes a new revision even if it's the same text.
 

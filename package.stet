@@ -8,4 +8,4 @@ limits src/main.stet
   // Every change to the messages goes through editing mode.
   only src/editing may use server/saved_state.Database.change
   only src/editing may use src/state.State.publish, src/state.State.mark_outdated, src/state.State.remove
-  only src/editing may use src/state.State.stage, src/state.State.discard
+  only src/editing may use src/state.State.stage, src/state.State.release, src/state.State.discard

@@ -136,6 +136,19 @@ pub fn Editor.stage(edit self) -> Text {
   ok("{revision}")
 }
 
+pub fn Editor.release(self, offered: [Language], section: Name, request: Request) -> Text {
+  claim if succeeds { saved_state.Database.change returned _ }
+
+  words = request.arguments.words().list()
+  [name, digits, ..] = words[..] else fail refuse(:bad, "write RELEASE message revision languages")
+  key: MessageKey = (section, parse_name(name))
+  revision = parse_revision(digits)
+  named = words[2..].map(tag => languages.find(offered, tag).tag)
+  change(state => state.release(key, revision, offered, named))
+  Log.line("{@name} released revision {revision} of {section} {name}")
+  ok("{revision}")
+}
+
 pub fn Editor.discard_edition(self, section: Name, request: Request) -> Text {
   claim if succeeds { saved_state.Database.change returned _ }
 

@@ -728,6 +728,7 @@ test "a reader can use none of the editors' commands" {
       "STAGE",
       "PENDING",
       "PENDING bills",
+      "RELEASE bills 2",
       "DISCARD bills 2",
       "OUTDATE bills hi",
       "REMOVE bills",
@@ -764,6 +765,7 @@ fn strangers_view(connection: Str) -> List<Text> {
     "PUBLISH",
     "STAGE",
     "PENDING",
+    "RELEASE bills 2",
     "DISCARD bills 2",
     "OUTDATE bills hi",
     "REMOVE bills",
@@ -1002,6 +1004,7 @@ table Due | march: Str                   | april: Str {
 }
 
 const march_reply = "OK 1 hi\nमार्च तक ₹१,५०,००० भरें"
+const april_reply = "OK 1 hi\nअप्रैल तक ₹१,५०,००० भरें"
 
 fn due_source(template: Str) -> Text { "SOURCE due en fee:amount\n{template}\n." }
 
@@ -1105,6 +1108,11 @@ test "a translation is checked against the edition that it names, and needs that
     expect send("asha", "OUTDATE due ta") == "OK 0"
     expect progress("STATUS") == "OK 1\ndue en 1 en:live hi:live bn:live ta:outdated"
     expect progress("PENDING") == "OK 1\ndue en 2 en:ready hi:ready"
+
+    expect send("asha", "RELEASE due 2") == "ERR incomplete not ready: bn"
+    expect send("asha", "LIST") == "OK 1\ndue fee:amount"
+    expect send("asha", "RELEASE due 2 bn") == "OK 0 2"
+    expect send("asha", "LIST") == "OK 1\ndue who:name fee:amount"
   })
 }
 
@@ -1120,6 +1128,11 @@ test "a different pending original outdates its translations, and those that are
     for request in ["STAGE", "PUBLISH", due_translation("ta", 2, Due.ta.april)] {
       expect send("binu", request) == "ERR changed the original is now revision 3"
     }
+
+    expect send("asha", "RELEASE due 3") == "ERR incomplete not ready: hi ta"
+    expect send("asha", "RELEASE due 3 hi ta") == "OK 0 3"
+    expect send("asha", "SHOW due hi") == "OK 1 hi 2 outdated asha\n{Due.hi.april}"
+    expect ask_for_due() == "OK 1 en\nPay ₹1,50,000 by May"
   })
 }
 
@@ -1129,6 +1142,8 @@ test "the live original's language may be a translation in the pending edition" 
     expect outcome("asha", due_translation("hi", 2, Due.hi.april)) == "ERR bad"
     expect stage("asha", due_translation("en", 2, Due.en.april)) == "OK 0 2"
     expect progress("PENDING") == "OK 1\ndue hi 2 en:ready hi:ready"
+    expect send("asha", "RELEASE due 2 ta") == "OK 0 2"
+    expect progress("STATUS") == "OK 1\ndue hi 2 en:live hi:live ta:outdated"
   })
 }
 
@@ -1173,6 +1188,7 @@ test "an earlier build's message gains an edition, and one that's dropped keeps 
     sign_in("asha")
     expect stage("asha", due_source(Due.en.april)) == "OK 0 3"
     expect send("asha", "REMOVE due\nPENDING\nSTATUS") == "OK 0\nOK 0\nOK 0"
+    expect outcome("asha", "RELEASE due 3") == "ERR missing"
   })
 }
 
@@ -1218,9 +1234,11 @@ test "an urgent correction goes out at once, and overtakes the pending edition" 
     expect send("asha", "PENDING due hi") == "OK 1 hi 2 outdated asha\n{Due.hi.april}"
     expect send("asha", due_translation("hi", 2, Due.hi.april)) == overtaken
     expect send("binu", "STAGE") == overtaken
+    expect send("asha", "RELEASE due 2 hi ta") == overtaken
 
     expect stage("asha", due_source(Due.en.april)) == "OK 0 4"
     expect progress("PENDING") == "OK 1\ndue en 4 en:ready hi:outdated ta:outdated"
+    expect send("asha", "RELEASE due 4") == "OK 0 4"
   })
 }
 
@@ -1242,6 +1260,96 @@ test "no other change to the live edition overtakes the pending one" {
     expect publish("asha", due_translation("hi", 1, `₹{fee} भरें`)) == "OK 0 1"
     expect send("asha", "OUTDATE due hi") == "OK 0"
     expect progress("PENDING") == "OK 1\ndue en 2 en:ready hi:ready"
+  })
+}
+
+// ## Releases
+
+test "an edition is prepared in every language, survives a kill, and is released at once" {
+  with_march(() => {
+    status = send("asha", "STATUS")
+    stage_april([])
+    for due in [Due.hi, :ta] {
+      expect stage("binu", due_translation(due.name, 2, due.april)) == "OK 0 2"
+    }
+
+    expect send("asha", "STATUS") == status
+    expect ask_for_due() == march_reply
+
+    kill()
+    start([])
+    close("asha")
+    sign_in("asha")
+    expect send("asha", "PENDING due hi") == "OK 1 hi 2 ready binu\n{Due.hi.april}"
+    expect send("asha", "RELEASE due 2") == "OK 0 2"
+    expect ask_for_due() == april_reply
+    expect send("asha", "SHOW due hi") == "OK 1 hi 2 live binu\n{Due.hi.april}"
+    expect send("asha", "PENDING") == "OK 0"
+    expect outcome("asha", "PENDING due") == "ERR missing"
+  })
+}
+
+test "a release takes a language off the portal only if it's named" {
+  with_march(() => {
+    stage_april([:hi])
+    tamil = due_translation("ta", 2, Due.ta.april)
+    prepare("binu", tamil)
+    for (arguments, refusal) in [
+      ("due", "bad write RELEASE message revision languages"),
+      ("due ta", "bad a revision is a whole number"),
+      ("fine 2", "missing there's no pending edition of fine in tax"),
+      ("due 1 fr", "missing that language isn't in LANGUAGES"),
+      ("due 2 fr", "missing that language isn't in LANGUAGES"),
+      ("due 1", "changed the pending edition is now revision 2"),
+      ("due 2", "incomplete not ready: ta"),
+      ("due 2 bn", "incomplete not ready: ta"),
+    ] {
+      expect send("asha", "RELEASE {arguments}") == "ERR {refusal}"
+      expect ask_for_due() == march_reply
+    }
+
+    expect send("asha", "RELEASE due 2 {each("ta", "hi ta en bn ta")}") == "OK 0 2"
+    expect progress("STATUS") == "OK 1\ndue en 2 en:live hi:live ta:outdated"
+    expect send("asha", "SHOW due ta") == "OK 1 ta 1 outdated asha\n{Due.ta.march}"
+    expect ask_for_due("ta") == "OK 1 en\nPay ₹1,50,000 by April"
+
+    for command in ["STAGE", "PUBLISH"] { expect outcome("binu", command) == "ERR changed" }
+    expect publish("binu", tamil) == "OK 0 2"
+  })
+}
+
+test "a release makes every earlier draft of the message stale, even if its text is the same" {
+  with_march(() => {
+    expect stage("asha", due_source(Due.en.march)) == "OK 0 2"
+    prepare(
+      "binu",
+      each(due_source(Due.en.march), due_translation(each("hi", "bn"), each(1, 2), Due.hi.march)),
+    )
+    expect send("asha", "RELEASE due 2 hi ta") == "OK 0 2"
+    for command in ["STAGE", "PUBLISH"] { expect outcome("binu", command) == "ERR changed" }
+  })
+}
+
+test "a release goes by the languages and the plural forms that the operator has now" {
+  with_march(() => {
+    counting = `{n, plural, one {{n}} other {{n}}}`
+    expect stage("asha", "SOURCE due hi n:count\n{counting}\n.") == "OK 0 2"
+    expect stage("asha", due_translation("en", 2, counting)) == "OK 0 2"
+    (was, now, reply) = each(
+      (`"hi"`, `"ne"`, "ERR incomplete not ready: hi ta"),
+      (`"one": "n = 0..1"`, `"one": "n = 0..1", "two": "n = 2"`, "ERR incomplete not ready: hi ta"),
+      (`"ta"`, `"ne"`, "OK 0 2"),
+    )
+    write_file("own.json", languages.built_in.replace(was, now))
+    start(["--listen", "127.0.0.1:8090", "--languages", "own.json"])
+    close("asha")
+    sign_in("asha")
+    if now.contains("two") {
+      expect progress("PENDING") == "OK 1\ndue hi 2 en:ready hi:incomplete"
+      expect send("asha", "RELEASE due 2 hi ta") == "ERR incomplete not ready: hi"
+    }
+
+    expect send("asha", "RELEASE due 2") == reply
   })
 }
 

@@ -218,6 +218,15 @@ pub fn Message.check_translation(self, revision: Revision, language: Language, t
   check_complete(template, @placeholders, language.plurals.forms())
 }
 
+// Keeps an earlier edition's words, as out of date, in the languages that this one lacks.
+pub fn Message.inherit(edit self, earlier: Message) {
+  require earlier.revision < @revision
+
+  for tag, wording in earlier.wordings {
+    if not @wordings.has(tag) { @wordings[tag] = wording }
+  }
+}
+
 pub fn Message.mark_outdated(edit self, tag: Tag) {
   claim succeeds == (tag != old @original and (old @wordings).has(tag))
   claim every language: Language {

@@ -73,6 +73,50 @@ fn State.with_pending_original(
   edition
 }
 
+// Makes the pending edition the live one. `named` are the languages that may go off the portal.
+pub fn State.release(
+  edit self,
+  key: MessageKey,
+  revision: Revision,
+  offered: [Language],
+  named: [Tag],
+) {
+  @check_pending_revision(key, revision)
+  @check_not_overtaken(key)
+
+  var edition = @pending_edition(key)
+  current = @find(key)
+  awaited = awaited_languages(edition, current, offered, named)
+  if not awaited.is_empty() {
+    fail refuse(:incomplete, "not ready: {awaited.map(tag => "{tag}").join(" ")}")
+  }
+
+  if current is some(earlier) { edition.inherit(earlier) }
+  @messages.put(key, edition)
+  @pending.remove(key)
+}
+
+// Returns the languages that hold up an edition's release.
+fn awaited_languages(
+  edition: Message,
+  current: Message?,
+  offered: [Language],
+  named: [Tag],
+) -> List<Tag> {
+  var awaited = List<Tag>()
+  if not offered.any(language => language.tag == edition.original) {
+    awaited.push(edition.original)
+  }
+
+  for language in offered {
+    is_needed = language.tag == edition.original
+      or (not named.has(language.tag) and current?.status(language) == :live)
+    if is_needed and edition.status(language) is not :live { awaited.push(language.tag) }
+  }
+
+  awaited
+}
+
 pub fn State.discard(edit self, key: MessageKey, revision: Revision) {
   @check_pending_revision(key, revision)
   @pending.remove(key)

@@ -27,6 +27,7 @@ pub type EditorCommand =
   | publish
   | stage
   | pending
+  | release
   | discard
   | outdate
   | remove
@@ -52,6 +53,7 @@ table command_named(word: Str) -> Command? {
   "PUBLISH"   => :editing(:publish)
   "STAGE"     => :editing(:stage)
   "PENDING"   => :editing(:pending)
+  "RELEASE"   => :editing(:release)
   "DISCARD"   => :editing(:discard)
   "OUTDATE"   => :editing(:outdate)
   "REMOVE"    => :editing(:remove)

@@ -43,8 +43,9 @@ pub State is saved_state.Stored {
 // A translator names an original by its revision, so a number mustn't ever stand for other words.
 fn keeps_revisions(before: State, after: State) -> Bool {
   before.last_revision <= after.last_revision
-    and after.messages.all_changes(before.messages, (_, was, now) => {
+    and after.messages.all_changes(before.messages, (key, was, now) => {
       keeps_revision(was, now, before.last_revision, after.last_revision)
+        or is_release(before, after, key)
     })
     and after.pending.all_changes(before.pending, (_, was, now) => {
       keeps_revision(was, now, before.last_revision, after.last_revision)
@@ -63,8 +64,9 @@ fn keeps_revision(
 }
 
 fn retires_translations(before: State, after: State) -> Bool {
-  after.messages.all_changes(before.messages, (_, was, now) => has_no_survivor(was, now))
-    and after.pending.all_changes(before.pending, (_, was, now) => has_no_survivor(was, now))
+  after.messages.all_changes(before.messages, (key, was, now) => {
+    has_no_survivor(was, now) or is_release(before, after, key)
+  }) and after.pending.all_changes(before.pending, (_, was, now) => has_no_survivor(was, now))
 }
 
 // Whether every translation is out of date, if the original has changed.
@@ -73,6 +75,22 @@ fn has_no_survivor(was: Message?, now: Message?) -> Bool {
   has_same_original(was, message)
     or message.wordings.all(
       (tag, wording) => tag == message.original or wording.revision < message.revision
+    )
+}
+
+// Whether all of a pending edition has become the live one, with nothing else that's up to date.
+// That's the one way for an original to go live with a revision and translations that it has
+// already.
+fn is_release(before: State, after: State, key: MessageKey) -> Bool {
+  edition = before.pending.get(key) else return false
+  message = after.messages.get(key) else return false
+  not after.pending.has(key)
+    and not before.revisions(key).is_overtaken()
+    and has_same_original(edition, message)
+    and edition.revision == message.revision
+    and edition.wordings.all((tag, wording) => message.wordings.get(tag) == wording)
+    and message.wordings.all(
+      (tag, wording) => edition.wordings.has(tag) or wording.revision < message.revision
     )
 }
 

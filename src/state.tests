@@ -41,6 +41,32 @@ test "the rules refuse a new original that keeps a translation live" {
   expect verdicts(saying("Paid", 3, is_translated: true), 3) == (true, false)
 }
 
+// Makes `message` live while revision 3, which says "Paid", is pending.
+fn release_verdicts(
+  message: Message,
+  is_translated: Bool,
+  live_revision: Revision = 2,
+  stays_pending: Bool = false,
+) -> (Bool, Bool) {
+  var before = State { last_revision: 4 }
+  before.messages.put(key, saying("Due", live_revision))
+  before.pending.put(key, saying("Paid", 3, is_translated))
+  var after = copy before
+  after.messages.put(key, message)
+  if not stays_pending { after.pending.remove(key) }
+  (keeps_revisions(before, after), retires_translations(before, after))
+}
+
+test "the rules allow a release only of the whole pending edition, if it isn't overtaken" {
+  whole = saying("Paid", 3, is_translated: true)
+  expect release_verdicts(whole, is_translated: true) == (true, true)
+  expect release_verdicts(whole, is_translated: false) == (false, false)
+  expect release_verdicts(whole, is_translated: true, live_revision: 4) == (false, false)
+  expect release_verdicts(whole, is_translated: true, stays_pending: true) == (false, false)
+  expect release_verdicts(saying("Paid", 3), is_translated: true) == (false, true)
+  expect release_verdicts(saying("Lost", 3, true), is_translated: true) == (false, false)
+}
+
 test "listing a message takes far less memory than its templates do" {
   var state = State { last_revision: 1 }
   state.messages.put(key, saying(`\\`.repeat(8000), 1))
