@@ -1353,6 +1353,36 @@ test "a release goes by the languages and the plural forms that the operator has
   })
 }
 
+test "a new message that's staged counts toward its section's limit, and readers don't see it" {
+  set_time_limit(120s)
+  with_march(() => {
+    expect send("asha", "SECTION ration") == "OK 0 ration"
+    expect stage("asha", "SOURCE card en\nCollect your card\n.") == "OK 0 2"
+    expect send("asha", "STATUS") == "OK 0"
+    expect send("reader", "SECTIONS") == "OK 1\ntax 1"
+    expect outcome("reader", "SECTION ration") == "ERR missing"
+    expect outcome("reader", "PENDING") == "ERR mode"
+
+    // The first has both editions, and counts once.
+    expect stage("asha", "SOURCE m0 en\nSoon\n.") == "OK 0 3"
+    requests = List.filled_by(999, at => "SOURCE m{at} en\nText\n.\nPREVIEW\nPUBLISH")
+    expect send("asha", requests.join("\n")).ends_with("\nOK 0 1002")
+    prepare("asha", "SOURCE extra en\nText\n.")
+    for command in ["STAGE", "PUBLISH"] {
+      expect send("asha", command) == "ERR full a section may have at most 1000 messages"
+    }
+
+    expect stage("asha", "SOURCE m1 en\nSoon\n.") == "OK 0 1003"
+    if each(true, false) {
+      expect send("asha", "RELEASE card 2") == "OK 0 2"
+    } else {
+      expect publish("asha", "SOURCE card en\nCollect it now\n.") == "OK 0 1004"
+    }
+
+    expect send("second", "SECTIONS") == "OK 2\nration 1000\ntax 1"
+  })
+}
+
 // ## Against a model
 
 type Staff = asha | ravi

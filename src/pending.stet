@@ -57,13 +57,10 @@ fn State.with_pending_original(
 ) -> Message {
   if @revisions(draft.key) != replaces { fail original_changed() }
 
-  var edition = @pending.get(draft.key) else return Message(
-    @next_revision(),
-    draft.language,
-    draft.placeholders,
-    draft.template,
-    editor,
-  )
+  var edition = @pending.get(draft.key) else {
+    @check_room(draft.key)
+    return Message(@next_revision(), draft.language, draft.placeholders, draft.template, editor)
+  }
 
   if replaces.is_overtaken()
       or not edition.has_original(draft.language.tag, draft.placeholders, draft.template) {

@@ -273,7 +273,7 @@ fn State.with_original(edit self, draft: Draft, replaces: Revision?, editor: Str
   if current?.revision != replaces { fail original_changed() }
 
   var message = current else {
-    @check_room(draft.key.0)
+    @check_room(draft.key)
     return Message(@next_revision(), draft.language, draft.placeholders, draft.template, editor)
   }
 
@@ -351,12 +351,16 @@ pub fn State.remove(edit self, key: MessageKey) {
   @pending.remove(key)
 }
 
-fn State.check_room(self, section: Name) {
-  if @messages.size() >= max_messages {
+// A message counts once, whichever editions it has.
+fn State.check_room(self, key: MessageKey) {
+  if @exists(key) { return }
+
+  staged_only = @pending.all().keys().filter(other => not @messages.has(other))
+  if @messages.size() + staged_only.size >= max_messages {
     fail refuse(:full, "there may be at most {max_messages} messages")
   }
 
-  if @section_size(section) >= max_section_size {
+  if @section_size(key.0) + staged_only.count(other => other.0 == key.0) >= max_section_size {
     fail refuse(:full, "a section may have at most {max_section_size} messages")
   }
 }

@@ -33,5 +33,8 @@ edit() { { printf 'EDIT token-of-editor-asha\nSECTION %s\n' "$1"; cat; } | talk;
 # Prints the requests that publish the template $2, beginning with the line $1.
 publishing() { printf '%s\n%s\n.\nPREVIEW\nPUBLISH\n' "$1" "$2"; }
 
+# The same, but they stage it.
+staging() { printf '%s\n%s\n.\nPREVIEW\nSTAGE\n' "$1" "$2"; }
+
 # Takes what's being checked, what was got, and what was expected.
 check() { [ "$2" = "$3" ] || give_up "$1: got ${2:0:300}, and not ${3:0:300}"; }

@@ -44,6 +44,16 @@ check 'its reply' "$({
   echo
 } | talk | sed -n 4p)" "$(repeat "੯,$(repeat '੯੯,' 30)੯੯੯" 32)$(repeat '\' 7136)"
 
+# Its next edition, as large again, is released by the longest request.
+template=${template%??}ok
+check 'the largest edition' "$({
+  staging "SOURCE wide en $placeholders" "$template"
+  for tag in hi bn mr te ta gu ur kn or ml pa; do staging "TRANSLATE wide $tag 3" "$template"; done
+} | edit big | refusals)" ''
+check 'its pending template' "$(echo 'PENDING wide pa' | edit big | sed -n 4p)" "$template"
+check 'its release' "$(echo "RELEASE wide 3$(repeat ' pa' 5456)" | edit big | sed -n 3p)" 'OK 0 3'
+check 'its live template' "$(echo 'SHOW wide pa' | edit big | sed -n 4p)" "$template"
+
 # The quotas: 1,000 messages in a section, and 10,000 in all.
 fill() { for i in $(seq "$1"); do publishing "SOURCE m$i en $2" "$3"; done; }
 check 'a full section' "$(fill 999 "$placeholders" "$slots" | edit big | refusals)" \
@@ -57,3 +67,10 @@ check 'a full server' "$(fill 1 '' text | edit j | refusals)" \
   'ERR full there may be at most 10000 messages'
 check 'making room' "$({ printf 'OUTDATE wide pa\nREMOVE wide\nSECTION j\n'; fill 1 '' text; } | edit big | refusals)" ''
 check 'SECTIONS' "$(echo SECTIONS | talk | head -n 3 | paste -sd ' ')" 'OK 11 a 1000 b 1000'
+
+# Staged messages fill the same quotas. Section a gets both editions, and b is only staged.
+stage_all() { for i in $(seq "$1"); do staging "SOURCE m$i en" later; done; }
+check 'second editions' "$(stage_all 1000 | edit a | refusals)" ''
+check 'PENDING' "$(echo PENDING | edit a | grep -c ' en:ready ')" 1000
+check 'a staged section' "$({ printf 'REMOVE m%s\n' $(seq 1000); stage_all 1000; } | edit b | refusals)" ''
+check 'full again' "$({ stage_all 1; fill 1 '' text; } | edit k | refusals | grep -c 'at most 10000 messages')" 2
