@@ -351,18 +351,27 @@ pub fn State.remove(edit self, key: MessageKey) {
   @pending.remove(key)
 }
 
-// A message counts once, whichever editions it has.
+// A message counts once, whichever editions it has. That takes a pass over the pending ones, so
+// it's only worked out if the two tables' sizes together reach a limit.
 fn State.check_room(self, key: MessageKey) {
   if @exists(key) { return }
 
-  staged_only = @pending.all().keys().filter(other => not @messages.has(other))
-  if @messages.size() + staged_only.size >= max_messages {
+  total = @messages.size()
+  if total + @pending.size() >= max_messages
+      and total + @count_unpublished(@pending.all().keys()) >= max_messages {
     fail refuse(:full, "there may be at most {max_messages} messages")
   }
 
-  if @section_size(key.0) + staged_only.count(other => other.0 == key.0) >= max_section_size {
+  section = key.0
+  size = @section_size(section)
+  if size + @pending.count_under(section) >= max_section_size
+      and size + @count_unpublished(@pending.all().under(section).keys()) >= max_section_size {
     fail refuse(:full, "a section may have at most {max_section_size} messages")
   }
+}
+
+fn State.count_unpublished(self, keys: [MessageKey]) -> Int {
+  keys.count(key => not @messages.has(key))
 }
 
 fn State.next_revision(edit self) -> Revision {
