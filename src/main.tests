@@ -1383,6 +1383,118 @@ test "a new message that's staged counts toward its section's limit, and readers
   })
 }
 
+test "until it's released, a reader can't tell that anything was done to an edition" {
+  with_hindi(() => {
+    before = strangers_view("first")
+    for at, (request, reply) in [
+      ("SOURCE bills ta\nவணக்கம்\n.\nPREVIEW\nSTAGE", "OK 0 2"),
+      ("TRANSLATE bills hi 2\nनमस्ते\n.\nPREVIEW\nSTAGE", "OK 0 2"),
+      ("RELEASE bills 2", "ERR incomplete not ready: en"),
+      ("DISCARD bills 2", "OK 0"),
+      ("SOURCE fines en\nNot announced yet\n.\nPREVIEW\nSTAGE", "OK 0 3"),
+      ("SECTION rail\nSOURCE fares en\nNot announced yet\n.\nPREVIEW\nSTAGE", "OK 0 4"),
+    ] {
+      expect send("asha", request).ends_with(reply)
+      expect strangers_view("stranger-{at}") == before
+    }
+  })
+}
+
+// What readers of each language get, and what editors are told of both editions.
+fn whole_view() -> List<Text> {
+  close("asha")
+  sign_in("asha")
+  Due.all.map(due => ask_for_due(due.name)) + [progress("STATUS"), progress("PENDING")]
+}
+
+const march_view: List<Text> = [
+  "OK 1 en\nPay ₹1,50,000 by March",
+  march_reply,
+  "OK 1 ta\nமார்ச்சுக்குள் ₹௧,௫௦,௦௦௦ செலுத்துக",
+  "OK 1\ndue en 1 en:live hi:live ta:live",
+]
+
+const april_view: List<Text> = [
+  "OK 1 en\nPay ₹1,50,000 by April",
+  april_reply,
+  "OK 1 ta\nஏப்ரலுக்குள் ₹௧,௫௦,௦௦௦ செலுத்துக",
+  "OK 1\ndue en 2 en:live hi:live ta:live",
+]
+
+// Has asha send a request amid faults, with all of April staged, and then cuts the power.
+fn change_edition_amid_faults(request: Str, confirmation: Str, changed: List<Text>) {
+  unchanged = march_view + ["OK 1\ndue en 2 en:ready hi:ready ta:ready"]
+  reply = simulate(() => send("asha", request))
+
+  cut_power_and_restart()
+  view = whole_view()
+  match reply {
+    "ERR unsaved nothing was changed, so try later" => expect view == unchanged
+    "ERR unsure the change may or may not have been saved" | "" => {
+      expect view == changed or view == unchanged
+    }
+    else => expect reply == confirmation and view == changed
+  }
+}
+
+test "whatever fails, a release is whole or doesn't happen, as its editor was told" {
+  with_march(() => {
+    stage_april([:hi, :ta])
+    change_edition_amid_faults("RELEASE due 2", "OK 0 2", april_view + ["OK 0"])
+  })
+}
+
+test "whatever fails, a text is staged or not, as its editor was told" {
+  with_march(() => {
+    stage_april([:hi, :ta])
+    prepare("asha", due_source(`Pay ₹{fee} by May`))
+    pending = "OK 1\ndue en 3 en:ready hi:outdated ta:outdated"
+    change_edition_amid_faults("STAGE", "OK 0 3", march_view + [pending])
+  })
+}
+
+test "whatever fails, an edition is discarded or not, as its editor was told" {
+  with_march(() => {
+    stage_april([:hi, :ta])
+    change_edition_amid_faults("DISCARD due 2", "OK 0", march_view + ["OK 0"])
+  })
+}
+
+test "a release that races with a correction never undoes it, and a reader gets a whole edition" {
+  with_march(() => {
+    stage_april([:hi, :ta])
+    prepare("binu", due_source(`Pay ₹{fee} by 15 March`))
+    expect send("reader", "SECTION tax\nPREFER hi").starts_with("OK 0 tax\nOK 0 hi")
+    replies = simulate(only: [], () => send_together([
+      ("asha", "RELEASE due 2"),
+      ("binu", "PUBLISH"),
+      ("reader", "MESSAGE due fee=150000"),
+    ]))
+
+    var winner = april_reply
+    if replies[0] == "OK 0 2" {
+      expect replies[1] == "ERR changed the original has changed since you sent this draft"
+    } else {
+      expect replies[0] == overtaken and replies[1] == "OK 0 3"
+      winner = "OK 1 en\nPay ₹1,50,000 by 15 March"
+    }
+
+    expect replies[2] == march_reply or replies[2] == winner
+    expect ask_for_due() == winner
+  })
+}
+
+test "a language that's published as a release is sent either holds it up or is refused" {
+  with_march(() => {
+    stage_april([:hi, :ta])
+    prepare("binu", due_translation("bn", 1, `₹{fee} দিন`))
+    replies =
+      simulate(only: [], () => send_together([("asha", "RELEASE due 2"), ("binu", "PUBLISH")]))
+    expect replies == ["OK 0 2", "ERR changed the original is now revision 2"]
+      or replies == ["ERR incomplete not ready: bn", "OK 0 1"]
+  })
+}
+
 // ## Against a model
 
 type Staff = asha | ravi
