@@ -1525,32 +1525,57 @@ fn Note.reply(self) -> Text {
   "OK 1 {tag}\n{@phrase.name} {tag} \{n} {@language.zero} {@language.form_of_zero}{fee}"
 }
 
-type Role = original | translation
+// The last is a translation of the pending original.
+type Role = original | translation | next_translation
 
 type Step =
   | draft(Staff, Role, Note)
   | publish_draft(Staff)
   | publish_at_once(Staff, Role, Note)
+  | stage_draft(Staff)
+  | stage_at_once(Staff, Role, Note)
+  | release(named: List<Spoken>)
+  | discard
   | outdate(Spoken)
   | remove
 
-data Published { note: Note, staff: Staff, is_live: Bool = true }
+data Saved { note: Note, staff: Staff, is_current: Bool = true }
 
-// `is_first` says that there was no message when the draft was sent.
-data Pending { role: Role, note: Note, is_first: Bool, is_overtaken: Bool = false }
+// `is_first` says that there was no live edition when the draft was sent, and `is_first_staged`
+// that there was no pending one. The other two say that what it replaces in each has changed.
+data Drafted {
+  role: Role,
+  note: Note,
+  is_first: Bool,
+  is_first_staged: Bool,
+  is_stale: Bool = false,
+  is_stale_for_staging: Bool = false,
+}
 
-// One message, as NOTES.md describes it. The server compares a draft with what's stored, but here
-// each change notes the drafts that it overtakes.
+// One message, as NOTES.md and README.md describe it. The server compares a draft with what's
+// stored, and tells an overtaken edition by its revision, but here each change notes what it
+// spoils.
 type Model {
   original: Note? = none,
   revision: Int = 0,
-  published: Map<Spoken, Published> = Map<Spoken, Published>(),
-  drafts: Map<Staff, Pending> = Map<Staff, Pending>(),
+  published: Map<Spoken, Saved> = Map<Spoken, Saved>(),
+  next_original: Note? = none,
+  next_revision: Int = 0,
+  staged: Map<Spoken, Saved> = Map<Spoken, Saved>(),
+  is_overtaken: Bool = false,
+  last_revision: Int = 0,
+  drafts: Map<Staff, Drafted> = Map<Staff, Drafted>(),
 }
 
 fn Model.run(edit self, step: Step) {
   match step {
-    :draft(staff, role, note) => {
+    :draft(staff, given_role, note) => {
+      role = if given_role is :next_translation and @next_original is none {
+        Role.translation
+      } else {
+        given_role
+      }
+
       expect outcome(staff.name, @request_for(role, note)) == @draft(staff, role, note)
       expect send(staff.name, "PREVIEW").starts_with("OK ") == @drafts.has(staff)
     }
@@ -1559,6 +1584,16 @@ fn Model.run(edit self, step: Step) {
       @run(:draft(staff, role, note))
       @run(:publish_draft(staff))
     }
+    :stage_draft(staff) => expect outcome(staff.name, "STAGE") == @stage(staff)
+    :stage_at_once(staff, role, note) => {
+      @run(:draft(staff, role, note))
+      @run(:stage_draft(staff))
+    }
+    :release(named) => {
+      tags = named.map(language => language.name).join(" ")
+      expect outcome("asha", "RELEASE note {@next_revision} {tags}") == @release(named)
+    }
+    :discard => expect outcome("asha", "DISCARD note {@next_revision}") == @discard()
     :outdate(language) =>
       expect outcome("asha", "OUTDATE note {language.name}") == @outdate(language)
     :remove => expect outcome("asha", "REMOVE note") == @remove()
@@ -1567,71 +1602,172 @@ fn Model.run(edit self, step: Step) {
 
 fn Model.request_for(self, role: Role, note: Note) -> Text {
   fee = if note.has_fee() { " fee:amount" } else { "" }
-  match role {
-    :original => "SOURCE note {note.language.name} who:name n:count{fee}\n{note.template()}\n."
-    :translation => "TRANSLATE note {note.language.name} {@revision}\n{note.template()}\n."
+  first_line = match role {
+    :original => "SOURCE note {note.language.name} who:name n:count{fee}"
+    :translation => "TRANSLATE note {note.language.name} {@revision}"
+    :next_translation => "TRANSLATE note {note.language.name} {@next_revision}"
   }
+
+  "{first_line}\n{note.template()}\n."
 }
+
+fn Model.exists(self) -> Bool { @original is not none or @next_original is not none }
 
 fn Model.draft(edit self, staff: Staff, role: Role, note: Note) -> Text {
   _ = @drafts.swap_remove(staff)
-  if role is :translation {
-    original = @original else return "ERR missing"
+  if role is not :original {
+    if not @exists() { return "ERR missing" }
+    if role is :next_translation and @is_overtaken { return "ERR changed" }
+    original = (if role is :translation { @original } else { @next_original }) else {
+      return if note.language == @next_original?.language { "ERR bad" } else { "ERR changed" }
+    }
+
     if note.language == original.language { return "ERR bad" }
     if note.has_fee() != original.has_fee() { return "ERR incomplete" }
   }
 
   if note.phrase is :unfinished { return "ERR incomplete" }
-  @drafts[staff] = Pending { role, note, is_first: @original is none }
+  @drafts[staff] = Drafted {
+    role,
+    note,
+    is_first: @original is none,
+    is_first_staged: @next_original is none,
+  }
+
   "OK 0"
 }
 
-fn Model.publish(edit self, staff: Staff) -> Text {
-  Pending { role, note, is_overtaken, .. } = @drafts.get(staff) else return "ERR mode"
-  if role is :translation and @original is none { return "ERR missing" }
-  if is_overtaken { return "ERR changed" }
+fn Model.refusal(self, draft: Drafted, is_staging: Bool) -> Text? {
+  if draft.role is :translation and @original is none { return "ERR missing" }
+  if draft.role is :next_translation and not @exists() { return "ERR missing" }
 
+  is_for_staging = draft.role is :next_translation or (draft.role is :original and is_staging)
+  if draft.is_stale or (is_for_staging and draft.is_stale_for_staging) { return "ERR changed" }
+  if is_for_staging != is_staging { "ERR mode" } else { none }
+}
+
+fn Model.publish(edit self, staff: Staff) -> Text {
+  draft = @drafts.get(staff) else return "ERR mode"
+  if @refusal(draft, is_staging: false) is some(refusal) { return refusal }
+
+  Drafted { role, note, .. } = draft
   _ = @drafts.swap_remove(staff)
-  published = Published { note, staff }
+  saved = Saved { note, staff }
   if role is :original and @original != note {
-    for _, edit draft in @drafts { draft.is_overtaken = true }
-    for _, edit earlier in @published { earlier.is_live = false }
+    for _, edit other in @drafts { other.is_stale = true }
+    for _, edit earlier in @published { earlier.is_current = false }
+    for _, edit earlier in @staged { earlier.is_current = false }
+    @is_overtaken = @next_original is not none
     @original = note
-    @revision += 1
-    @published[note.language] = published
-  } else if role is :translation and @published.get(note.language) != published {
-    @overtake_translations(note.language)
-    @published[note.language] = published
+    @last_revision += 1
+    @revision = @last_revision
+    @published[note.language] = saved
+  } else if role is :translation and @published.get(note.language) != saved {
+    @spoil_drafts(role, note.language)
+    @published[note.language] = saved
   }
 
   "OK 0 {@revision}"
 }
 
+fn Model.stage(edit self, staff: Staff) -> Text {
+  draft = @drafts.get(staff) else return "ERR mode"
+  if @refusal(draft, is_staging: true) is some(refusal) { return refusal }
+
+  Drafted { role, note, .. } = draft
+  _ = @drafts.swap_remove(staff)
+  saved = Saved { note, staff }
+  if role is :original and (@next_original != note or @is_overtaken) {
+    for _, edit other in @drafts { other.is_stale_for_staging = true }
+    for _, edit earlier in @staged { earlier.is_current = false }
+    @is_overtaken = false
+    @next_original = note
+    @last_revision += 1
+    @next_revision = @last_revision
+    @staged[note.language] = saved
+  } else if role is :next_translation and @staged.get(note.language) != saved {
+    @spoil_drafts(role, note.language)
+    @staged[note.language] = saved
+  }
+
+  "OK 0 {@next_revision}"
+}
+
+fn Model.release(edit self, named: [Spoken]) -> Text {
+  if @next_original is none { return "ERR missing" }
+  if @is_overtaken { return "ERR changed" }
+  for language, saved in @published {
+    if saved.is_current and @staged.get(language)?.is_current != true and not named.has(language) {
+      return "ERR incomplete"
+    }
+  }
+
+  for _, edit draft in @drafts { draft.is_stale = true }
+  for _, edit earlier in @published { earlier.is_current = false }
+  for language, saved in @staged { @published[language] = saved }
+  @original = @next_original
+  @revision = @next_revision
+  @drop_next_edition()
+  "OK 0 {@revision}"
+}
+
+fn Model.discard(edit self) -> Text {
+  if @next_original is none { return "ERR missing" }
+  @drop_next_edition()
+  "OK 0"
+}
+
+fn Model.drop_next_edition(edit self) {
+  @next_original = none
+  @staged.clear()
+  @is_overtaken = false
+  for _, edit draft in @drafts { draft.is_stale_for_staging = not draft.is_first_staged }
+}
+
 fn Model.outdate(edit self, language: Spoken) -> Text {
   if @original?.language == language { return "ERR bad" }
   edit published = @published.get(language) else return "ERR missing"
-  published.is_live = false
-  @overtake_translations(language)
+  published.is_current = false
+  @spoil_drafts(:translation, language)
   "OK 0"
 }
 
 fn Model.remove(edit self) -> Text {
-  if @original is none { return "ERR missing" }
+  if not @exists() { return "ERR missing" }
   @original = none
   @published.clear()
-  for _, edit draft in @drafts { draft.is_overtaken = not draft.is_first }
+  @drop_next_edition()
+  for _, edit draft in @drafts { draft.is_stale = not draft.is_first }
   "OK 0"
 }
 
-fn Model.overtake_translations(edit self, language: Spoken) {
+fn Model.spoil_drafts(edit self, role: Role, language: Spoken) {
   for _, edit draft in @drafts {
-    if draft.role is :translation and draft.note.language == language { draft.is_overtaken = true }
+    if draft.role != role or draft.note.language != language { continue }
+    if role is :translation { draft.is_stale = true } else { draft.is_stale_for_staging = true }
   }
+}
+
+// The reply to STATUS or PENDING, as `progress` gives it.
+fn progress_of(original: Note?, revision: Int, texts: Map<Spoken, Saved>, current: Str) -> Text {
+  note = original else return "OK 0"
+  var reply = "OK 1\nnote {note.language.name} {revision}"
+  for language in Spoken.all {
+    saved = texts.get(language) else continue
+    reply.add(" {language.name}:{if saved.is_current { current } else { "outdated" }}")
+  }
+
+  reply
+}
+
+fn Model.check_progress(self) {
+  expect progress("STATUS") == progress_of(@original, @revision, @published, "live")
+  expect progress("PENDING") == progress_of(@next_original, @next_revision, @staged, "ready")
 }
 
 fn Model.reply_for(self, preferred: [Spoken]) -> Text {
   for language in preferred {
-    if @published.get(language) is some(published) and published.is_live {
+    if @published.get(language) is some(published) and published.is_current {
       return published.note.reply()
     }
   }
@@ -1663,6 +1799,7 @@ fn compare_with_model(steps: [Step]) {
     for step in steps {
       model.run(step)
       model.check_readers()
+      model.check_progress()
     }
   })
 }
@@ -1693,5 +1830,40 @@ test "a draft gets the model's reply after any one change before it and any two 
     each(changes_by_asha),
     each(changes_by_asha),
     :publish_draft(:ravi),
+  ])
+}
+
+const changes_to_either_edition: List<Step> = [
+  :stage_at_once(:asha, :original, paid_in_english),
+  :stage_at_once(:asha, :original, due_in_hindi),
+  :stage_at_once(:asha, :next_translation, paid_in_hindi),
+  :publish_at_once(:asha, :original, paid_in_english),
+  :publish_at_once(:asha, :translation, paid_in_hindi),
+  :release([]),
+  :release([:en, :hi]),
+  :discard,
+  :remove,
+]
+
+test "with an edition pending, a draft gets the model's replies after any two changes" {
+  set_time_limit(120s)
+  draft = each(
+    Step.draft(:ravi, :original, paid_in_english),
+    Step.draft(:ravi, :translation, paid_in_hindi),
+    Step.draft(:ravi, :next_translation, paid_in_hindi),
+  )
+  (first, second) = each(
+    (Step.stage_draft(:ravi), Step.publish_draft(:ravi)),
+    (Step.publish_draft(:ravi), Step.stage_draft(:ravi)),
+  )
+  compare_with_model([
+    :publish_at_once(:asha, :translation, due_in_hindi),
+    :stage_at_once(:asha, :original, paid_in_english),
+    draft,
+    each(changes_to_either_edition),
+    each(changes_to_either_edition),
+    first,
+    second,
+    :release([]),
   ])
 }
