@@ -222,6 +222,13 @@ pub fn Message.check_translation(self, revision: Revision, language: Language, t
 pub fn Message.inherit(edit self, earlier: Message) {
   require earlier.revision < @revision
 
+  claim identical(self, Message { ..old self, wordings: @wordings })
+  claim every tag: Tag {
+    @wordings.get(tag) == ((old @wordings).get(tag) else earlier.wordings.get(tag))
+  }
+
+  claim every language: Language { @is_live(language) == (old self).is_live(language) }
+
   for tag, wording in earlier.wordings {
     if not @wordings.has(tag) { @wordings[tag] = wording }
   }

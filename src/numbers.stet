@@ -2,6 +2,7 @@
 // it's never rounded.
 import json { Json }
 import unicode
+import ./white_space { is_white_space, looks_blank }
 
 pub const max_number_size = 64
 
@@ -95,7 +96,7 @@ pub fn NumberStyle.write(self, number: Number) -> Text {
   claim result.chars.remaining().map(c => reading_of(c))
     == @grouping.grouped(number.chars.remaining()).map(c => reading_of(c))
 
-  claim not result.is_blank()
+  claim not looks_blank(result)
 
   proof is_not_blank(number)
   @spell(@grouping.add_commas(number.char_list()))
@@ -111,8 +112,8 @@ fn NumberStyle.spell(self, chars: [Char]) -> Text {
     read_alike(result.chars.remaining(), chars)
   }
 
-  claim if result.is_blank() {
-    every c in chars { is_blank_char(Int(c)) }
+  claim if looks_blank(result) {
+    every c in chars { is_white_space(Int(c)) }
   }
 
   var text = ""
@@ -125,7 +126,7 @@ fn NumberStyle.spell(self, chars: [Char]) -> Text {
 fn NumberStyle.numeral_for(self, c: Char) -> Char {
   claim reading_of(result) == reading_of(c) and (result == ',') == (c == ',')
   claim result == ',' or @is_own(result)
-  claim is_blank_char(Int(result)) == is_blank_char(Int(c))
+  claim is_white_space(Int(result)) == is_white_space(Int(c))
 
   if unicode.digit_value(c) is some(value) { @numerals[value] } else { c }
 }
@@ -157,5 +158,5 @@ proof fn read_alike(a: [Char], b: [Char]) {
 }
 
 proof fn is_not_blank(number: Number) {
-  claim any c in number.chars.remaining() { c != ',' and not is_blank_char(Int(c)) }
+  claim any c in number.chars.remaining() { c != ',' and not is_white_space(Int(c)) }
 }

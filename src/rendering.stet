@@ -6,6 +6,7 @@ import ./numbers { NumberStyle }
 import ./plurals { Count, PluralRules }
 import ./template { Case, Part, Piece, Plural, Selector, Template }
 import ./values { Value, Values }
+import ./white_space { looks_blank }
 
 // Unicode's marks that keep the text between them from changing the direction of what's around it.
 const isolate_start = "\u{2068}"
@@ -36,7 +37,7 @@ spec fn due_pieces(part: Part, rules: PluralRules, values: Values) -> [Piece] {
 }
 
 spec fn has_blank_name(values: Values) -> Bool {
-  any _, value in values { value is :name(name) and name.is_blank() }
+  any _, value in values { value is :name(name) and looks_blank(name) }
 }
 
 // ## Filling in
@@ -66,12 +67,12 @@ pub fn render(
   }
 
   // **No blank notices.** Only a caller's blank name can leave the reader with nothing to read.
-  claim if result.is_blank() { has_blank_name(values) }
+  claim if looks_blank(result) { has_blank_name(values) }
 
   pieces = chosen_pieces(template, language.plurals, values)
   var text = ""
   for at, piece in pieces {
-    invariant if text.is_blank() and any done in pieces[..at] { is_content(done) } {
+    invariant if looks_blank(text) and any done in pieces[..at] { is_content(done) } {
       has_blank_name(values)
     }
 
@@ -89,7 +90,7 @@ fn marked(piece: Piece, style: NumberStyle, values: Values, isolates_values: Boo
     result == filled(piece, style, values)
   }
 
-  claim if is_content(piece) and result.is_blank() { has_blank_name(values) }
+  claim if is_content(piece) and looks_blank(result) { has_blank_name(values) }
 
   text = filled(piece, style, values)
   if isolates_values and piece is :slot(_) { "{isolate_start}{text}{isolate_end}" } else { text }
@@ -113,7 +114,7 @@ fn filled(piece: Piece, style: NumberStyle, values: Values) -> Text {
     every c in result.chars.remaining() { c == ',' or style.is_own(c) }
   }
 
-  claim if is_content(piece) and result.is_blank() { has_blank_name(values) }
+  claim if is_content(piece) and looks_blank(result) { has_blank_name(values) }
 
   match piece {
     :text(text) => text

@@ -189,11 +189,21 @@ spec fn State.is_fresh(self, draft: Draft) -> Bool {
   }
 }
 
+// A message that's only staged has its place already.
+spec fn State.has_room_for(self, key: MessageKey) -> Bool {
+  @messages.row(key) is not none
+    or @pending.row(key) is not none
+    or (@messages.size() + @pending.all().keys().count(other => @messages.row(other) is none)
+        < max_messages
+      and @messages.count_under(key.0)
+          + @pending.all().under(key.0).keys().count(other => @messages.row(other) is none)
+        < max_section_size)
+}
+
 // Whether there's room for a new message, or a translation suits the original that's stored.
 spec fn State.has_place_for(self, draft: Draft) -> Bool {
   match @messages.row(draft.key) {
-    none =>
-      @messages.size() < max_messages and @messages.count_under(draft.key.0) < max_section_size
+    none => @has_room_for(draft.key)
     some(message) => draft.purpose is :original(_)
       or (message.original != draft.language.tag and message.placeholders == draft.placeholders)
   }
@@ -256,6 +266,20 @@ pub fn State.publish(edit self, draft: Draft, editor: Str) -> Revision {
 
   claim every key: MessageKey {
     if fails or key != draft.key { @messages.get(key) == (old @messages).get(key) }
+  }
+
+  // The proof of `retires_translations` needs this.
+  claim if succeeds {
+    has_no_survivor((old @messages).row(draft.key), @messages.row(draft.key))
+  }
+
+  // **Corrections.** The pending edition keeps its words, and just a new original overtakes it.
+  claim identical(@pending, old @pending)
+  claim if succeeds
+      and @pending.row(draft.key) is some(edition)
+      and edition.revision <= old @last_revision {
+    @is_overtaken(draft.key)
+      == ((old self).is_overtaken(draft.key) or (old self).is_new_original(draft))
   }
 
   if not draft.was_previewed { fail refuse(:mode, "send PREVIEW first") }
@@ -329,6 +353,8 @@ pub fn State.mark_outdated(edit self, key: MessageKey, tag: Tag) {
   claim every other: MessageKey {
     if fails or other != key { @messages.row(other) == (old @messages).row(other) }
   }
+
+  claim identical(@pending, old @pending)
 
   var message = @message(key)
   message.mark_outdated(tag)

@@ -6,7 +6,7 @@ pub spec fn is_white_space(code: Int) -> Bool {
 }
 
 pub fn looks_blank(text: Str) -> Bool {
-  claim result == every code in utf8_chars(text) { is_white_space(code) }
+  claim result == every c in text.chars.remaining() { is_white_space(Int(c)) }
 
   text.chars.all(c => c.is_space() or is_invisible(c))
 }
