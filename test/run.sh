@@ -1,7 +1,7 @@
 #!/bin/bash
 # Checks that the built program keeps what it confirmed through a kill, serves many readers while an
-# editor works, replies amid blank lines, runs no command from a web page's POST, and stops on
-# SIGTERM.
+# editor works, replies amid blank lines, runs no command from a web page's POST, releases an
+# edition at once, and stops on SIGTERM.
 set -e
 source "$(dirname "$0")/client.bash"
 
@@ -53,6 +53,26 @@ check 'a request before endless blank lines' "$reply" 'OK 1'
 printf 'POST / HTTP/1.1\r\n\r\nEDIT token-of-editor-asha\nSECTION tax\nREMOVE due\n' |
   talk > /dev/null 2>&1 || true
 check 'after a POST' "$(ask)" "$in_tamil"
+
+# A pending edition survives a kill, and Tamil's readers never get English while editions go out.
+next_edition() {
+  staging 'SOURCE due en fee:amount' "Pay ₹{fee} in week $1"
+  staging "TRANSLATE due ta $1" "₹{fee} செலுத்துக $1"
+}
+next_edition 2 | edit tax > /dev/null
+kill -9 "$pid"
+wait "$pid" 2> /dev/null || true
+start_server
+check 'before a release' "$(ask)" "$in_tamil"
+for week in $(seq 2 200); do echo "RELEASE due $week"; next_edition $((week + 1)); done |
+  edit tax > /dev/null &
+releaser=$!
+check 'during releases' "$({
+  printf 'PREFER ta\nSECTION tax\n'
+  yes 'MESSAGE due fee=1' | head -n 50000
+} | talk | grep -cx 'OK 1 ta')" 50000
+wait $releaser
+check 'after them' "$(ask)" "$in_tamil 200"
 
 kill "$pid"
 wait "$pid" || give_up "it didn't exit cleanly on SIGTERM"
