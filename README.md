@@ -1,6 +1,6 @@
 # Twelve Language Message Desk
 
-A TCP server for a portal's notices. A caller states a reader's languages and asks for a message with names, counts and amounts. It gets the best translation that's up to date, with that language's plurals, numerals and digit grouping. Translators send templates in a separate editing mode, and see generated examples before anything goes live.
+A TCP server for a portal's notices. A caller states a reader's languages and asks for a message with names, counts and amounts. It gets the best translation that's up to date, with that language's plurals, numerals and digit grouping. Translators send templates in a separate editing mode, and see generated examples before anything goes live. They can also prepare a notice's next edition in every language, and release it at once.
 
 ## Running it
 
@@ -77,12 +77,12 @@ An Urdu name in an English notice can make a following `-500` display as `500-`.
 | `STATUS` | | | Each message's name, its original's language and revision, and whether each language is `live`, `missing`, `outdated` or `incomplete` |
 | `SHOW name [language]` | Gives the original, or a translation | Its language, revision, status and editor | The template |
 | `SOURCE name language key:kind …` | Drafts an original. A kind is `name`, `count` or `amount` | | |
-| `TRANSLATE name language revision` | Drafts a translation of that revision of the original | | |
+| `TRANSLATE name language revision` | Drafts a translation of that revision of the original, which may be live or pending | | |
 | `PREVIEW` | Generates examples of the draft | Its language | For each, `EXAMPLE` or `UNUSED` and the values, and then the text, indented |
 | `PUBLISH` | Makes the previewed draft live | The original's revision | |
 | `STAGE` | Saves the previewed draft in the message's [pending edition](#pending-editions) | That edition's revision | |
 | `PENDING`, `PENDING name [language]` | `STATUS` and `SHOW` for the pending editions, with `ready` in place of `live` | As they have | As they have |
-| `RELEASE name revision language …` | Makes the pending edition the live one. Any languages that are named may go out of date | Its revision | |
+| `RELEASE name revision [language …]` | Makes the pending edition the live one. Any languages that are named may go out of date | Its revision | |
 | `DISCARD name revision` | Drops the pending edition, if it has that revision | | |
 | `OUTDATE name language` | Hides a translation until it's published again | | |
 | `REMOVE name` | Removes a message in every language, and its pending edition | | |
@@ -128,7 +128,7 @@ Changing a condition takes nothing off the portal, and may bring an unused case 
 
 ### Limits
 
-A line or a template may have 16 KB, a template 200 opening braces, a message 32 placeholders, an inserted name 1,024 bytes and an amount 64 characters. There may be 1,000 messages in a section, and 10,000 in all. A reader may be silent for a minute, and an editor for an hour.
+A line or a template may have 16 KB, a template 200 opening braces, a message 32 placeholders, an inserted name 1,024 bytes and an amount 64 characters. There may be 1,000 messages in a section, and 10,000 in all, counting those that are only staged. A reader may be silent for a minute, and an editor for an hour.
 
 All messages are kept in memory, and so is a reply until its client has read it. A reply to `LIST` can reach 2.3 MB. Set `STET_MEMORY`, as in `STET_MEMORY=2G`, to cap the total. Near that cap, new text is refused as `unsaved`, and a connection whose request needs much memory is reset.
 
@@ -139,16 +139,20 @@ The numbers are those of the rules in [NOTES.md](NOTES.md).
 | Rule | Proved | Only tested |
 |-|-|-|
 | 1. Nothing missing | A message takes a parsed template only if it's complete, and takes every complete translation of its current original. Only a complete one is ever filled in, and then each value is shown unless it's a count with a case of its own. A count gets that case if there is one, and otherwise the case for the first plural rule that it meets, or `other` | Parsing templates: drawn ones are shown as they were written. Parsing plural rules, and putting them in order |
-| 2. Nothing out of date | A reply never uses a translation that's marked, or was written for another revision. No saved change, by any command, leaves a translation live when its original changes, or gives a new original a revision that has been used. Marking hides just that translation, and removing takes away just that message. Each is accepted whenever there's one to mark or remove | That `OUTDATE` and `REMOVE` act on what the request names. Races between editors |
+| 2. Nothing out of date | A reply never uses a translation that's marked, or was written for another revision. No saved change, by any command, leaves a translation live when its original changes, or gives a new original a revision that has been used, in either edition. The one exception is a whole pending edition going live, with its own revision and translations. Marking hides just that translation, and removing takes away just that message. Each is accepted whenever there's one to mark or remove | That `OUTDATE` and `REMOVE` act on what the request names. Races between editors |
 | 3. One language | A reply's words, plurals, and the numerals of its counts and amounts all belong to the language that it names. That's the first live one in the reader's ranking, and there's a reply whenever any of those is live. The ranking leaves out just the languages that are refused by name and, with `*;q=0`, those that weren't asked for. It depends only on the latest `PREFER`, even one that's refused. A language comes before one that was asked for only if it, or `*`, has at least that weight | Parsing `PREFER`, which language a regional range stands for, ties, and where the languages that weren't named go: drawn lists are ranked as a plain model does. That `MESSAGE` uses the connection's ranking. Framing the reply |
 | 4. Numbers | Ignoring commas, a written amount has just the sign, digits and point that it was given, and a count has its value's digits. Every digit is one of the language's numerals, which are all from one set, and the commas are just those between its groups | Splitting a request into its values. Which texts are valid amounts. Reading the file of languages |
 | 5. Names | Each placeholder gets the value that was given under its own name, and values are accepted exactly when there's a valid one for each placeholder and no other. The text is the parsed template's pieces in order, with one case of each plural. Each is filled in once, and a name is inserted unchanged | Unquoting a name, and refusing control characters in it |
-| 6. Editors | Signing in needs a token that the library has accepted. A new draft holds its template and isn't yet previewed. Previewing changes nothing else in it. Each example is what a reader with those values would get, and each `UNUSED` block is what they'd get without that count's exact cases. Every form and exact count of every plural is chosen in one or the other. A draft is published only if it was previewed and what it replaces is still equal to what it recorded. It's then accepted if there's room, and for a translation, if it suits the original. Its own template is stored and is live, other messages are untouched, and other languages keep their words, and are hidden only by a new original. The replies that a connection has held back are handed to the operating system before it starts a change, though a client that isn't reading may still lose them in a crash. The compiler checks that only editing mode's module publishes, marks or removes | That a case is `UNUSED` only if no count reaches it, and gets its form's least count, with drawn plural rules. That a plural can't have the same case twice. That the blocks are all in the reply to `PREVIEW`, in order. That a draft notices a second mark, or a change that was undone: drawn runs of editors' steps get a plain model's replies. That a reader can't use the editors' commands, or learn of drafts, hidden translations or tokens |
-| 7. Crashes | `PUBLISH`, `OUTDATE` and `REMOVE` succeed only after the store has confirmed a change | That the change then survives: with simulated crashes, power failures and full disks, and by killing the built program |
-| 8. No blank notices | A filled-in template has something besides white space, unless one of the caller's names is blank | That no more templates are refused than [Templates](#templates) says. That an earlier build's data still opens, with its blank templates skipped |
+| 6. Editors | Signing in needs a token that the library has accepted. A new draft holds its template and isn't yet previewed. Previewing changes nothing else in it. Each example is what a reader with those values would get, and each `UNUSED` block is what they'd get without that count's exact cases. Every form and exact count of every plural is chosen in one or the other. A draft is published only if it was previewed and what it replaces is still equal to what it recorded. It's then accepted if there's room, and for a translation, if it suits the original. Its own template is stored and is live, other messages are untouched, and other languages keep their words, and are hidden only by a new original. Staging has the same checks, also needs the live original to be unchanged, and stores the draft's own template in the same way. The replies that a connection has held back are handed to the operating system before it starts a change, though a client that isn't reading may still lose them in a crash. The compiler checks that only editing mode's module publishes, stages, releases, discards, marks or removes | That a case is `UNUSED` only if no count reaches it, and gets its form's least count, with drawn plural rules. That a plural can't have the same case twice. That the blocks are all in the reply to `PREVIEW`, in order. That a draft notices a second mark, or a change that was undone: drawn runs of editors' steps get a plain model's replies. Which edition a `TRANSLATE` is for, which refusal a draft gets, and the limits on the number of messages. That a reader can't use the editors' commands, or learn of drafts, hidden translations or tokens |
+| 7. Crashes | `PUBLISH`, `STAGE`, `RELEASE`, `DISCARD`, `OUTDATE` and `REMOVE` succeed only after the store has confirmed a change | That the change then survives: with simulated crashes, power failures and full disks, and by killing the built program |
+| 8. No blank notices | A filled-in template has something besides white space, unless one of the caller's names is just white space | That no more templates are refused than [Templates](#templates) says. That an earlier build's data still opens, with its blank templates skipped |
 | 9. `ISOLATE` | Filling in with it on gives the same pieces, with one pair of marks around each value. A connection's setting is changed only by an `ISOLATE` that's accepted | Which arguments are accepted, and that it starts off. That `MESSAGE` uses the connection's setting, and that `PREVIEW`, `SHOW` and the listings don't |
+| 10. Pending editions | Staging and discarding leave every live edition exactly as it was, and a release that's refused changes nothing. Publishing and marking leave the pending editions' words alone. Discarding is accepted exactly for the pending revision | That readers' commands look only at live editions: a reader gets the same replies after each kind of change to a pending one. What `PENDING` shows |
+| 11. Whole releases | After a release, the languages that are live are just those that were ready. Each pending text has replaced its language's, the other languages keep their words, and no other message has changed | That a crash leaves all of it or none, and that no reader sees it half done: with simulated faults, and with a reader during 199 releases of the built program |
+| 12. No lost languages | Each offered language that was live, and wasn't named, is still live after a release. One is accepted exactly when it has the pending revision, isn't overtaken, and its original and those languages are ready | That `RELEASE` acts on what the request names. The order of its refusals, and the languages that they list |
+| 13. Corrections | A release never puts a lower revision in place of a higher one. Publishing overtakes the pending edition just when it's a first or a different original, given rule 2's order of revisions | That staging the original again makes it ready. A release that races with a correction |
 
-The proofs rely on three checks that are made on every call: that each placeholder has a value when a template is filled in, which for a plural is a count, that an unused case's form has some count, and that a new original's revision is greater than the last. The two rules about every saved change are checked on each write as well as proved. The proofs take the libraries' storage and tokens, and Unicode's table of digits, on trust.
+The proofs rely on three checks that are made on every call: that each placeholder has a value when a template is filled in, which for a plural is a count, that an unused case's form has some count, and that a new or released original's revision is greater than the last. The two rules about every saved change are checked on each write as well as proved. The proofs take the libraries' storage and tokens, and Unicode's table of digits, on trust.
 
 ## The code
 

@@ -7,20 +7,21 @@ pub table Code | closes_connection: Bool {
   too_long     | true
   // The token was wrong.
   denied       | true
-  // The command needs another one first, such as EDIT or SECTION.
+  // The command needs another one first, such as EDIT or SECTION, or the draft is for the other
+  // edition.
   mode         | false
   // An argument is missing or malformed.
   bad          | false
-  // There's no such section, message, language or translation.
+  // There's no such section, message, pending edition, language or translation.
   missing      | false
   // The message isn't live in any language that the reader accepts.
   unavailable  | false
   // The template can't be parsed.
   syntax       | false
   // The template lacks a placeholder or a plural case, has one that it shouldn't, or could be
-  // blank.
+  // blank. For RELEASE, some language isn't ready.
   incomplete   | false
-  // Someone else has changed what the draft was based on.
+  // Someone else has changed what the draft or the request was based on.
   changed      | false
   // The change couldn't be saved, and nothing has changed.
   unsaved      | false
