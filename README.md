@@ -106,6 +106,8 @@ A message may have one pending edition, which all editors share, and which no re
 - `DISCARD` is `missing` if there's no pending edition, and `changed` for another revision. A revision is never used again.
 - `PUBLISH` and `OUTDATE` act on the live edition, at once. Publishing a first or a different original *overtakes* the pending edition, so that a release can't undo the correction. All its texts become `outdated`, and can still be read. Translating or releasing it is `changed` until an original is staged again, which takes a new revision even if it's the same text.
 
+A build from before pending editions won't start on data that has one, so release or discard them before you go back to it.
+
 ### Templates
 
 `{key}` inserts a value, and `{n, plural, =0 {…} one {…} other {…}}` chooses text by a count. A case for an exact count is optional, and wins over the others. Plurals can't be nested. Write `\{`, `\}` and `\\` for those characters.
