@@ -1,7 +1,7 @@
 # Notes
 
 ## Open questions
-- **Should a release bring in a pending text that's out of date, over a newer live one?** The ticket says that each pending text replaces its language's, so it does. After an urgent correction has been translated, a release that names that language swaps the corrected words for the older pending ones. Readers get neither, but the translator can no longer start from the corrected words. The newer of the two could be kept instead.
+- **Should `OUTDATE` also mark a copy that `CARRY` has already made?** The ticket says that publishing afterwards doesn't change the copy, and doesn't mention marking, so `OUTDATE` acts on the live edition alone. If a translation is carried and then found to be wrong, the release brings its words back, unless an editor stages others or discards the edition.
 
 ## Rules that must always hold
 1. No translation goes live with a placeholder or a plural case missing.
@@ -17,11 +17,16 @@
 11. A release is whole or doesn't happen, even in a crash.
 12. A release never takes a language off the portal unless the request names it.
 13. A release never undoes a correction to the original that was published after its own original was staged.
+14. `CARRY` never replaces a text that the pending edition has.
+15. A carried translation has exactly the words that were published.
+16. A `CARRY` is saved whole or not at all, even in a crash.
 
 ## Other rules
 - The operator supplies the plural rules and the grouping, and chooses the digits. Editors can't change them.
 - Any editor may edit every section in every language, and nobody has to approve a change.
-- Any change to an original, even of a comma, puts its translations out of date.
+- Any change to an original, even of a comma, puts its translations out of date, unless they're carried over it. The editor who sends `CARRY` judges whether the change is small enough.
+- `CARRY` takes only translations that are live now (rule 2), and are complete for the pending original's placeholders (rule 1). It leaves the others out of its reply, and isn't refused for them. A placeholder's kind or position may differ, so long as the translation is still complete.
+- Where both editions have a text in one language, a release keeps the one with the greater revision, whichever was saved last. So a carried copy replaces a correction that was published for the older original.
 - Only the portal and the editors reach the port, so nothing is encrypted and callers have no quotas.
 - Examples only have to be sent, so a script may send `PREVIEW` together with `PUBLISH` or `STAGE`.
 - A connection has one draft, which stays with the section it was sent in. It's lost at `DONE`, `EDIT` or a disconnection, and at the next `SOURCE` or `TRANSLATE`, even if that's refused.
