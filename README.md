@@ -99,7 +99,7 @@ A message may have one pending edition, which all editors share, and which no re
 - A staged original takes the next revision, even if it equals the live one, and may have another language and other placeholders. Staging it again unchanged keeps its revision. A different one takes a new revision, and outdates the pending translations.
 - `TRANSLATE` also accepts the pending revision, and then checks against the pending original. Such a draft needs `STAGE`, and a translation of the live revision needs `PUBLISH`. The wrong command is `ERR mode`, and keeps the draft.
 - A new message may be staged. It counts toward the [limits](#limits), but until it's live, readers' commands, `STATUS`, `SHOW` and `OUTDATE` act as if it didn't exist.
-- `RELEASE` puts each pending text in place of that language's, with its editor and revision. Other languages keep their words, as `outdated`. The releaser needn't preview anything. Drafts of the message that were sent before are then `changed`. These refusals come in this order, and change nothing:
+- `RELEASE` puts each pending text in place of that language's, with its editor and revision, unless the live text has a greater revision. That one, and any with no pending text, keeps its words and its editor, as `outdated`. The releaser needn't preview anything. Drafts of the message that were sent before are then `changed`. These refusals come in this order, and change nothing:
   - `missing`: there's no pending edition, or a named language isn't offered.
   - `changed`: it has another revision, or was overtaken.
   - `incomplete`: its original isn't ready, or some language is live now, isn't ready, and isn't named. The reply lists those, as in `ERR incomplete not ready: hi ta`. Naming any other language has no effect.

@@ -1013,12 +1013,14 @@ fn due_translation(tag: Str, revision: Int, template: Str) -> Text {
 }
 
 // Signs in asha and binu, and publishes March's three texts as the message "due".
-fn with_march(scenario: fn()) {
+fn with_march(scenario: fn()) { with_march_translated_by("asha", scenario) }
+
+fn with_march_translated_by(translator: Str, scenario: fn()) {
   with_server(() => {
     for editor in ["asha", "binu"] { sign_in(editor) }
     expect publish("asha", due_source(Due.en.march)) == "OK 0 1"
     for due in [Due.hi, :ta] {
-      expect publish("asha", due_translation(due.name, 1, due.march)) == "OK 0 1"
+      expect publish(translator, due_translation(due.name, 1, due.march)) == "OK 0 1"
     }
 
     scenario()
@@ -1318,6 +1320,22 @@ test "a release takes a language off the portal only if it's named" {
   })
 }
 
+test "where both editions have a language, a release keeps the text with the greater revision" {
+  with_march_translated_by("binu", () => {
+    corrected = `१५ मार्च तक ₹{fee} भरें`
+    stage_april([:hi, :ta])
+    expect publish("asha", due_source(`Pay ₹{fee} by 15 March`)) == "OK 0 3"
+    expect publish("binu", due_translation("hi", 3, corrected)) == "OK 0 3"
+    expect stage("asha", due_source(`Pay ₹{fee} by 15 April`)) == "OK 0 4"
+
+    expect send("asha", "RELEASE due 4") == "ERR incomplete not ready: hi"
+    expect send("asha", "RELEASE due 4 hi") == "OK 0 4"
+    expect send("asha", "SHOW due hi") == "OK 1 hi 3 outdated binu\n{corrected}"
+    expect send("asha", "SHOW due ta") == "OK 1 ta 2 outdated asha\n{Due.ta.april}"
+    expect ask_for_due() == "OK 1 en\nPay ₹1,50,000 by 15 April"
+  })
+}
+
 test "a release makes every earlier draft of the message stale, even if its text is the same" {
   with_march(() => {
     expect stage("asha", due_source(Due.en.march)) == "OK 0 2"
@@ -1539,7 +1557,7 @@ type Step =
   | outdate(Spoken)
   | remove
 
-data Saved { note: Note, staff: Staff, is_current: Bool = true }
+data Saved { note: Note, staff: Staff, revision: Int, is_current: Bool = true }
 
 // `is_first` says that there was no live edition when the draft was sent, and `is_first_staged`
 // that there was no pending one. The other two say that what it replaces in each has changed.
@@ -1652,7 +1670,7 @@ fn Model.publish(edit self, staff: Staff) -> Text {
 
   Drafted { role, note, .. } = draft
   _ = @drafts.swap_remove(staff)
-  saved = Saved { note, staff }
+  saved = Saved { note, staff, revision: @revision }
   if role is :original and @original != note {
     for _, edit other in @drafts { other.is_stale = true }
     for _, edit earlier in @published { earlier.is_current = false }
@@ -1661,7 +1679,7 @@ fn Model.publish(edit self, staff: Staff) -> Text {
     @original = note
     @last_revision += 1
     @revision = @last_revision
-    @published[note.language] = saved
+    @published[note.language] = Saved { ..saved, revision: @revision }
   } else if role is :translation and @published.get(note.language) != saved {
     @spoil_drafts(role, note.language)
     @published[note.language] = saved
@@ -1676,7 +1694,7 @@ fn Model.stage(edit self, staff: Staff) -> Text {
 
   Drafted { role, note, .. } = draft
   _ = @drafts.swap_remove(staff)
-  saved = Saved { note, staff }
+  saved = Saved { note, staff, revision: @next_revision }
   if role is :original and (@next_original != note or @is_overtaken) {
     for _, edit other in @drafts { other.is_stale_for_staging = true }
     for _, edit earlier in @staged { earlier.is_current = false }
@@ -1684,7 +1702,7 @@ fn Model.stage(edit self, staff: Staff) -> Text {
     @next_original = note
     @last_revision += 1
     @next_revision = @last_revision
-    @staged[note.language] = saved
+    @staged[note.language] = Saved { ..saved, revision: @next_revision }
   } else if role is :next_translation and @staged.get(note.language) != saved {
     @spoil_drafts(role, note.language)
     @staged[note.language] = saved
@@ -1704,7 +1722,11 @@ fn Model.release(edit self, named: [Spoken]) -> Text {
 
   for _, edit draft in @drafts { draft.is_stale = true }
   for _, edit earlier in @published { earlier.is_current = false }
-  for language, saved in @staged { @published[language] = saved }
+  for language, saved in @staged {
+    is_live_newer = @published.get(language) is some(live) and live.revision > saved.revision
+    if not is_live_newer { @published[language] = saved }
+  }
+
   @original = @next_original
   @revision = @next_revision
   @drop_next_edition()
@@ -1765,6 +1787,16 @@ fn Model.check_progress(self) {
   expect progress("PENDING") == progress_of(@next_original, @next_revision, @staged, "ready")
 }
 
+// Checks each text's words, revision and editor, by SHOW or PENDING.
+fn check_texts(command: Str, texts: Map<Spoken, Saved>, current: Str) {
+  for language, saved in texts {
+    status = if saved.is_current { current } else { "outdated" }
+    details = "{language.name} {saved.revision} {status} {saved.staff.name}"
+    expect send("asha", "{command} note {language.name}")
+      == "OK 1 {details}\n{saved.note.template()}"
+  }
+}
+
 fn Model.reply_for(self, preferred: [Spoken]) -> Text {
   for language in preferred {
     if @published.get(language) is some(published) and published.is_current {
@@ -1801,6 +1833,9 @@ fn compare_with_model(steps: [Step]) {
       model.check_readers()
       model.check_progress()
     }
+
+    check_texts("SHOW", model.published, "live")
+    check_texts("PENDING", model.staged, "ready")
   })
 }
 

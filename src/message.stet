@@ -218,19 +218,28 @@ pub fn Message.check_translation(self, revision: Revision, language: Language, t
   check_complete(template, @placeholders, language.plurals.forms())
 }
 
-// Keeps an earlier edition's words, as out of date, in the languages that this one lacks.
+// Of two texts in one language, the one with the greater revision, or the only one that there is.
+pub spec fn newer(ours: Wording?, theirs: Wording?) -> Wording? {
+  match (ours, theirs) {
+    (some(own), some(other)) => if own.revision >= other.revision { ours } else { theirs }
+    else => ours else theirs
+  }
+}
+
+// Keeps an earlier edition's words, as out of date, where this one has none or has older ones.
 pub fn Message.inherit(edit self, earlier: Message) {
   require earlier.revision < @revision
 
   claim identical(self, Message { ..old self, wordings: @wordings })
   claim every tag: Tag {
-    @wordings.get(tag) == ((old @wordings).get(tag) else earlier.wordings.get(tag))
+    @wordings.get(tag) == newer((old @wordings).get(tag), earlier.wordings.get(tag))
   }
 
   claim every language: Language { @is_live(language) == (old self).is_live(language) }
 
   for tag, wording in earlier.wordings {
-    if not @wordings.has(tag) { @wordings[tag] = wording }
+    if @wordings.get(tag) is some(own) and own.revision >= wording.revision { continue }
+    @wordings[tag] = wording
   }
 }
 

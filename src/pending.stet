@@ -196,9 +196,17 @@ pub fn State.release(
   claim if succeeds {
     every language: Language {
       @is_live(key, language) == (old self).is_ready(key, language)
-        and @wording(key, language.tag)
-          == ((old self).pending_wording(key, language.tag)
-            else (old self).wording(key, language.tag))
+        and (if (old self).is_ready(key, language) {
+          @wording(key, language.tag) == (old self).pending_wording(key, language.tag)
+        })
+    }
+  }
+
+  // **Newer words.** Each language keeps whichever edition's text has the greater revision.
+  claim if succeeds {
+    every tag: Tag {
+      @wording(key, tag)
+        == newer((old self).pending_wording(key, tag), (old self).wording(key, tag))
     }
   }
 

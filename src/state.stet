@@ -5,7 +5,7 @@ import server/saved_state
 import server/store
 import ./draft { Basis, Draft }
 import ./languages { Language, Tag }
-import ./message { Edition, Message, Revision, Revisions, Wording }
+import ./message { Edition, Message, newer, Revision, Revisions, Wording }
 import ./names { Name }
 import ./refusal { Refusal, refuse }
 
@@ -80,7 +80,7 @@ fn has_no_survivor(was: Message?, now: Message?) -> Bool {
 
 // Whether all of a pending edition has become the live one, with nothing else that's up to date.
 // That's the one way for an original to go live with a revision and translations that it has
-// already.
+// already. A pending text may give way only to the live edition's, if that has a greater revision.
 fn is_release(before: State, after: State, key: MessageKey) -> Bool {
   edition = before.pending.get(key) else return false
   message = after.messages.get(key) else return false
@@ -88,10 +88,18 @@ fn is_release(before: State, after: State, key: MessageKey) -> Bool {
     and not before.revisions(key).is_overtaken()
     and has_same_original(edition, message)
     and edition.revision == message.revision
-    and edition.wordings.all((tag, wording) => message.wordings.get(tag) == wording)
+    and edition.wordings.all((tag, wording) => {
+      message.wordings.get(tag) is some(kept)
+        and (kept == wording
+          or (wording.revision < kept.revision and before.has_wording(key, tag, kept)))
+    })
     and message.wordings.all(
       (tag, wording) => edition.wordings.has(tag) or wording.revision < message.revision
     )
+}
+
+fn State.has_wording(self, key: MessageKey, tag: Tag, wording: Wording) -> Bool {
+  @messages.read(key, message => message.wordings.get(tag) == wording) == true
 }
 
 fn has_same_original(was: Message?, now: Message) -> Bool {

@@ -67,6 +67,22 @@ test "the rules allow a release only of the whole pending edition, if it isn't o
   expect release_verdicts(saying("Lost", 3, true), is_translated: true) == (false, false)
 }
 
+test "the rules let a release drop a pending text only for the live edition's newer one" {
+  (live_revision, kept_revision, is_allowed) = each((3, 3, true), (1, 1, false), (1, 3, false))
+  var staged = saying("Paid", 2, is_translated: true)
+  var released = saying("Paid", kept_revision, is_translated: true)
+  staged.revise(4, language("en"), [], Template.parse("Paid!"), "asha")
+  released.revise(4, language("en"), [], Template.parse("Paid!"), "asha")
+
+  var before = State { last_revision: 4 }
+  before.messages.put(key, saying("Due", live_revision, is_translated: true))
+  before.pending.put(key, staged)
+  var after = copy before
+  after.messages.put(key, released)
+  after.pending.remove(key)
+  expect keeps_revisions(before, after) == is_allowed
+}
+
 test "listing a message takes far less memory than its templates do" {
   var state = State { last_revision: 1 }
   state.messages.put(key, saying(`\\`.repeat(8000), 1))
