@@ -82,6 +82,7 @@ An Urdu name in an English notice can make a following `-500` display as `500-`.
 | `PUBLISH` | Makes the previewed draft live | The original's revision | |
 | `STAGE` | Saves the previewed draft in the message's [pending edition](#pending-editions) | That edition's revision | |
 | `PENDING`, `PENDING name [language]` | `STATUS` and `SHOW` for the pending editions, with `ready` in place of `live` | As they have | As they have |
+| `CARRY name revision` | Copies the live translations into the pending edition | The languages that were carried | |
 | `RELEASE name revision [language …]` | Makes the pending edition the live one. Any languages that are named may go out of date | Its revision | |
 | `DISCARD name revision` | Drops the pending edition, if it has that revision | | |
 | `OUTDATE name language` | Hides a translation until it's published again | | |
@@ -99,6 +100,10 @@ A message may have one pending edition, which all editors share, and which no re
 - A staged original takes the next revision, even if it equals the live one, and may have another language and other placeholders. Staging it again unchanged keeps its revision. A different one takes a new revision, and outdates the pending translations.
 - `TRANSLATE` also accepts the pending revision, and then checks against the pending original. Such a draft needs `STAGE`, and a translation of the live revision needs `PUBLISH`. The wrong command is `ERR mode`, and keeps the draft.
 - A new message may be staged. It counts toward the [limits](#limits), but until it's live, readers' commands, `STATUS`, `SHOW` and `OUTDATE` act as if it didn't exist.
+- `CARRY` is for a small change of wording. It copies each live translation, with its words and its editor, as a text that's ready for the pending revision. The reply lists them in the operator's order, and may have none.
+  - It skips the live original, a translation that's `outdated` or `incomplete`, one that wouldn't be complete with the pending original's placeholders, and a language that has any pending text. So to carry again after staging a different original, `DISCARD` the edition and start afresh.
+  - A copy is like any pending text. `STAGE` replaces it, and `PUBLISH` and `OUTDATE` don't touch it. A pending translation's draft is `changed` if its language was carried after it was sent. The sender keeps their draft.
+  - It's `missing` if there's no pending edition, and `changed` if that has another revision or was overtaken.
 - `RELEASE` puts each pending text in place of that language's, with its editor and revision, unless the live text has a greater revision. That one, and any with no pending text, keeps its words and its editor, as `outdated`. The releaser needn't preview anything. Drafts of the message that were sent before are then `changed`. These refusals come in this order, and change nothing:
   - `missing`: there's no pending edition, or a named language isn't offered.
   - `changed`: it has another revision, or was overtaken.

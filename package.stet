@@ -9,3 +9,4 @@ limits src/main.stet
   only src/editing may use server/saved_state.Database.change
   only src/editing may use src/state.State.publish, src/state.State.mark_outdated, src/state.State.remove
   only src/editing may use src/state.State.stage, src/state.State.release, src/state.State.discard
+  only src/editing may use src/state.State.carry

@@ -136,6 +136,18 @@ pub fn Editor.stage(edit self) -> Text {
   ok("{revision}")
 }
 
+pub fn Editor.carry(self, offered: [Language], section: Name, request: Request) -> Text {
+  claim if succeeds { saved_state.Database.change returned _ }
+
+  [name, digits] =
+    request.arguments.words().list()[..] else fail refuse(:bad, "write CARRY message revision")
+  key: MessageKey = (section, parse_name(name))
+  revision = parse_revision(digits)
+  carried = change(state => state.carry(key, revision, offered))
+  Log.line("{@name} carried {carried} into revision {revision} of {section} {name}")
+  ok(carried.map(tag => "{tag}").join(" "))
+}
+
 pub fn Editor.release(self, offered: [Language], section: Name, request: Request) -> Text {
   claim if succeeds { saved_state.Database.change returned _ }
 

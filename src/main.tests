@@ -728,6 +728,7 @@ test "a reader can use none of the editors' commands" {
       "STAGE",
       "PENDING",
       "PENDING bills",
+      "CARRY bills 2",
       "RELEASE bills 2",
       "DISCARD bills 2",
       "OUTDATE bills hi",
@@ -765,6 +766,7 @@ fn strangers_view(connection: Str) -> List<Text> {
     "PUBLISH",
     "STAGE",
     "PENDING",
+    "CARRY bills 2",
     "RELEASE bills 2",
     "DISCARD bills 2",
     "OUTDATE bills hi",
@@ -1051,7 +1053,12 @@ fn ask_for_due(preferred: Str = "hi") -> Text {
 
 // Returns the reply to STATUS or PENDING, without the languages that are missing.
 fn progress(command: Str) -> Text {
-  send("asha", command).split(' ').filter(word => not word.ends_with(":missing")).join(" ")
+  reply = send("asha", command)
+  lines = reply.lines().map(line => {
+    line.split(' ').filter(word => not word.ends_with(":missing")).join(" ")
+  })
+
+  lines.join("\n")
 }
 
 test "a staged original is shown by PENDING, and the live edition stays as it was" {
@@ -1510,6 +1517,165 @@ test "a language that's published as a release is sent either holds it up or is 
       simulate(only: [], () => send_together([("asha", "RELEASE due 2"), ("binu", "PUBLISH")]))
     expect replies == ["OK 0 2", "ERR changed the original is now revision 2"]
       or replies == ["ERR incomplete not ready: bn", "OK 0 1"]
+  })
+}
+
+// ## Carrying translations
+
+const march_with_comma = `Pay ₹{fee}, by March`
+const hindi_with_comma = `मार्च तक, ₹{fee} भरें`
+
+// binu has translated March's notice, and asha has staged it with a comma, as revision 2.
+fn with_comma(scenario: fn()) {
+  with_march_translated_by("binu", () => {
+    expect stage("asha", due_source(march_with_comma)) == "OK 0 2"
+    scenario()
+  })
+}
+
+test "translations are carried over a comma, survive a kill, and never leave the portal" {
+  with_comma(() => {
+    status = send("asha", "STATUS")
+    expect ask_for_due() == march_reply
+    expect send("asha", "CARRY due 2") == "OK 0 hi ta"
+    expect send("asha", "CARRY due 2") == "OK 0"
+    expect send("asha", "STATUS") == status
+    expect ask_for_due() == march_reply
+
+    kill()
+    start([])
+    close("asha")
+    sign_in("asha")
+    expect send("asha", "PENDING due hi") == "OK 1 hi 2 ready binu\n{Due.hi.march}"
+    expect ask_for_due() == march_reply
+
+    expect send("asha", "RELEASE due 2") == "OK 0 2"
+    expect send("asha", "SHOW due ta") == "OK 1 ta 2 live binu\n{Due.ta.march}"
+    expect ask_for_due() == march_reply
+    expect ask_for_due("en") == "OK 1 en\nPay ₹1,50,000, by March"
+  })
+}
+
+test "CARRY leaves a pending text alone, even if it's out of date" {
+  with_comma(() => {
+    expect stage("asha", due_translation("hi", 2, hindi_with_comma)) == "OK 0 2"
+    expect stage("asha", due_source("{march_with_comma}!")) == "OK 0 3"
+    expect send("asha", "CARRY due 3") == "OK 0 ta"
+    expect send("asha", "PENDING due hi") == "OK 1 hi 2 outdated asha\n{hindi_with_comma}"
+    expect send("asha", "RELEASE due 3") == "ERR incomplete not ready: hi"
+  })
+}
+
+test "CARRY needs an editor, and the revision of a pending edition that isn't overtaken" {
+  with_march_translated_by("binu", () => {
+    expect send("asha", "CARRY due 1") == "ERR missing there's no pending edition of due in tax"
+    expect stage("asha", due_source(march_with_comma)) == "OK 0 2"
+    for (arguments, refusal) in [
+      ("due", "bad write CARRY message revision"),
+      ("due 2 hi", "bad write CARRY message revision"),
+      ("due hi", "bad a revision is a whole number"),
+      ("due 1", "changed the pending edition is now revision 2"),
+    ] {
+      expect send("asha", "CARRY {arguments}") == "ERR {refusal}"
+    }
+
+    expect send("reader", "SECTION tax\nCARRY due 2") == "OK 0 tax\nERR mode send EDIT first"
+
+    expect stage("asha", "SOURCE card en\nCollect your card\n.") == "OK 0 3"
+    expect send("asha", "CARRY card 3") == "OK 0"
+    expect publish("asha", "SOURCE card en\nCollect your card today\n.") == "OK 0 4"
+    expect send("asha", "CARRY card 3") == overtaken
+    expect progress("PENDING") == "OK 2\ncard en 3 en:outdated\ndue en 2 en:ready"
+  })
+}
+
+test "a pending translation's draft is stale once its language has been carried" {
+  with_comma(() => {
+    hindi = due_translation("hi", 2, hindi_with_comma)
+    prepare("asha", hindi)
+    expect send(each("binu", "asha"), "CARRY due 2") == "OK 0 hi ta"
+    expect outcome("asha", "STAGE") == "ERR changed"
+    expect stage("asha", hindi) == "OK 0 2"
+    expect send("asha", "PENDING due hi") == "OK 1 hi 2 ready asha\n{hindi_with_comma}"
+  })
+}
+
+test "CARRY keeps its sender's draft, and publishing afterwards doesn't change a copy" {
+  with_comma(() => {
+    prepare("asha", due_translation("bn", 1, `₹{fee} দিন`))
+    expect send("asha", "CARRY due 2") == "OK 0 hi ta"
+    expect send("asha", "PUBLISH") == "OK 0 1"
+    expect publish("asha", due_translation("hi", 1, `₹{fee} भरें`)) == "OK 0 1"
+    expect send("asha", "RELEASE due 2") == "ERR incomplete not ready: bn"
+    expect send("asha", "CARRY due 2") == "OK 0 bn"
+    expect send("asha", "PENDING due hi") == "OK 1 hi 2 ready binu\n{Due.hi.march}"
+
+    expect send("asha", "RELEASE due 2") == "OK 0 2"
+    expect ask_for_due() == march_reply
+  })
+}
+
+test "the live original isn't carried, even if the pending one has another language" {
+  with_march_translated_by("binu", () => {
+    expect stage("asha", "SOURCE due hi fee:amount\n{Due.hi.march}\n.") == "OK 0 2"
+    expect send("asha", "CARRY due 2") == "OK 0 ta"
+    expect send("asha", "PENDING").starts_with("OK 1\ndue hi 2 en:missing hi:ready")
+    expect send("asha", "RELEASE due 2") == "ERR incomplete not ready: en"
+  })
+}
+
+test "CARRY doesn't bring back a translation that's marked, or is of an older original" {
+  with_march(() => {
+    expect publish("asha", due_source(Due.en.april)) == "OK 0 2"
+    for tag in ["pa", "hi", "bn"] {
+      expect publish("asha", due_translation(tag, 2, Due.hi.april)) == "OK 0 2"
+    }
+
+    expect send("asha", "OUTDATE due hi") == "OK 0"
+    expect stage("asha", due_source("{Due.en.april}!")) == "OK 0 3"
+    expect send("asha", "CARRY due 3") == "OK 0 bn pa"
+    expect progress("PENDING") == "OK 1\ndue en 3 en:ready bn:ready pa:ready"
+    expect send("asha", "RELEASE due 3") == "OK 0 3"
+    for tag in ["hi", "ta"] {
+      expect ask_for_due(tag) == "OK 1 en\nPay ₹1,50,000 by April!"
+    }
+  })
+}
+
+test "a translation is carried only if it's complete for the pending original's placeholders" {
+  with_march(() => {
+    (placeholders, template) = each(
+      ("who:name fee:amount", `{who}, pay ₹{fee}`),
+      ("sum:amount", `Pay ₹{sum}`),
+      ("", "Pay"),
+      ("fee:count", `Pay {fee, plural, one {{fee} rupee} other {{fee} rupees}}`),
+    )
+    expect stage("asha", "SOURCE due en {placeholders}\n{template}\n.") == "OK 0 2"
+    expect send("asha", "CARRY due 2") == "OK 0"
+    expect progress("PENDING") == "OK 1\ndue en 2 en:ready"
+    expect send("asha", "RELEASE due 2") == "ERR incomplete not ready: hi ta"
+
+    expect stage("asha", "SOURCE due en fee:name\n{Due.en.march}\n.") == "OK 0 3"
+    expect send("asha", "CARRY due 3") == "OK 0 hi ta"
+  })
+}
+
+test "CARRY goes by the languages and the plural forms that the operator has now" {
+  with_hindi(() => {
+    expect publish("ravi", "TRANSLATE bills ta 1\n{bills_in_hindi}\n.") == "OK 0 1"
+    reordered = "SOURCE bills en fee:amount n:count who:name\n{bills_in_english}\n."
+    expect stage("asha", reordered) == "OK 0 2"
+    (was, now) = each((`"hi"`, `"ne"`), (`"one": "n = 0..1"`, `"one": "n = 0..1", "two": "n = 2"`))
+    for (file, reply) in [
+      (languages.built_in.replace(was, now), "OK 0 ta"),
+      (copy languages.built_in, "OK 0 hi"),
+    ] {
+      write_file("own.json", file)
+      start(["--listen", "127.0.0.1:8090", "--languages", "own.json"])
+      close("asha")
+      sign_in("asha")
+      expect send("asha", "CARRY bills 2") == reply
+    }
   })
 }
 

@@ -34,7 +34,7 @@ pub fn Revisions.edition_for(self, revision: Revision) -> Edition {
   if revision == pending or revision > live { :pending } else { :live }
 }
 
-// The message in one language. `revision` is the original's that it was written for.
+// The message in one language. `revision` is the original's that it was written for, or carried to.
 pub data Wording {
   template: Template,
   revision: Revision,
@@ -216,6 +216,26 @@ pub fn Message.check_translation(self, revision: Revision, language: Language, t
   }
 
   check_complete(template, @placeholders, language.plurals.forms())
+}
+
+// Adopts an earlier edition's translations for this revision, and returns their languages.
+pub fn Message.carry_from(edit self, earlier: Message, offered: [Language]) -> List<Tag> {
+  tags = offered.filter(language => @can_carry(earlier, language)).map(language => language.tag)
+  for tag in tags {
+    @wordings[tag] = Wording { ..earlier.wordings[tag], revision: @revision }
+  }
+
+  tags
+}
+
+// A copy is ready for release, so it mustn't revive words that are out of date, or lack one of this
+// edition's placeholders.
+fn Message.can_carry(self, earlier: Message, language: Language) -> Bool {
+  if @wordings.has(language.tag) or language.tag == earlier.original { return false }
+  if earlier.status(language) is not :live { return false }
+
+  template = earlier.wordings[language.tag].template
+  completeness.problems(template, @placeholders, language.plurals.forms()).is_empty()
 }
 
 // Of two texts in one language, the one with the greater revision, or the only one that there is.

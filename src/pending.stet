@@ -162,6 +162,24 @@ fn State.with_pending_original(
   edition
 }
 
+// Copies the live translations that the pending edition lacks into it, and returns their languages.
+pub fn State.carry(
+  edit self,
+  key: MessageKey,
+  revision: Revision,
+  offered: [Language],
+) -> List<Tag> {
+  @check_pending_revision(key, revision)
+  @check_not_overtaken(key)
+
+  current = @find(key) else return []
+  var edition = @pending_edition(key)
+  carried = edition.carry_from(current, offered)
+  if not carried.is_empty() { @pending.put(key, edition) }
+
+  carried
+}
+
 // Makes the pending edition the live one. `named` are the languages that may go off the portal.
 pub fn State.release(
   edit self,

@@ -27,6 +27,7 @@ pub type EditorCommand =
   | publish
   | stage
   | pending
+  | carry
   | release
   | discard
   | outdate
@@ -53,6 +54,7 @@ table command_named(word: Str) -> Command? {
   "PUBLISH"   => :editing(:publish)
   "STAGE"     => :editing(:stage)
   "PENDING"   => :editing(:pending)
+  "CARRY"     => :editing(:carry)
   "RELEASE"   => :editing(:release)
   "DISCARD"   => :editing(:discard)
   "OUTDATE"   => :editing(:outdate)

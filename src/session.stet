@@ -76,6 +76,7 @@ fn Session.respond_to_editor(edit self, command: EditorCommand, request: Request
     :publish => editor.publish()
     :stage => editor.stage()
     :pending => editing.pending(@desk.offered, selected(@section), request)
+    :carry => editor.carry(@desk.offered, selected(@section), request)
     :release => editor.release(@desk.offered, selected(@section), request)
     :discard => editor.discard_edition(selected(@section), request)
     :outdate => editor.mark_outdated(@desk.offered, selected(@section), request)
