@@ -1418,6 +1418,8 @@ test "until it's released, a reader can't tell that anything was done to an edit
       ("DISCARD bills 2", "OK 0"),
       ("SOURCE fines en\nNot announced yet\n.\nPREVIEW\nSTAGE", "OK 0 3"),
       ("SECTION rail\nSOURCE fares en\nNot announced yet\n.\nPREVIEW\nSTAGE", "OK 0 4"),
+      ("SECTION tax\n{revised_source}\nPREVIEW\nSTAGE", "OK 0 5"),
+      ("CARRY bills 5", "OK 0 hi"),
     ] {
       expect send("asha", request).ends_with(reply)
       expect strangers_view("stranger-{at}") == before
@@ -1446,9 +1448,16 @@ const april_view: List<Text> = [
   "OK 1\ndue en 2 en:live hi:live ta:live",
 ]
 
-// Has asha send a request amid faults, with all of April staged, and then cuts the power.
-fn change_edition_amid_faults(request: Str, confirmation: Str, changed: List<Text>) {
-  unchanged = march_view + ["OK 1\ndue en 2 en:ready hi:ready ta:ready"]
+const all_ready = "OK 1\ndue en 2 en:ready hi:ready ta:ready"
+
+// Has asha send a request amid faults, while March is live, and then cuts the power.
+fn change_edition_amid_faults(
+  request: Str,
+  confirmation: Str,
+  changed: List<Text>,
+  pending: Str = all_ready,
+) {
+  unchanged = march_view + [pending]
   reply = simulate(() => send("asha", request))
 
   cut_power_and_restart()
@@ -1679,6 +1688,41 @@ test "CARRY goes by the languages and the plural forms that the operator has now
   })
 }
 
+test "whatever fails, a CARRY is whole or doesn't happen, as its editor was told" {
+  with_comma(() => {
+    change_edition_amid_faults(
+      "CARRY due 2",
+      "OK 0 hi ta",
+      march_view + [all_ready],
+      pending: "OK 1\ndue en 2 en:ready",
+    )
+  })
+}
+
+test "when CARRY races with STAGE, neither replaces the other's text" {
+  with_comma(() => {
+    prepare("asha", due_translation("hi", 2, hindi_with_comma))
+    replies = simulate(only: [], () => send_together([("asha", "STAGE"), ("binu", "CARRY due 2")]))
+    if replies[0] == "OK 0 2" {
+      expect replies[1] == "OK 0 ta"
+      expect send("asha", "PENDING due hi") == "OK 1 hi 2 ready asha\n{hindi_with_comma}"
+    } else {
+      expect replies
+        == ["ERR changed the translation has changed since you sent this draft", "OK 0 hi ta"]
+      expect send("asha", "PENDING due hi") == "OK 1 hi 2 ready binu\n{Due.hi.march}"
+    }
+  })
+}
+
+test "when two editors send CARRY at once, one of them carries everything" {
+  with_comma(() => {
+    replies =
+      simulate(only: [], () => send_together([("asha", "CARRY due 2"), ("binu", "CARRY due 2")]))
+    expect replies.sorted() == ["OK 0", "OK 0 hi ta"]
+    expect progress("PENDING") == all_ready
+  })
+}
+
 // ## Against a model
 
 type Staff = asha | ravi
@@ -1718,6 +1762,7 @@ type Step =
   | publish_at_once(Staff, Role, Note)
   | stage_draft(Staff)
   | stage_at_once(Staff, Role, Note)
+  | carry
   | release(named: List<Spoken>)
   | discard
   | outdate(Spoken)
@@ -1773,6 +1818,7 @@ fn Model.run(edit self, step: Step) {
       @run(:draft(staff, role, note))
       @run(:stage_draft(staff))
     }
+    :carry => expect outcome("asha", "CARRY note {@next_revision}") == @carry()
     :release(named) => {
       tags = named.map(language => language.name).join(" ")
       expect outcome("asha", "RELEASE note {@next_revision} {tags}") == @release(named)
@@ -1875,6 +1921,24 @@ fn Model.stage(edit self, staff: Staff) -> Text {
   }
 
   "OK 0 {@next_revision}"
+}
+
+fn Model.carry(edit self) -> Text {
+  next = @next_original else return "ERR missing"
+  if @is_overtaken { return "ERR changed" }
+
+  var reply = "OK 0"
+  for language in Spoken.all {
+    saved = @published.get(language) else continue
+    if @staged.has(language) or @original?.language == language { continue }
+    if not saved.is_current or saved.note.has_fee() != next.has_fee() { continue }
+
+    @staged[language] = Saved { ..saved, revision: @next_revision }
+    @spoil_drafts(:next_translation, language)
+    reply.add(" {language.name}")
+  }
+
+  reply
 }
 
 fn Model.release(edit self, named: [Spoken]) -> Text {
@@ -2040,6 +2104,7 @@ const changes_to_either_edition: List<Step> = [
   :stage_at_once(:asha, :next_translation, paid_in_hindi),
   :publish_at_once(:asha, :original, paid_in_english),
   :publish_at_once(:asha, :translation, paid_in_hindi),
+  :carry,
   :release([]),
   :release([:en, :hi]),
   :discard,
@@ -2066,5 +2131,18 @@ test "with an edition pending, a draft gets the model's replies after any two ch
     first,
     second,
     :release([]),
+  ])
+}
+
+test "CARRY and a release get the model's replies, whatever changes before them and in between" {
+  set_time_limit(120s)
+  compare_with_model([
+    :publish_at_once(:ravi, :translation, due_in_hindi),
+    each(changes_by_asha),
+    :stage_at_once(:asha, :original, paid_in_english),
+    each(changes_to_either_edition),
+    :carry,
+    each(changes_to_either_edition),
+    :release([:en, :hi]),
   ])
 }
