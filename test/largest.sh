@@ -54,6 +54,13 @@ check 'its pending template' "$(echo 'PENDING wide pa' | edit big | sed -n 4p)" 
 check 'its release' "$(echo "RELEASE wide 3$(repeat ' pa' 5456)" | edit big | sed -n 3p)" 'OK 0 3'
 check 'its live template' "$(echo 'SHOW wide pa' | edit big | sed -n 4p)" "$template"
 
+# All eleven of its translations are carried over a small change.
+staging "SOURCE wide en $placeholders" "${template%?}!" | edit big > /dev/null
+check 'the largest CARRY' "$(echo 'CARRY wide 4' | edit big | sed -n 3p)" \
+  'OK 0 hi bn mr te ta gu ur kn or ml pa'
+check 'the release of its copies' "$(echo 'RELEASE wide 4' | edit big | sed -n 3p)" 'OK 0 4'
+check 'a carried template' "$(echo 'SHOW wide pa' | edit big | sed -n 4p)" "$template"
+
 # The quotas: 1,000 messages in a section, and 10,000 in all.
 fill() { for i in $(seq "$1"); do publishing "SOURCE m$i en $2" "$3"; done; }
 check 'a full section' "$(fill 999 "$placeholders" "$slots" | edit big | refusals)" \
