@@ -220,6 +220,16 @@ pub fn Message.check_translation(self, revision: Revision, language: Language, t
 
 // Adopts an earlier edition's translations for this revision, and returns their languages.
 pub fn Message.carry_from(edit self, earlier: Message, offered: [Language]) -> List<Tag> {
+  claim identical(self, Message { ..old self, wordings: @wordings })
+  claim every tag: Tag {
+    if result.has(tag) {
+      earlier.wordings.get(tag) is some(published)
+        and @wordings.get(tag) == Wording { ..published, revision: @revision }
+    } else {
+      @wordings.get(tag) == (old @wordings).get(tag)
+    }
+  }
+
   tags = offered.filter(language => @can_carry(earlier, language)).map(language => language.tag)
   for tag in tags {
     @wordings[tag] = Wording { ..earlier.wordings[tag], revision: @revision }

@@ -162,6 +162,17 @@ fn State.with_pending_original(
   edition
 }
 
+// Whether the language has a live translation that the pending edition lacks, and could use.
+spec fn State.is_carriable(self, key: MessageKey, language: Language) -> Bool {
+  @messages.row(key) is some(message)
+    and @pending.row(key) is some(edition)
+    and message.is_live(language)
+    and language.tag != message.original
+    and not edition.wordings.has(language.tag)
+    and message.wordings.get(language.tag) is some(published)
+    and is_complete(published.template, edition.placeholders, language.plurals.forms())
+}
+
 // Copies the live translations that the pending edition lacks into it, and returns their languages.
 pub fn State.carry(
   edit self,
@@ -169,6 +180,51 @@ pub fn State.carry(
   revision: Revision,
   offered: [Language],
 ) -> List<Tag> {
+  claim succeeds
+    == ((old @pending).row(key)?.revision == revision and not (old self).is_overtaken(key))
+  claim if succeeds {
+    result == offered
+      .filter(language => (old self).is_carriable(key, language))
+      .map(language => language.tag)
+  }
+
+  claim if succeeds {
+    every language in offered {
+      if (old self).is_carriable(key, language) { @is_ready(key, language) }
+    }
+  }
+
+  // **Same words.** A copy has the published text's words and editor, and there are no others.
+  claim if succeeds {
+    every tag: Tag {
+      if result.has(tag) {
+        (old self).wording(key, tag) is some(published)
+          and @pending_wording(key, tag) == Wording { ..published, revision }
+      } else {
+        @pending_wording(key, tag) == (old self).pending_wording(key, tag)
+      }
+    }
+  }
+
+  // **Nothing replaced.** Nobody's pending work is lost, whatever its status.
+  claim every tag: Tag {
+    if (old self).pending_wording(key, tag) is some(staged) { @pending_wording(key, tag) == staged }
+  }
+
+  // Words that are hidden from readers never become ready to go back to them.
+  claim if succeeds {
+    every tag in result {
+      (old self).wording(key, tag) is some(published)
+        and not published.is_marked
+        and @messages.row(key)?.revision == published.revision
+    }
+  }
+
+  claim identical(@messages, old @messages)
+  claim every other: MessageKey {
+    if fails or other != key { @pending.row(other) == (old @pending).row(other) }
+  }
+
   @check_pending_revision(key, revision)
   @check_not_overtaken(key)
 

@@ -3,6 +3,7 @@ part pending
 
 import server/saved_state
 import server/store
+import ./completeness { is_complete }
 import ./draft { Basis, Draft }
 import ./languages { Language, Tag }
 import ./message { Edition, Message, newer, Revision, Revisions, Wording }
