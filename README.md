@@ -1,6 +1,6 @@
 # Twelve Language Message Desk
 
-A TCP server for a portal's notices. A caller states a reader's languages and asks for a message with names, counts and amounts. It gets the best translation that's up to date, with that language's plurals, numerals and digit grouping. Translators send templates in a separate editing mode, and see generated examples before anything goes live. They can also prepare a notice's next edition in every language, and release it at once.
+A TCP server for a portal's notices. A caller states a reader's languages and asks for a message with names, counts and amounts. It gets the best translation that's up to date, with that language's plurals, numerals and digit grouping. Translators send templates in a separate editing mode, and see generated examples before anything goes live. They can also prepare a notice's next edition in every language, carry its translations over a small change, and release it at once.
 
 ## Running it
 
@@ -146,18 +146,21 @@ The numbers are those of the rules in [NOTES.md](NOTES.md).
 | Rule | Proved | Only tested |
 |-|-|-|
 | 1. Nothing missing | A message takes a parsed template only if it's complete, and takes every complete translation of its current original. Only a complete one is ever filled in, and then each value is shown unless it's a count with a case of its own. A count gets that case if there is one, and otherwise the case for the first plural rule that it meets, or `other` | Parsing templates: drawn ones are shown as they were written. Parsing plural rules, and putting them in order |
-| 2. Nothing out of date | A reply never uses a translation that's marked, or was written for another revision. No saved change, by any command, leaves a translation live when its original changes, or gives a new original a revision that has been used, in either edition. The one exception is a whole pending edition going live, with its own revision and translations. Marking hides just that translation, and removing takes away just that message. Each is accepted whenever there's one to mark or remove | That `OUTDATE` and `REMOVE` act on what the request names. Races between editors |
+| 2. Nothing out of date | A reply never uses a translation that's marked, or was written for another revision. No saved change, by any command, leaves a translation live when its original changes, or gives a new original a revision that has been used, in either edition. The one exception is a whole pending edition going live, with its own revision and translations. `CARRY` copies no translation that's marked, or is of an older original. Marking hides just that translation, and removing takes away just that message. Each is accepted whenever there's one to mark or remove | That `OUTDATE` and `REMOVE` act on what the request names. Races between editors |
 | 3. One language | A reply's words, plurals, and the numerals of its counts and amounts all belong to the language that it names. That's the first live one in the reader's ranking, and there's a reply whenever any of those is live. The ranking leaves out just the languages that are refused by name and, with `*;q=0`, those that weren't asked for. It depends only on the latest `PREFER`, even one that's refused. A language comes before one that was asked for only if it, or `*`, has at least that weight | Parsing `PREFER`, which language a regional range stands for, ties, and where the languages that weren't named go: drawn lists are ranked as a plain model does. That `MESSAGE` uses the connection's ranking. Framing the reply |
 | 4. Numbers | Ignoring commas, a written amount has just the sign, digits and point that it was given, and a count has its value's digits. Every digit is one of the language's numerals, which are all from one set, and the commas are just those between its groups | Splitting a request into its values. Which texts are valid amounts. Reading the file of languages |
 | 5. Names | Each placeholder gets the value that was given under its own name, and values are accepted exactly when there's a valid one for each placeholder and no other. The text is the parsed template's pieces in order, with one case of each plural. Each is filled in once, and a name is inserted unchanged | Unquoting a name, and refusing control characters in it |
-| 6. Editors | Signing in needs a token that the library has accepted. A new draft holds its template and isn't yet previewed. Previewing changes nothing else in it. Each example is what a reader with those values would get, and each `UNUSED` block is what they'd get without that count's exact cases. Every form and exact count of every plural is chosen in one or the other. A draft is published only if it was previewed and what it replaces is still equal to what it recorded. It's then accepted if there's room, and for a translation, if it suits the original. Its own template is stored and is live, other messages are untouched, and other languages keep their words, and are hidden only by a new original. Staging has the same checks, also needs the live original to be unchanged, and stores the draft's own template in the same way. The replies that a connection has held back are handed to the operating system before it starts a change, though a client that isn't reading may still lose them in a crash. The compiler checks that only editing mode's module publishes, stages, releases, discards, marks or removes | That a case is `UNUSED` only if no count reaches it, and gets its form's least count, with drawn plural rules. That a plural can't have the same case twice. That the blocks are all in the reply to `PREVIEW`, in order. That a draft notices a second mark, or a change that was undone: drawn runs of editors' steps get a plain model's replies. Which edition a `TRANSLATE` is for, which refusal a draft gets, and the limits on the number of messages. That a reader can't use the editors' commands, or learn of drafts, hidden translations or tokens |
-| 7. Crashes | `PUBLISH`, `STAGE`, `RELEASE`, `DISCARD`, `OUTDATE` and `REMOVE` succeed only after the store has confirmed a change | That the change then survives: with simulated crashes, power failures and full disks, and by killing the built program |
+| 6. Editors | Signing in needs a token that the library has accepted. A new draft holds its template and isn't yet previewed. Previewing changes nothing else in it. Each example is what a reader with those values would get, and each `UNUSED` block is what they'd get without that count's exact cases. Every form and exact count of every plural is chosen in one or the other. A draft is published only if it was previewed and what it replaces is still equal to what it recorded. It's then accepted if there's room, and for a translation, if it suits the original. Its own template is stored and is live, other messages are untouched, and other languages keep their words, and are hidden only by a new original. Staging has the same checks, also needs the live original to be unchanged, and stores the draft's own template in the same way. The replies that a connection has held back are handed to the operating system before it starts a change, though a client that isn't reading may still lose them in a crash. The compiler checks that only editing mode's module publishes, stages, carries, releases, discards, marks or removes | That a case is `UNUSED` only if no count reaches it, and gets its form's least count, with drawn plural rules. That a plural can't have the same case twice. That the blocks are all in the reply to `PREVIEW`, in order. That a draft notices a second mark, or a change that was undone: drawn runs of editors' steps get a plain model's replies. Which edition a `TRANSLATE` is for, which refusal a draft gets, and the limits on the number of messages. That a reader can't use the editors' commands, or learn of drafts, hidden translations or tokens |
+| 7. Crashes | `PUBLISH`, `STAGE`, `CARRY`, `RELEASE`, `DISCARD`, `OUTDATE` and `REMOVE` succeed only after the store has confirmed a change | That the change then survives: with simulated crashes, power failures and full disks, and by killing the built program |
 | 8. No blank notices | A filled-in template has something besides white space, unless one of the caller's names is just white space | That no more templates are refused than [Templates](#templates) says. That an earlier build's data still opens, with its blank templates skipped |
 | 9. `ISOLATE` | Filling in with it on gives the same pieces, with one pair of marks around each value. A connection's setting is changed only by an `ISOLATE` that's accepted | Which arguments are accepted, and that it starts off. That `MESSAGE` uses the connection's setting, and that `PREVIEW`, `SHOW` and the listings don't |
-| 10. Pending editions | Staging and discarding leave every live edition exactly as it was, and a release that's refused changes nothing. Publishing and marking leave the pending editions' words alone. Discarding is accepted exactly for the pending revision | That readers' commands look only at live editions: a reader gets the same replies after each kind of change to a pending one. What `PENDING` shows |
-| 11. Whole releases | After a release, the languages that are live are just those that were ready. Each pending text has replaced its language's, the other languages keep their words, and no other message has changed | That a crash leaves all of it or none, and that no reader sees it half done: with simulated faults, and with a reader during 199 releases of the built program |
+| 10. Pending editions | Staging, carrying and discarding leave every live edition exactly as it was, and a release that's refused changes nothing. Publishing and marking leave the pending editions' words alone. Discarding is accepted exactly for the pending revision | That readers' commands look only at live editions: a reader gets the same replies after each kind of change to a pending one. What `PENDING` shows |
+| 11. Whole releases | After a release, the languages that are live are just those that were ready, with their pending texts. Each language keeps whichever edition's text has the greater revision, with its editor, and no other message has changed | That a crash leaves all of it or none, and that no reader sees it half done: with simulated faults, and with a reader during 199 releases of the built program |
 | 12. No lost languages | Each offered language that was live, and wasn't named, is still live after a release. One is accepted exactly when it has the pending revision, isn't overtaken, and its original and those languages are ready | That `RELEASE` acts on what the request names. The order of its refusals, and the languages that they list |
 | 13. Corrections | A release never puts a lower revision in place of a higher one. Publishing overtakes the pending edition just when it's a first or a different original, given rule 2's order of revisions | That staging the original again makes it ready. A release that races with a correction |
+| 14. Nothing replaced | `CARRY` leaves every pending text as it was, and changes no other message | Races with `STAGE` and with another `CARRY`. That its sender keeps their draft, and that a carried language's draft is refused |
+| 15. Same words | A copy has the published translation's words and editor, and is ready for the pending revision. The languages that are carried are just the offered ones, in order, that have no pending text and have a live translation that's complete for the pending original. `CARRY` is accepted exactly for the pending revision, if that isn't overtaken | That it acts on what the request names, and that the reply lists those languages. Which refusal it gets |
+| 16. Whole `CARRY` | | That a crash leaves all of it or none, with simulated faults |
 
 The proofs rely on three checks that are made on every call: that each placeholder has a value when a template is filled in, which for a plural is a count, that an unused case's form has some count, and that a new or released original's revision is greater than the last. The two rules about every saved change are checked on each write as well as proved. The proofs take the libraries' storage and tokens, and Unicode's table of digits, on trust.
 
