@@ -141,28 +141,80 @@ All messages are kept in memory, and so is a reply until its client has read it.
 
 ## What's proved, and what isn't
 
-The numbers are those of the rules in [NOTES.md](NOTES.md).
+The numbers are those of the rules in [NOTES.md](NOTES.md). Three gaps apply to all of them:
 
-| Rule | Proved | Only tested |
-|-|-|-|
-| 1. Nothing missing | A message takes a parsed template only if it's complete, and takes every complete translation of its current original. Only a complete one is ever filled in, and then each value is shown unless it's a count with a case of its own. A count gets that case if there is one, and otherwise the case for the first plural rule that it meets, or `other` | Parsing templates: drawn ones are shown as they were written. Parsing plural rules, and putting them in order |
-| 2. Nothing out of date | A reply never uses a translation that's marked, or was written for another revision. No saved change, by any command, leaves a translation live when its original changes, or gives a new original a revision that has been used, in either edition. The one exception is a whole pending edition going live, with its own revision and translations. `CARRY` copies no translation that's marked, or is of an older original. Marking hides just that translation, and removing takes away just that message. Each is accepted whenever there's one to mark or remove | That `OUTDATE` and `REMOVE` act on what the request names. Races between editors |
-| 3. One language | A reply's words, plurals, and the numerals of its counts and amounts all belong to the language that it names. That's the first live one in the reader's ranking, and there's a reply whenever any of those is live. The ranking leaves out just the languages that are refused by name and, with `*;q=0`, those that weren't asked for. It depends only on the latest `PREFER`, even one that's refused. A language comes before one that was asked for only if it, or `*`, has at least that weight | Parsing `PREFER`, which language a regional range stands for, ties, and where the languages that weren't named go: drawn lists are ranked as a plain model does. That `MESSAGE` uses the connection's ranking. Framing the reply |
-| 4. Numbers | Ignoring commas, a written amount has just the sign, digits and point that it was given, and a count has its value's digits. Every digit is one of the language's numerals, which are all from one set, and the commas are just those between its groups | Splitting a request into its values. Which texts are valid amounts. Reading the file of languages |
-| 5. Names | Each placeholder gets the value that was given under its own name, and values are accepted exactly when there's a valid one for each placeholder and no other. The text is the parsed template's pieces in order, with one case of each plural. Each is filled in once, and a name is inserted unchanged | Unquoting a name, and refusing control characters in it |
-| 6. Editors | Signing in needs a token that the library has accepted. A new draft holds its template and isn't yet previewed. Previewing changes nothing else in it. Each example is what a reader with those values would get, and each `UNUSED` block is what they'd get without that count's exact cases. Every form and exact count of every plural is chosen in one or the other. A draft is published only if it was previewed and what it replaces is still equal to what it recorded. It's then accepted if there's room, and for a translation, if it suits the original. Its own template is stored and is live, other messages are untouched, and other languages keep their words, and are hidden only by a new original. Staging has the same checks, also needs the live original to be unchanged, and stores the draft's own template in the same way. The replies that a connection has held back are handed to the operating system before it starts a change, though a client that isn't reading may still lose them in a crash. The compiler checks that only editing mode's module publishes, stages, carries, releases, discards, marks or removes | That a case is `UNUSED` only if no count reaches it, and gets its form's least count, with drawn plural rules. That a plural can't have the same case twice. That the blocks are all in the reply to `PREVIEW`, in order. That a draft notices a second mark, or a change that was undone: drawn runs of editors' steps get a plain model's replies. Which edition a `TRANSLATE` is for, which refusal a draft gets, and the limits on the number of messages. That a reader can't use the editors' commands, or learn of drafts, hidden translations or tokens |
-| 7. Crashes | `PUBLISH`, `STAGE`, `CARRY`, `RELEASE`, `DISCARD`, `OUTDATE` and `REMOVE` succeed only after the store has confirmed a change | That the change then survives: with simulated crashes, power failures and full disks, and by killing the built program |
-| 8. No blank notices | A filled-in template has something besides white space, unless one of the caller's names is just white space | That no more templates are refused than [Templates](#templates) says. That an earlier build's data still opens, with its blank templates skipped |
-| 9. `ISOLATE` | Filling in with it on gives the same pieces, with one pair of marks around each value. A connection's setting is changed only by an `ISOLATE` that's accepted | Which arguments are accepted, and that it starts off. That `MESSAGE` uses the connection's setting, and that `PREVIEW`, `SHOW` and the listings don't |
-| 10. Pending editions | Staging, carrying and discarding leave every live edition exactly as it was, and a release that's refused changes nothing. Publishing and marking leave the pending editions' words alone. Discarding is accepted exactly for the pending revision | That readers' commands look only at live editions: a reader gets the same replies after each kind of change to a pending one. What `PENDING` shows |
-| 11. Whole releases | After a release, the languages that are live are just those that were ready, with their pending texts. Each language keeps whichever edition's text has the greater revision, with its editor, and no other message has changed | That a crash leaves all of it or none, and that no reader sees it half done: with simulated faults, and with a reader during 199 releases of the built program |
-| 12. No lost languages | Each offered language that was live, and wasn't named, is still live after a release. One is accepted exactly when it has the pending revision, isn't overtaken, and its original and those languages are ready | That `RELEASE` acts on what the request names. The order of its refusals, and the languages that they list |
-| 13. Corrections | A release never puts a lower revision in place of a higher one. Publishing overtakes the pending edition just when it's a first or a different original, given rule 2's order of revisions | That staging the original again makes it ready. A release that races with a correction |
-| 14. Nothing replaced | `CARRY` leaves every pending text as it was, and changes no other message | Races with `STAGE` and with another `CARRY`. That its sender keeps their draft, and that a carried language's draft is refused |
-| 15. Same words | A copy has the published translation's words and editor, and is ready for the pending revision. The languages that are carried are just the offered ones, in order, that have no pending text and have a live translation that's complete for the pending original. `CARRY` is accepted exactly for the pending revision, if that isn't overtaken | That it acts on what the request names, and that the reply lists those languages. Which refusal it gets |
-| 16. Whole `CARRY` | | That a crash leaves all of it or none, with simulated faults |
+- **Requests and replies.** Most proofs start from a request that has been parsed, and stop before its reply is written. So it's only tested that a command acts on the message, language and draft that it should, uses its connection's settings, and sends the right reply or refusal.
+- **Parsing** is only tested. That covers templates, quoted values, `PREFER` lists and the file of languages, including which plural forms a language has and the order of its rules.
+- **Races and crashes** are only tested, with simulated crashes, power failures and full disks, and by killing the built program.
 
-The proofs rely on three checks that are made on every call: that each placeholder has a value when a template is filled in, which for a plural is a count, that an unused case's form has some count, and that a new or released original's revision is greater than the last. The two rules about every saved change are checked on each write as well as proved. The proofs take the libraries' storage and tokens, and Unicode's table of digits, on trust.
+Below, "accepted" means that the rules allow a change. Saving it can still fail.
+
+1. **Nothing missing.** *Proved:* Only a [complete](#templates) template is saved or filled in. Every value is shown, except a count that has an exact case such as `=0`, whose text may leave it out. A count gets its exact case if there is one. Otherwise it gets the case for the first plural rule that it meets, or `other`.
+
+2. **Nothing out of date.** *Proved:* A reply never uses a text that's marked, or that belongs to another revision. A new original gets a revision that has never been used, and puts all its edition's translations out of date. A release brings only the pending edition's own translations into use. `CARRY` copies nothing that's out of date at the time. `OUTDATE` hides just one translation and `REMOVE` takes just one message, and each is accepted whenever there is one.
+
+   *Not covered:* A carried copy counts as up to date, however much the original changed. `OUTDATE` doesn't mark the copy, so **a release can bring back words that were marked after they were carried.**
+
+3. **One language.** *Proved:* A reply's words, plurals and numerals all belong to the language that it names. That's the first live one in the reader's ranking, and there's a reply whenever any of those is live. Each `PREFER` replaces the whole ranking, even if it's refused. The ranking leaves out just the languages that the reader refused, by name or with `*;q=0`. A language that was asked for comes before those with less weight, as long as it also has more weight than `*`.
+
+   *Only tested:* The rest of the order, including ties, and which language a range such as `ta-IN` stands for.
+
+4. **Numbers.** *Proved:* Apart from commas, an amount has just the sign, digits and point that it was given, and a count has its value's digits. Every digit is one of the language's numerals, which are all from one set. The commas are just those between its groups.
+
+   *Only tested:* Which texts are valid amounts.
+
+5. **Names.** *Proved:* Each placeholder gets the value that was given under its name. The values are accepted exactly when each placeholder has a valid one, and there are no others. The text is the template's pieces in order, with one case of each plural. A name is inserted unchanged, and is never filled in itself.
+
+   *Only tested:* That a name with control characters is refused.
+
+6. **Editors.** *Proved:*
+   - Signing in needs a valid token. The compiler checks that only editing mode's code changes messages.
+   - `PREVIEW` generates an example of every case. Each is what a reader with those values would get, or for `UNUSED`, would get without that count's exact cases.
+   - `PUBLISH` and `STAGE` take only a draft that was previewed, and only if what it replaces is the same as when it was sent. Staging an original also needs the live one to be the same. Such a draft is accepted if there's room for it and, if it's a translation, it suits that edition's original.
+   - The template that was previewed is the one that's stored, and is then live or ready. Other messages are untouched. Other languages keep their words, and only a new original hides them.
+   - Earlier replies, including the examples, are sent before a change is saved. A client that isn't reading may still lose them in a crash.
+
+   *Only tested:* That a reader can't use the editors' commands, or learn of drafts, hidden translations or tokens. That a case is `UNUSED` only if no count reaches it, and gets its form's least count. That a draft notices a second mark, or a change that was undone. Which edition a `TRANSLATE` is for, which editor `PUBLISH` and `STAGE` record, and the limits on the number of messages.
+
+7. **Crashes.** *Proved:* A command that changes messages succeeds only after the store has confirmed a change.
+
+   *Only tested:* That the change then survives.
+
+8. **No blank notices.** *Proved:* A notice has something besides white space, unless one of the caller's names is empty or just white space.
+
+   *Only tested:* That no more templates are refused than [Templates](#templates) says. That an earlier build's data still opens, with its blank templates skipped.
+
+9. **`ISOLATE`.** *Proved:* It adds one pair of marks around each value, and changes nothing else in the text. Only an `ISOLATE` that's accepted changes a connection's setting.
+
+   *Only tested:* That it starts off, and that only `MESSAGE` uses it.
+
+10. **Pending editions.** *Proved:* Staging, carrying and discarding leave every live edition exactly as it was, and a release that's refused changes nothing. Publishing and marking leave the pending editions' words alone. `DISCARD` is accepted exactly for the pending revision.
+
+    *Only tested:* That readers' commands look only at live editions.
+
+11. **Whole releases.** *Proved:* After a release, the live languages are just those that were ready, with their pending texts. Each language keeps whichever edition's text has the greater revision, with its editor. No other message changes.
+
+    *Only tested:* That a crash leaves all of it or none, and that no reader sees it half done.
+
+12. **No lost languages.** *Proved:* Each language that was live is still live after a release, unless the request named it. A release is accepted exactly when it gives the pending revision, the edition isn't overtaken, and its original and those languages are ready.
+
+13. **Corrections to the original.** *Proved:* A release never puts a lower revision in place of a higher one. Publishing overtakes the pending edition exactly when it's a first or a different original.
+
+    *Only tested:* That staging the original again makes it ready.
+
+    *Not covered:* Corrections to a translation. **If one is published after its language was carried, the release replaces it with the copy,** so stage the correction too.
+
+14. **Nothing replaced.** *Proved:* `CARRY` leaves every pending text as it was, and changes no other message.
+
+    *Only tested:* That its sender keeps their draft.
+
+15. **Same words.** *Proved:* A copy has the words and the editor that the published translation had when it was carried, and is ready for release. `CARRY` copies every live translation that's complete for the pending original, and no other, unless its language has a pending text. It's accepted exactly for the pending revision, if that isn't overtaken.
+
+16. **Whole `CARRY`.** *Only tested:* That a crash leaves all of it or none.
+
+The proofs rely on three checks that are made as the server runs. Each placeholder has a value when a template is filled in, and for a plural that's a count. Some count has the form of each unused case. A new or released original's revision is greater than the one that it replaces.
+
+They take the libraries' storage and tokens, and Unicode's table of digits, on trust.
 
 ## The code
 
