@@ -1,5 +1,50 @@
 # Reviews
 
+## 2027-01-08, at 1bafdac (a second look at the same code)
+
+**One bug found.** The six gaps in the review below are still open, and aren't repeated here.
+
+### Bug: an original in another language overwrites a colleague's newer translation, with no warning
+
+- Input: on a fresh server, with asha and binu in the section `tax`.
+  1. asha publishes `SOURCE due en fee:amount` with `Pay ₹{fee} by March`, as revision 1.
+  2. binu publishes `TRANSLATE due hi 1` with `मई तक ₹{fee} भरें`, which says May by mistake.
+  3. To make Hindi the original, asha sends `SOURCE due hi fee:amount` with that same Hindi, and `PREVIEW`.
+  4. binu publishes the correction, `TRANSLATE due hi 1` with `मार्च तक ₹{fee} भरें`, and gets `OK 0 1`. A reader who prefers `hi` now gets March.
+  5. asha sends `PUBLISH`.
+- Right answer: `ERR changed`, with binu's correction still live. Her draft replaces the Hindi text, and NOTES.md says that "`PUBLISH` or `STAGE` is refused if what the draft replaces has been changed, marked or removed since the draft was sent". README.md's rule 6 calls that proved. She does get `ERR changed` if her draft in step 3 is `TRANSLATE due hi 1`.
+- Seen: `OK 0 2`. The reader's `MESSAGE due fee=150000` gives `मई तक ₹१,५०,००० भरें` again. `SHOW due hi` gives `OK 1 hi 2 live asha` and May. binu's confirmed words are lost, and neither editor is told.
+- Her draft is also accepted in these cases:
+  - Step 2 is left out, so that step 4 is the first Hindi translation. That's lost.
+  - Step 4 is `OUTDATE due hi`. The reader gets English, and then the withdrawn words again.
+  - Every step uses `STAGE`. binu's pending Hindi is lost.
+  - An edition is pending, step 4 is binu's `CARRY`, and step 5 is `STAGE`.
+
+It takes a change of the original's language, so it should be rare.
+
+### For the owner to decide
+
+1. **A `PREFER` list that can't be read loses its refusals too** (as NOTES.md says). `PREFER ta;q=0.3333, en;q=0` and `PREFER ta_IN` give `ERR bad`, which leaves the operator's order. A portal that ignores that reply would show English to a Tamil reader, even one who refused it.
+2. **`RELEASE` can send out a translation that its sender never saw** (README.md says that they needn't preview). asha reads `PENDING z hi`, binu stages other Hindi, and her `RELEASE` puts his text live, since the revision is the same.
+
+### Noticed, and not counted as bugs
+
+- Publishing the same original with its placeholders listed in another order takes a new revision, and outdates its translations.
+- A template of one line of exactly 16,384 bytes is `too_long` if it begins with a dot, since the doubled dot counts toward the line.
+- An editor's name may have a space, as in `EDITORS="asha rao:…"`, so a client can't count on it being one word of a reply.
+
+### What I tried
+
+- About 60,000 generated and damaged templates, against a parser and a renderer written for this review. It compared which were refused and the text of each example, and for a quarter of those accepted, `SHOW` and `MESSAGE` with and without `ISOLATE`. Besides the twelve languages, it used Arabic's, Breton's and Cornish's rules, a language with one form, other groupings, and numerals of four bytes.
+- 30,000 `PREFER` lists against a model, with ties, regions, `*` and refusals.
+- Drafts that change the original's language, amid a colleague's changes. Recovering by `STAGE`, `CARRY` and `RELEASE` after the original's plural forms have changed.
+- Going back to the builds from before pending editions and before `CARRY`, and forward again, after a kill and after a clean stop. It's as README.md says.
+- Eight editors saving 436,000 changes of 14 KB, with 30 kills and 10 SIGTERMs while busy. Nothing confirmed was lost, and the data ended at under 50 MB.
+- Writes that really fail, by a limit on file size, and recovering without a restart. `OUTDATE`, `RELEASE`, `DISCARD` and `REMOVE` all work while memory is full.
+- 34 million pipelined requests on one connection, which never held another caller up for more than 5 ms, and 20,000 short connections. Memory didn't grow. `STATUS` of 1,000 messages with eight plurals in twelve languages took 32 ms.
+- A client that closes its half, and input after `QUIT` or a fatal error. Every earlier reply arrived. An editor who pauses for 400 seconds in the middle of a line.
+- Names with joiners and no-break spaces, sections whose names begin alike, odd `EDITORS` settings, rules with numbers near 2^63, and damaged files of languages.
+
 ## 2027-01-08, at cffc67e (after CARRY)
 
 **No bug found.** Some gaps that the ticket, README.md or NOTES.md name can hurt a user, so they're listed here for the owner.
