@@ -1723,6 +1723,24 @@ test "when two editors send CARRY at once, one of them carries everything" {
   })
 }
 
+// ## Dropping copies
+
+const hindi_for_may = `मई तक ₹{fee} भरें`
+
+// The comma and its two copies, as a build that didn't tell copies from staged texts saved them.
+const carried_data = embed "carried_data/"
+
+test "an earlier build's copies count as staged texts" {
+  scenarios.run(main, autostart: false, settings: [editors], () => {
+    for (name, contents) in carried_data { write_file("data/{name}", contents) }
+    start(["--listen", "127.0.0.1:8090"])
+    sign_in("asha")
+    expect progress("PENDING") == all_ready
+    expect send("asha", "OUTDATE due hi") == "OK 0"
+    expect send("asha", "PENDING due hi") == "OK 1 hi 2 ready binu\n{hindi_for_may}"
+  })
+}
+
 // ## Against a model
 
 type Staff = asha | ravi
