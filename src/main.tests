@@ -1609,18 +1609,18 @@ test "a pending translation's draft is stale once its language has been carried"
   })
 }
 
-test "CARRY keeps its sender's draft, and publishing afterwards doesn't change a copy" {
+test "CARRY keeps its sender's draft, and takes what's published afterwards when it's sent again" {
   with_comma(() => {
     prepare("asha", due_translation("bn", 1, `₹{fee} দিন`))
     expect send("asha", "CARRY due 2") == "OK 0 hi ta"
     expect send("asha", "PUBLISH") == "OK 0 1"
     expect publish("asha", due_translation("hi", 1, `₹{fee} भरें`)) == "OK 0 1"
-    expect send("asha", "RELEASE due 2") == "ERR incomplete not ready: bn"
-    expect send("asha", "CARRY due 2") == "OK 0 bn"
-    expect send("asha", "PENDING due hi") == "OK 1 hi 2 ready binu\n{Due.hi.march}"
+    expect send("asha", "RELEASE due 2") == "ERR incomplete not ready: hi bn"
+    expect send("asha", "CARRY due 2") == "OK 0 hi bn"
+    expect send("asha", "PENDING due hi") == "OK 1 hi 2 ready asha\n" + `₹{fee} भरें`
 
     expect send("asha", "RELEASE due 2") == "OK 0 2"
-    expect ask_for_due() == march_reply
+    expect ask_for_due() == "OK 1 hi\n₹१,५०,००० भरें"
   })
 }
 
@@ -1726,6 +1726,92 @@ test "when two editors send CARRY at once, one of them carries everything" {
 // ## Dropping copies
 
 const hindi_for_may = `मई तक ₹{fee} भरें`
+const may_reply = "OK 1 hi\nमई तक ₹१,५०,००० भरें"
+const bengali = `₹{fee} দিন`
+const all_but_hindi_ready = "OK 1\ndue en 2 en:ready ta:ready"
+
+// binu has translated March's notice, but his Hindi says May by mistake.
+fn with_may(scenario: fn()) {
+  with_server(() => {
+    for editor in ["asha", "binu"] { sign_in(editor) }
+    expect publish("asha", due_source(Due.en.march)) == "OK 0 1"
+    expect publish("binu", due_translation("ta", 1, Due.ta.march)) == "OK 0 1"
+    expect publish("binu", due_translation("hi", 1, hindi_for_may)) == "OK 0 1"
+    scenario()
+  })
+}
+
+fn carry_the_comma() {
+  expect stage("asha", due_source(march_with_comma)) == "OK 0 2"
+  expect send("asha", "CARRY due 2") == "OK 0 hi ta"
+}
+
+fn kill_and_restart() {
+  kill()
+  start([])
+  for editor in ["asha", "binu"] {
+    close(editor)
+    sign_in(editor)
+  }
+}
+
+test "a translation that's withdrawn after it was carried doesn't come back with the release" {
+  with_may(() => {
+    carry_the_comma()
+    expect send("binu", "OUTDATE due hi") == "OK 0"
+    kill_and_restart()
+    expect progress("PENDING") == all_but_hindi_ready
+    expect outcome("asha", "PENDING due hi") == "ERR missing"
+    expect send("asha", "CARRY due 2") == "OK 0"
+
+    expect send("asha", each("RELEASE due 2", "RELEASE due 2 hi")) == "OK 0 2"
+    expect ask_for_due() == "OK 1 en\nPay ₹1,50,000, by March"
+    expect send("asha", "SHOW due hi") == "OK 1 hi 1 outdated binu\n{hindi_for_may}"
+  })
+}
+
+test "a correction to a carried translation holds up the release, until it's carried too" {
+  with_may(() => {
+    carry_the_comma()
+    kill_and_restart()
+    expect publish("asha", due_translation("ta", 1, Due.ta.march)) == "OK 0 1"
+    expect publish("binu", due_translation("hi", 1, Due.hi.march)) == "OK 0 1"
+    expect progress("PENDING") == all_but_hindi_ready
+    expect send("asha", "RELEASE due 2") == "ERR incomplete not ready: hi"
+
+    expect send("asha", "CARRY due 2") == "OK 0 hi"
+    expect send("asha", "RELEASE due 2") == "OK 0 2"
+    expect ask_for_due() == march_reply
+  })
+}
+
+test "a mark leaves a staged text with a copy's words, and stops a draft whose copy it drops" {
+  with_may(() => {
+    carry_the_comma()
+    expect stage("binu", due_translation("hi", 2, hindi_for_may)) == "OK 0 2"
+    prepare("asha", due_translation("ta", 2, Due.ta.march))
+    expect send("binu", "OUTDATE due hi\nOUTDATE due ta") == "OK 0\nOK 0"
+    expect send("asha", "PENDING due hi") == "OK 1 hi 2 ready binu\n{hindi_for_may}"
+    expect outcome("asha", "STAGE") == "ERR changed"
+    expect progress("PENDING") == "OK 1\ndue en 2 en:ready hi:ready"
+  })
+}
+
+test "translations are carried again over a second small change, and a staged text is kept" {
+  with_may(() => {
+    carry_the_comma()
+    expect stage("binu", due_translation("bn", 2, bengali)) == "OK 0 2"
+    expect stage("asha", due_source(march_with_comma)) == "OK 0 2"
+    expect progress("PENDING") == "OK 1\ndue en 2 en:ready hi:ready bn:ready ta:ready"
+
+    expect stage("asha", due_source("{march_with_comma}!")) == "OK 0 3"
+    expect send("asha", "PENDING").starts_with("OK 1\ndue en 3 en:ready hi:missing bn:outdated")
+    expect send("asha", "CARRY due 3") == "OK 0 hi ta"
+    expect send("asha", "PENDING due bn") == "OK 1 bn 2 outdated binu\n{bengali}"
+    expect send("asha", "RELEASE due 3") == "OK 0 3"
+    expect ask_for_due() == may_reply
+  })
+}
 
 // The comma and its two copies, as a build that didn't tell copies from staged texts saved them.
 const carried_data = embed "carried_data/"
