@@ -1872,17 +1872,26 @@ type Step =
   | outdate(Spoken)
   | remove
 
-data Saved { note: Note, staff: Staff, revision: Int, is_current: Bool = true }
+data Saved {
+  note: Note,
+  staff: Staff,
+  revision: Int,
+  is_current: Bool = true,
+  is_copy: Bool = false,
+}
 
-// `is_first` says that there was no live edition when the draft was sent, and `is_first_staged`
-// that there was no pending one. The other two say that what it replaces in each has changed.
+// `is_first` says that there was no live edition when the draft was sent, `is_first_staged` that
+// there was no pending one, and `is_first_staged_text` that there was no pending text in its
+// language. The others say that what it replaces has changed.
 data Drafted {
   role: Role,
   note: Note,
   is_first: Bool,
   is_first_staged: Bool,
+  is_first_staged_text: Bool,
   is_stale: Bool = false,
   is_stale_for_staging: Bool = false,
+  is_staged_text_stale: Bool = false,
 }
 
 // One message, as NOTES.md and README.md describe it. The server compares a draft with what's
@@ -1966,6 +1975,7 @@ fn Model.draft(edit self, staff: Staff, role: Role, note: Note) -> Text {
     note,
     is_first: @original is none,
     is_first_staged: @next_original is none,
+    is_first_staged_text: not @staged.has(note.language),
   }
 
   "OK 0"
@@ -1977,6 +1987,7 @@ fn Model.refusal(self, draft: Drafted, is_staging: Bool) -> Text? {
 
   is_for_staging = draft.role is :next_translation or (draft.role is :original and is_staging)
   if draft.is_stale or (is_for_staging and draft.is_stale_for_staging) { return "ERR changed" }
+  if draft.role is :next_translation and draft.is_staged_text_stale { return "ERR changed" }
   if is_for_staging != is_staging { "ERR mode" } else { none }
 }
 
@@ -2001,6 +2012,8 @@ fn Model.publish(edit self, staff: Staff) -> Text {
     @published[note.language] = saved
   }
 
+  if role is :translation and @staged.get(note.language)?.note != note { @drop_copy(note.language) }
+
   "OK 0 {@revision}"
 }
 
@@ -2012,6 +2025,7 @@ fn Model.stage(edit self, staff: Staff) -> Text {
   _ = @drafts.swap_remove(staff)
   saved = Saved { note, staff, revision: @next_revision }
   if role is :original and (@next_original != note or @is_overtaken) {
+    for language in Spoken.all { @drop_copy(language) }
     for _, edit other in @drafts { other.is_stale_for_staging = true }
     for _, edit earlier in @staged { earlier.is_current = false }
     @is_overtaken = false
@@ -2037,7 +2051,7 @@ fn Model.carry(edit self) -> Text {
     if @staged.has(language) or @original?.language == language { continue }
     if not saved.is_current or saved.note.has_fee() != next.has_fee() { continue }
 
-    @staged[language] = Saved { ..saved, revision: @next_revision }
+    @staged[language] = Saved { ..saved, revision: @next_revision, is_copy: true }
     @spoil_drafts(:next_translation, language)
     reply.add(" {language.name}")
   }
@@ -2058,7 +2072,7 @@ fn Model.release(edit self, named: [Spoken]) -> Text {
   for _, edit earlier in @published { earlier.is_current = false }
   for language, saved in @staged {
     is_live_newer = @published.get(language) is some(live) and live.revision > saved.revision
-    if not is_live_newer { @published[language] = saved }
+    if not is_live_newer { @published[language] = Saved { ..saved, is_copy: false } }
   }
 
   @original = @next_original
@@ -2085,7 +2099,19 @@ fn Model.outdate(edit self, language: Spoken) -> Text {
   edit published = @published.get(language) else return "ERR missing"
   published.is_current = false
   @spoil_drafts(:translation, language)
+  @drop_copy(language)
   "OK 0"
+}
+
+fn Model.drop_copy(edit self, language: Spoken) {
+  if @staged.get(language)?.is_copy != true { return }
+
+  _ = @staged.swap_remove(language)
+  for _, edit draft in @drafts {
+    if draft.note.language == language {
+      draft.is_staged_text_stale = not draft.is_first_staged_text
+    }
+  }
 }
 
 fn Model.remove(edit self) -> Text {
@@ -2100,7 +2126,7 @@ fn Model.remove(edit self) -> Text {
 fn Model.spoil_drafts(edit self, role: Role, language: Spoken) {
   for _, edit draft in @drafts {
     if draft.role != role or draft.note.language != language { continue }
-    if role is :translation { draft.is_stale = true } else { draft.is_stale_for_staging = true }
+    if role is :translation { draft.is_stale = true } else { draft.is_staged_text_stale = true }
   }
 }
 
@@ -2247,6 +2273,33 @@ test "CARRY and a release get the model's replies, whatever changes before them 
     each(changes_to_either_edition),
     :carry,
     each(changes_to_either_edition),
+    :release([:en, :hi]),
+  ])
+}
+
+const changes_around_a_copy: List<Step> = [
+  :publish_at_once(:asha, :translation, due_in_hindi),
+  :publish_at_once(:asha, :translation, paid_in_hindi),
+  :publish_at_once(:asha, :original, paid_in_hindi),
+  :stage_at_once(:asha, :original, due_in_english),
+  :stage_at_once(:asha, :next_translation, due_in_hindi),
+  :outdate(:hi),
+  :carry,
+]
+
+test "a copy, and a draft sent before or after it, get the model's replies after any three changes" {
+  set_time_limit(120s)
+  draft = Step.draft(:ravi, :next_translation, paid_in_hindi)
+  (first, second) = each((draft, Step.carry), (Step.carry, draft))
+  compare_with_model([
+    :publish_at_once(:asha, :translation, due_in_hindi),
+    :stage_at_once(:asha, :original, paid_in_english),
+    first,
+    second,
+    each(changes_around_a_copy),
+    each(changes_around_a_copy),
+    each(changes_around_a_copy),
+    :stage_draft(:ravi),
     :release([:en, :hi]),
   ])
 }

@@ -43,6 +43,8 @@ pub data Wording {
   // Counts a translation's changes and marks, so that a draft notices those that leave no other
   // trace, such as a second mark.
   changes: Int = 0,
+  // Whether CARRY put it in a pending edition, where it only stands in for the published text.
+  is_copy: Bool = false,
 }
 
 pub type Message {
@@ -52,9 +54,10 @@ pub type Message {
   pub readonly wordings: Map<Tag, Wording>,
 }
   claim every _, wording in @wordings { wording.revision <= @revision }
-  // The original is never out of date.
+  // The original is never out of date, or a copy.
   claim @wordings.get(@original) is some(wording)
     and not wording.is_marked
+    and not wording.is_copy
     and wording.revision == @revision
 
 pub Message is store.Row
@@ -224,7 +227,7 @@ pub fn Message.carry_from(edit self, earlier: Message, offered: [Language]) -> L
   claim every tag: Tag {
     if result.has(tag) {
       earlier.wordings.get(tag) is some(published)
-        and @wordings.get(tag) == Wording { ..published, revision: @revision }
+        and @wordings.get(tag) == Wording { ..published, revision: @revision, is_copy: true }
     } else {
       @wordings.get(tag) == (old @wordings).get(tag)
     }
@@ -232,7 +235,7 @@ pub fn Message.carry_from(edit self, earlier: Message, offered: [Language]) -> L
 
   tags = offered.filter(language => @can_carry(earlier, language)).map(language => language.tag)
   for tag in tags {
-    @wordings[tag] = Wording { ..earlier.wordings[tag], revision: @revision }
+    @wordings[tag] = Wording { ..earlier.wordings[tag], revision: @revision, is_copy: true }
   }
 
   tags

@@ -199,7 +199,7 @@ pub fn State.carry(
     every tag: Tag {
       if result.has(tag) {
         (old self).wording(key, tag) is some(published)
-          and @pending_wording(key, tag) == Wording { ..published, revision }
+          and @pending_wording(key, tag) == Wording { ..published, revision, is_copy: true }
       } else {
         @pending_wording(key, tag) == (old self).pending_wording(key, tag)
       }

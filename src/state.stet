@@ -9,6 +9,7 @@ import ./languages { Language, Tag }
 import ./message { Edition, Message, newer, Revision, Revisions, Wording }
 import ./names { Name }
 import ./refusal { Refusal, refuse }
+import ./template { Template }
 
 const max_messages = 10_000
 const max_section_size = 1_000  // This bounds the reply to LIST, which anyone may ask for.
@@ -38,8 +39,37 @@ pub State is saved_state.Stored {
     kept_translations =
       tx.keeps_rule("no translation outlives its original", retires_translations(before, after))
     proved require kept_translations
+
+    proved require if before.has_only_current_copies() { after.has_only_current_copies() }
   }
 }
+
+// **No stale copies.** Unless its edition is overtaken, each copy is of the pending revision, and
+// has the words that are published in its language now, and aren't marked. So none can bring back
+// words that were withdrawn or corrected, or stand in the way of a later CARRY.
+spec fn State.has_only_current_copies(self) -> Bool {
+  every key: MessageKey {
+    if @pending.row(key) is some(edition) {
+      // Because of this, the next original to be published overtakes it.
+      edition.revision <= @last_revision
+        and (@is_overtaken(key) or every tag, wording in edition.wordings {
+          if wording.is_copy {
+            wording.revision == edition.revision and @is_published(key, tag, wording.template)
+          }
+        })
+    }
+  }
+}
+
+spec fn State.is_published(self, key: MessageKey, tag: Tag, template: Template) -> Bool {
+  @messages.row(key) is some(message)
+    and message.wordings.get(tag) is some(wording)
+    and wording.template == template
+    and wording.revision == message.revision
+    and not wording.is_marked
+}
+
+pub proof fn new_state_has_no_stale_copy() { claim State {}.has_only_current_copies() }
 
 // A translator names an original by its revision, so a number mustn't ever stand for other words.
 fn keeps_revisions(before: State, after: State) -> Bool {
