@@ -1,7 +1,7 @@
 # Notes
 
 ## Open questions
-- **Should `OUTDATE` also mark a copy that `CARRY` has already made?** The ticket says that publishing afterwards doesn't change the copy, and doesn't mention marking, so `OUTDATE` acts on the live edition alone. If a translation is carried and then found to be wrong, the release brings its words back, unless an editor stages others or discards the edition.
+None.
 
 ## Rules that must always hold
 1. No translation goes live with a placeholder or a plural case missing.
@@ -20,17 +20,20 @@
 14. `CARRY` never replaces a text that the pending edition has.
 15. A carried translation has exactly the words that were published.
 16. A `CARRY` is saved whole or not at all, even in a crash.
+17. A carried copy never brings back words that were withdrawn or corrected after it was made. Its drop is saved together with the cause, even in a crash.
+18. Marking and publishing never lose the words of a text that was staged.
 
 ## Other rules
 - The operator supplies the plural rules and the grouping, and chooses the digits. Editors can't change them.
 - Any editor may edit every section in every language, and nobody has to approve a change.
 - Any change to an original, even of a comma, puts its translations out of date, unless they're carried over it. The editor who sends `CARRY` judges whether the change is small enough.
 - `CARRY` takes only translations that are live now (rule 2), and are complete for the pending original's placeholders (rule 1). It leaves the others out of its reply, and isn't refused for them. A placeholder's kind or position may differ, so long as the translation is still complete.
-- Where both editions have a text in one language, a release keeps the one with the greater revision, whichever was saved last. So a carried copy replaces a correction that was published for the older original.
+- Where both editions have a text in one language, a release keeps the one with the greater revision, whichever was saved last. So a staged text replaces a correction that was published for the older original.
+- Publishing an original drops no copy, even one in its own language. It overtakes them, and they're dropped when an original is staged again.
 - Only the portal and the editors reach the port, so nothing is encrypted and callers have no quotas.
 - Examples only have to be sent, so a script may send `PREVIEW` together with `PUBLISH` or `STAGE`.
 - A connection has one draft, which stays with the section it was sent in. It's lost at `DONE`, `EDIT` or a disconnection, and at the next `SOURCE` or `TRANSLATE`, even if that's refused.
-- `PUBLISH` or `STAGE` is refused if what the draft replaces has been changed, marked or removed since the draft was sent. That includes a second mark, and a change that has been undone. A translation isn't changed when its editor publishes or stages it again as it stands.
+- `PUBLISH` or `STAGE` is refused if what the draft replaces has been changed, marked or removed since the draft was sent. That includes a second mark, and a change that has been undone. A translation isn't changed when its editor publishes or stages it again as it stands. But staging over a copy is always a change, since it's then no longer a copy.
 - A draft of a new message replaces nothing, so `PUBLISH` refuses it as `changed` only while a live message has its name. Likewise, an edition that was both staged and discarded since a draft was sent doesn't stop `STAGE`.
 - A translation's draft that has gone stale gets the same refusal from `PUBLISH` and `STAGE`, so `ERR mode` means that the other command would take it. One for a pending edition that's gone is `changed`, or `missing` if the message has no live edition either.
 - A pending original isn't ready if the operator has dropped its language or changed its plural forms, and naming that language in `RELEASE` doesn't help. A language that's dropped isn't live, so it never holds up a release.

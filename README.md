@@ -97,19 +97,22 @@ A template follows `SOURCE` and `TRANSLATE`, and ends at a line with just a dot.
 
 A message may have one pending edition, which all editors share, and which no reader sees. Send `STAGE` in place of `PUBLISH` to save a draft there. It has the same checks, and is also `changed` if the live original has changed since the draft was sent.
 
-- A staged original takes the next revision, even if it equals the live one, and may have another language and other placeholders. Staging it again unchanged keeps its revision. A different one takes a new revision, and outdates the pending translations.
+- A staged original takes the next revision, even if it equals the live one, and may have another language and other placeholders. Staging it again unchanged keeps its revision. A different one takes a new revision, outdates the staged translations, and drops `CARRY`'s copies.
 - `TRANSLATE` also accepts the pending revision, and then checks against the pending original. Such a draft needs `STAGE`, and a translation of the live revision needs `PUBLISH`. The wrong command is `ERR mode`, and keeps the draft.
 - A new message may be staged. It counts toward the [limits](#limits), but until it's live, readers' commands, `STATUS`, `SHOW` and `OUTDATE` act as if it didn't exist.
 - `CARRY` is for a small change of wording. It copies each live translation, with its words and its editor, as a text that's ready for the pending revision. The reply lists them in the operator's order, and may have none.
-  - It skips the live original, a translation that's `outdated` or `incomplete`, one that wouldn't be complete with the pending original's placeholders, and a language that has any pending text. So to carry again after staging a different original, `DISCARD` the edition and start afresh.
-  - A copy is like any pending text. `STAGE` replaces it, and `PUBLISH` and `OUTDATE` don't touch it. A pending translation's draft is `changed` if its language was carried after it was sent. The sender keeps their draft.
+  - It skips the live original, a translation that's `outdated` or `incomplete`, one that wouldn't be complete with the pending original's placeholders, and a language that has any pending text.
+  - A copy is dropped when `OUTDATE` marks its language, when a translation with different words is published in its language, or when a staged original takes a new revision. That language is then `missing` in the pending edition, and may be carried again.
+  - A text that `STAGE` saved isn't a copy, even if it replaced one with the same words, and is never dropped. Nor is a released text a copy.
+  - **Copies that were made before the server could drop them count as staged texts.** Marks and corrections don't reach them, so stage the correction too, or `DISCARD` the edition and carry again.
+  - A draft is `changed` if a copy has been made in its place, or if the copy that it would replace has been dropped. If a copy was both made and dropped since the draft was sent, `STAGE` takes it. `CARRY`'s sender keeps their draft.
   - It's `missing` if there's no pending edition, and `changed` if that has another revision or was overtaken.
 - `RELEASE` puts each pending text in place of that language's, with its editor and revision, unless the live text has a greater revision. That one, and any with no pending text, keeps its words and its editor, as `outdated`. The releaser needn't preview anything. Drafts of the message that were sent before are then `changed`. These refusals come in this order, and change nothing:
   - `missing`: there's no pending edition, or a named language isn't offered.
   - `changed`: it has another revision, or was overtaken.
   - `incomplete`: its original isn't ready, or some language is live now, isn't ready, and isn't named. The reply lists those, as in `ERR incomplete not ready: hi ta`. Naming any other language has no effect.
 - `DISCARD` is `missing` if there's no pending edition, and `changed` for another revision. A revision is never used again.
-- `PUBLISH` and `OUTDATE` act on the live edition, at once. Publishing a first or a different original *overtakes* the pending edition, so that a release can't undo the correction. All its texts become `outdated`, and can still be read. Translating or releasing it is `changed` until an original is staged again, which takes a new revision even if it's the same text.
+- `PUBLISH` and `OUTDATE` act on the live edition, at once, and remove nothing from the pending one but a copy. Publishing a first or a different original *overtakes* the pending edition, so that a release can't undo the correction. All its texts become `outdated`, and can still be read. Translating or releasing it is `changed` until an original is staged again, which takes a new revision even if it's the same text.
 
 A build from before pending editions won't start on data that has one, so release or discard them before you go back to it.
 

@@ -251,6 +251,24 @@ fn Message.can_carry(self, earlier: Message, language: Language) -> Bool {
   completeness.problems(template, @placeholders, language.plurals.forms()).is_empty()
 }
 
+pub fn Message.drop_copy(edit self, tag: Tag) {
+  if @wordings.get(tag)?.is_copy == true { @wordings.swap_remove(tag) }
+}
+
+pub fn Message.drop_copies(edit self) { @wordings.retain((_, wording) => not wording.is_copy) }
+
+// Makes the copies ordinary translations, for a release.
+pub fn Message.adopt_copies(edit self) {
+  claim identical(self, Message { ..old self, wordings: @wordings })
+  claim every tag: Tag { @wordings.get(tag) == adopted((old @wordings).get(tag)) }
+
+  for _, edit wording in @wordings { wording.is_copy = false }
+}
+
+pub spec fn adopted(text: Wording?) -> Wording? {
+  if text is some(wording) { Wording { ..wording, is_copy: false } } else { none }
+}
+
 // Of two texts in one language, the one with the greater revision, or the only one that there is.
 pub spec fn newer(ours: Wording?, theirs: Wording?) -> Wording? {
   match (ours, theirs) {

@@ -51,6 +51,10 @@ spec fn State.pending_wording(self, key: MessageKey, tag: Tag) -> Wording? {
   if @pending.row(key) is some(edition) { edition.wordings.get(tag) } else { none }
 }
 
+spec fn State.has_copy(self, key: MessageKey, tag: Tag) -> Bool {
+  @pending_wording(key, tag)?.is_copy == true
+}
+
 // Whether the draft is for the pending edition, and nothing that it's based on has changed.
 spec fn State.is_fresh_for_staging(self, draft: Draft) -> Bool {
   match draft.purpose {
@@ -86,10 +90,11 @@ pub fn State.stage(edit self, draft: Draft, editor: Str) -> Revision {
   // **Readers.** What they're served from is untouched.
   claim identical(@messages, old @messages)
 
-  // **Staging.** What's stored is the template whose examples were generated.
+  // **Staging.** What's stored is the template whose examples were generated, and isn't a copy.
   claim if succeeds {
     draft.was_previewed
       and @pending_wording(draft.key, draft.language.tag)?.template == draft.template
+      and not @has_copy(draft.key, draft.language.tag)
       and @pending.row(draft.key) is some(edition)
       and edition.is_live(draft.language)
       and edition.revision == result
@@ -106,8 +111,8 @@ pub fn State.stage(edit self, draft: Draft, editor: Str) -> Revision {
     succeeds
   }
 
-  // Just a new original takes a revision, and it outdates the other languages, which keep their
-  // words.
+  // Just a new original takes a revision. It drops the copies, and outdates the other languages,
+  // which keep their words.
   claim if succeeds {
     if (old self).is_new_pending_original(draft) {
       result == old @last_revision + 1
@@ -119,7 +124,13 @@ pub fn State.stage(edit self, draft: Draft, editor: Str) -> Revision {
   claim if succeeds {
     every other: Language {
       if other.tag != draft.language.tag {
-        @pending_wording(draft.key, other.tag) == (old self).pending_wording(draft.key, other.tag)
+        @pending_wording(draft.key, other.tag)
+            == (if (old self).is_new_pending_original(draft)
+                and (old self).has_copy(draft.key, other.tag) {
+                  none
+                } else {
+                  (old self).pending_wording(draft.key, other.tag)
+                })
           and @is_ready(draft.key, other)
             == ((old self).is_ready(draft.key, other)
               and not (old self).is_new_pending_original(draft))
@@ -156,6 +167,7 @@ fn State.with_pending_original(
 
   if replaces.is_overtaken()
       or not edition.has_original(draft.language.tag, draft.placeholders, draft.template) {
+    edition.drop_copies()
     edition.revise(@next_revision(), draft.language, draft.placeholders, draft.template, editor)
   }
 
@@ -236,6 +248,28 @@ pub fn State.carry(
   carried
 }
 
+// Drops a language's copy, unless it has the words that are `published` in that language now.
+fn State.drop_stale_copy(edit self, key: MessageKey, tag: Tag, published: Template?) {
+  is_stale = @pending.read(key, edition => {
+    edition.wordings.get(tag) is some(wording) and wording.is_copy and wording.template != published
+  })
+
+  if is_stale == true { _ = @pending.update(key, edition => edition.drop_copy(tag)) }
+}
+
+// Whether the pending editions are as they were, apart from the loss of this one text.
+spec fn State.has_dropped_just(self, before: State, key: MessageKey, tag: Tag) -> Bool {
+  @pending.differs_only_at(before.pending, key)
+    and before.pending.row(key) is some(was)
+    and @pending.row(key) is some(now)
+    and now.revision == was.revision
+    and now.original == was.original
+    and now.placeholders == was.placeholders
+    and every other: Tag {
+      now.wordings.get(other) == if other == tag { none } else { was.wordings.get(other) }
+    }
+}
+
 // Makes the pending edition the live one. `named` are the languages that may go off the portal.
 pub fn State.release(
   edit self,
@@ -271,7 +305,7 @@ pub fn State.release(
     every language: Language {
       @is_live(key, language) == (old self).is_ready(key, language)
         and (if (old self).is_ready(key, language) {
-          @wording(key, language.tag) == (old self).pending_wording(key, language.tag)
+          @wording(key, language.tag) == adopted((old self).pending_wording(key, language.tag))
         })
     }
   }
@@ -280,7 +314,7 @@ pub fn State.release(
   claim if succeeds {
     every tag: Tag {
       @wording(key, tag)
-        == newer((old self).pending_wording(key, tag), (old self).wording(key, tag))
+        == newer(adopted((old self).pending_wording(key, tag)), (old self).wording(key, tag))
     }
   }
 
@@ -310,6 +344,7 @@ pub fn State.release(
     fail refuse(:incomplete, "not ready: {awaited.map(tag => "{tag}").join(" ")}")
   }
 
+  edition.adopt_copies()
   if current is some(earlier) { edition.inherit(earlier) }
   @messages.put(key, edition)
   @pending.remove(key)

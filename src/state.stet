@@ -6,7 +6,7 @@ import server/store
 import ./completeness { is_complete }
 import ./draft { Basis, Draft }
 import ./languages { Language, Tag }
-import ./message { Edition, Message, newer, Revision, Revisions, Wording }
+import ./message { adopted, Edition, Message, newer, Revision, Revisions, Wording }
 import ./names { Name }
 import ./refusal { Refusal, refuse }
 import ./template { Template }
@@ -121,7 +121,7 @@ fn is_release(before: State, after: State, key: MessageKey) -> Bool {
     and edition.revision == message.revision
     and edition.wordings.all((tag, wording) => {
       message.wordings.get(tag) is some(kept)
-        and (kept == wording
+        and (kept == Wording { ..wording, is_copy: false }
           or (wording.revision < kept.revision and before.has_wording(key, tag, kept)))
     })
     and message.wordings.all(
@@ -312,8 +312,18 @@ pub fn State.publish(edit self, draft: Draft, editor: Str) -> Revision {
     has_no_survivor((old @messages).row(draft.key), @messages.row(draft.key))
   }
 
-  // **Corrections.** The pending edition keeps its words, and just a new original overtakes it.
-  claim identical(@pending, old @pending)
+  // **Copies.** A translation drops its language's copy if their words differ, and nothing else
+  // that's pending is touched.
+  claim if succeeds
+      and draft.purpose is :translation(_)
+      and (old self).has_copy(draft.key, draft.language.tag)
+      and (old self).pending_wording(draft.key, draft.language.tag)?.template != draft.template {
+    @has_dropped_just(old self, draft.key, draft.language.tag)
+  } else {
+    identical(@pending, old @pending)
+  }
+
+  // **Corrections.** Just a new original overtakes the pending edition.
   claim if succeeds
       and @pending.row(draft.key) is some(edition)
       and edition.revision <= old @last_revision {
@@ -328,6 +338,10 @@ pub fn State.publish(edit self, draft: Draft, editor: Str) -> Revision {
   }
 
   @messages.put(draft.key, message)
+  if draft.purpose is :translation(_) {
+    @drop_stale_copy(draft.key, draft.language.tag, published: draft.template)
+  }
+
   message.revision
 }
 
@@ -393,11 +407,17 @@ pub fn State.mark_outdated(edit self, key: MessageKey, tag: Tag) {
     if fails or other != key { @messages.row(other) == (old @messages).row(other) }
   }
 
-  claim identical(@pending, old @pending)
+  // Its copy is dropped, and nothing else that's pending is touched.
+  claim if succeeds and (old self).has_copy(key, tag) {
+    @has_dropped_just(old self, key, tag)
+  } else {
+    identical(@pending, old @pending)
+  }
 
   var message = @message(key)
   message.mark_outdated(tag)
   @messages.put(key, message)
+  @drop_stale_copy(key, tag, published: none)
 }
 
 // Removes both editions of a message, with all their translations.
