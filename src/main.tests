@@ -1827,6 +1827,86 @@ test "an earlier build's copies count as staged texts" {
   })
 }
 
+test "a draft sent before a copy was made is staged once that's dropped, but not once it's back" {
+  with_may(() => {
+    expect stage("asha", due_source(march_with_comma)) == "OK 0 2"
+    prepare("asha", due_translation("hi", 2, hindi_with_comma))
+    expect send("binu", "CARRY due 2") == "OK 0 hi ta"
+    expect outcome("asha", "STAGE") == "ERR changed"
+    expect publish("binu", due_translation("hi", 1, Due.hi.march)) == "OK 0 1"
+    if each(true, false) {
+      expect send("asha", "STAGE") == "OK 0 2"
+    } else {
+      expect send("binu", "CARRY due 2") == "OK 0 hi"
+      expect outcome("asha", "STAGE") == "ERR changed"
+    }
+  })
+}
+
+test "a released copy is an ordinary translation, which publishing as it stands doesn't change" {
+  with_may(() => {
+    carry_the_comma()
+    expect send("asha", "RELEASE due 2") == "OK 0 2"
+    prepare("asha", due_translation("hi", 2, Due.hi.march))
+    expect publish("binu", due_translation("hi", 2, hindi_for_may)) == "OK 0 2"
+    expect send("asha", "PUBLISH") == "OK 0 2"
+  })
+}
+
+test "whatever fails, a copy is dropped just if its mark is saved" {
+  with_comma(() => {
+    expect send("asha", "CARRY due 2") == "OK 0 hi ta"
+    status = "OK 1\ndue en 1 en:live hi:outdated ta:live"
+    changed = [march_view[0], march_view[0], march_view[2], status, all_but_hindi_ready]
+    change_edition_amid_faults("OUTDATE due hi", "OK 0", changed)
+  })
+}
+
+test "whatever fails, a copy is dropped just if its correction is saved" {
+  with_comma(() => {
+    expect send("asha", "CARRY due 2") == "OK 0 hi ta"
+    prepare("asha", due_translation("hi", 1, Due.hi.april))
+    var changed = march_view + [all_but_hindi_ready]
+    changed[1] = april_reply
+    change_edition_amid_faults("PUBLISH", "OK 0 1", changed)
+  })
+}
+
+test "whatever fails, the copies are dropped just if the next original is staged" {
+  with_comma(() => {
+    expect send("asha", "CARRY due 2") == "OK 0 hi ta"
+    prepare("asha", due_source("{march_with_comma}!"))
+    change_edition_amid_faults("STAGE", "OK 0 3", march_view + ["OK 1\ndue en 3 en:ready"])
+  })
+}
+
+test "a mark that races with CARRY and a release keeps its words off the portal" {
+  with_may(() => {
+    expect stage("asha", due_source(march_with_comma)) == "OK 0 2"
+    replies = simulate(only: [], () => {
+      send_together([("asha", "CARRY due 2\nRELEASE due 2"), ("binu", "OUTDATE due hi")])
+    })
+
+    expect ["OK 0 hi ta\nOK 0 2", "OK 0 ta\nOK 0 2"].has(replies[0]) and replies[1] == "OK 0"
+    expect ask_for_due() == "OK 1 en\nPay ₹1,50,000, by March"
+  })
+}
+
+test "a correction that races with the release of its copy either holds it up or is refused" {
+  with_may(() => {
+    carry_the_comma()
+    prepare("binu", due_translation("hi", 1, Due.hi.march))
+    replies =
+      simulate(only: [], () => send_together([("asha", "RELEASE due 2"), ("binu", "PUBLISH")]))
+    if replies[1] == "OK 0 1" {
+      expect replies[0] == "ERR incomplete not ready: hi" and ask_for_due() == march_reply
+    } else {
+      expect replies[0] == "OK 0 2" and replies[1].starts_with("ERR changed ")
+      expect ask_for_due() == may_reply
+    }
+  })
+}
+
 // ## Against a model
 
 type Staff = asha | ravi

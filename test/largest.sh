@@ -58,7 +58,16 @@ check 'its live template' "$(echo 'SHOW wide pa' | edit big | sed -n 4p)" "$temp
 staging "SOURCE wide en $placeholders" "${template%?}!" | edit big > /dev/null
 check 'the largest CARRY' "$(echo 'CARRY wide 4' | edit big | sed -n 3p)" \
   'OK 0 hi bn mr te ta gu ur kn or ml pa'
-check 'the release of its copies' "$(echo 'RELEASE wide 4' | edit big | sed -n 3p)" 'OK 0 4'
+
+# A correction and a mark each drop one copy, and a second small change drops them all.
+check 'dropping two copies' "$({
+  publishing 'TRANSLATE wide hi 3' "${template%?}!"
+  printf 'OUTDATE wide bn\nCARRY wide 4\n'
+} | edit big | tail -n 4 | paste -sd ,)" 'OK 0 3,OK 0,OK 0 hi,OK 0'
+staging "SOURCE wide en $placeholders" "${template%?}?" | edit big > /dev/null
+check 'carrying again' "$(echo 'CARRY wide 5' | edit big | sed -n 3p)" \
+  'OK 0 hi mr te ta gu ur kn or ml pa'
+check 'the release of its copies' "$(echo 'RELEASE wide 5' | edit big | sed -n 3p)" 'OK 0 5'
 check 'a carried template' "$(echo 'SHOW wide pa' | edit big | sed -n 4p)" "$template"
 
 # The quotas: 1,000 messages in a section, and 10,000 in all.
