@@ -1907,6 +1907,48 @@ test "a correction that races with the release of its copy either holds it up or
   })
 }
 
+// ## Originals in another language
+
+const may_as_original = "SOURCE due hi fee:amount\n{hindi_for_may}\n."
+
+test "an original isn't published over a newer translation or mark in its own language" {
+  with_may(() => {
+    prepare("asha", may_as_original)
+    expect publish("binu", due_translation("hi", 1, Due.hi.march)) == "OK 0 1"
+    expect outcome("asha", "PUBLISH") == "ERR changed"
+    expect ask_for_due() == march_reply
+
+    prepare("asha", may_as_original)
+    expect send("binu", "OUTDATE due hi") == "OK 0"
+    expect outcome("asha", "PUBLISH") == "ERR changed"
+
+    in_bengali = "SOURCE due bn fee:amount\n{bengali}\n."
+    prepare("asha", in_bengali)
+    expect publish("binu", due_translation("bn", 1, bengali)) == "OK 0 1"
+    expect outcome("asha", "PUBLISH") == "ERR changed"
+
+    prepare("asha", in_bengali)
+    expect send("binu", "OUTDATE due ta") == "OK 0"
+    expect send("asha", "PUBLISH") == "OK 0 2"
+  })
+}
+
+test "an original isn't staged over a newer copy or staged text in its own language" {
+  with_may(() => {
+    expect stage("asha", due_source(march_with_comma)) == "OK 0 2"
+    prepare("asha", may_as_original)
+    expect send("binu", "CARRY due 2") == "OK 0 hi ta"
+    expect outcome("asha", "STAGE") == "ERR changed"
+
+    prepare("asha", may_as_original)
+    expect stage("binu", due_translation("hi", 2, Due.hi.march)) == "OK 0 2"
+    expect outcome("asha", "STAGE") == "ERR changed"
+    expect send("asha", "PENDING due hi") == "OK 1 hi 2 ready binu\n{Due.hi.march}"
+
+    expect stage("asha", may_as_original) == "OK 0 3"
+  })
+}
+
 // ## Against a model
 
 type Staff = asha | ravi
