@@ -10,7 +10,10 @@ import ./template { Template }
 
 // What the draft will become, and what it replaces, so that it can't undo a change that someone
 // else has made meanwhile. An original may go into either edition.
-pub type Purpose = original(replaces: Revisions) | translation(Basis)
+pub type Purpose = original(replaces: Snapshot) | translation(Basis)
+
+// Both editions' revisions, and their texts in one language.
+pub data Snapshot { revisions: Revisions, live_text: Wording?, pending_text: Wording? }
 
 pub data Basis { edition: Edition, revision: Revision, replaces: Wording? }
 
@@ -41,7 +44,7 @@ pub spec fn Draft.is_unseen(
 
 pub fn Draft.of_original(
   key: MessageKey,
-  current: Revisions,
+  current: Snapshot,
   language: Language,
   placeholders: [Placeholder],
   template: Template,

@@ -2013,6 +2013,7 @@ data Drafted {
   is_first_staged_text: Bool,
   is_stale: Bool = false,
   is_stale_for_staging: Bool = false,
+  is_live_text_stale: Bool = false,
   is_staged_text_stale: Bool = false,
 }
 
@@ -2109,7 +2110,8 @@ fn Model.refusal(self, draft: Drafted, is_staging: Bool) -> Text? {
 
   is_for_staging = draft.role is :next_translation or (draft.role is :original and is_staging)
   if draft.is_stale or (is_for_staging and draft.is_stale_for_staging) { return "ERR changed" }
-  if draft.role is :next_translation and draft.is_staged_text_stale { return "ERR changed" }
+  is_text_stale = if is_for_staging { draft.is_staged_text_stale } else { draft.is_live_text_stale }
+  if is_text_stale { return "ERR changed" }
   if is_for_staging != is_staging { "ERR mode" } else { none }
 }
 
@@ -2213,7 +2215,10 @@ fn Model.drop_next_edition(edit self) {
   @next_original = none
   @staged.clear()
   @is_overtaken = false
-  for _, edit draft in @drafts { draft.is_stale_for_staging = not draft.is_first_staged }
+  for _, edit draft in @drafts {
+    draft.is_stale_for_staging = not draft.is_first_staged
+    draft.is_staged_text_stale = not draft.is_first_staged_text
+  }
 }
 
 fn Model.outdate(edit self, language: Spoken) -> Text {
@@ -2241,14 +2246,22 @@ fn Model.remove(edit self) -> Text {
   @original = none
   @published.clear()
   @drop_next_edition()
-  for _, edit draft in @drafts { draft.is_stale = not draft.is_first }
+  for _, edit draft in @drafts {
+    draft.is_stale = not draft.is_first
+    if draft.is_first { draft.is_live_text_stale = false }
+  }
+
   "OK 0"
 }
 
 fn Model.spoil_drafts(edit self, role: Role, language: Spoken) {
   for _, edit draft in @drafts {
-    if draft.role != role or draft.note.language != language { continue }
-    if role is :translation { draft.is_stale = true } else { draft.is_staged_text_stale = true }
+    if draft.note.language != language { continue }
+    if role is :translation {
+      draft.is_live_text_stale = true
+    } else {
+      draft.is_staged_text_stale = true
+    }
   }
 }
 
@@ -2337,9 +2350,11 @@ const changes_by_asha: List<Step> = [
 
 // Drawn runs seldom leave a draft waiting while the same thing changes twice.
 test "a draft gets the model's reply after any one change before it and any two since" {
+  set_time_limit(120s)
   draft = each(
     Step.draft(:ravi, :translation, paid_in_hindi),
     Step.draft(:ravi, :original, paid_in_english),
+    Step.draft(:ravi, :original, paid_in_hindi),
   )
   compare_with_model([
     each(changes_by_asha),
@@ -2367,6 +2382,7 @@ test "with an edition pending, a draft gets the model's replies after any two ch
   set_time_limit(120s)
   draft = each(
     Step.draft(:ravi, :original, paid_in_english),
+    Step.draft(:ravi, :original, paid_in_hindi),
     Step.draft(:ravi, :translation, paid_in_hindi),
     Step.draft(:ravi, :next_translation, paid_in_hindi),
   )
@@ -2411,7 +2427,7 @@ const changes_around_a_copy: List<Step> = [
 
 test "a copy, and a draft sent before or after it, get the model's replies after any three changes" {
   set_time_limit(120s)
-  draft = Step.draft(:ravi, :next_translation, paid_in_hindi)
+  draft = Step.draft(:ravi, each(Role.next_translation, :original), paid_in_hindi)
   (first, second) = each((draft, Step.carry), (Step.carry, draft))
   compare_with_model([
     :publish_at_once(:asha, :translation, due_in_hindi),

@@ -58,8 +58,9 @@ spec fn State.has_copy(self, key: MessageKey, tag: Tag) -> Bool {
 // Whether the draft is for the pending edition, and nothing that it's based on has changed.
 spec fn State.is_fresh_for_staging(self, draft: Draft) -> Bool {
   match draft.purpose {
-    :original(replaces) => @messages.row(draft.key)?.revision == replaces.live
-      and @pending.row(draft.key)?.revision == replaces.pending
+    :original(replaces) => @messages.row(draft.key)?.revision == replaces.revisions.live
+      and @pending.row(draft.key)?.revision == replaces.revisions.pending
+      and @pending_wording(draft.key, draft.language.tag) == replaces.pending_text
     :translation(basis) => basis.edition is :pending
       and @pending.row(draft.key)?.revision == basis.revision
       and not @is_overtaken(draft.key)
@@ -144,7 +145,7 @@ pub fn State.stage(edit self, draft: Draft, editor: Str) -> Revision {
 
   if not draft.was_previewed { fail refuse(:mode, "send PREVIEW first") }
   edition = match draft.purpose {
-    :original(replaces) => @with_pending_original(draft, replaces, editor)
+    :original(replaces) => @with_pending_original(draft, replaces.revisions, editor)
     :translation(basis) => @with_translation(draft, basis, :pending, editor)
   }
 

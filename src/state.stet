@@ -4,7 +4,7 @@ part pending
 import server/saved_state
 import server/store
 import ./completeness { is_complete }
-import ./draft { Basis, Draft }
+import ./draft { Basis, Draft, Snapshot }
 import ./languages { Language, Tag }
 import ./message { adopted, Edition, Message, newer, Revision, Revisions, Wording }
 import ./names { Name }
@@ -163,6 +163,16 @@ pub fn State.revisions(self, key: MessageKey) -> Revisions {
   }
 }
 
+pub fn State.snapshot(self, key: MessageKey, tag: Tag) -> Snapshot {
+  claim result.live_text == @wording(key, tag) and result.pending_text == @pending_wording(key, tag)
+
+  Snapshot {
+    revisions: @revisions(key),
+    live_text: @messages.read(key, message => copy message.wordings.get(tag)) else none,
+    pending_text: @pending.read(key, edition => copy edition.wordings.get(tag)) else none,
+  }
+}
+
 pub fn State.message(self, key: MessageKey) -> Message { @find(key) else fail no_message(key) }
 
 // Returns an edition that a translation may go into.
@@ -220,7 +230,8 @@ fn progress_line(
 // Whether what the draft replaces is still as it was when the draft was sent.
 spec fn State.is_fresh(self, draft: Draft) -> Bool {
   match draft.purpose {
-    :original(replaces) => @messages.row(draft.key)?.revision == replaces.live
+    :original(replaces) => @messages.row(draft.key)?.revision == replaces.revisions.live
+      and @wording(draft.key, draft.language.tag) == replaces.live_text
     :translation(Basis { edition, revision, replaces }) => edition is :live
       and @messages.row(draft.key) is some(message)
       and message.revision == revision
@@ -333,7 +344,7 @@ pub fn State.publish(edit self, draft: Draft, editor: Str) -> Revision {
 
   if not draft.was_previewed { fail refuse(:mode, "send PREVIEW first") }
   message = match draft.purpose {
-    :original(replaces) => @with_original(draft, replaces.live, editor)
+    :original(replaces) => @with_original(draft, replaces.revisions.live, editor)
     :translation(basis) => @with_translation(draft, basis, :live, editor)
   }
 
