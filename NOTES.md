@@ -22,6 +22,7 @@ None.
 16. A `CARRY` is saved whole or not at all, even in a crash.
 17. A carried copy never brings back words that were withdrawn or corrected after it was made. Its drop is saved together with the cause, even in a crash.
 18. Marking and publishing never lose the words of a text that was staged.
+19. A draft never replaces a text that was saved or marked after the draft was sent, unless that changed nothing.
 
 ## Other rules
 - The operator supplies the plural rules and the grouping, and chooses the digits. Editors can't change them.

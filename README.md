@@ -91,6 +91,8 @@ An Urdu name in an English notice can make a following `-500` display as `500-`.
 
 A template follows `SOURCE` and `TRANSLATE`, and ends at a line with just a dot. Double the dot of any other line that begins with one.
 
+A draft replaces the text in its own language, in the edition that it's saved to, and an original's also replaces that edition's original. It's `changed` if one of those has been added, changed, marked or dropped since the draft was sent. A change to any other translation doesn't refuse it.
+
 `PREVIEW` shows every case. After the examples comes an `UNUSED` block for each count placeholder and form with a case that no count reaches, as when `=1` hides English's `one`. They're in the order of the placeholders, and then of the forms. That placeholder has the form's least count, and the text is filled in as if it had no cases for exact counts.
 
 ### Pending editions

@@ -145,7 +145,7 @@ pub fn State.stage(edit self, draft: Draft, editor: Str) -> Revision {
 
   if not draft.was_previewed { fail refuse(:mode, "send PREVIEW first") }
   edition = match draft.purpose {
-    :original(replaces) => @with_pending_original(draft, replaces.revisions, editor)
+    :original(replaces) => @with_pending_original(draft, replaces, editor)
     :translation(basis) => @with_translation(draft, basis, :pending, editor)
   }
 
@@ -156,17 +156,19 @@ pub fn State.stage(edit self, draft: Draft, editor: Str) -> Revision {
 fn State.with_pending_original(
   edit self,
   draft: Draft,
-  replaces: Revisions,
+  replaces: Snapshot,
   editor: Str,
 ) -> Message {
-  if @revisions(draft.key) != replaces { fail original_changed() }
+  if @revisions(draft.key) != replaces.revisions { fail original_changed() }
+  current = @pending.get(draft.key)
+  check_unchanged(current, draft, replaces.pending_text)
 
-  var edition = @pending.get(draft.key) else {
+  var edition = current else {
     @check_room(draft.key)
     return Message(@next_revision(), draft.language, draft.placeholders, draft.template, editor)
   }
 
-  if replaces.is_overtaken()
+  if replaces.revisions.is_overtaken()
       or not edition.has_original(draft.language.tag, draft.placeholders, draft.template) {
     edition.drop_copies()
     edition.revise(@next_revision(), draft.language, draft.placeholders, draft.template, editor)

@@ -344,7 +344,7 @@ pub fn State.publish(edit self, draft: Draft, editor: Str) -> Revision {
 
   if not draft.was_previewed { fail refuse(:mode, "send PREVIEW first") }
   message = match draft.purpose {
-    :original(replaces) => @with_original(draft, replaces.revisions.live, editor)
+    :original(replaces) => @with_original(draft, replaces, editor)
     :translation(basis) => @with_translation(draft, basis, :live, editor)
   }
 
@@ -356,9 +356,10 @@ pub fn State.publish(edit self, draft: Draft, editor: Str) -> Revision {
   message.revision
 }
 
-fn State.with_original(edit self, draft: Draft, replaces: Revision?, editor: Str) -> Message {
+fn State.with_original(edit self, draft: Draft, replaces: Snapshot, editor: Str) -> Message {
   current = @find(draft.key)
-  if current?.revision != replaces { fail original_changed() }
+  if current?.revision != replaces.revisions.live { fail original_changed() }
+  check_unchanged(current, draft, replaces.live_text)
 
   var message = current else {
     @check_room(draft.key)
@@ -377,6 +378,13 @@ fn original_changed() -> Refusal {
   refuse(:changed, "the original has changed since you sent this draft")
 }
 
+// Every draft, even an original's, replaces the text in its own language.
+fn check_unchanged(edition: read Message?, draft: Draft, replaces: Wording?) {
+  if edition?.wordings.get(draft.language.tag) != replaces {
+    fail refuse(:changed, "the translation has changed since you sent this draft")
+  }
+}
+
 // `target` is the edition that the editor's command saves to.
 fn State.with_translation(
   self,
@@ -387,10 +395,7 @@ fn State.with_translation(
 ) -> Message {
   Basis { edition, revision, replaces } = basis
   var message = @translatable(draft.key, edition)
-  if message.wordings.get(draft.language.tag) != replaces {
-    fail refuse(:changed, "the translation has changed since you sent this draft")
-  }
-
+  check_unchanged(message, draft, replaces)
   message.translate(revision, draft.language, draft.template, editor)
 
   // This comes last, so that nobody is sent to a command that would refuse the draft too.
