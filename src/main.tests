@@ -1664,8 +1664,24 @@ test "a translation is carried only if it's complete for the pending original's 
     expect progress("PENDING") == "OK 1\ndue en 2 en:ready"
     expect send("asha", "RELEASE due 2") == "ERR incomplete not ready: hi ta"
 
-    expect stage("asha", "SOURCE due en fee:name\n{Due.en.march}\n.") == "OK 0 3"
+    expect stage("asha", due_source(Due.en.march)) == "OK 0 3"
     expect send("asha", "CARRY due 3") == "OK 0 hi ta"
+  })
+}
+
+test "a translation isn't carried if a placeholder's kind differs, though their order may" {
+  with_may(() => {
+    expect stage("asha", "SOURCE due en fee:name\nPay ₹\{fee}\n.") == "OK 0 2"
+    expect send("asha", "CARRY due 2") == "OK 0"
+    expect send("asha", "RELEASE due 2") == "ERR incomplete not ready: hi ta"
+
+    expect publish("asha", "SOURCE pair en a:name b:name\n\{a} \{b}\n.") == "OK 0 3"
+    expect publish("asha", "TRANSLATE pair hi 3\n\{b} \{a}\n.") == "OK 0 3"
+    expect stage("asha", "SOURCE pair en b:name a:name\n\{a}, \{b}\n.") == "OK 0 4"
+    expect send("asha", "CARRY pair 4") == "OK 0 hi"
+
+    expect stage("asha", "SOURCE pair en a:name b:amount\n\{a}, \{b}\n.") == "OK 0 5"
+    expect send("asha", "CARRY pair 5") == "OK 0"
   })
 }
 
