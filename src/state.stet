@@ -3,7 +3,7 @@ part pending
 
 import server/saved_state
 import server/store
-import ./completeness { is_complete }
+import ./completeness { is_complete, Placeholder }
 import ./draft { Basis, Draft, Snapshot }
 import ./languages { Language, Tag }
 import ./message { adopted, Edition, Message, newer, Revision, Revisions, Wording }
@@ -45,8 +45,8 @@ pub State is saved_state.Stored {
 }
 
 // **No stale copies.** Unless its edition is overtaken, each copy is of the pending revision, and
-// has the words that are published in its language now, and aren't marked. So none can bring back
-// words that were withdrawn or corrected, or stand in the way of a later CARRY.
+// is a notice that's published now: the same words, unmarked, for the same kinds of value. So none
+// can bring back words that were withdrawn or corrected, or be filled in as nobody previewed it.
 spec fn State.has_only_current_copies(self) -> Bool {
   every key: MessageKey {
     if @pending.row(key) is some(edition) {
@@ -54,19 +54,32 @@ spec fn State.has_only_current_copies(self) -> Bool {
       edition.revision <= @last_revision
         and (@is_overtaken(key) or every tag, wording in edition.wordings {
           if wording.is_copy {
-            wording.revision == edition.revision and @is_published(key, tag, wording.template)
+            wording.revision == edition.revision
+              and @is_published(key, tag, wording.template, edition.placeholders)
           }
         })
     }
   }
 }
 
-spec fn State.is_published(self, key: MessageKey, tag: Tag, template: Template) -> Bool {
+spec fn State.is_published(
+  self,
+  key: MessageKey,
+  tag: Tag,
+  template: Template,
+  placeholders: [Placeholder],
+) -> Bool {
   @messages.row(key) is some(message)
+    and are_alike(message.placeholders, placeholders)
     and message.wordings.get(tag) is some(wording)
     and wording.template == template
     and wording.revision == message.revision
     and not wording.is_marked
+}
+
+// Whether they have the same names, each with the same kind, in any order.
+spec fn are_alike(ours: [Placeholder], theirs: [Placeholder]) -> Bool {
+  every placeholder: Placeholder { ours.has(placeholder) == theirs.has(placeholder) }
 }
 
 pub proof fn new_state_has_no_stale_copy() { claim State {}.has_only_current_copies() }
