@@ -28,7 +28,7 @@ None.
 - The operator supplies the plural rules and the grouping, and chooses the digits. Editors can't change them.
 - Any editor may edit every section in every language, and nobody has to approve a change.
 - Any change to an original, even of a comma, puts its translations out of date, unless they're carried over it. The editor who sends `CARRY` judges whether the change is small enough.
-- `CARRY` takes only translations that are live now (rule 2), and are complete for the pending original's placeholders (rule 1). It leaves the others out of its reply, and isn't refused for them. A placeholder's kind or position may differ, so long as the translation is still complete.
+- `CARRY` takes only translations that are live now (rule 2), and only if both originals have the same placeholders, of the same kinds, in any order (rules 1 and 6). It leaves the others out of its reply, and isn't refused for them.
 - Where both editions have a text in one language, a release keeps the one with the greater revision, whichever was saved last. So a staged text replaces a correction that was published for the older original.
 - Publishing an original drops no copy, even one in its own language. It overtakes them, and they're dropped when an original is staged again.
 - Only the portal and the editors reach the port, so nothing is encrypted and callers have no quotas.

@@ -103,7 +103,7 @@ A message may have one pending edition, which all editors share, and which no re
 - `TRANSLATE` also accepts the pending revision, and then checks against the pending original. Such a draft needs `STAGE`, and a translation of the live revision needs `PUBLISH`. The wrong command is `ERR mode`, and keeps the draft.
 - A new message may be staged. It counts toward the [limits](#limits), but until it's live, readers' commands, `STATUS`, `SHOW` and `OUTDATE` act as if it didn't exist.
 - `CARRY` is for a small change of wording. It copies each live translation, with its words and its editor, as a text that's ready for the pending revision. The reply lists them in the operator's order, and may have none.
-  - It skips the live original, a translation that's `outdated` or `incomplete`, one that wouldn't be complete with the pending original's placeholders, and a language that has any pending text.
+  - It skips the live original, a translation that's `outdated` or `incomplete`, and a language that has any pending text. It skips them all unless the two originals have the same placeholders, each of the same kind. Their order may differ.
   - A copy is dropped when `OUTDATE` marks its language, when a translation with different words is published in its language, or when a staged original takes a new revision. That language is then `missing` in the pending edition, and may be carried again.
   - A text that `STAGE` saved isn't a copy, even if it replaced one with the same words, and is never dropped. Nor is a released text a copy.
   - **Copies that were made before the server could drop them count as staged texts.** Marks and corrections don't reach them, so stage the correction too, or `DISCARD` the edition and carry again.

@@ -92,6 +92,11 @@ pub fn is_content(piece: Piece) -> Bool {
   }
 }
 
+// Whether they have the same names, each with the same kind, in any order.
+pub spec fn are_alike(ours: [Placeholder], theirs: [Placeholder]) -> Bool {
+  every placeholder: Placeholder { ours.has(placeholder) == theirs.has(placeholder) }
+}
+
 // A complete template needs none of its exact cases.
 pub proof fn stays_complete(
   template: Template,

@@ -241,14 +241,14 @@ pub fn Message.carry_from(edit self, earlier: Message, offered: [Language]) -> L
   tags
 }
 
-// A copy is ready for release, so it mustn't revive words that are out of date, or lack one of this
-// edition's placeholders.
+// A copy is ready for release with no new preview, so it mustn't revive words that are out of date,
+// or be given other values than it was written for.
 fn Message.can_carry(self, earlier: Message, language: Language) -> Bool {
   if @wordings.has(language.tag) or language.tag == earlier.original { return false }
-  if earlier.status(language) is not :live { return false }
 
-  template = earlier.wordings[language.tag].template
-  completeness.problems(template, @placeholders, language.plurals.forms()).is_empty()
+  earlier.status(language) is :live
+    and @placeholders.all(placeholder => earlier.placeholders.has(placeholder))
+    and earlier.placeholders.all(placeholder => @placeholders.has(placeholder))
 }
 
 pub fn Message.drop_copy(edit self, tag: Tag) {

@@ -184,8 +184,20 @@ spec fn State.is_carriable(self, key: MessageKey, language: Language) -> Bool {
     and message.is_live(language)
     and language.tag != message.original
     and not edition.wordings.has(language.tag)
-    and message.wordings.get(language.tag) is some(published)
-    and is_complete(published.template, edition.placeholders, language.plurals.forms())
+    and are_alike(message.placeholders, edition.placeholders)
+}
+
+// A live translation is complete for any edition whose placeholders are alike.
+proof fn live_texts_suit(message: Message, edition: Message) {
+  claim every language: Language {
+    if message.is_live(language) and are_alike(message.placeholders, edition.placeholders) {
+      is_complete(
+        message.wordings[language.tag].template,
+        edition.placeholders,
+        language.plurals.forms(),
+      )
+    }
+  }
 }
 
 // Copies the live translations that the pending edition lacks into it, and returns their languages.
@@ -245,6 +257,7 @@ pub fn State.carry(
 
   current = @find(key) else return []
   var edition = @pending_edition(key)
+  proof live_texts_suit(current, edition)
   carried = edition.carry_from(current, offered)
   if not carried.is_empty() { @pending.put(key, edition) }
 

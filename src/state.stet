@@ -3,7 +3,7 @@ part pending
 
 import server/saved_state
 import server/store
-import ./completeness { is_complete, Placeholder }
+import ./completeness { are_alike, is_complete, Placeholder }
 import ./draft { Basis, Draft, Snapshot }
 import ./languages { Language, Tag }
 import ./message { adopted, Edition, Message, newer, Revision, Revisions, Wording }
@@ -75,11 +75,6 @@ spec fn State.is_published(
     and wording.template == template
     and wording.revision == message.revision
     and not wording.is_marked
-}
-
-// Whether they have the same names, each with the same kind, in any order.
-spec fn are_alike(ours: [Placeholder], theirs: [Placeholder]) -> Bool {
-  every placeholder: Placeholder { ours.has(placeholder) == theirs.has(placeholder) }
 }
 
 pub proof fn new_state_has_no_stale_copy() { claim State {}.has_only_current_copies() }
