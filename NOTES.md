@@ -1,7 +1,7 @@
 # Notes
 
 ## Open questions
-None.
+- **Is it a change when a copy's own editor stages the same words over it?** The ticket lets a draft through after a save that "changed nothing". This one makes the copy a staged text, so a colleague's earlier draft is refused as `changed`, and has to be sent again.
 
 ## Rules that must always hold
 1. No translation goes live with a placeholder or a plural case missing.
@@ -34,7 +34,7 @@ None.
 - Only the portal and the editors reach the port, so nothing is encrypted and callers have no quotas.
 - Examples only have to be sent, so a script may send `PREVIEW` together with `PUBLISH` or `STAGE`.
 - A connection has one draft, which stays with the section it was sent in. It's lost at `DONE`, `EDIT` or a disconnection, and at the next `SOURCE` or `TRANSLATE`, even if that's refused.
-- `PUBLISH` or `STAGE` is refused if what the draft replaces has been changed, marked or removed since the draft was sent. That includes a second mark, and a change that has been undone. A translation isn't changed when its editor publishes or stages it again as it stands. But staging over a copy is always a change, since it's then no longer a copy.
+- `PUBLISH` or `STAGE` is refused if what the draft replaces has been changed, marked or removed since the draft was sent. That includes a second mark, and a change that has been undone. A translation isn't changed when its editor publishes or stages it again as it stands. But staging over a copy is always a change.
 - A draft of a new message replaces nothing, so `PUBLISH` refuses it as `changed` only while a live message has its name. Likewise, an edition that was both staged and discarded since a draft was sent doesn't stop `STAGE`.
 - A translation's draft that has gone stale gets the same refusal from `PUBLISH` and `STAGE`, so `ERR mode` means that the other command would take it. One for a pending edition that's gone is `changed`, or `missing` if the message has no live edition either.
 - A pending original isn't ready if the operator has dropped its language or changed its plural forms, and naming that language in `RELEASE` doesn't help. A language that's dropped isn't live, so it never holds up a release.

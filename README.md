@@ -116,7 +116,7 @@ A message may have one pending edition, which all editors share, and which no re
 - `DISCARD` is `missing` if there's no pending edition, and `changed` for another revision. A revision is never used again.
 - `PUBLISH` and `OUTDATE` act on the live edition, at once, and remove nothing from the pending one but a copy. Publishing a first or a different original *overtakes* the pending edition, so that a release can't undo the correction. All its texts become `outdated`, and can still be read. Translating or releasing it is `changed` until an original is staged again, which takes a new revision even if it's the same text.
 
-A build from before pending editions won't start on data that has one, so release or discard them before you go back to it.
+A build from before pending editions won't start on data that has one, so release or discard them before you go back to it. One that has them but can't drop copies won't start on data that has had a copy. To go back to that, release or discard the editions that have copies, and then restart this build once.
 
 ### Templates
 
@@ -158,7 +158,7 @@ Below, "accepted" means that the rules allow a change. Saving it can still fail.
 
 2. **Nothing out of date.** *Proved:* A reply never uses a text that's marked, or that belongs to another revision. A new original gets a revision that has never been used, and puts all its edition's translations out of date. A release brings only the pending edition's own translations into use. `CARRY` copies nothing that's out of date at the time. `OUTDATE` hides just one translation and `REMOVE` takes just one message, and each is accepted whenever there is one.
 
-   *Not covered:* A carried copy counts as up to date, however much the original changed. `OUTDATE` doesn't mark the copy, so **a release can bring back words that were marked after they were carried.**
+   *Not covered:* A carried copy counts as up to date, however much the original changed. `OUTDATE` drops a copy (rule 17), but leaves a staged text, even one with the marked words.
 
 3. **One language.** *Proved:* A reply's words, plurals and numerals all belong to the language that it names. That's the first live one in the reader's ranking, and there's a reply whenever any of those is live. Each `PREFER` replaces the whole ranking, even if it's refused. The ranking leaves out just the languages that the reader refused, by name or with `*;q=0`. A language that was asked for comes before those with less weight, as long as it also has more weight than `*`.
 
@@ -175,8 +175,8 @@ Below, "accepted" means that the rules allow a change. Saving it can still fail.
 6. **Editors.** *Proved:*
    - Signing in needs a valid token. The compiler checks that only editing mode's code changes messages.
    - `PREVIEW` generates an example of every case. Each is what a reader with those values would get, or for `UNUSED`, would get without that count's exact cases.
-   - `PUBLISH` and `STAGE` take only a draft that was previewed, and only if what it replaces is the same as when it was sent. Staging an original also needs the live one to be the same. Such a draft is accepted if there's room for it and, if it's a translation, it suits that edition's original.
-   - The template that was previewed is the one that's stored, and is then live or ready. Other messages are untouched. Other languages keep their words, and only a new original hides them.
+   - `PUBLISH` and `STAGE` take only a draft that was previewed, and only if what it replaces is the same as when it was sent. For an original, that's the edition's original and its text in the draft's language. Staging an original also needs the live original to be the same. Such a draft is accepted if there's room for it and, if it's a translation, it suits that edition's original.
+   - The template that was previewed is the one that's stored, and is then live or ready. Other messages are untouched. Other languages keep their words, apart from the copies that a new pending original drops, and only a new original hides them.
    - Earlier replies, including the examples, are sent before a change is saved. A client that isn't reading may still lose them in a crash.
 
    *Only tested:* That a reader can't use the editors' commands, or learn of drafts, hidden translations or tokens. That a case is `UNUSED` only if no count reaches it, and gets its form's least count. That a draft notices a second mark, or a change that was undone. Which edition a `TRANSLATE` is for, which editor `PUBLISH` and `STAGE` record, and the limits on the number of messages.
@@ -193,7 +193,7 @@ Below, "accepted" means that the rules allow a change. Saving it can still fail.
 
    *Only tested:* That it starts off, and that only `MESSAGE` uses it.
 
-10. **Pending editions.** *Proved:* Staging, carrying and discarding leave every live edition exactly as it was, and a release that's refused changes nothing. Publishing and marking leave the pending editions' words alone. `DISCARD` is accepted exactly for the pending revision.
+10. **Pending editions.** *Proved:* Staging, carrying and discarding leave every live edition exactly as it was, and a release that's refused changes nothing. `DISCARD` is accepted exactly for the pending revision.
 
     *Only tested:* That readers' commands look only at live editions.
 
@@ -207,15 +207,27 @@ Below, "accepted" means that the rules allow a change. Saving it can still fail.
 
     *Only tested:* That staging the original again makes it ready.
 
-    *Not covered:* Corrections to a translation. **If one is published after its language was carried, the release replaces it with the copy,** so stage the correction too.
+    *Not covered:* Corrections to a translation. One drops its language's copy (rule 17), but **if that language has a staged text, the release replaces the correction with it,** so stage the correction too.
 
 14. **Nothing replaced.** *Proved:* `CARRY` leaves every pending text as it was, and changes no other message.
 
     *Only tested:* That its sender keeps their draft.
 
-15. **Same words.** *Proved:* A copy has the words and the editor that the published translation had when it was carried, and is ready for release. `CARRY` copies every live translation that's complete for the pending original, and no other, unless its language has a pending text. It's accepted exactly for the pending revision, if that isn't overtaken.
+15. **Same words.** *Proved:* A copy has the words and the editor that the published translation had when it was carried, and is ready for release. If the two originals' placeholders have the same names and kinds, `CARRY` copies just the live translations whose languages have no pending text. Otherwise it copies none. It's accepted exactly for the pending revision, if that isn't overtaken.
 
 16. **Whole `CARRY`.** *Only tested:* That a crash leaves all of it or none.
+
+17. **No stale copies.** *Proved:* Every saved change keeps this true, as it is of a new server: in an edition that isn't overtaken, each copy has the words of its language's published translation, which isn't marked or out of date, and the two originals' placeholders have the same names and kinds. A copy is dropped by a mark, by a translation with different words, and by a new pending original. Publishing the same words keeps it, and so does staging the same original unless that was overtaken. Neither `STAGE` nor `RELEASE` saves its texts as copies.
+
+    *Only tested:* That a crash leaves both a drop and its cause, or neither. That an earlier build's data opens, with no text counted as a copy.
+
+    *Not covered:* The copies in that data, which count as staged texts.
+
+18. **Staged words.** *Proved:* Marking and publishing change nothing that's pending, except to drop the copy in their own language.
+
+19. **Drafts.** Rule 6 says what's proved: a draft is taken only if what it replaces equals what it remembers.
+
+    *Only tested:* That it remembers the right texts, and that every change and mark leaves a text different.
 
 The proofs rely on three checks that are made as the server runs. Each placeholder has a value when a template is filled in, and for a plural that's a count. Some count has the form of each unused case. A new or released original's revision is greater than the one that it replaces.
 
