@@ -68,7 +68,9 @@ A request is a line of UTF-8 that ends with LF or CR LF. You may send several wi
 | `EDIT token` | Enters editing mode | The editor's name | |
 | `QUIT` | Closes the connection | | |
 
-Put a value that has a space or a quote in double quotes, with `\"` and `\\` inside. A count is a whole number from 0. An amount is a decimal such as `-1234.50`, and is never rounded.
+`MESSAGE` needs a value for each of the message's placeholders, and no others. Put a value that has a space or a quote in double quotes, with `\"` and `\\` inside. A count is a whole number from 0. An amount is a decimal such as `-1234.50`, and is never rounded.
+
+Each `PREFER` replaces the last, even if it's refused.
 
 An Urdu name in an English notice can make a following `-500` display as `500-`. To prevent that, send `ISOLATE on`. `MESSAGE` then puts U+2068 before, and U+2069 after, each name, count and amount that it inserts. It's off on a new connection, and no other command changes it. `PREVIEW` and `SHOW` ignore it.
 
@@ -91,6 +93,8 @@ An Urdu name in an English notice can make a following `-500` display as `500-`.
 
 A template follows `SOURCE` and `TRANSLATE`, and ends at a line with just a dot. Double the dot of any other line that begins with one.
 
+Any change to an original, even of a comma, puts its translations out of date.
+
 A draft replaces the text in its own language, in the edition that it's saved to, and an original's also replaces that edition's original. It's `changed` if one of those has been added, changed, marked or dropped since the draft was sent. A change to any other translation doesn't refuse it.
 
 `PREVIEW` shows every case. After the examples comes an `UNUSED` block for each count placeholder and form with a case that no count reaches, as when `=1` hides English's `one`. They're in the order of the placeholders, and then of the forms. That placeholder has the form's least count, and the text is filled in as if it had no cases for exact counts.
@@ -102,9 +106,9 @@ A message may have one pending edition, which all editors share, and which no re
 - A staged original takes the next revision, even if it equals the live one, and may have another language and other placeholders. Staging it again unchanged keeps its revision. A different one takes a new revision, outdates the staged translations, and drops `CARRY`'s copies.
 - `TRANSLATE` also accepts the pending revision, and then checks against the pending original. Such a draft needs `STAGE`, and a translation of the live revision needs `PUBLISH`. The wrong command is `ERR mode`, and keeps the draft.
 - A new message may be staged. It counts toward the [limits](#limits), but until it's live, readers' commands, `STATUS`, `SHOW` and `OUTDATE` act as if it didn't exist.
-- `CARRY` is for a small change of wording. It copies each live translation, with its words and its editor, as a text that's ready for the pending revision. The reply lists them in the operator's order, and may have none.
+- `CARRY` is for a small change of wording, and its sender judges what's small. It copies each live translation, with its words and its editor, as a text that's ready for the pending revision. The reply lists them in the operator's order, and may have none.
   - It skips the live original, a translation that's `outdated` or `incomplete`, and a language that has any pending text. It skips them all unless the two originals have the same placeholders, each of the same kind. Their order may differ.
-  - A copy is dropped when `OUTDATE` marks its language, when a translation with different words is published in its language, or when a staged original takes a new revision. That language is then `missing` in the pending edition, and may be carried again.
+  - A copy is dropped when `OUTDATE` marks its language, when a translation with different words is published in its language, or when a staged original takes a new revision. That language is then `missing` in the pending edition, and may be carried again. Publishing an original only overtakes the copies, even one in its own language.
   - A text that `STAGE` saved isn't a copy, even if it replaced one with the same words, and is never dropped. Nor is a released text a copy.
   - **Copies that were made before the server could drop them count as staged texts.** Marks and corrections don't reach them, so stage the correction too, or `DISCARD` the edition and carry again.
   - A draft is `changed` if a copy has been made in its place, or if the copy that it would replace has been dropped. If a copy was both made and dropped since the draft was sent, `STAGE` takes it. `CARRY`'s sender keeps their draft.
@@ -146,7 +150,7 @@ All messages are kept in memory, and so is a reply until its client has read it.
 
 ## What's proved, and what isn't
 
-The numbers are those of the rules in [NOTES.md](NOTES.md). Three gaps apply to all of them:
+Three gaps apply to all of these rules:
 
 - **Requests and replies.** Most proofs start from a request that has been parsed, and stop before its reply is written. So it's only tested that a command acts on the message, language and draft that it should, uses its connection's settings, and sends the right reply or refusal.
 - **Parsing** is only tested. That covers templates, quoted values, `PREFER` lists and the file of languages, including which plural forms a language has and the order of its rules.
