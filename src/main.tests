@@ -1,42 +1,24 @@
 // These tests run the real main on a simulated network, disk and clock.
 import tasks
 import server/scenarios {
-  checkpoint, close, kill, power_loss, run_command, send_sigterm, set_disk_fault, start, wait,
-  write_bytes, write_file,
+  checkpoint, close, kill, run_command, send_sigterm, set_disk_fault, start, wait, write_bytes,
+  write_file,
 }
 import ./languages
+import ./scenes/notices {
+  all_but_hindi_ready, all_ready, april_reply, ask_afresh, ask_for_bills, ask_for_due, bengali,
+  bills_in_english, bills_in_hindi, bills_reply_in_english, bills_reply_in_hindi, bills_source,
+  carry_the_comma, Due, due_source, due_translation, hindi_for_may, hindi_translation,
+  hindi_with_comma, march_reply, march_with_comma, may_reply, other_languages, overtaken,
+  revised_reply, revised_source, stage_april, with_bills, with_comma, with_hindi, with_march,
+  with_march_translated_by, with_may,
+}
+import ./scenes/steps {
+  closes_with, cut_power_and_restart, editors, kill_and_restart, outcome, prepare, progress,
+  publish, send, send_together, sign_in, stage, with_server,
+}
 
 with scenarios
-
-const editors =
-  "EDITORS=asha:token-of-editor-asha,ravi:token-of-editor-ravi,binu:token-of-editor-binu"
-
-fn with_server(scenario: fn()) {
-  scenarios.run(main, settings: ["--listen", "127.0.0.1:8090", editors], scenario)
-}
-
-// Sends a request on the named connection, which stays open. Returns the reply without its last
-// line ending, which is empty if there wasn't one.
-fn send(connection: Str, request: Str) -> Text {
-  write_bytes(connection, "{request}\n", 10s).bytes().utf8_lossy().trim_suffix("\n")
-}
-
-// Sends a request, and returns the reply without a refusal's explanation.
-fn outcome(connection: Str, request: Str) -> Text {
-  reply = send(connection, request)
-  if reply.starts_with("ERR ") { reply.words().list()[..2].join(" ") } else { reply }
-}
-
-// Returns whether the request gets this reply, and the server then closes the connection.
-fn closes_with(connection: Str, request: [u8], expected: Str) -> Bool {
-  reply = write_bytes(connection, request, 10s)
-  reply.bytes() == "{expected}\n" and reply.is_closed()
-}
-
-// Opens a connection with the editor's name, in editing mode and in the section "tax".
-fn sign_in(editor: Str) {
-  expect send(editor, "EDIT token-of-editor-{editor}\nSECTION tax") == "OK 0 {editor}\nOK 0 tax"
-}
 
 // ## Connections
 
@@ -145,23 +127,6 @@ test "an editor may be silent for longer than a reader" {
 }
 
 // ## Originals
-
-const bills_in_english =
-  `Dear {who},` + "\n" + `{n, plural, one {{n} bill} other {{n} bills}}: ₹{fee}`
-
-const bills_source = "SOURCE bills en who:name n:count fee:amount\n{bills_in_english}\n."
-
-// Sends a draft and asks for its examples.
-fn prepare(editor: Str, draft: Str) {
-  expect send(editor, draft) == "OK 0"
-  expect send(editor, "PREVIEW").starts_with("OK ")
-}
-
-// Returns the reply to PUBLISH.
-fn publish(editor: Str, draft: Str) -> Text {
-  prepare(editor, draft)
-  send(editor, "PUBLISH")
-}
 
 test "a draft goes live only once its examples have been shown" {
   with_server(() => {
@@ -361,20 +326,6 @@ test "an original gets a new revision only if it's different" {
 
 // ## Reading
 
-const ask_for_bills = `MESSAGE bills who="Meera Iyer" n=0 fee=1234567.50`
-const bills_reply_in_english = "OK 2 en\nDear Meera Iyer,\n0 bills: ₹12,34,567.50"
-
-// Signs in both editors, publishes the message "bills" in English, and selects its section for the
-// connection "reader".
-fn with_bills(scenario: fn()) {
-  with_server(() => {
-    for editor in ["asha", "ravi"] { sign_in(editor) }
-    expect publish("asha", bills_source) == "OK 0 1"
-    expect send("reader", "SECTION tax") == "OK 0 tax"
-    scenario()
-  })
-}
-
 test "a reader lists a section, and gets a message filled in" {
   with_bills(() => {
     expect send("reader", "LIST") == "OK 1\nbills who:name n:count fee:amount"
@@ -487,20 +438,6 @@ test "a name can't end its own isolation" {
 
 // ## Translations
 
-const bills_in_hindi = `{who}, {n, plural, one {{n} बिल बाकी है} other {{n} बिल बाकी हैं}}: ₹{fee}`
-const hindi_translation = "TRANSLATE bills hi 1\n{bills_in_hindi}\n."
-const bills_reply_in_hindi = "OK 1 hi\nMeera Iyer, ० बिल बाकी है: ₹१२,३४,५६७.५०"
-
-// Like `with_bills`, but the message is in Hindi too, which the reader prefers.
-fn with_hindi(scenario: fn()) {
-  with_bills(() => {
-    expect publish("ravi", hindi_translation) == "OK 0 1"
-    expect send("reader", "PREFER hi").starts_with("OK 0 hi en")
-    expect send("reader", ask_for_bills) == bills_reply_in_hindi
-    scenario()
-  })
-}
-
 test "a translation reaches readers once it's published, with its own plurals and numerals" {
   with_bills(() => {
     expect send("reader", "PREFER ta, hi;q=0.5").starts_with("OK 0 ta hi en")
@@ -597,11 +534,6 @@ test "a mark of direction or a soft hyphen isn't enough for a notice, but is kep
   })
 }
 
-const revised_source =
-  "SOURCE bills en who:name n:count fee:amount\nOverdue!\n{bills_in_english}\n."
-
-const revised_reply = "OK 3 en\nOverdue!\nDear Meera Iyer,\n0 bills: ₹12,34,567.50"
-
 test "a new original puts the translations out of date, and also those that are being drafted" {
   with_hindi(() => {
     expect publish("asha", bills_source) == "OK 0 1"
@@ -643,8 +575,6 @@ test "a draft is refused even if the change since has been undone" {
 }
 
 // ## Finding work
-
-const other_languages = ["bn", "mr", "te", "ta", "gu", "ur", "kn", "or", "ml", "pa"]
 
 test "STATUS tells an editor what's live, missing and out of date" {
   with_hindi(() => {
@@ -795,11 +725,6 @@ test "a reader can't tell that there's a draft or a hidden translation, and is n
 
 // ## Races
 
-// Sends the requests at the same time, each on its own connection, and returns their replies.
-fn send_together(requests: [(Str, Str)]) -> List<Text> {
-  tasks.map(requests, ((connection, request)) => send(connection, request))
-}
-
 test "when two editors publish one translation at once, the loser is told and changes nothing" {
   with_bills(() => {
     for editor in ["asha", "ravi"] {
@@ -846,21 +771,6 @@ test "a translation that races with a new original never outlives the old one" {
 }
 
 // ## Failures and restarts
-
-// Asks for the message "bills" on a new connection, preferring Hindi.
-fn ask_afresh() -> Text {
-  close("reader")
-  expect send("reader", "SECTION tax") == "OK 0 tax"
-  expect send("reader", "PREFER hi").starts_with("OK 0 hi en")
-  send("reader", ask_for_bills)
-}
-
-fn cut_power_and_restart() {
-  power_loss()
-  start([])
-  close("asha")
-  sign_in("asha")
-}
 
 test "each kind of change that was confirmed survives a power failure" {
   with_hindi(() => {
@@ -998,68 +908,6 @@ test "a language that the operator drops isn't shown, and its translations come 
 }
 
 // ## Pending editions
-
-table Due | march: Str                   | april: Str {
-  en      | `Pay ₹{fee} by March`        | `Pay ₹{fee} by April`
-  hi      | `मार्च तक ₹{fee} भरें`          | `अप्रैल तक ₹{fee} भरें`
-  ta      | `மார்ச்சுக்குள் ₹{fee} செலுத்துக` | `ஏப்ரலுக்குள் ₹{fee} செலுத்துக`
-}
-
-const march_reply = "OK 1 hi\nमार्च तक ₹१,५०,००० भरें"
-const april_reply = "OK 1 hi\nअप्रैल तक ₹१,५०,००० भरें"
-
-fn due_source(template: Str) -> Text { "SOURCE due en fee:amount\n{template}\n." }
-
-fn due_translation(tag: Str, revision: Int, template: Str) -> Text {
-  "TRANSLATE due {tag} {revision}\n{template}\n."
-}
-
-// Signs in asha and binu, and publishes March's three texts as the message "due".
-fn with_march(scenario: fn()) { with_march_translated_by("asha", scenario) }
-
-fn with_march_translated_by(translator: Str, scenario: fn()) {
-  with_server(() => {
-    for editor in ["asha", "binu"] { sign_in(editor) }
-    expect publish("asha", due_source(Due.en.march)) == "OK 0 1"
-    for due in [Due.hi, :ta] {
-      expect publish(translator, due_translation(due.name, 1, due.march)) == "OK 0 1"
-    }
-
-    scenario()
-  })
-}
-
-// Returns the reply to STAGE.
-fn stage(editor: Str, draft: Str) -> Text {
-  prepare(editor, draft)
-  send(editor, "STAGE")
-}
-
-// Has asha stage April's English as revision 2, and then these translations of it.
-fn stage_april(translations: [Due]) {
-  expect stage("asha", due_source(Due.en.april)) == "OK 0 2"
-  for due in translations {
-    expect stage("asha", due_translation(due.name, 2, due.april)) == "OK 0 2"
-  }
-}
-
-// Asks for the message "due" on a new connection.
-fn ask_for_due(preferred: Str = "hi") -> Text {
-  expect send("payer", "SECTION tax\nPREFER {preferred}").starts_with("OK 0 tax\nOK 0 {preferred}")
-  reply = send("payer", "MESSAGE due fee=150000")
-  close("payer")
-  reply
-}
-
-// Returns the reply to STATUS or PENDING, without the languages that are missing.
-fn progress(command: Str) -> Text {
-  reply = send("asha", command)
-  lines = reply.lines().map(line => {
-    line.split(' ').filter(word => not word.ends_with(":missing")).join(" ")
-  })
-
-  lines.join("\n")
-}
 
 test "a staged original is shown by PENDING, and the live edition stays as it was" {
   with_march(() => {
@@ -1230,8 +1078,6 @@ test "STATUS, SHOW and OUTDATE don't know a message that's only staged, but REMO
     expect send("asha", "REMOVE due\nPENDING") == "OK 0\nOK 0"
   })
 }
-
-const overtaken = "ERR changed an original has been published since, so stage the original again"
 
 test "an urgent correction goes out at once, and overtakes the pending edition" {
   with_march(() => {
@@ -1448,8 +1294,6 @@ const april_view: List<Text> = [
   "OK 1\ndue en 2 en:live hi:live ta:live",
 ]
 
-const all_ready = "OK 1\ndue en 2 en:ready hi:ready ta:ready"
-
 // Has asha send a request amid faults, while March is live, and then cuts the power.
 fn change_edition_amid_faults(
   request: Str,
@@ -1530,17 +1374,6 @@ test "a language that's published as a release is sent either holds it up or is 
 }
 
 // ## Carrying translations
-
-const march_with_comma = `Pay ₹{fee}, by March`
-const hindi_with_comma = `मार्च तक, ₹{fee} भरें`
-
-// binu has translated March's notice, and asha has staged it with a comma, as revision 2.
-fn with_comma(scenario: fn()) {
-  with_march_translated_by("binu", () => {
-    expect stage("asha", due_source(march_with_comma)) == "OK 0 2"
-    scenario()
-  })
-}
 
 test "translations are carried over a comma, survive a kill, and never leave the portal" {
   with_comma(() => {
@@ -1740,36 +1573,6 @@ test "when two editors send CARRY at once, one of them carries everything" {
 }
 
 // ## Dropping copies
-
-const hindi_for_may = `मई तक ₹{fee} भरें`
-const may_reply = "OK 1 hi\nमई तक ₹१,५०,००० भरें"
-const bengali = `₹{fee} দিন`
-const all_but_hindi_ready = "OK 1\ndue en 2 en:ready ta:ready"
-
-// binu has translated March's notice, but his Hindi says May by mistake.
-fn with_may(scenario: fn()) {
-  with_server(() => {
-    for editor in ["asha", "binu"] { sign_in(editor) }
-    expect publish("asha", due_source(Due.en.march)) == "OK 0 1"
-    expect publish("binu", due_translation("ta", 1, Due.ta.march)) == "OK 0 1"
-    expect publish("binu", due_translation("hi", 1, hindi_for_may)) == "OK 0 1"
-    scenario()
-  })
-}
-
-fn carry_the_comma() {
-  expect stage("asha", due_source(march_with_comma)) == "OK 0 2"
-  expect send("asha", "CARRY due 2") == "OK 0 hi ta"
-}
-
-fn kill_and_restart() {
-  kill()
-  start([])
-  for editor in ["asha", "binu"] {
-    close(editor)
-    sign_in(editor)
-  }
-}
 
 test "a translation that's withdrawn after it was carried doesn't come back with the release" {
   with_may(() => {

@@ -1,0 +1,132 @@
+// The two messages that scenes share, and the states that they start from.
+import server/scenarios { close }
+import ./steps { publish, send, sign_in, stage, with_server }
+
+// ## "bills", which has a name, a count and an amount
+
+pub const bills_in_english =
+  `Dear {who},` + "\n" + `{n, plural, one {{n} bill} other {{n} bills}}: ₹{fee}`
+
+pub const bills_source = "SOURCE bills en who:name n:count fee:amount\n{bills_in_english}\n."
+pub const ask_for_bills = `MESSAGE bills who="Meera Iyer" n=0 fee=1234567.50`
+pub const bills_reply_in_english = "OK 2 en\nDear Meera Iyer,\n0 bills: ₹12,34,567.50"
+pub const bills_in_hindi = `{who}, {n, plural, one {{n} बिल बाकी है} other {{n} बिल बाकी हैं}}: ₹{fee}`
+pub const hindi_translation = "TRANSLATE bills hi 1\n{bills_in_hindi}\n."
+pub const bills_reply_in_hindi = "OK 1 hi\nMeera Iyer, ० बिल बाकी है: ₹१२,३४,५६७.५०"
+
+pub const revised_source =
+  "SOURCE bills en who:name n:count fee:amount\nOverdue!\n{bills_in_english}\n."
+
+pub const revised_reply = "OK 3 en\nOverdue!\nDear Meera Iyer,\n0 bills: ₹12,34,567.50"
+pub const other_languages = ["bn", "mr", "te", "ta", "gu", "ur", "kn", "or", "ml", "pa"]
+
+// Signs in both editors, publishes the message "bills" in English, and selects its section for the
+// connection "reader".
+pub fn with_bills(scenario: fn()) {
+  with_server(() => {
+    for editor in ["asha", "ravi"] { sign_in(editor) }
+    expect publish("asha", bills_source) == "OK 0 1"
+    expect send("reader", "SECTION tax") == "OK 0 tax"
+    scenario()
+  })
+}
+
+// Like `with_bills`, but the message is in Hindi too, which the reader prefers.
+pub fn with_hindi(scenario: fn()) {
+  with_bills(() => {
+    expect publish("ravi", hindi_translation) == "OK 0 1"
+    expect send("reader", "PREFER hi").starts_with("OK 0 hi en")
+    expect send("reader", ask_for_bills) == bills_reply_in_hindi
+    scenario()
+  })
+}
+
+// Asks for the message "bills" on a new connection, preferring Hindi.
+pub fn ask_afresh() -> Text {
+  close("reader")
+  expect send("reader", "SECTION tax") == "OK 0 tax"
+  expect send("reader", "PREFER hi").starts_with("OK 0 hi en")
+  send("reader", ask_for_bills)
+}
+
+// ## "due", which goes from one edition to the next
+
+pub table Due | march: Str                   | april: Str {
+  en          | `Pay ₹{fee} by March`        | `Pay ₹{fee} by April`
+  hi          | `मार्च तक ₹{fee} भरें`          | `अप्रैल तक ₹{fee} भरें`
+  ta          | `மார்ச்சுக்குள் ₹{fee} செலுத்துக` | `ஏப்ரலுக்குள் ₹{fee} செலுத்துக`
+}
+
+pub const march_with_comma = `Pay ₹{fee}, by March`
+pub const hindi_with_comma = `मार्च तक, ₹{fee} भरें`
+pub const hindi_for_may = `मई तक ₹{fee} भरें`
+pub const bengali = `₹{fee} দিন`
+pub const march_reply = "OK 1 hi\nमार्च तक ₹१,५०,००० भरें"
+pub const april_reply = "OK 1 hi\nअप्रैल तक ₹१,५०,००० भरें"
+pub const may_reply = "OK 1 hi\nमई तक ₹१,५०,००० भरें"
+pub const all_ready = "OK 1\ndue en 2 en:ready hi:ready ta:ready"
+pub const all_but_hindi_ready = "OK 1\ndue en 2 en:ready ta:ready"
+
+pub const overtaken =
+  "ERR changed an original has been published since, so stage the original again"
+
+pub fn due_source(template: Str) -> Text { "SOURCE due en fee:amount\n{template}\n." }
+
+pub fn due_translation(tag: Str, revision: Int, template: Str) -> Text {
+  "TRANSLATE due {tag} {revision}\n{template}\n."
+}
+
+// Signs in asha and binu, and publishes March's three texts as the message "due".
+pub fn with_march(scenario: fn()) { with_march_translated_by("asha", scenario) }
+
+pub fn with_march_translated_by(translator: Str, scenario: fn()) {
+  with_server(() => {
+    for editor in ["asha", "binu"] { sign_in(editor) }
+    expect publish("asha", due_source(Due.en.march)) == "OK 0 1"
+    for due in [Due.hi, :ta] {
+      expect publish(translator, due_translation(due.name, 1, due.march)) == "OK 0 1"
+    }
+
+    scenario()
+  })
+}
+
+// binu has translated March's notice, and asha has staged it with a comma, as revision 2.
+pub fn with_comma(scenario: fn()) {
+  with_march_translated_by("binu", () => {
+    expect stage("asha", due_source(march_with_comma)) == "OK 0 2"
+    scenario()
+  })
+}
+
+// binu has translated March's notice, but his Hindi says May by mistake.
+pub fn with_may(scenario: fn()) {
+  with_server(() => {
+    for editor in ["asha", "binu"] { sign_in(editor) }
+    expect publish("asha", due_source(Due.en.march)) == "OK 0 1"
+    expect publish("binu", due_translation("ta", 1, Due.ta.march)) == "OK 0 1"
+    expect publish("binu", due_translation("hi", 1, hindi_for_may)) == "OK 0 1"
+    scenario()
+  })
+}
+
+// Has asha stage April's English as revision 2, and then these translations of it.
+pub fn stage_april(translations: [Due]) {
+  expect stage("asha", due_source(Due.en.april)) == "OK 0 2"
+  for due in translations {
+    expect stage("asha", due_translation(due.name, 2, due.april)) == "OK 0 2"
+  }
+}
+
+pub fn carry_the_comma() {
+  expect stage("asha", due_source(march_with_comma)) == "OK 0 2"
+  expect send("asha", "CARRY due 2") == "OK 0 hi ta"
+}
+
+// Asks for the message "due" on a new connection.
+pub fn ask_for_due(preferred: Str = "hi") -> Text {
+  expect send("payer", "SECTION tax\nPREFER {preferred}").starts_with("OK 0 tax\nOK 0 {preferred}")
+  reply = send("payer", "MESSAGE due fee=150000")
+  close("payer")
+  reply
+}

@@ -1,0 +1,89 @@
+// The steps that scenes share. A scene runs the real main on a simulated network, disk and clock.
+import tasks
+import server/scenarios { close, kill, power_loss, start, write_bytes }
+import ../main
+
+// ## Running the server
+
+pub const editors =
+  "EDITORS=asha:token-of-editor-asha,ravi:token-of-editor-ravi,binu:token-of-editor-binu"
+
+pub fn with_server(scenario: fn()) {
+  scenarios.run(main.main, settings: ["--listen", "127.0.0.1:8090", editors], scenario)
+}
+
+pub fn cut_power_and_restart() {
+  power_loss()
+  start([])
+  close("asha")
+  sign_in("asha")
+}
+
+pub fn kill_and_restart() {
+  kill()
+  start([])
+  for editor in ["asha", "binu"] {
+    close(editor)
+    sign_in(editor)
+  }
+}
+
+// ## Requests
+
+// Sends a request on the named connection, which stays open. Returns the reply without its last
+// line ending, which is empty if there wasn't one.
+pub fn send(connection: Str, request: Str) -> Text {
+  write_bytes(connection, "{request}\n", 10s).bytes().utf8_lossy().trim_suffix("\n")
+}
+
+// Sends a request, and returns the reply without a refusal's explanation.
+pub fn outcome(connection: Str, request: Str) -> Text {
+  reply = send(connection, request)
+  if reply.starts_with("ERR ") { reply.words().list()[..2].join(" ") } else { reply }
+}
+
+// Returns whether the request gets this reply, and the server then closes the connection.
+pub fn closes_with(connection: Str, request: [u8], expected: Str) -> Bool {
+  reply = write_bytes(connection, request, 10s)
+  reply.bytes() == "{expected}\n" and reply.is_closed()
+}
+
+// Sends the requests at the same time, each on its own connection, and returns their replies.
+pub fn send_together(requests: [(Str, Str)]) -> List<Text> {
+  tasks.map(requests, ((connection, request)) => send(connection, request))
+}
+
+// ## Editors
+
+// Opens a connection with the editor's name, in editing mode and in the section "tax".
+pub fn sign_in(editor: Str) {
+  expect send(editor, "EDIT token-of-editor-{editor}\nSECTION tax") == "OK 0 {editor}\nOK 0 tax"
+}
+
+// Sends a draft and asks for its examples.
+pub fn prepare(editor: Str, draft: Str) {
+  expect send(editor, draft) == "OK 0"
+  expect send(editor, "PREVIEW").starts_with("OK ")
+}
+
+// Returns the reply to PUBLISH.
+pub fn publish(editor: Str, draft: Str) -> Text {
+  prepare(editor, draft)
+  send(editor, "PUBLISH")
+}
+
+// Returns the reply to STAGE.
+pub fn stage(editor: Str, draft: Str) -> Text {
+  prepare(editor, draft)
+  send(editor, "STAGE")
+}
+
+// Returns the reply to STATUS or PENDING, without the languages that are missing.
+pub fn progress(command: Str) -> Text {
+  reply = send("asha", command)
+  lines = reply.lines().map(line => {
+    line.split(' ').filter(word => not word.ends_with(":missing")).join(" ")
+  })
+
+  lines.join("\n")
+}
