@@ -6,16 +6,15 @@ import server/scenarios {
 }
 import ./languages
 import ./scenes/notices {
-  all_but_hindi_ready, all_ready, april_reply, ask_afresh, ask_for_bills, ask_for_due, bengali,
+  all_but_hindi_ready, all_ready, april_reply, ask_for_bills, ask_for_due, bengali,
   bills_in_english, bills_in_hindi, bills_reply_in_english, bills_reply_in_hindi, bills_source,
   carry_the_comma, Due, due_source, due_translation, hindi_for_may, hindi_translation,
   hindi_with_comma, march_reply, march_with_comma, may_reply, other_languages, overtaken,
-  revised_reply, revised_source, stage_april, with_bills, with_comma, with_hindi, with_march,
-  with_march_translated_by, with_may,
+  revised_reply, revised_source, stage_april, stage_the_comma, with_bills, with_due, with_hindi,
 }
 import ./scenes/steps {
-  closes_with, cut_power_and_restart, editors, kill_and_restart, outcome, prepare, progress,
-  publish, send, send_together, sign_in, stage, with_server,
+  ask_afresh, closes_with, cut_power_and_restart, editors, kill_and_restart, outcome, prepare,
+  progress, publish, send, send_together, sign_in, stage, with_server,
 }
 
 with scenarios
@@ -215,9 +214,9 @@ test "a new draft needs its own examples, and one that's refused leaves none to 
 
 test "a draft is lost at DONE, EDIT or a disconnection, and no other editor can publish it" {
   with_server(() => {
-    for editor in ["asha", "ravi"] { sign_in(editor) }
+    for editor in ["asha", "binu"] { sign_in(editor) }
     prepare("asha", bills_source)
-    expect send("ravi", "PUBLISH") == "ERR mode there's no draft"
+    expect send("binu", "PUBLISH") == "ERR mode there's no draft"
 
     match each("DONE", "disconnection", "EDIT") {
       "DONE" => expect send("asha", "DONE") == "OK 0"
@@ -425,7 +424,7 @@ test "PREVIEW, SHOW and the listings ignore ISOLATE" {
   with_owed(() => {
     requests = "{owed_source}\nPREVIEW\nSHOW owed\nLANGUAGES\nLIST\nSTATUS"
     expect send("asha", "ISOLATE on") == "OK 0 on"
-    expect send("asha", requests) == send("ravi", requests)
+    expect send("asha", requests) == send("binu", requests)
   })
 }
 
@@ -441,15 +440,15 @@ test "a name can't end its own isolation" {
 test "a translation reaches readers once it's published, with its own plurals and numerals" {
   with_bills(() => {
     expect send("reader", "PREFER ta, hi;q=0.5").starts_with("OK 0 ta hi en")
-    expect send("ravi", "{hindi_translation}\nPUBLISH") == "OK 0\nERR mode send PREVIEW first"
-    expect send("ravi", "PREVIEW").starts_with("""
+    expect send("binu", "{hindi_translation}\nPUBLISH") == "OK 0\nERR mode send PREVIEW first"
+    expect send("binu", "PREVIEW").starts_with("""
       OK 10 hi
       EXAMPLE who=[who] n=0 fee=32345678.50
         [who], ० बिल बाकी है: ₹३,२३,४५,६७८.५०
       """)
     expect send("reader", ask_for_bills) == bills_reply_in_english
 
-    expect send("ravi", "PUBLISH") == "OK 0 1"
+    expect send("binu", "PUBLISH") == "OK 0 1"
     expect send("reader", ask_for_bills) == bills_reply_in_hindi
   })
 }
@@ -494,8 +493,8 @@ test "a translation that's refused can't be published, and the one that's live s
       ("bills hi -1", bills_in_hindi, "bad a revision is a whole number"),
       ("bills hi", bills_in_hindi, "bad write TRANSLATE message language revision"),
     ] {
-      prepare("ravi", hindi_translation)
-      expect send("ravi", "TRANSLATE {arguments}\n{template}\n.\nPUBLISH")
+      prepare("binu", hindi_translation)
+      expect send("binu", "TRANSLATE {arguments}\n{template}\n.\nPUBLISH")
         == "ERR {refusal}\nERR mode there's no draft"
       expect send("reader", ask_for_bills) == bills_reply_in_hindi
     }
@@ -539,12 +538,12 @@ test "a new original puts the translations out of date, and also those that are 
     expect publish("asha", bills_source) == "OK 0 1"
     expect send("reader", ask_for_bills) == bills_reply_in_hindi
 
-    prepare("ravi", hindi_translation)
+    prepare("binu", hindi_translation)
     expect publish("asha", revised_source) == "OK 0 2"
-    expect send("ravi", "PUBLISH") == "ERR changed the original is now revision 2"
+    expect send("binu", "PUBLISH") == "ERR changed the original is now revision 2"
     expect send("reader", ask_for_bills) == revised_reply
 
-    expect publish("ravi", "TRANSLATE bills hi 2\n{bills_in_hindi}\n.") == "OK 0 2"
+    expect publish("binu", "TRANSLATE bills hi 2\n{bills_in_hindi}\n.") == "OK 0 2"
     expect send("reader", ask_for_bills) == bills_reply_in_hindi
   })
 }
@@ -552,12 +551,12 @@ test "a new original puts the translations out of date, and also those that are 
 test "a draft doesn't undo what another editor has published meanwhile" {
   with_bills(() => {
     prepare("asha", "TRANSLATE bills hi 1\nनमस्ते {bills_in_hindi}\n.")
-    expect publish("ravi", hindi_translation) == "OK 0 1"
+    expect publish("binu", hindi_translation) == "OK 0 1"
     expect send("asha", "PUBLISH")
       == "ERR changed the translation has changed since you sent this draft"
 
     prepare("asha", bills_source)
-    expect publish("ravi", revised_source) == "OK 0 2"
+    expect publish("binu", revised_source) == "OK 0 2"
     expect send("asha", "PUBLISH")
       == "ERR changed the original has changed since you sent this draft"
     expect send("reader", ask_for_bills) == revised_reply
@@ -567,8 +566,8 @@ test "a draft doesn't undo what another editor has published meanwhile" {
 test "a draft is refused even if the change since has been undone" {
   with_hindi(() => {
     prepare("asha", "TRANSLATE bills hi 1\nनमस्ते {bills_in_hindi}\n.")
-    expect publish("ravi", "TRANSLATE bills hi 1\nप्रिय {bills_in_hindi}\n.") == "OK 0 1"
-    expect publish("ravi", hindi_translation) == "OK 0 1"
+    expect publish("binu", "TRANSLATE bills hi 1\nप्रिय {bills_in_hindi}\n.") == "OK 0 1"
+    expect publish("binu", hindi_translation) == "OK 0 1"
     expect send("asha", "PUBLISH")
       == "ERR changed the translation has changed since you sent this draft"
   })
@@ -579,20 +578,20 @@ test "a draft is refused even if the change since has been undone" {
 test "STATUS tells an editor what's live, missing and out of date" {
   with_hindi(() => {
     others = other_languages.map(tag => "{tag}:missing").join(" ")
-    expect send("ravi", "STATUS") == "OK 1\nbills en 1 en:live hi:live {others}"
+    expect send("binu", "STATUS") == "OK 1\nbills en 1 en:live hi:live {others}"
     expect publish("asha", revised_source) == "OK 0 2"
-    expect send("ravi", "STATUS") == "OK 1\nbills en 2 en:live hi:outdated {others}"
-    expect send("ravi", "SECTION rail\nSTATUS") == "OK 0 rail\nOK 0"
+    expect send("binu", "STATUS") == "OK 1\nbills en 2 en:live hi:outdated {others}"
+    expect send("binu", "SECTION rail\nSTATUS") == "OK 0 rail\nOK 0"
   })
 }
 
 test "SHOW gives a template as it was written, even if it's out of date" {
   with_hindi(() => {
     expect publish("asha", revised_source) == "OK 0 2"
-    expect send("ravi", "SHOW bills") == "OK 3 en 2 live asha\nOverdue!\n{bills_in_english}"
-    expect send("ravi", "SHOW bills hi") == "OK 1 hi 1 outdated ravi\n{bills_in_hindi}"
-    expect send("ravi", "SHOW bills ta") == "ERR missing there's no translation into ta"
-    expect send("ravi", "SHOW fines") == "ERR missing there's no message fines in tax"
+    expect send("binu", "SHOW bills") == "OK 3 en 2 live asha\nOverdue!\n{bills_in_english}"
+    expect send("binu", "SHOW bills hi") == "OK 1 hi 1 outdated binu\n{bills_in_hindi}"
+    expect send("binu", "SHOW bills ta") == "ERR missing there's no translation into ta"
+    expect send("binu", "SHOW fines") == "ERR missing there's no message fines in tax"
   })
 }
 
@@ -600,13 +599,13 @@ test "SHOW gives a template as it was written, even if it's out of date" {
 
 test "a translation that's marked out of date is skipped until it's published again" {
   with_hindi(() => {
-    prepare("ravi", hindi_translation)
+    prepare("binu", hindi_translation)
     expect send("asha", "OUTDATE bills hi") == "OK 0"
     expect send("reader", ask_for_bills) == bills_reply_in_english
-    expect send("ravi", "PUBLISH")
+    expect send("binu", "PUBLISH")
       == "ERR changed the translation has changed since you sent this draft"
 
-    expect publish("ravi", hindi_translation) == "OK 0 1"
+    expect publish("binu", hindi_translation) == "OK 0 1"
     expect send("reader", ask_for_bills) == bills_reply_in_hindi
   })
 }
@@ -614,9 +613,9 @@ test "a translation that's marked out of date is skipped until it's published ag
 test "a second mark stops a draft that was sent after the first" {
   with_hindi(() => {
     expect send("asha", "OUTDATE bills hi") == "OK 0"
-    prepare("ravi", hindi_translation)
+    prepare("binu", hindi_translation)
     expect send("asha", "OUTDATE bills hi") == "OK 0"
-    expect send("ravi", "PUBLISH")
+    expect send("binu", "PUBLISH")
       == "ERR changed the translation has changed since you sent this draft"
     expect send("reader", ask_for_bills) == bills_reply_in_english
   })
@@ -633,15 +632,15 @@ test "only a translation that's there can be marked" {
 
 test "nothing of a removed message carries over to a new one with its name" {
   with_hindi(() => {
-    prepare("ravi", "TRANSLATE bills ta 1\n{bills_in_hindi}\n.")
+    prepare("binu", "TRANSLATE bills ta 1\n{bills_in_hindi}\n.")
     expect send("asha", "REMOVE bills") == "OK 0"
     expect send("asha", "REMOVE bills") == "ERR missing there's no message bills in tax"
     expect send("reader", "SECTIONS") == "OK 0"
     expect send("reader", ask_for_bills) == "ERR missing there's no message bills in tax"
-    expect send("ravi", "PUBLISH") == "ERR missing there's no message bills in tax"
+    expect send("binu", "PUBLISH") == "ERR missing there's no message bills in tax"
 
     expect publish("asha", revised_source) == "OK 0 2"
-    expect send("ravi", "PUBLISH") == "ERR changed the original is now revision 2"
+    expect send("binu", "PUBLISH") == "ERR changed the original is now revision 2"
     expect send("reader", ask_for_bills) == revised_reply
   })
 }
@@ -711,14 +710,14 @@ test "a reader can't tell that there's a draft or a hidden translation, and is n
   with_bills(() => {
     before = strangers_view("first")
     expect not before.any(
-      reply => reply.is_empty() or reply.contains("asha") or reply.contains("ravi")
+      reply => reply.is_empty() or reply.contains("asha") or reply.contains("binu")
     )
 
-    expect publish("ravi", hindi_translation) == "OK 0 1"
+    expect publish("binu", hindi_translation) == "OK 0 1"
     expect send("asha", "OUTDATE bills hi") == "OK 0"
     prepare("asha", revised_source)
-    expect send("ravi", "SECTION {each("tax", "rail")}").starts_with("OK 0 ")
-    prepare("ravi", "SOURCE fines en\nNot announced yet\n.")
+    expect send("binu", "SECTION {each("tax", "rail")}").starts_with("OK 0 ")
+    prepare("binu", "SOURCE fines en\nNot announced yet\n.")
     expect strangers_view("second") == before
   })
 }
@@ -727,14 +726,14 @@ test "a reader can't tell that there's a draft or a hidden translation, and is n
 
 test "when two editors publish one translation at once, the loser is told and changes nothing" {
   with_bills(() => {
-    for editor in ["asha", "ravi"] {
+    for editor in ["asha", "binu"] {
       prepare(editor, "TRANSLATE bills hi 1\n{editor}: {bills_in_hindi}\n.")
     }
 
-    replies = simulate(only: [], () => send_together([("asha", "PUBLISH"), ("ravi", "PUBLISH")]))
+    replies = simulate(only: [], () => send_together([("asha", "PUBLISH"), ("binu", "PUBLISH")]))
     expect replies.sorted()
       == ["ERR changed the translation has changed since you sent this draft", "OK 0 1"]
-    winner = if replies[0] == "OK 0 1" { "asha" } else { "ravi" }
+    winner = if replies[0] == "OK 0 1" { "asha" } else { "binu" }
     expect send("asha", "SHOW bills hi") == "OK 1 hi 1 live {winner}\n{winner}: {bills_in_hindi}"
   })
 }
@@ -742,8 +741,8 @@ test "when two editors publish one translation at once, the loser is told and ch
 test "when two editors translate into different languages at once, both are kept" {
   with_bills(() => {
     prepare("asha", "TRANSLATE bills mr 1\n{bills_in_hindi}\n.")
-    prepare("ravi", hindi_translation)
-    replies = simulate(only: [], () => send_together([("asha", "PUBLISH"), ("ravi", "PUBLISH")]))
+    prepare("binu", hindi_translation)
+    replies = simulate(only: [], () => send_together([("asha", "PUBLISH"), ("binu", "PUBLISH")]))
     expect replies == ["OK 0 1", "OK 0 1"]
     expect send("asha", "STATUS").contains("en:live hi:live bn:missing mr:live")
   })
@@ -753,9 +752,9 @@ test "a translation that races with a new original never outlives the old one" {
   with_bills(() => {
     expect send("reader", "PREFER hi").starts_with("OK 0 hi en")
     prepare("asha", revised_source)
-    prepare("ravi", hindi_translation)
+    prepare("binu", hindi_translation)
     replies = simulate(only: [], () => {
-      send_together([("asha", "PUBLISH"), ("ravi", "PUBLISH"), ("reader", ask_for_bills)])
+      send_together([("asha", "PUBLISH"), ("binu", "PUBLISH"), ("reader", ask_for_bills)])
     })
 
     expect replies[0] == "OK 0 2"
@@ -775,11 +774,11 @@ test "a translation that races with a new original never outlives the old one" {
 test "each kind of change that was confirmed survives a power failure" {
   with_hindi(() => {
     cut_power_and_restart()
-    expect ask_afresh() == bills_reply_in_hindi
+    expect ask_afresh(ask_for_bills) == bills_reply_in_hindi
 
     expect send("asha", "OUTDATE bills hi") == "OK 0"
     cut_power_and_restart()
-    expect ask_afresh() == bills_reply_in_english
+    expect ask_afresh(ask_for_bills) == bills_reply_in_english
 
     expect send("asha", "REMOVE bills") == "OK 0"
     cut_power_and_restart()
@@ -793,7 +792,7 @@ test "each kind of change that was confirmed survives a power failure" {
 fn change_amid_faults(request: Str, confirmation: Str, changed: Str) {
   reply = simulate(() => send("asha", request))
 
-  shown = ask_afresh()
+  shown = ask_afresh(ask_for_bills)
   match reply {
     "ERR unsaved nothing was changed, so try later" => expect shown == bills_reply_in_hindi
     "ERR unsure the change may or may not have been saved" | "" => {
@@ -858,7 +857,7 @@ test "a draft's examples are sent before it's saved, even if PUBLISH came with P
 
     set_disk_fault(:ok)
     start([])
-    expect ask_afresh() == revised_reply
+    expect ask_afresh(ask_for_bills) == revised_reply
     expect received.bytes().starts_with("OK 16 en\nEXAMPLE")
   })
 }
@@ -868,7 +867,7 @@ test "if the operator gives a language a new plural form, a translation without 
     rules = languages.built_in.replace(`"one": "n = 0..1"`, `"one": "n = 0..1", "two": "n = 2"`)
     write_file("own.json", rules)
     start(["--listen", "127.0.0.1:8090", "--languages", "own.json"])
-    expect ask_afresh() == bills_reply_in_english
+    expect ask_afresh(ask_for_bills) == bills_reply_in_english
 
     close("asha")
     sign_in("asha")
@@ -903,14 +902,14 @@ test "a language that the operator drops isn't shown, and its translations come 
 
     write_file("own.json", languages.built_in)
     start(["--listen", "127.0.0.1:8090", "--languages", "own.json"])
-    expect ask_afresh() == bills_reply_in_hindi
+    expect ask_afresh(ask_for_bills) == bills_reply_in_hindi
   })
 }
 
 // ## Pending editions
 
 test "a staged original is shown by PENDING, and the live edition stays as it was" {
-  with_march(() => {
+  with_due(() => {
     status = send("asha", "STATUS")
     expect send("asha", "PENDING") == "OK 0"
     expect send("asha", "PENDING due") == "ERR missing there's no pending edition of due in tax"
@@ -930,7 +929,7 @@ test "a staged original is shown by PENDING, and the live edition stays as it wa
 }
 
 test "a staged original takes a new revision, unless it's the one that's staged already" {
-  with_march(() => {
+  with_due(() => {
     expect stage("asha", due_source(Due.en.march)) == "OK 0 2"
     expect stage("binu", due_source(Due.en.march)) == "OK 0 2"
     expect send("asha", "PENDING due") == "OK 1 en 2 ready asha\n{Due.en.march}"
@@ -940,7 +939,7 @@ test "a staged original takes a new revision, unless it's the one that's staged 
 }
 
 test "an original isn't staged if either edition's has changed since it was sent" {
-  with_march(() => {
+  with_due(() => {
     prepare("binu", due_source(Due.en.april))
     prepare("asha", due_source(`Pay ₹{fee} by May`))
     expect send("asha", each("STAGE", "PUBLISH")) == "OK 0 2"
@@ -949,7 +948,7 @@ test "an original isn't staged if either edition's has changed since it was sent
 }
 
 test "a translation is checked against the edition that it names, and needs that one's command" {
-  with_march(() => {
+  with_due(() => {
     source = "SOURCE due en who:name fee:amount\n" + `{who}, pay ₹{fee}` + "\n."
     expect stage("asha", source) == "OK 0 2"
     expect outcome("asha", due_translation("hi", 2, Due.hi.april)) == "ERR incomplete"
@@ -959,7 +958,7 @@ test "a translation is checked against the edition that it names, and needs that
     expect send("asha", "PUBLISH") == "ERR mode this translates the pending edition, so send STAGE"
     expect send("asha", "STAGE") == "OK 0 2"
 
-    expect stage("asha", due_translation("bn", 1, `₹{fee} দিন`))
+    expect stage("asha", due_translation("bn", 1, bengali))
       == "ERR mode this translates the live edition, so send PUBLISH"
     expect send("asha", "PUBLISH") == "OK 0 1"
     expect send("asha", "OUTDATE due ta") == "OK 0"
@@ -974,7 +973,7 @@ test "a translation is checked against the edition that it names, and needs that
 }
 
 test "a different pending original outdates its translations, and those that are being drafted" {
-  with_march(() => {
+  with_due(() => {
     stage_april([:hi])
     expect stage("asha", due_source(Due.en.april)) == "OK 0 2"
     expect progress("PENDING") == "OK 1\ndue en 2 en:ready hi:ready"
@@ -994,7 +993,7 @@ test "a different pending original outdates its translations, and those that are
 }
 
 test "the live original's language may be a translation in the pending edition" {
-  with_march(() => {
+  with_due(() => {
     expect stage("asha", "SOURCE due hi fee:amount\n{Due.hi.april}\n.") == "OK 0 2"
     expect outcome("asha", due_translation("hi", 2, Due.hi.april)) == "ERR bad"
     expect stage("asha", due_translation("en", 2, Due.en.april)) == "OK 0 2"
@@ -1005,7 +1004,7 @@ test "the live original's language may be a translation in the pending edition" 
 }
 
 test "when two editors stage at once, both are kept unless they're in one language" {
-  with_march(() => {
+  with_due(() => {
     stage_april([])
     due = each(Due.hi, :ta)
     prepare("asha", due_translation("hi", 2, Due.hi.april))
@@ -1050,7 +1049,7 @@ test "an earlier build's message gains an edition, and one that's dropped keeps 
 }
 
 test "a draft can't bring back an edition that was discarded or removed" {
-  with_march(() => {
+  with_due(() => {
     stage_april([])
     (draft, request, refusal) = each(
       (due_source(Due.en.april), "DISCARD due 2", "ERR changed"),
@@ -1080,9 +1079,9 @@ test "STATUS, SHOW and OUTDATE don't know a message that's only staged, but REMO
 }
 
 test "an urgent correction goes out at once, and overtakes the pending edition" {
-  with_march(() => {
+  with_due(() => {
     stage_april([:hi, :ta])
-    prepare("binu", due_translation("bn", 2, `₹{fee} দিন`))
+    prepare("binu", due_translation("bn", 2, bengali))
     expect publish("asha", due_source(`Pay ₹{fee} by 15 March`)) == "OK 0 3"
     expect ask_for_due() == "OK 1 en\nPay ₹1,50,000 by 15 March"
     expect progress("PENDING") == "OK 1\ndue en 2 en:outdated hi:outdated ta:outdated"
@@ -1109,7 +1108,7 @@ test "a first original overtakes too, and the live edition can then be translate
 }
 
 test "no other change to the live edition overtakes the pending one" {
-  with_march(() => {
+  with_due(() => {
     stage_april([:hi])
     expect publish("asha", due_source(Due.en.march)) == "OK 0 1"
     expect publish("asha", due_translation("hi", 1, `₹{fee} भरें`)) == "OK 0 1"
@@ -1121,7 +1120,7 @@ test "no other change to the live edition overtakes the pending one" {
 // ## Releases
 
 test "an edition is prepared in every language, survives a kill, and is released at once" {
-  with_march(() => {
+  with_due(() => {
     status = send("asha", "STATUS")
     stage_april([])
     for due in [Due.hi, :ta] {
@@ -1145,7 +1144,7 @@ test "an edition is prepared in every language, survives a kill, and is released
 }
 
 test "a release takes a language off the portal only if it's named" {
-  with_march(() => {
+  with_due(() => {
     stage_april([:hi])
     tamil = due_translation("ta", 2, Due.ta.april)
     prepare("binu", tamil)
@@ -1165,7 +1164,7 @@ test "a release takes a language off the portal only if it's named" {
 
     expect send("asha", "RELEASE due 2 {each("ta", "hi ta en bn ta")}") == "OK 0 2"
     expect progress("STATUS") == "OK 1\ndue en 2 en:live hi:live ta:outdated"
-    expect send("asha", "SHOW due ta") == "OK 1 ta 1 outdated asha\n{Due.ta.march}"
+    expect send("asha", "SHOW due ta") == "OK 1 ta 1 outdated binu\n{Due.ta.march}"
     expect ask_for_due("ta") == "OK 1 en\nPay ₹1,50,000 by April"
 
     for command in ["STAGE", "PUBLISH"] { expect outcome("binu", command) == "ERR changed" }
@@ -1174,7 +1173,7 @@ test "a release takes a language off the portal only if it's named" {
 }
 
 test "where both editions have a language, a release keeps the text with the greater revision" {
-  with_march_translated_by("binu", () => {
+  with_due(() => {
     corrected = `१५ मार्च तक ₹{fee} भरें`
     stage_april([:hi, :ta])
     expect publish("asha", due_source(`Pay ₹{fee} by 15 March`)) == "OK 0 3"
@@ -1190,7 +1189,7 @@ test "where both editions have a language, a release keeps the text with the gre
 }
 
 test "a release makes every earlier draft of the message stale, even if its text is the same" {
-  with_march(() => {
+  with_due(() => {
     expect stage("asha", due_source(Due.en.march)) == "OK 0 2"
     prepare(
       "binu",
@@ -1202,7 +1201,7 @@ test "a release makes every earlier draft of the message stale, even if its text
 }
 
 test "a release goes by the languages and the plural forms that the operator has now" {
-  with_march(() => {
+  with_due(() => {
     counting = `{n, plural, one {{n}} other {{n}}}`
     expect stage("asha", "SOURCE due hi n:count\n{counting}\n.") == "OK 0 2"
     expect stage("asha", due_translation("en", 2, counting)) == "OK 0 2"
@@ -1226,7 +1225,7 @@ test "a release goes by the languages and the plural forms that the operator has
 
 test "a new message that's staged counts toward its section's limit, and readers don't see it" {
   set_time_limit(120s)
-  with_march(() => {
+  with_due(() => {
     expect send("asha", "SECTION ration") == "OK 0 ration"
     expect stage("asha", "SOURCE card en\nCollect your card\n.") == "OK 0 2"
     expect send("asha", "STATUS") == "OK 0"
@@ -1316,14 +1315,14 @@ fn change_edition_amid_faults(
 }
 
 test "whatever fails, a release is whole or doesn't happen, as its editor was told" {
-  with_march(() => {
+  with_due(() => {
     stage_april([:hi, :ta])
     change_edition_amid_faults("RELEASE due 2", "OK 0 2", april_view + ["OK 0"])
   })
 }
 
 test "whatever fails, a text is staged or not, as its editor was told" {
-  with_march(() => {
+  with_due(() => {
     stage_april([:hi, :ta])
     prepare("asha", due_source(`Pay ₹{fee} by May`))
     pending = "OK 1\ndue en 3 en:ready hi:outdated ta:outdated"
@@ -1332,14 +1331,14 @@ test "whatever fails, a text is staged or not, as its editor was told" {
 }
 
 test "whatever fails, an edition is discarded or not, as its editor was told" {
-  with_march(() => {
+  with_due(() => {
     stage_april([:hi, :ta])
     change_edition_amid_faults("DISCARD due 2", "OK 0", march_view + ["OK 0"])
   })
 }
 
 test "a release that races with a correction never undoes it, and a reader gets a whole edition" {
-  with_march(() => {
+  with_due(() => {
     stage_april([:hi, :ta])
     prepare("binu", due_source(`Pay ₹{fee} by 15 March`))
     expect send("reader", "SECTION tax\nPREFER hi").starts_with("OK 0 tax\nOK 0 hi")
@@ -1363,9 +1362,9 @@ test "a release that races with a correction never undoes it, and a reader gets 
 }
 
 test "a language that's published as a release is sent either holds it up or is refused" {
-  with_march(() => {
+  with_due(() => {
     stage_april([:hi, :ta])
-    prepare("binu", due_translation("bn", 1, `₹{fee} দিন`))
+    prepare("binu", due_translation("bn", 1, bengali))
     replies =
       simulate(only: [], () => send_together([("asha", "RELEASE due 2"), ("binu", "PUBLISH")]))
     expect replies == ["OK 0 2", "ERR changed the original is now revision 2"]
@@ -1376,7 +1375,8 @@ test "a language that's published as a release is sent either holds it up or is 
 // ## Carrying translations
 
 test "translations are carried over a comma, survive a kill, and never leave the portal" {
-  with_comma(() => {
+  with_due(() => {
+    stage_the_comma()
     status = send("asha", "STATUS")
     expect ask_for_due() == march_reply
     expect send("asha", "CARRY due 2") == "OK 0 hi ta"
@@ -1399,7 +1399,8 @@ test "translations are carried over a comma, survive a kill, and never leave the
 }
 
 test "CARRY leaves a pending text alone, even if it's out of date" {
-  with_comma(() => {
+  with_due(() => {
+    stage_the_comma()
     expect stage("asha", due_translation("hi", 2, hindi_with_comma)) == "OK 0 2"
     expect stage("asha", due_source("{march_with_comma}!")) == "OK 0 3"
     expect send("asha", "CARRY due 3") == "OK 0 ta"
@@ -1409,9 +1410,9 @@ test "CARRY leaves a pending text alone, even if it's out of date" {
 }
 
 test "CARRY needs an editor, and the revision of a pending edition that isn't overtaken" {
-  with_march_translated_by("binu", () => {
+  with_due(() => {
     expect send("asha", "CARRY due 1") == "ERR missing there's no pending edition of due in tax"
-    expect stage("asha", due_source(march_with_comma)) == "OK 0 2"
+    stage_the_comma()
     for (arguments, refusal) in [
       ("due", "bad write CARRY message revision"),
       ("due 2 hi", "bad write CARRY message revision"),
@@ -1432,7 +1433,8 @@ test "CARRY needs an editor, and the revision of a pending edition that isn't ov
 }
 
 test "a pending translation's draft is stale once its language has been carried" {
-  with_comma(() => {
+  with_due(() => {
+    stage_the_comma()
     hindi = due_translation("hi", 2, hindi_with_comma)
     prepare("asha", hindi)
     expect send(each("binu", "asha"), "CARRY due 2") == "OK 0 hi ta"
@@ -1443,8 +1445,9 @@ test "a pending translation's draft is stale once its language has been carried"
 }
 
 test "CARRY keeps its sender's draft, and takes what's published afterwards when it's sent again" {
-  with_comma(() => {
-    prepare("asha", due_translation("bn", 1, `₹{fee} দিন`))
+  with_due(() => {
+    stage_the_comma()
+    prepare("asha", due_translation("bn", 1, bengali))
     expect send("asha", "CARRY due 2") == "OK 0 hi ta"
     expect send("asha", "PUBLISH") == "OK 0 1"
     expect publish("asha", due_translation("hi", 1, `₹{fee} भरें`)) == "OK 0 1"
@@ -1458,7 +1461,7 @@ test "CARRY keeps its sender's draft, and takes what's published afterwards when
 }
 
 test "the live original isn't carried, even if the pending one has another language" {
-  with_march_translated_by("binu", () => {
+  with_due(() => {
     expect stage("asha", "SOURCE due hi fee:amount\n{Due.hi.march}\n.") == "OK 0 2"
     expect send("asha", "CARRY due 2") == "OK 0 ta"
     expect send("asha", "PENDING").starts_with("OK 1\ndue hi 2 en:missing hi:ready")
@@ -1467,7 +1470,7 @@ test "the live original isn't carried, even if the pending one has another langu
 }
 
 test "CARRY doesn't bring back a translation that's marked, or is of an older original" {
-  with_march(() => {
+  with_due(() => {
     expect publish("asha", due_source(Due.en.april)) == "OK 0 2"
     for tag in ["pa", "hi", "bn"] {
       expect publish("asha", due_translation(tag, 2, Due.hi.april)) == "OK 0 2"
@@ -1485,7 +1488,7 @@ test "CARRY doesn't bring back a translation that's marked, or is of an older or
 }
 
 test "a translation is carried only if it's complete for the pending original's placeholders" {
-  with_march(() => {
+  with_due(() => {
     (placeholders, template) = each(
       ("who:name fee:amount", `{who}, pay ₹{fee}`),
       ("sum:amount", `Pay ₹{sum}`),
@@ -1503,7 +1506,7 @@ test "a translation is carried only if it's complete for the pending original's 
 }
 
 test "a translation isn't carried if a placeholder's kind differs, though their order may" {
-  with_may(() => {
+  with_due(hindi: hindi_for_may, () => {
     expect stage("asha", "SOURCE due en fee:name\nPay ₹\{fee}\n.") == "OK 0 2"
     expect send("asha", "CARRY due 2") == "OK 0"
     expect send("asha", "RELEASE due 2") == "ERR incomplete not ready: hi ta"
@@ -1520,7 +1523,7 @@ test "a translation isn't carried if a placeholder's kind differs, though their 
 
 test "CARRY goes by the languages and the plural forms that the operator has now" {
   with_hindi(() => {
-    expect publish("ravi", "TRANSLATE bills ta 1\n{bills_in_hindi}\n.") == "OK 0 1"
+    expect publish("binu", "TRANSLATE bills ta 1\n{bills_in_hindi}\n.") == "OK 0 1"
     reordered = "SOURCE bills en fee:amount n:count who:name\n{bills_in_english}\n."
     expect stage("asha", reordered) == "OK 0 2"
     (was, now) = each((`"hi"`, `"ne"`), (`"one": "n = 0..1"`, `"one": "n = 0..1", "two": "n = 2"`))
@@ -1538,7 +1541,8 @@ test "CARRY goes by the languages and the plural forms that the operator has now
 }
 
 test "whatever fails, a CARRY is whole or doesn't happen, as its editor was told" {
-  with_comma(() => {
+  with_due(() => {
+    stage_the_comma()
     change_edition_amid_faults(
       "CARRY due 2",
       "OK 0 hi ta",
@@ -1549,7 +1553,8 @@ test "whatever fails, a CARRY is whole or doesn't happen, as its editor was told
 }
 
 test "when CARRY races with STAGE, neither replaces the other's text" {
-  with_comma(() => {
+  with_due(() => {
+    stage_the_comma()
     prepare("asha", due_translation("hi", 2, hindi_with_comma))
     replies = simulate(only: [], () => send_together([("asha", "STAGE"), ("binu", "CARRY due 2")]))
     if replies[0] == "OK 0 2" {
@@ -1564,7 +1569,8 @@ test "when CARRY races with STAGE, neither replaces the other's text" {
 }
 
 test "when two editors send CARRY at once, one of them carries everything" {
-  with_comma(() => {
+  with_due(() => {
+    stage_the_comma()
     replies =
       simulate(only: [], () => send_together([("asha", "CARRY due 2"), ("binu", "CARRY due 2")]))
     expect replies.sorted() == ["OK 0", "OK 0 hi ta"]
@@ -1575,7 +1581,7 @@ test "when two editors send CARRY at once, one of them carries everything" {
 // ## Dropping copies
 
 test "a translation that's withdrawn after it was carried doesn't come back with the release" {
-  with_may(() => {
+  with_due(hindi: hindi_for_may, () => {
     carry_the_comma()
     expect send("binu", "OUTDATE due hi") == "OK 0"
     kill_and_restart()
@@ -1590,7 +1596,7 @@ test "a translation that's withdrawn after it was carried doesn't come back with
 }
 
 test "a correction to a carried translation holds up the release, until it's carried too" {
-  with_may(() => {
+  with_due(hindi: hindi_for_may, () => {
     carry_the_comma()
     kill_and_restart()
     expect publish("asha", due_translation("ta", 1, Due.ta.march)) == "OK 0 1"
@@ -1605,7 +1611,7 @@ test "a correction to a carried translation holds up the release, until it's car
 }
 
 test "a mark leaves a staged text with a copy's words, and stops a draft whose copy it drops" {
-  with_may(() => {
+  with_due(hindi: hindi_for_may, () => {
     carry_the_comma()
     expect stage("binu", due_translation("hi", 2, hindi_for_may)) == "OK 0 2"
     prepare("asha", due_translation("ta", 2, Due.ta.march))
@@ -1617,7 +1623,7 @@ test "a mark leaves a staged text with a copy's words, and stops a draft whose c
 }
 
 test "translations are carried again over a second small change, and a staged text is kept" {
-  with_may(() => {
+  with_due(hindi: hindi_for_may, () => {
     carry_the_comma()
     expect stage("binu", due_translation("bn", 2, bengali)) == "OK 0 2"
     expect stage("asha", due_source(march_with_comma)) == "OK 0 2"
@@ -1647,8 +1653,8 @@ test "an earlier build's copies count as staged texts" {
 }
 
 test "a draft sent before a copy was made is staged once that's dropped, but not once it's back" {
-  with_may(() => {
-    expect stage("asha", due_source(march_with_comma)) == "OK 0 2"
+  with_due(hindi: hindi_for_may, () => {
+    stage_the_comma()
     prepare("asha", due_translation("hi", 2, hindi_with_comma))
     expect send("binu", "CARRY due 2") == "OK 0 hi ta"
     expect outcome("asha", "STAGE") == "ERR changed"
@@ -1663,7 +1669,7 @@ test "a draft sent before a copy was made is staged once that's dropped, but not
 }
 
 test "a released copy is an ordinary translation, which publishing as it stands doesn't change" {
-  with_may(() => {
+  with_due(hindi: hindi_for_may, () => {
     carry_the_comma()
     expect send("asha", "RELEASE due 2") == "OK 0 2"
     prepare("asha", due_translation("hi", 2, Due.hi.march))
@@ -1673,8 +1679,8 @@ test "a released copy is an ordinary translation, which publishing as it stands 
 }
 
 test "whatever fails, a copy is dropped just if its mark is saved" {
-  with_comma(() => {
-    expect send("asha", "CARRY due 2") == "OK 0 hi ta"
+  with_due(() => {
+    carry_the_comma()
     status = "OK 1\ndue en 1 en:live hi:outdated ta:live"
     changed = [march_view[0], march_view[0], march_view[2], status, all_but_hindi_ready]
     change_edition_amid_faults("OUTDATE due hi", "OK 0", changed)
@@ -1682,8 +1688,8 @@ test "whatever fails, a copy is dropped just if its mark is saved" {
 }
 
 test "whatever fails, a copy is dropped just if its correction is saved" {
-  with_comma(() => {
-    expect send("asha", "CARRY due 2") == "OK 0 hi ta"
+  with_due(() => {
+    carry_the_comma()
     prepare("asha", due_translation("hi", 1, Due.hi.april))
     var changed = march_view + [all_but_hindi_ready]
     changed[1] = april_reply
@@ -1692,16 +1698,16 @@ test "whatever fails, a copy is dropped just if its correction is saved" {
 }
 
 test "whatever fails, the copies are dropped just if the next original is staged" {
-  with_comma(() => {
-    expect send("asha", "CARRY due 2") == "OK 0 hi ta"
+  with_due(() => {
+    carry_the_comma()
     prepare("asha", due_source("{march_with_comma}!"))
     change_edition_amid_faults("STAGE", "OK 0 3", march_view + ["OK 1\ndue en 3 en:ready"])
   })
 }
 
 test "a mark that races with CARRY and a release keeps its words off the portal" {
-  with_may(() => {
-    expect stage("asha", due_source(march_with_comma)) == "OK 0 2"
+  with_due(hindi: hindi_for_may, () => {
+    stage_the_comma()
     replies = simulate(only: [], () => {
       send_together([("asha", "CARRY due 2\nRELEASE due 2"), ("binu", "OUTDATE due hi")])
     })
@@ -1712,7 +1718,7 @@ test "a mark that races with CARRY and a release keeps its words off the portal"
 }
 
 test "a correction that races with the release of its copy either holds it up or is refused" {
-  with_may(() => {
+  with_due(hindi: hindi_for_may, () => {
     carry_the_comma()
     prepare("binu", due_translation("hi", 1, Due.hi.march))
     replies =
@@ -1731,7 +1737,7 @@ test "a correction that races with the release of its copy either holds it up or
 const may_as_original = "SOURCE due hi fee:amount\n{hindi_for_may}\n."
 
 test "an original isn't published over a newer translation or mark in its own language" {
-  with_may(() => {
+  with_due(hindi: hindi_for_may, () => {
     prepare("asha", may_as_original)
     expect publish("binu", due_translation("hi", 1, Due.hi.march)) == "OK 0 1"
     expect outcome("asha", "PUBLISH") == "ERR changed"
@@ -1753,8 +1759,8 @@ test "an original isn't published over a newer translation or mark in its own la
 }
 
 test "an original isn't staged over a newer copy or staged text in its own language" {
-  with_may(() => {
-    expect stage("asha", due_source(march_with_comma)) == "OK 0 2"
+  with_due(hindi: hindi_for_may, () => {
+    stage_the_comma()
     prepare("asha", may_as_original)
     expect send("binu", "CARRY due 2") == "OK 0 hi ta"
     expect outcome("asha", "STAGE") == "ERR changed"

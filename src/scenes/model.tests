@@ -5,7 +5,7 @@ import ./steps { outcome, progress, send, sign_in, with_server }
 
 with scenarios
 
-type Staff = asha | ravi
+type Staff = asha | binu
 
 // How each language shows the values n=0 and fee=1000.
 table Spoken | zero: Str | form_of_zero: Str | thousand: Str {
@@ -397,7 +397,7 @@ fn compare_with_model(steps: [Step]) {
 // ## Runs
 
 test "whatever editors do, they and their readers get the model's replies" (steps: List<Step>) {
-  compare_with_model(steps + [Step.publish_draft(:asha), :publish_draft(:ravi)])
+  compare_with_model(steps + [Step.publish_draft(:asha), :publish_draft(:binu)])
 }
 
 const changes_by_asha: List<Step> = [
@@ -414,16 +414,16 @@ const changes_by_asha: List<Step> = [
 test "a draft gets the model's reply after any one change before it and any two since" {
   set_time_limit(120s)
   draft = each(
-    Step.draft(:ravi, :translation, paid_in_hindi),
-    Step.draft(:ravi, :original, paid_in_english),
-    Step.draft(:ravi, :original, paid_in_hindi),
+    Step.draft(:binu, :translation, paid_in_hindi),
+    Step.draft(:binu, :original, paid_in_english),
+    Step.draft(:binu, :original, paid_in_hindi),
   )
   compare_with_model([
     each(changes_by_asha),
     draft,
     each(changes_by_asha),
     each(changes_by_asha),
-    :publish_draft(:ravi),
+    :publish_draft(:binu),
   ])
 }
 
@@ -443,14 +443,14 @@ const changes_to_either_edition: List<Step> = [
 test "with an edition pending, a draft gets the model's replies after any two changes" {
   set_time_limit(120s)
   draft = each(
-    Step.draft(:ravi, :original, paid_in_english),
-    Step.draft(:ravi, :original, paid_in_hindi),
-    Step.draft(:ravi, :translation, paid_in_hindi),
-    Step.draft(:ravi, :next_translation, paid_in_hindi),
+    Step.draft(:binu, :original, paid_in_english),
+    Step.draft(:binu, :original, paid_in_hindi),
+    Step.draft(:binu, :translation, paid_in_hindi),
+    Step.draft(:binu, :next_translation, paid_in_hindi),
   )
   (first, second) = each(
-    (Step.stage_draft(:ravi), Step.publish_draft(:ravi)),
-    (Step.publish_draft(:ravi), Step.stage_draft(:ravi)),
+    (Step.stage_draft(:binu), Step.publish_draft(:binu)),
+    (Step.publish_draft(:binu), Step.stage_draft(:binu)),
   )
   compare_with_model([
     :publish_at_once(:asha, :translation, due_in_hindi),
@@ -467,7 +467,7 @@ test "with an edition pending, a draft gets the model's replies after any two ch
 test "CARRY and a release get the model's replies, whatever changes before them and in between" {
   set_time_limit(120s)
   compare_with_model([
-    :publish_at_once(:ravi, :translation, due_in_hindi),
+    :publish_at_once(:binu, :translation, due_in_hindi),
     each(changes_by_asha),
     :stage_at_once(:asha, :original, paid_in_english),
     each(changes_to_either_edition),
@@ -489,7 +489,7 @@ const changes_around_a_copy: List<Step> = [
 
 test "a copy, and a draft sent before or after it, get the model's replies after any three changes" {
   set_time_limit(120s)
-  draft = Step.draft(:ravi, each(Role.next_translation, :original), paid_in_hindi)
+  draft = Step.draft(:binu, each(Role.next_translation, :original), paid_in_hindi)
   (first, second) = each((draft, Step.carry), (Step.carry, draft))
   compare_with_model([
     :publish_at_once(:asha, :translation, due_in_hindi),
@@ -499,7 +499,7 @@ test "a copy, and a draft sent before or after it, get the model's replies after
     each(changes_around_a_copy),
     each(changes_around_a_copy),
     each(changes_around_a_copy),
-    :stage_draft(:ravi),
+    :stage_draft(:binu),
     :release([:en, :hi]),
   ])
 }

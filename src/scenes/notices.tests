@@ -1,6 +1,5 @@
 // The two messages that scenes share, and the states that they start from.
-import server/scenarios { close }
-import ./steps { publish, send, sign_in, stage, with_server }
+import ./steps { ask_afresh, publish, send, sign_in, stage, with_server }
 
 // ## "bills", which has a name, a count and an amount
 
@@ -24,7 +23,7 @@ pub const other_languages = ["bn", "mr", "te", "ta", "gu", "ur", "kn", "or", "ml
 // connection "reader".
 pub fn with_bills(scenario: fn()) {
   with_server(() => {
-    for editor in ["asha", "ravi"] { sign_in(editor) }
+    for editor in ["asha", "binu"] { sign_in(editor) }
     expect publish("asha", bills_source) == "OK 0 1"
     expect send("reader", "SECTION tax") == "OK 0 tax"
     scenario()
@@ -34,19 +33,11 @@ pub fn with_bills(scenario: fn()) {
 // Like `with_bills`, but the message is in Hindi too, which the reader prefers.
 pub fn with_hindi(scenario: fn()) {
   with_bills(() => {
-    expect publish("ravi", hindi_translation) == "OK 0 1"
+    expect publish("binu", hindi_translation) == "OK 0 1"
     expect send("reader", "PREFER hi").starts_with("OK 0 hi en")
     expect send("reader", ask_for_bills) == bills_reply_in_hindi
     scenario()
   })
-}
-
-// Asks for the message "bills" on a new connection, preferring Hindi.
-pub fn ask_afresh() -> Text {
-  close("reader")
-  expect send("reader", "SECTION tax") == "OK 0 tax"
-  expect send("reader", "PREFER hi").starts_with("OK 0 hi en")
-  send("reader", ask_for_bills)
 }
 
 // ## "due", which goes from one edition to the next
@@ -59,7 +50,7 @@ pub table Due | march: Str                   | april: Str {
 
 pub const march_with_comma = `Pay ₹{fee}, by March`
 pub const hindi_with_comma = `मार्च तक, ₹{fee} भरें`
-pub const hindi_for_may = `मई तक ₹{fee} भरें`
+pub const hindi_for_may = `मई तक ₹{fee} भरें`  // This is a mistake, for scenes that correct it.
 pub const bengali = `₹{fee} দিন`
 pub const march_reply = "OK 1 hi\nमार्च तक ₹१,५०,००० भरें"
 pub const april_reply = "OK 1 hi\nअप्रैल तक ₹१,५०,००० भरें"
@@ -76,36 +67,14 @@ pub fn due_translation(tag: Str, revision: Int, template: Str) -> Text {
   "TRANSLATE due {tag} {revision}\n{template}\n."
 }
 
-// Signs in asha and binu, and publishes March's three texts as the message "due".
-pub fn with_march(scenario: fn()) { with_march_translated_by("asha", scenario) }
-
-pub fn with_march_translated_by(translator: Str, scenario: fn()) {
-  with_server(() => {
-    for editor in ["asha", "binu"] { sign_in(editor) }
-    expect publish("asha", due_source(Due.en.march)) == "OK 0 1"
-    for due in [Due.hi, :ta] {
-      expect publish(translator, due_translation(due.name, 1, due.march)) == "OK 0 1"
-    }
-
-    scenario()
-  })
-}
-
-// binu has translated March's notice, and asha has staged it with a comma, as revision 2.
-pub fn with_comma(scenario: fn()) {
-  with_march_translated_by("binu", () => {
-    expect stage("asha", due_source(march_with_comma)) == "OK 0 2"
-    scenario()
-  })
-}
-
-// binu has translated March's notice, but his Hindi says May by mistake.
-pub fn with_may(scenario: fn()) {
+// Signs in both editors. asha publishes March's English as the message "due", and binu its Tamil
+// and this Hindi.
+pub fn with_due(hindi: Str = Due.hi.march, scenario: fn()) {
   with_server(() => {
     for editor in ["asha", "binu"] { sign_in(editor) }
     expect publish("asha", due_source(Due.en.march)) == "OK 0 1"
     expect publish("binu", due_translation("ta", 1, Due.ta.march)) == "OK 0 1"
-    expect publish("binu", due_translation("hi", 1, hindi_for_may)) == "OK 0 1"
+    expect publish("binu", due_translation("hi", 1, hindi)) == "OK 0 1"
     scenario()
   })
 }
@@ -118,15 +87,16 @@ pub fn stage_april(translations: [Due]) {
   }
 }
 
-pub fn carry_the_comma() {
+// Has asha stage March's English with a comma, as revision 2.
+pub fn stage_the_comma() {
   expect stage("asha", due_source(march_with_comma)) == "OK 0 2"
+}
+
+pub fn carry_the_comma() {
+  stage_the_comma()
   expect send("asha", "CARRY due 2") == "OK 0 hi ta"
 }
 
-// Asks for the message "due" on a new connection.
 pub fn ask_for_due(preferred: Str = "hi") -> Text {
-  expect send("payer", "SECTION tax\nPREFER {preferred}").starts_with("OK 0 tax\nOK 0 {preferred}")
-  reply = send("payer", "MESSAGE due fee=150000")
-  close("payer")
-  reply
+  ask_afresh("MESSAGE due fee=150000", preferred)
 }

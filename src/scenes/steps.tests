@@ -5,8 +5,7 @@ import ../main
 
 // ## Running the server
 
-pub const editors =
-  "EDITORS=asha:token-of-editor-asha,ravi:token-of-editor-ravi,binu:token-of-editor-binu"
+pub const editors = "EDITORS=asha:token-of-editor-asha,binu:token-of-editor-binu"
 
 pub fn with_server(scenario: fn()) {
   scenarios.run(main.main, settings: ["--listen", "127.0.0.1:8090", editors], scenario)
@@ -51,6 +50,16 @@ pub fn closes_with(connection: Str, request: [u8], expected: Str) -> Bool {
 // Sends the requests at the same time, each on its own connection, and returns their replies.
 pub fn send_together(requests: [(Str, Str)]) -> List<Text> {
   tasks.map(requests, ((connection, request)) => send(connection, request))
+}
+
+// Sends a request in the section "tax", as a new reader who prefers that language.
+pub fn ask_afresh(request: Str, preferred: Str = "hi") -> Text {
+  second = if preferred == "en" { "hi" } else { "en" }
+  expect send("newcomer", "SECTION tax\nPREFER {preferred}")
+    .starts_with("OK 0 tax\nOK 0 {preferred} {second}")
+  reply = send("newcomer", request)
+  close("newcomer")
+  reply
 }
 
 // ## Editors
