@@ -2,7 +2,6 @@
 import tasks
 import server/scenarios {
   checkpoint, close, kill, run_command, send_sigterm, set_disk_fault, start, wait, write_bytes,
-  write_file,
 }
 import ./languages
 import ./scenes/notices {
@@ -13,8 +12,9 @@ import ./scenes/notices {
   revised_reply, revised_source, stage_april, stage_the_comma, with_bills, with_due, with_hindi,
 }
 import ./scenes/steps {
-  ask_afresh, closes_with, cut_power_and_restart, editors, kill_and_restart, outcome, prepare,
-  progress, publish, send, send_together, sign_in, stage, with_server,
+  ask_afresh, closes_with, languages_with_new_form, languages_without, outcome, prepare, progress,
+  publish, restart_after, restart_with_languages, send, send_together, sign_in, sign_in_both, stage,
+  with_server,
 }
 
 with scenarios
@@ -214,7 +214,7 @@ test "a new draft needs its own examples, and one that's refused leaves none to 
 
 test "a draft is lost at DONE, EDIT or a disconnection, and no other editor can publish it" {
   with_server(() => {
-    for editor in ["asha", "binu"] { sign_in(editor) }
+    sign_in_both()
     prepare("asha", bills_source)
     expect send("binu", "PUBLISH") == "ERR mode there's no draft"
 
@@ -773,15 +773,15 @@ test "a translation that races with a new original never outlives the old one" {
 
 test "each kind of change that was confirmed survives a power failure" {
   with_hindi(() => {
-    cut_power_and_restart()
+    restart_after(:power_failure)
     expect ask_afresh(ask_for_bills) == bills_reply_in_hindi
 
     expect send("asha", "OUTDATE bills hi") == "OK 0"
-    cut_power_and_restart()
+    restart_after(:power_failure)
     expect ask_afresh(ask_for_bills) == bills_reply_in_english
 
     expect send("asha", "REMOVE bills") == "OK 0"
-    cut_power_and_restart()
+    restart_after(:power_failure)
     expect send("asha", "SECTIONS") == "OK 0"
     expect publish("asha", bills_source) == "OK 0 2"
   })
@@ -864,44 +864,20 @@ test "a draft's examples are sent before it's saved, even if PUBLISH came with P
 
 test "if the operator gives a language a new plural form, a translation without it is skipped" {
   with_hindi(() => {
-    rules = languages.built_in.replace(`"one": "n = 0..1"`, `"one": "n = 0..1", "two": "n = 2"`)
-    write_file("own.json", rules)
-    start(["--listen", "127.0.0.1:8090", "--languages", "own.json"])
+    restart_with_languages(languages_with_new_form())
     expect ask_afresh(ask_for_bills) == bills_reply_in_english
-
-    close("asha")
-    sign_in("asha")
     expect send("asha", "STATUS").contains("en:live hi:incomplete")
-  })
-}
-
-// The data of a build that accepted templates which could be blank, without the zeros that padded
-// its log. It has the message "bills" in English and Hindi.
-const old_data = embed "old_data/"
-
-test "a stored template that could be blank still opens, and is skipped" {
-  scenarios.run(main, autostart: false, settings: [editors], () => {
-    for (name, contents) in old_data { write_file("data/{name}", contents) }
-    start(["--listen", "127.0.0.1:8090"])
-    sign_in("asha")
-    expect send("asha", "STATUS").contains("en:live hi:incomplete")
-    expect send("asha", "SHOW bills hi")
-      == "OK 1 hi 1 incomplete asha\n" + `{n, plural, =0 {} one {{n} बिल} other {{n} बिल}}`
-    expect send("asha", "PREFER hi").starts_with("OK 0 hi en")
-    expect send("asha", "MESSAGE bills n=0") == "OK 1 en\n0 bills"
   })
 }
 
 test "a language that the operator drops isn't shown, and its translations come back with it" {
   with_hindi(() => {
-    write_file("own.json", languages.built_in.replace(`"hi"`, `"ne"`))
-    start(["--listen", "127.0.0.1:8090", "--languages", "own.json"])
+    restart_with_languages(languages_without("hi"))
     close("reader")
     expect send("reader", "SECTION tax\nPREFER hi").starts_with("OK 0 tax\nOK 0 en ne")
     expect send("reader", ask_for_bills) == bills_reply_in_english
 
-    write_file("own.json", languages.built_in)
-    start(["--listen", "127.0.0.1:8090", "--languages", "own.json"])
+    restart_with_languages(languages.built_in)
     expect ask_afresh(ask_for_bills) == bills_reply_in_hindi
   })
 }
@@ -1022,32 +998,6 @@ test "when two editors stage at once, both are kept unless they're in one langua
   })
 }
 
-// March's three texts, as a build without pending editions saved them.
-const march_data = embed "march_data/"
-
-test "an earlier build's message gains an edition, and one that's dropped keeps its revision used" {
-  scenarios.run(main, autostart: false, settings: [editors], () => {
-    for (name, contents) in march_data { write_file("data/{name}", contents) }
-    start(["--listen", "127.0.0.1:8090"])
-    sign_in("asha")
-    expect send("asha", "PENDING") == "OK 0"
-
-    stage_april([])
-    expect send("asha", "DISCARD due") == "ERR bad write DISCARD message revision"
-    expect send("asha", "DISCARD due 1") == "ERR changed the pending edition is now revision 2"
-    expect send("asha", "DISCARD due 2") == "OK 0"
-    expect send("asha", "DISCARD due 2") == "ERR missing there's no pending edition of due in tax"
-    expect ask_for_due() == march_reply
-
-    start(["--listen", "127.0.0.1:8090"])
-    close("asha")
-    sign_in("asha")
-    expect stage("asha", due_source(Due.en.april)) == "OK 0 3"
-    expect send("asha", "REMOVE due\nPENDING\nSTATUS") == "OK 0\nOK 0\nOK 0"
-    expect outcome("asha", "RELEASE due 3") == "ERR missing"
-  })
-}
-
 test "a draft can't bring back an edition that was discarded or removed" {
   with_due(() => {
     stage_april([])
@@ -1130,10 +1080,7 @@ test "an edition is prepared in every language, survives a kill, and is released
     expect send("asha", "STATUS") == status
     expect ask_for_due() == march_reply
 
-    kill()
-    start([])
-    close("asha")
-    sign_in("asha")
+    restart_after(:kill)
     expect send("asha", "PENDING due hi") == "OK 1 hi 2 ready binu\n{Due.hi.april}"
     expect send("asha", "RELEASE due 2") == "OK 0 2"
     expect ask_for_due() == april_reply
@@ -1205,16 +1152,13 @@ test "a release goes by the languages and the plural forms that the operator has
     counting = `{n, plural, one {{n}} other {{n}}}`
     expect stage("asha", "SOURCE due hi n:count\n{counting}\n.") == "OK 0 2"
     expect stage("asha", due_translation("en", 2, counting)) == "OK 0 2"
-    (was, now, reply) = each(
-      (`"hi"`, `"ne"`, "ERR incomplete not ready: hi ta"),
-      (`"one": "n = 0..1"`, `"one": "n = 0..1", "two": "n = 2"`, "ERR incomplete not ready: hi ta"),
-      (`"ta"`, `"ne"`, "OK 0 2"),
+    (file, reply) = each(
+      (languages_without("hi"), "ERR incomplete not ready: hi ta"),
+      (languages_with_new_form(), "ERR incomplete not ready: hi ta"),
+      (languages_without("ta"), "OK 0 2"),
     )
-    write_file("own.json", languages.built_in.replace(was, now))
-    start(["--listen", "127.0.0.1:8090", "--languages", "own.json"])
-    close("asha")
-    sign_in("asha")
-    if now.contains("two") {
+    restart_with_languages(file)
+    if file == languages_with_new_form() {
       expect progress("PENDING") == "OK 1\ndue hi 2 en:ready hi:incomplete"
       expect send("asha", "RELEASE due 2 hi ta") == "ERR incomplete not ready: hi"
     }
@@ -1303,7 +1247,7 @@ fn change_edition_amid_faults(
   unchanged = march_view + [pending]
   reply = simulate(() => send("asha", request))
 
-  cut_power_and_restart()
+  restart_after(:power_failure)
   view = whole_view()
   match reply {
     "ERR unsaved nothing was changed, so try later" => expect view == unchanged
@@ -1384,10 +1328,7 @@ test "translations are carried over a comma, survive a kill, and never leave the
     expect send("asha", "STATUS") == status
     expect ask_for_due() == march_reply
 
-    kill()
-    start([])
-    close("asha")
-    sign_in("asha")
+    restart_after(:kill)
     expect send("asha", "PENDING due hi") == "OK 1 hi 2 ready binu\n{Due.hi.march}"
     expect ask_for_due() == march_reply
 
@@ -1526,17 +1467,11 @@ test "CARRY goes by the languages and the plural forms that the operator has now
     expect publish("binu", "TRANSLATE bills ta 1\n{bills_in_hindi}\n.") == "OK 0 1"
     reordered = "SOURCE bills en fee:amount n:count who:name\n{bills_in_english}\n."
     expect stage("asha", reordered) == "OK 0 2"
-    (was, now) = each((`"hi"`, `"ne"`), (`"one": "n = 0..1"`, `"one": "n = 0..1", "two": "n = 2"`))
-    for (file, reply) in [
-      (languages.built_in.replace(was, now), "OK 0 ta"),
-      (copy languages.built_in, "OK 0 hi"),
-    ] {
-      write_file("own.json", file)
-      start(["--listen", "127.0.0.1:8090", "--languages", "own.json"])
-      close("asha")
-      sign_in("asha")
-      expect send("asha", "CARRY bills 2") == reply
-    }
+    restart_with_languages(each(languages_without("hi"), languages_with_new_form()))
+    expect send("asha", "CARRY bills 2") == "OK 0 ta"
+
+    restart_with_languages(languages.built_in)
+    expect send("asha", "CARRY bills 2") == "OK 0 hi"
   })
 }
 
@@ -1584,7 +1519,7 @@ test "a translation that's withdrawn after it was carried doesn't come back with
   with_due(hindi: hindi_for_may, () => {
     carry_the_comma()
     expect send("binu", "OUTDATE due hi") == "OK 0"
-    kill_and_restart()
+    restart_after(:kill)
     expect progress("PENDING") == all_but_hindi_ready
     expect outcome("asha", "PENDING due hi") == "ERR missing"
     expect send("asha", "CARRY due 2") == "OK 0"
@@ -1598,7 +1533,7 @@ test "a translation that's withdrawn after it was carried doesn't come back with
 test "a correction to a carried translation holds up the release, until it's carried too" {
   with_due(hindi: hindi_for_may, () => {
     carry_the_comma()
-    kill_and_restart()
+    restart_after(:kill)
     expect publish("asha", due_translation("ta", 1, Due.ta.march)) == "OK 0 1"
     expect publish("binu", due_translation("hi", 1, Due.hi.march)) == "OK 0 1"
     expect progress("PENDING") == all_but_hindi_ready
@@ -1635,20 +1570,6 @@ test "translations are carried again over a second small change, and a staged te
     expect send("asha", "PENDING due bn") == "OK 1 bn 2 outdated binu\n{bengali}"
     expect send("asha", "RELEASE due 3") == "OK 0 3"
     expect ask_for_due() == may_reply
-  })
-}
-
-// The comma and its two copies, as a build that didn't tell copies from staged texts saved them.
-const carried_data = embed "carried_data/"
-
-test "an earlier build's copies count as staged texts" {
-  scenarios.run(main, autostart: false, settings: [editors], () => {
-    for (name, contents) in carried_data { write_file("data/{name}", contents) }
-    start(["--listen", "127.0.0.1:8090"])
-    sign_in("asha")
-    expect progress("PENDING") == all_ready
-    expect send("asha", "OUTDATE due hi") == "OK 0"
-    expect send("asha", "PENDING due hi") == "OK 1 hi 2 ready binu\n{hindi_for_may}"
   })
 }
 

@@ -1,5 +1,5 @@
 // The two messages that scenes share, and the states that they start from.
-import ./steps { ask_afresh, publish, send, sign_in, stage, with_server }
+import ./steps { ask_afresh, publish, send, sign_in_both, stage, with_server }
 
 // ## "bills", which has a name, a count and an amount
 
@@ -23,7 +23,7 @@ pub const other_languages = ["bn", "mr", "te", "ta", "gu", "ur", "kn", "or", "ml
 // connection "reader".
 pub fn with_bills(scenario: fn()) {
   with_server(() => {
-    for editor in ["asha", "binu"] { sign_in(editor) }
+    sign_in_both()
     expect publish("asha", bills_source) == "OK 0 1"
     expect send("reader", "SECTION tax") == "OK 0 tax"
     scenario()
@@ -71,7 +71,7 @@ pub fn due_translation(tag: Str, revision: Int, template: Str) -> Text {
 // and this Hindi.
 pub fn with_due(hindi: Str = Due.hi.march, scenario: fn()) {
   with_server(() => {
-    for editor in ["asha", "binu"] { sign_in(editor) }
+    sign_in_both()
     expect publish("asha", due_source(Due.en.march)) == "OK 0 1"
     expect publish("binu", due_translation("ta", 1, Due.ta.march)) == "OK 0 1"
     expect publish("binu", due_translation("hi", 1, hindi)) == "OK 0 1"

@@ -1,30 +1,56 @@
 // The steps that scenes share. A scene runs the real main on a simulated network, disk and clock.
 import tasks
-import server/scenarios { close, kill, power_loss, start, write_bytes }
+import server/scenarios { close, kill, power_loss, send_sigterm, start, write_bytes, write_file }
+import ../languages
 import ../main
 
 // ## Running the server
 
-pub const editors = "EDITORS=asha:token-of-editor-asha,binu:token-of-editor-binu"
+const settings: [Str; 3] = [
+  "--listen",
+  "127.0.0.1:8090",
+  "EDITORS=asha:token-of-editor-asha,binu:token-of-editor-binu",
+]
 
-pub fn with_server(scenario: fn()) {
-  scenarios.run(main.main, settings: ["--listen", "127.0.0.1:8090", editors], scenario)
+pub fn with_server(scenario: fn()) { scenarios.run(main.main, settings: settings, scenario) }
+
+// Starts the server on a folder of data that was saved earlier, and signs in both editors.
+pub fn with_saved_data(files: [(Str, [u8])], scenario: fn()) {
+  scenarios.run(main.main, autostart: false, settings: settings, () => {
+    for (name, contents) in files { write_file("data/{name}", contents) }
+    start([])
+    sign_in_both()
+    scenario()
+  })
 }
 
-pub fn cut_power_and_restart() {
-  power_loss()
-  start([])
-  close("asha")
-  sign_in("asha")
-}
+pub type Stop = sigterm | kill | power_failure
 
-pub fn kill_and_restart() {
-  kill()
-  start([])
-  for editor in ["asha", "binu"] {
-    close(editor)
-    sign_in(editor)
+// Stops the server, starts it as it was last started, and reconnects the editors.
+pub fn restart_after(stop: Stop) {
+  match stop {
+    :sigterm => send_sigterm()
+    :kill => kill()
+    :power_failure => power_loss()
   }
+
+  start([])
+  reconnect_editors()
+}
+
+// Restarts the server with this file of languages, and reconnects the editors.
+pub fn restart_with_languages(file: [u8]) {
+  write_file("own.json", file)
+  start(["--listen", "127.0.0.1:8090", "--languages", "own.json"])
+  reconnect_editors()
+}
+
+// The languages that are built in, with Nepali's tag in place of this one.
+pub fn languages_without(tag: Str) -> List<u8> { languages.built_in.replace("\"{tag}\"", `"ne"`) }
+
+// The languages that are built in, where Hindi and those with its rule gain the plural form `two`.
+pub fn languages_with_new_form() -> List<u8> {
+  languages.built_in.replace(`"one": "n = 0..1"`, `"one": "n = 0..1", "two": "n = 2"`)
 }
 
 // ## Requests
@@ -67,6 +93,15 @@ pub fn ask_afresh(request: Str, preferred: Str = "hi") -> Text {
 // Opens a connection with the editor's name, in editing mode and in the section "tax".
 pub fn sign_in(editor: Str) {
   expect send(editor, "EDIT token-of-editor-{editor}\nSECTION tax") == "OK 0 {editor}\nOK 0 tax"
+}
+
+pub fn sign_in_both() {
+  for editor in ["asha", "binu"] { sign_in(editor) }
+}
+
+pub fn reconnect_editors() {
+  for editor in ["asha", "binu"] { close(editor) }
+  sign_in_both()
 }
 
 // Sends a draft and asks for its examples.
