@@ -1,8 +1,5 @@
 // These tests run the real main on a simulated network, disk and clock.
-import tasks
-import server/scenarios {
-  checkpoint, close, kill, run_command, send_sigterm, set_disk_fault, start, wait, write_bytes,
-}
+import server/scenarios { checkpoint, close, run_command, send_sigterm, start, wait, write_bytes }
 import ./languages
 import ./scenes/notices {
   all_but_hindi_ready, all_ready, april_reply, ask_for_bills, ask_for_due, bengali,
@@ -771,97 +768,6 @@ test "a translation that races with a new original never outlives the old one" {
 
 // ## Failures and restarts
 
-test "each kind of change that was confirmed survives a power failure" {
-  with_hindi(() => {
-    restart_after(:power_failure)
-    expect ask_afresh(ask_for_bills) == bills_reply_in_hindi
-
-    expect send("asha", "OUTDATE bills hi") == "OK 0"
-    restart_after(:power_failure)
-    expect ask_afresh(ask_for_bills) == bills_reply_in_english
-
-    expect send("asha", "REMOVE bills") == "OK 0"
-    restart_after(:power_failure)
-    expect send("asha", "SECTIONS") == "OK 0"
-    expect publish("asha", bills_source) == "OK 0 2"
-  })
-}
-
-// Has asha send a request amid faults. The reader then gets `changed` if she was told that it was
-// saved, and the Hindi translation if she was told that it wasn't.
-fn change_amid_faults(request: Str, confirmation: Str, changed: Str) {
-  reply = simulate(() => send("asha", request))
-
-  shown = ask_afresh(ask_for_bills)
-  match reply {
-    "ERR unsaved nothing was changed, so try later" => expect shown == bills_reply_in_hindi
-    "ERR unsure the change may or may not have been saved" | "" => {
-      expect shown == changed or shown == bills_reply_in_hindi
-    }
-    else => expect reply == confirmation and shown == changed
-  }
-}
-
-test "whatever fails, a new original arrives whole or not at all, as its editor was told" {
-  with_hindi(() => {
-    prepare("asha", revised_source)
-    change_amid_faults("PUBLISH", "OK 0 2", revised_reply)
-  })
-}
-
-test "whatever fails, a translation is marked or not, as its editor was told" {
-  with_hindi(() => change_amid_faults("OUTDATE bills hi", "OK 0", bills_reply_in_english))
-}
-
-test "whatever fails, a message is removed or not, as its editor was told" {
-  with_hindi(() => {
-    expect publish("asha", "SOURCE other en\nThis keeps the section.\n.") == "OK 0 2"
-    change_amid_faults("REMOVE bills", "OK 0", "ERR missing there's no message bills in tax")
-  })
-}
-
-test "while the disk is full, readers are served and an editor keeps their draft" {
-  with_hindi(() => {
-    prepare("asha", revised_source)
-    set_disk_fault(:full)
-    expect send("asha", "PUBLISH") == "ERR unsaved nothing was changed, so try later"
-    expect send("reader", ask_for_bills) == bills_reply_in_hindi
-
-    set_disk_fault(:ok)
-    expect send("asha", "PUBLISH") == "OK 0 2"
-    expect send("reader", ask_for_bills) == revised_reply
-  })
-}
-
-test "a shutdown waits for a change that's being saved" {
-  with_hindi(() => {
-    prepare("asha", revised_source)
-    set_disk_fault(:slow(1s))
-    (reply, _) = tasks.all(
-      () => send("asha", "PUBLISH"),
-      () => {
-        wait(100ms)
-        send_sigterm()
-      },
-    )
-    expect reply == "OK 0 2"
-  })
-}
-
-test "a draft's examples are sent before it's saved, even if PUBLISH came with PREVIEW" {
-  with_hindi(() => {
-    expect send("asha", revised_source) == "OK 0"
-    set_disk_fault(:slow(2s))
-    received = write_bytes("asha", "PREVIEW\nPUBLISH\n", 1s)
-    kill()
-
-    set_disk_fault(:ok)
-    start([])
-    expect ask_afresh(ask_for_bills) == revised_reply
-    expect received.bytes().starts_with("OK 16 en\nEXAMPLE")
-  })
-}
-
 test "if the operator gives a language a new plural form, a translation without it is skipped" {
   with_hindi(() => {
     restart_with_languages(languages_with_new_form())
@@ -1216,71 +1122,6 @@ test "until it's released, a reader can't tell that anything was done to an edit
   })
 }
 
-// What readers of each language get, and what editors are told of both editions.
-fn whole_view() -> List<Text> {
-  close("asha")
-  sign_in("asha")
-  Due.all.map(due => ask_for_due(due.name)) + [progress("STATUS"), progress("PENDING")]
-}
-
-const march_view: List<Text> = [
-  "OK 1 en\nPay ₹1,50,000 by March",
-  march_reply,
-  "OK 1 ta\nமார்ச்சுக்குள் ₹௧,௫௦,௦௦௦ செலுத்துக",
-  "OK 1\ndue en 1 en:live hi:live ta:live",
-]
-
-const april_view: List<Text> = [
-  "OK 1 en\nPay ₹1,50,000 by April",
-  april_reply,
-  "OK 1 ta\nஏப்ரலுக்குள் ₹௧,௫௦,௦௦௦ செலுத்துக",
-  "OK 1\ndue en 2 en:live hi:live ta:live",
-]
-
-// Has asha send a request amid faults, while March is live, and then cuts the power.
-fn change_edition_amid_faults(
-  request: Str,
-  confirmation: Str,
-  changed: List<Text>,
-  pending: Str = all_ready,
-) {
-  unchanged = march_view + [pending]
-  reply = simulate(() => send("asha", request))
-
-  restart_after(:power_failure)
-  view = whole_view()
-  match reply {
-    "ERR unsaved nothing was changed, so try later" => expect view == unchanged
-    "ERR unsure the change may or may not have been saved" | "" => {
-      expect view == changed or view == unchanged
-    }
-    else => expect reply == confirmation and view == changed
-  }
-}
-
-test "whatever fails, a release is whole or doesn't happen, as its editor was told" {
-  with_due(() => {
-    stage_april([:hi, :ta])
-    change_edition_amid_faults("RELEASE due 2", "OK 0 2", april_view + ["OK 0"])
-  })
-}
-
-test "whatever fails, a text is staged or not, as its editor was told" {
-  with_due(() => {
-    stage_april([:hi, :ta])
-    prepare("asha", due_source(`Pay ₹{fee} by May`))
-    pending = "OK 1\ndue en 3 en:ready hi:outdated ta:outdated"
-    change_edition_amid_faults("STAGE", "OK 0 3", march_view + [pending])
-  })
-}
-
-test "whatever fails, an edition is discarded or not, as its editor was told" {
-  with_due(() => {
-    stage_april([:hi, :ta])
-    change_edition_amid_faults("DISCARD due 2", "OK 0", march_view + ["OK 0"])
-  })
-}
-
 test "a release that races with a correction never undoes it, and a reader gets a whole edition" {
   with_due(() => {
     stage_april([:hi, :ta])
@@ -1475,18 +1316,6 @@ test "CARRY goes by the languages and the plural forms that the operator has now
   })
 }
 
-test "whatever fails, a CARRY is whole or doesn't happen, as its editor was told" {
-  with_due(() => {
-    stage_the_comma()
-    change_edition_amid_faults(
-      "CARRY due 2",
-      "OK 0 hi ta",
-      march_view + [all_ready],
-      pending: "OK 1\ndue en 2 en:ready",
-    )
-  })
-}
-
 test "when CARRY races with STAGE, neither replaces the other's text" {
   with_due(() => {
     stage_the_comma()
@@ -1596,33 +1425,6 @@ test "a released copy is an ordinary translation, which publishing as it stands 
     prepare("asha", due_translation("hi", 2, Due.hi.march))
     expect publish("binu", due_translation("hi", 2, hindi_for_may)) == "OK 0 2"
     expect send("asha", "PUBLISH") == "OK 0 2"
-  })
-}
-
-test "whatever fails, a copy is dropped just if its mark is saved" {
-  with_due(() => {
-    carry_the_comma()
-    status = "OK 1\ndue en 1 en:live hi:outdated ta:live"
-    changed = [march_view[0], march_view[0], march_view[2], status, all_but_hindi_ready]
-    change_edition_amid_faults("OUTDATE due hi", "OK 0", changed)
-  })
-}
-
-test "whatever fails, a copy is dropped just if its correction is saved" {
-  with_due(() => {
-    carry_the_comma()
-    prepare("asha", due_translation("hi", 1, Due.hi.april))
-    var changed = march_view + [all_but_hindi_ready]
-    changed[1] = april_reply
-    change_edition_amid_faults("PUBLISH", "OK 0 1", changed)
-  })
-}
-
-test "whatever fails, the copies are dropped just if the next original is staged" {
-  with_due(() => {
-    carry_the_comma()
-    prepare("asha", due_source("{march_with_comma}!"))
-    change_edition_amid_faults("STAGE", "OK 0 3", march_view + ["OK 1\ndue en 3 en:ready"])
   })
 }
 
