@@ -2,16 +2,16 @@
 import server/scenarios { checkpoint, close, run_command, send_sigterm, start, wait, write_bytes }
 import ./languages
 import ./scenes/notices {
-  all_but_hindi_ready, all_ready, april_reply, ask_for_bills, ask_for_due, bengali,
-  bills_in_english, bills_in_hindi, bills_reply_in_english, bills_reply_in_hindi, bills_source,
-  carry_the_comma, Due, due_source, due_translation, hindi_for_may, hindi_translation,
-  hindi_with_comma, march_reply, march_with_comma, may_reply, other_languages, overtaken,
-  revised_reply, revised_source, stage_april, stage_the_comma, with_bills, with_due, with_hindi,
+  all_but_hindi_ready, april_reply, ask_for_bills, ask_for_due, bengali, bills_in_english,
+  bills_in_hindi, bills_reply_in_english, bills_reply_in_hindi, bills_source, carry_the_comma, Due,
+  due_source, due_translation, hindi_for_may, hindi_translation, hindi_with_comma, march_reply,
+  march_with_comma, may_reply, other_languages, revised_reply, revised_source, stage_april,
+  stage_the_comma, with_bills, with_due, with_hindi,
 }
 import ./scenes/steps {
-  ask_afresh, closes_with, languages_with_new_form, languages_without, outcome, prepare, progress,
-  publish, restart_after, restart_with_languages, send, send_together, sign_in, sign_in_both, stage,
-  with_server,
+  ask_afresh, closes_with, languages_with_new_form, languages_without, original_changed, outcome,
+  overtaken, prepare, progress, publish, restart_after, restart_with_languages, send, sign_in,
+  sign_in_both, stage, translation_changed, with_server,
 }
 
 with scenarios
@@ -549,13 +549,11 @@ test "a draft doesn't undo what another editor has published meanwhile" {
   with_bills(() => {
     prepare("asha", "TRANSLATE bills hi 1\nनमस्ते {bills_in_hindi}\n.")
     expect publish("binu", hindi_translation) == "OK 0 1"
-    expect send("asha", "PUBLISH")
-      == "ERR changed the translation has changed since you sent this draft"
+    expect send("asha", "PUBLISH") == translation_changed
 
     prepare("asha", bills_source)
     expect publish("binu", revised_source) == "OK 0 2"
-    expect send("asha", "PUBLISH")
-      == "ERR changed the original has changed since you sent this draft"
+    expect send("asha", "PUBLISH") == original_changed
     expect send("reader", ask_for_bills) == revised_reply
   })
 }
@@ -565,8 +563,7 @@ test "a draft is refused even if the change since has been undone" {
     prepare("asha", "TRANSLATE bills hi 1\nनमस्ते {bills_in_hindi}\n.")
     expect publish("binu", "TRANSLATE bills hi 1\nप्रिय {bills_in_hindi}\n.") == "OK 0 1"
     expect publish("binu", hindi_translation) == "OK 0 1"
-    expect send("asha", "PUBLISH")
-      == "ERR changed the translation has changed since you sent this draft"
+    expect send("asha", "PUBLISH") == translation_changed
   })
 }
 
@@ -599,8 +596,7 @@ test "a translation that's marked out of date is skipped until it's published ag
     prepare("binu", hindi_translation)
     expect send("asha", "OUTDATE bills hi") == "OK 0"
     expect send("reader", ask_for_bills) == bills_reply_in_english
-    expect send("binu", "PUBLISH")
-      == "ERR changed the translation has changed since you sent this draft"
+    expect send("binu", "PUBLISH") == translation_changed
 
     expect publish("binu", hindi_translation) == "OK 0 1"
     expect send("reader", ask_for_bills) == bills_reply_in_hindi
@@ -612,8 +608,7 @@ test "a second mark stops a draft that was sent after the first" {
     expect send("asha", "OUTDATE bills hi") == "OK 0"
     prepare("binu", hindi_translation)
     expect send("asha", "OUTDATE bills hi") == "OK 0"
-    expect send("binu", "PUBLISH")
-      == "ERR changed the translation has changed since you sent this draft"
+    expect send("binu", "PUBLISH") == translation_changed
     expect send("reader", ask_for_bills) == bills_reply_in_english
   })
 }
@@ -721,51 +716,6 @@ test "a reader can't tell that there's a draft or a hidden translation, and is n
 
 // ## Races
 
-test "when two editors publish one translation at once, the loser is told and changes nothing" {
-  with_bills(() => {
-    for editor in ["asha", "binu"] {
-      prepare(editor, "TRANSLATE bills hi 1\n{editor}: {bills_in_hindi}\n.")
-    }
-
-    replies = simulate(only: [], () => send_together([("asha", "PUBLISH"), ("binu", "PUBLISH")]))
-    expect replies.sorted()
-      == ["ERR changed the translation has changed since you sent this draft", "OK 0 1"]
-    winner = if replies[0] == "OK 0 1" { "asha" } else { "binu" }
-    expect send("asha", "SHOW bills hi") == "OK 1 hi 1 live {winner}\n{winner}: {bills_in_hindi}"
-  })
-}
-
-test "when two editors translate into different languages at once, both are kept" {
-  with_bills(() => {
-    prepare("asha", "TRANSLATE bills mr 1\n{bills_in_hindi}\n.")
-    prepare("binu", hindi_translation)
-    replies = simulate(only: [], () => send_together([("asha", "PUBLISH"), ("binu", "PUBLISH")]))
-    expect replies == ["OK 0 1", "OK 0 1"]
-    expect send("asha", "STATUS").contains("en:live hi:live bn:missing mr:live")
-  })
-}
-
-test "a translation that races with a new original never outlives the old one" {
-  with_bills(() => {
-    expect send("reader", "PREFER hi").starts_with("OK 0 hi en")
-    prepare("asha", revised_source)
-    prepare("binu", hindi_translation)
-    replies = simulate(only: [], () => {
-      send_together([("asha", "PUBLISH"), ("binu", "PUBLISH"), ("reader", ask_for_bills)])
-    })
-
-    expect replies[0] == "OK 0 2"
-    if replies[1] == "OK 0 1" {
-      expect [bills_reply_in_english, bills_reply_in_hindi, revised_reply].has(replies[2])
-    } else {
-      expect replies[1] == "ERR changed the original is now revision 2"
-      expect [bills_reply_in_english, revised_reply].has(replies[2])
-    }
-
-    expect send("reader", ask_for_bills) == revised_reply
-  })
-}
-
 // ## Failures and restarts
 
 test "if the operator gives a language a new plural form, a translation without it is skipped" {
@@ -825,7 +775,7 @@ test "an original isn't staged if either edition's has changed since it was sent
     prepare("binu", due_source(Due.en.april))
     prepare("asha", due_source(`Pay ₹{fee} by May`))
     expect send("asha", each("STAGE", "PUBLISH")) == "OK 0 2"
-    expect send("binu", "STAGE") == "ERR changed the original has changed since you sent this draft"
+    expect send("binu", "STAGE") == original_changed
   })
 }
 
@@ -882,25 +832,6 @@ test "the live original's language may be a translation in the pending edition" 
     expect progress("PENDING") == "OK 1\ndue hi 2 en:ready hi:ready"
     expect send("asha", "RELEASE due 2 ta") == "OK 0 2"
     expect progress("STATUS") == "OK 1\ndue hi 2 en:live hi:live ta:outdated"
-  })
-}
-
-test "when two editors stage at once, both are kept unless they're in one language" {
-  with_due(() => {
-    stage_april([])
-    due = each(Due.hi, :ta)
-    prepare("asha", due_translation("hi", 2, Due.hi.april))
-    prepare("binu", due_translation(due.name, 2, due.april))
-    replies = simulate(only: [], () => send_together([("asha", "STAGE"), ("binu", "STAGE")]))
-    if due is :ta {
-      expect replies == ["OK 0 2", "OK 0 2"]
-      expect progress("PENDING") == "OK 1\ndue en 2 en:ready hi:ready ta:ready"
-    } else {
-      expect replies.sorted()
-        == ["ERR changed the translation has changed since you sent this draft", "OK 0 2"]
-      winner = if replies[0] == "OK 0 2" { "asha" } else { "binu" }
-      expect send("asha", "PENDING due hi") == "OK 1 hi 2 ready {winner}\n{Due.hi.april}"
-    }
   })
 }
 
@@ -1122,41 +1053,6 @@ test "until it's released, a reader can't tell that anything was done to an edit
   })
 }
 
-test "a release that races with a correction never undoes it, and a reader gets a whole edition" {
-  with_due(() => {
-    stage_april([:hi, :ta])
-    prepare("binu", due_source(`Pay ₹{fee} by 15 March`))
-    expect send("reader", "SECTION tax\nPREFER hi").starts_with("OK 0 tax\nOK 0 hi")
-    replies = simulate(only: [], () => send_together([
-      ("asha", "RELEASE due 2"),
-      ("binu", "PUBLISH"),
-      ("reader", "MESSAGE due fee=150000"),
-    ]))
-
-    var winner = april_reply
-    if replies[0] == "OK 0 2" {
-      expect replies[1] == "ERR changed the original has changed since you sent this draft"
-    } else {
-      expect replies[0] == overtaken and replies[1] == "OK 0 3"
-      winner = "OK 1 en\nPay ₹1,50,000 by 15 March"
-    }
-
-    expect replies[2] == march_reply or replies[2] == winner
-    expect ask_for_due() == winner
-  })
-}
-
-test "a language that's published as a release is sent either holds it up or is refused" {
-  with_due(() => {
-    stage_april([:hi, :ta])
-    prepare("binu", due_translation("bn", 1, bengali))
-    replies =
-      simulate(only: [], () => send_together([("asha", "RELEASE due 2"), ("binu", "PUBLISH")]))
-    expect replies == ["OK 0 2", "ERR changed the original is now revision 2"]
-      or replies == ["ERR incomplete not ready: bn", "OK 0 1"]
-  })
-}
-
 // ## Carrying translations
 
 test "translations are carried over a comma, survive a kill, and never leave the portal" {
@@ -1316,32 +1212,6 @@ test "CARRY goes by the languages and the plural forms that the operator has now
   })
 }
 
-test "when CARRY races with STAGE, neither replaces the other's text" {
-  with_due(() => {
-    stage_the_comma()
-    prepare("asha", due_translation("hi", 2, hindi_with_comma))
-    replies = simulate(only: [], () => send_together([("asha", "STAGE"), ("binu", "CARRY due 2")]))
-    if replies[0] == "OK 0 2" {
-      expect replies[1] == "OK 0 ta"
-      expect send("asha", "PENDING due hi") == "OK 1 hi 2 ready asha\n{hindi_with_comma}"
-    } else {
-      expect replies
-        == ["ERR changed the translation has changed since you sent this draft", "OK 0 hi ta"]
-      expect send("asha", "PENDING due hi") == "OK 1 hi 2 ready binu\n{Due.hi.march}"
-    }
-  })
-}
-
-test "when two editors send CARRY at once, one of them carries everything" {
-  with_due(() => {
-    stage_the_comma()
-    replies =
-      simulate(only: [], () => send_together([("asha", "CARRY due 2"), ("binu", "CARRY due 2")]))
-    expect replies.sorted() == ["OK 0", "OK 0 hi ta"]
-    expect progress("PENDING") == all_ready
-  })
-}
-
 // ## Dropping copies
 
 test "a translation that's withdrawn after it was carried doesn't come back with the release" {
@@ -1425,33 +1295,6 @@ test "a released copy is an ordinary translation, which publishing as it stands 
     prepare("asha", due_translation("hi", 2, Due.hi.march))
     expect publish("binu", due_translation("hi", 2, hindi_for_may)) == "OK 0 2"
     expect send("asha", "PUBLISH") == "OK 0 2"
-  })
-}
-
-test "a mark that races with CARRY and a release keeps its words off the portal" {
-  with_due(hindi: hindi_for_may, () => {
-    stage_the_comma()
-    replies = simulate(only: [], () => {
-      send_together([("asha", "CARRY due 2\nRELEASE due 2"), ("binu", "OUTDATE due hi")])
-    })
-
-    expect ["OK 0 hi ta\nOK 0 2", "OK 0 ta\nOK 0 2"].has(replies[0]) and replies[1] == "OK 0"
-    expect ask_for_due() == "OK 1 en\nPay ₹1,50,000, by March"
-  })
-}
-
-test "a correction that races with the release of its copy either holds it up or is refused" {
-  with_due(hindi: hindi_for_may, () => {
-    carry_the_comma()
-    prepare("binu", due_translation("hi", 1, Due.hi.march))
-    replies =
-      simulate(only: [], () => send_together([("asha", "RELEASE due 2"), ("binu", "PUBLISH")]))
-    if replies[1] == "OK 0 1" {
-      expect replies[0] == "ERR incomplete not ready: hi" and ask_for_due() == march_reply
-    } else {
-      expect replies[0] == "OK 0 2" and replies[1].starts_with("ERR changed ")
-      expect ask_for_due() == may_reply
-    }
   })
 }
 

@@ -58,9 +58,6 @@ pub const may_reply = "OK 1 hi\nमई तक ₹१,५०,००० भरे�
 pub const all_ready = "OK 1\ndue en 2 en:ready hi:ready ta:ready"
 pub const all_but_hindi_ready = "OK 1\ndue en 2 en:ready ta:ready"
 
-pub const overtaken =
-  "ERR changed an original has been published since, so stage the original again"
-
 pub fn due_source(template: Str) -> Text { "SOURCE due en fee:amount\n{template}\n." }
 
 pub fn due_translation(tag: Str, revision: Int, template: Str) -> Text {

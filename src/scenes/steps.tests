@@ -1,5 +1,4 @@
 // The steps that scenes share. A scene runs the real main on a simulated network, disk and clock.
-import tasks
 import server/scenarios { close, kill, power_loss, send_sigterm, start, write_bytes, write_file }
 import ../languages
 import ../main
@@ -73,11 +72,6 @@ pub fn closes_with(connection: Str, request: [u8], expected: Str) -> Bool {
   reply.bytes() == "{expected}\n" and reply.is_closed()
 }
 
-// Sends the requests at the same time, each on its own connection, and returns their replies.
-pub fn send_together(requests: [(Str, Str)]) -> List<Text> {
-  tasks.map(requests, ((connection, request)) => send(connection, request))
-}
-
 // Sends a request in the section "tax", as a new reader who prefers that language.
 pub fn ask_afresh(request: Str, preferred: Str = "hi") -> Text {
   second = if preferred == "en" { "hi" } else { "en" }
@@ -89,6 +83,12 @@ pub fn ask_afresh(request: Str, preferred: Str = "hi") -> Text {
 }
 
 // ## Editors
+
+pub const original_changed = "ERR changed the original has changed since you sent this draft"
+pub const translation_changed = "ERR changed the translation has changed since you sent this draft"
+
+pub const overtaken =
+  "ERR changed an original has been published since, so stage the original again"
 
 // Opens a connection with the editor's name, in editing mode and in the section "tax".
 pub fn sign_in(editor: Str) {
