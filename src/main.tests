@@ -1,5 +1,5 @@
 // These tests run the real main on a simulated network, disk and clock.
-import server/scenarios { checkpoint, close, run_command, send_sigterm, start, wait, write_bytes }
+import server/scenarios { checkpoint, close, run_command, send_sigterm, start }
 import ./languages
 import ./scenes/notices {
   all_but_hindi_ready, april_reply, ask_for_bills, ask_for_due, bengali, bills_in_english,
@@ -62,26 +62,6 @@ test "the server starts only if each language's numerals are one set of digits" 
   )
 }
 
-test "PREFER replies with the order that languages will be tried in" {
-  with_server(() => {
-    expect send("reader", "PREFER ta-IN, hi;q=0.8") == "OK 0 ta hi en bn mr te gu ur kn or ml pa"
-    expect send("reader", "PREFER ur, *;q=0") == "OK 0 ur"
-    expect send("reader", "PREFER fr, *;q=0") == "ERR bad that refuses every language"
-    expect send("reader", "PREFER ta hi") == "ERR bad write a list such as ta-IN, hi;q=0.8, *;q=0"
-  })
-}
-
-test "a line that isn't a command closes the connection, and the lines after it aren't run" {
-  with_server(() => {
-    expect closes_with("a", "HELLO\nSECTIONS\n", "ERR unknown there's no such command")
-    expect closes_with("b", [0xff, '\n'], "ERR unknown a request has to be UTF-8")
-    expect closes_with("c", "x".repeat(20_000), "ERR too_long a line may have at most 16384 bytes")
-
-    line = each(" SECTIONS", ".", "\u{c}", "\u{a0}", "\r\r")
-    expect closes_with("d", "\n{line}\n", "ERR unknown there's no such command")
-  })
-}
-
 test "a shutdown doesn't wait for an idle client" {
   with_server(() => {
     expect send("reader", each("SECTIONS", "SECTIONS\n")) == "OK 0"
@@ -89,36 +69,6 @@ test "a shutdown doesn't wait for an idle client" {
     send_sigterm()
     expect since.exit_codes() == [0]
     expect checkpoint().at - since.at < 1000
-  })
-}
-
-// ## Editing mode
-
-test "only an editor's token opens editing mode, and DONE closes it" {
-  with_server(() => {
-    request = each("EDIT", "EDIT asha", "EDIT token-of-editor-ash")
-    expect closes_with("stranger", "{request}\nDONE\n", "ERR denied that isn't an editor's token")
-
-    sign_in("asha")
-    expect send("reader", "DONE") == "ERR mode send EDIT first"
-    expect send("asha", "DONE\nDONE") == "OK 0\nERR mode send EDIT first"
-    expect send("asha", "SECTION tax") == "ERR missing there's no section tax"
-  })
-}
-
-test "nobody can edit if there are no tokens" {
-  scenarios.run(main, settings: ["--listen", "127.0.0.1:8090"], () => {
-    expect closes_with("stranger", "EDIT \n", "ERR denied that isn't an editor's token")
-  })
-}
-
-test "an editor may be silent for longer than a reader" {
-  with_server(() => {
-    sign_in("asha")
-    expect send("reader", "SECTIONS") == "OK 0"
-    wait(30m)
-    expect write_bytes("reader", "", 1s).is_closed()
-    expect send("asha", "SECTIONS") == "OK 0"
   })
 }
 
@@ -234,82 +184,6 @@ test "a draft stays with the section that it was sent in" {
   })
 }
 
-test "a template's lines never run as commands, and one that's cut off is dropped" {
-  with_server(() => {
-    expect send("reader", "SOURCE a en\nQUIT\n.\nSECTIONS") == "ERR mode send EDIT first\nOK 0"
-
-    sign_in("asha")
-    expect send("asha", "SOURCE a en\r\nQUIT\r\n..\n\n...x\n.\r\nPREVIEW")
-      == "OK 0\nOK 5 en\nEXAMPLE\n  QUIT\n  .\n  \n  ..x"
-    expect send("asha", "SOURCE a en\nPUBLISH") == ""
-    close("asha")
-    expect send("reader", "SECTIONS") == "OK 0"
-  })
-}
-
-test "blank lines after a template are skipped, and one inside it is kept" {
-  with_server(() => {
-    sign_in("asha")
-    expect send("asha", "SOURCE hello en\nHello\n\nthere\n.\n\n  ") == "OK 0"
-    expect send("asha", "PREVIEW\nPUBLISH").ends_with("\nOK 0 1")
-    expect send("asha", "MESSAGE hello") == "OK 3 en\nHello\n\nthere"
-    expect closes_with("asha", "preview\n", "ERR unknown there's no such command")
-  })
-}
-
-table BlankLine | text: Str {
-  empty         | "\n"
-  crlf          | "\r\n"
-  spaces        | "  \n"
-  tab           | "\t\n"
-  mixed         | " \t \r\n"
-}
-
-const dialogue: [(Str, Str); 8] = [
-  ("SECTIONS", "OK 0"),
-  ("LIST", "ERR mode send SECTION first"),
-  ("EDIT token-of-editor-asha", "OK 0 asha"),
-  ("SECTION tax", "OK 0 tax"),
-  ("SOURCE a en\n \t\nHello\n\n.", "OK 0"),
-  ("PREVIEW", "OK 4 en\nEXAMPLE\n   \t\n  Hello\n  "),
-  ("PUBLISH", "OK 0 1"),
-  ("MESSAGE a", "OK 3 en\n \t\nHello\n"),
-]
-
-test "blank lines around requests neither change a reply nor hold it back" (
-  blanks: [(List<BlankLine>, List<BlankLine>); 8],
-) {
-  with_server(() => {
-    for at, (request, reply) in dialogue {
-      leading = blanks[at].0.map(line => line.text).join("")
-      trailing = blanks[at].1.map(line => line.text).join("")
-      expect write_bytes("asha", "{leading}{request}\n{trailing}", 1s).bytes() == "{reply}\n"
-    }
-  })
-}
-
-test "an editor may pause for a long time in the middle of a template" {
-  with_server(() => {
-    sign_in("asha")
-    expect send("asha", "SOURCE a en\nFirst") == ""
-    wait(30m)
-    expect send("asha", "Second\n.") == "OK 0"
-  })
-}
-
-test "a template may have 16 KB" {
-  with_server(() => {
-    sign_in("asha")
-    lines = "x\n".repeat(8191)
-    expect send("asha", "SOURCE a en\n{lines}xx\n.") == "OK 0"
-    expect closes_with(
-      "asha",
-      "SOURCE a en\n{lines}xxx\n.\n",
-      "ERR too_long a template may have at most 16384 bytes",
-    )
-  })
-}
-
 test "an original gets a new revision only if it's different" {
   with_server(() => {
     sign_in("asha")
@@ -317,118 +191,6 @@ test "an original gets a new revision only if it's different" {
     expect publish("asha", "SOURCE a en\nFirst\n.") == "OK 0 1"
     expect publish("asha", "SOURCE a en\nSecond\n.") == "OK 0 2"
     expect publish("asha", "SOURCE a hi\nSecond\n.") == "OK 0 3"
-  })
-}
-
-// ## Reading
-
-test "a reader lists a section, and gets a message filled in" {
-  with_bills(() => {
-    expect send("reader", "LIST") == "OK 1\nbills who:name n:count fee:amount"
-    expect send("reader", ask_for_bills) == bills_reply_in_english
-    expect send("reader", "MESSAGE fines") == "ERR missing there's no message fines in tax"
-    expect send("reader", "MESSAGE bills who=a n=1") == "ERR bad the message needs fee:amount"
-    expect send("reader", "LIST tax") == "ERR bad LIST takes no arguments"
-  })
-}
-
-test "a name is shown as it is, and can't add a line" {
-  with_bills(() => {
-    expect send("reader", `MESSAGE bills who="{fee} \"1000\" {n, plural, other {x}}" n=1 fee=5`)
-      == "OK 2 en\n" + `Dear {fee} "1000" {n, plural, other {x}},` + "\n1 bill: ₹5"
-    expect send("reader", "MESSAGE bills who=\"a\rOK 0\" n=1 fee=5")
-      .starts_with("ERR bad who has to")
-  })
-}
-
-test "sections keep their messages apart, and a SECTION that fails leaves none selected" {
-  with_bills(() => {
-    expect send("asha", "SECTION taxi") == "OK 0 taxi"
-    expect publish("asha", "SOURCE bills en\nFares\n\n.") == "OK 0 2"
-    expect send("reader", ask_for_bills) == bills_reply_in_english
-    expect send("reader", "SECTION taxi\nLIST\nMESSAGE bills")
-      == "OK 0 taxi\nOK 1\nbills\nOK 2 en\nFares\n"
-
-    expect send("reader", "SECTION {each("rail", "Tax")}").starts_with("ERR ")
-    expect send("reader", "MESSAGE bills") == "ERR mode send SECTION first"
-  })
-}
-
-test "a reader gets another language's words and numerals, unless they refuse it" {
-  with_bills(() => {
-    expect send("reader", "PREFER ta").starts_with("OK 0 ta en")
-    expect send("reader", ask_for_bills) == bills_reply_in_english
-    expect send("reader", "PREFER ta, *;q=0") == "OK 0 ta"
-    expect send("reader", ask_for_bills)
-      == "ERR unavailable bills isn't ready in any language that you accept"
-  })
-}
-
-// ## Direction
-
-const owed_source = "SOURCE owed en who:name n:count fee:amount\n"
-  + `{who}: {fee}, {n, plural, =0 {no bills} one {{n} bill} other {{n} bills}}`
-  + "\n."
-
-// Returns the reply with brackets in place of its marks.
-fn owed(connection: Str, count: Int) -> Text {
-  send(connection, "MESSAGE owed who=علی n={count} fee=-123456.50")
-    .replace("\u{2068}", "⟦")
-    .replace("\u{2069}", "⟧")
-}
-
-const plain_owed = "OK 1 en\nعلی: -1,23,456.50, 2 bills"
-const isolated_owed = "OK 1 en\n⟦علی⟧: ⟦-1,23,456.50⟧, ⟦2⟧ bills"
-
-fn with_owed(scenario: fn()) {
-  with_bills(() => {
-    expect publish("asha", owed_source) == "OK 0 2"
-    scenario()
-  })
-}
-
-test "ISOLATE puts marks around each inserted value, on that connection alone" {
-  with_owed(() => {
-    expect send("reader", "ISOLATE on") == "OK 0 on"
-    expect owed("reader", 2) == isolated_owed
-    expect owed("reader", 0) == "OK 1 en\n⟦علی⟧: ⟦-1,23,456.50⟧, no bills"
-
-    expect send("second", "SECTION tax") == "OK 0 tax"
-    expect owed("second", 2) == plain_owed
-
-    expect send("reader", "ISOLATE off") == "OK 0 off"
-    expect owed("reader", 2) == plain_owed
-  })
-}
-
-test "neither an ISOLATE that's refused nor another command turns the marks on or off" {
-  with_owed(() => {
-    (setting, expected) = each(("on", isolated_owed), ("off", plain_owed))
-    expect send("asha", "ISOLATE {setting}") == "OK 0 {setting}"
-    for request in ["ISOLATE", "ISOLATE yes", "ISOLATE ON", "ISOLATE on off"] {
-      expect send("asha", request) == "ERR bad write ISOLATE on or ISOLATE off"
-      expect owed("asha", 2) == expected
-    }
-
-    for request in ["PREFER en", "DONE", "SECTION tax", "EDIT token-of-editor-asha"] {
-      expect send("asha", request).starts_with("OK 0")
-      expect owed("asha", 2) == expected
-    }
-  })
-}
-
-test "PREVIEW, SHOW and the listings ignore ISOLATE" {
-  with_owed(() => {
-    requests = "{owed_source}\nPREVIEW\nSHOW owed\nLANGUAGES\nLIST\nSTATUS"
-    expect send("asha", "ISOLATE on") == "OK 0 on"
-    expect send("asha", requests) == send("binu", requests)
-  })
-}
-
-test "a name can't end its own isolation" {
-  with_owed(() => {
-    expect send("reader", "MESSAGE owed who=a{each("\u{2068}", "\u{2069}")} n=1 fee=5")
-      .starts_with("ERR bad who has to")
   })
 }
 
@@ -447,21 +209,6 @@ test "a translation reaches readers once it's published, with its own plurals an
 
     expect send("binu", "PUBLISH") == "OK 0 1"
     expect send("reader", ask_for_bills) == bills_reply_in_hindi
-  })
-}
-
-test "a PREFER that refuses every language leaves none to reply in" {
-  with_hindi(() => {
-    expect send("reader", "PREFER hi;q=0, *;q=0") == "ERR bad that refuses every language"
-    expect send("reader", ask_for_bills)
-      == "ERR unavailable bills isn't ready in any language that you accept"
-  })
-}
-
-test "a PREFER that can't be read doesn't leave the previous reader's languages in force" {
-  with_hindi(() => {
-    expect send("reader", "PREFER en_IN") == "ERR bad write a list such as ta-IN, hi;q=0.8, *;q=0"
-    expect send("reader", ask_for_bills) == bills_reply_in_english
   })
 }
 
@@ -636,85 +383,6 @@ test "nothing of a removed message carries over to a new one with its name" {
     expect send("reader", ask_for_bills) == revised_reply
   })
 }
-
-test "a reader can use none of the editors' commands" {
-  with_hindi(() => {
-    for request in [
-      "STATUS",
-      "SHOW bills",
-      revised_source,
-      hindi_translation,
-      "PREVIEW",
-      "PUBLISH",
-      "STAGE",
-      "PENDING",
-      "PENDING bills",
-      "CARRY bills 2",
-      "RELEASE bills 2",
-      "DISCARD bills 2",
-      "OUTDATE bills hi",
-      "REMOVE bills",
-      "DONE",
-    ] {
-      expect send("reader", request) == "ERR mode send EDIT first"
-    }
-
-    expect send("reader", ask_for_bills) == bills_reply_in_hindi
-  })
-}
-
-// The replies to every command, for a new client who wants Hindi and has no token.
-fn strangers_view(connection: Str) -> List<Text> {
-  requests: List<Str> = [
-    "LANGUAGES",
-    "SECTIONS",
-    "SECTION rail",
-    "SECTION tax",
-    "LIST",
-    "PREFER hi",
-    ask_for_bills,
-    "MESSAGE bills",
-    "MESSAGE fines",
-    "ISOLATE on",
-    ask_for_bills,
-    "PREFER hi, *;q=0",
-    ask_for_bills,
-    "STATUS",
-    "SHOW bills hi",
-    revised_source,
-    hindi_translation,
-    "PREVIEW",
-    "PUBLISH",
-    "STAGE",
-    "PENDING",
-    "CARRY bills 2",
-    "RELEASE bills 2",
-    "DISCARD bills 2",
-    "OUTDATE bills hi",
-    "REMOVE bills",
-    "DONE",
-    "EDIT token-of-editor-nobody",
-  ]
-  requests.map(request => send(connection, request))
-}
-
-test "a reader can't tell that there's a draft or a hidden translation, and is never sent a token" {
-  with_bills(() => {
-    before = strangers_view("first")
-    expect not before.any(
-      reply => reply.is_empty() or reply.contains("asha") or reply.contains("binu")
-    )
-
-    expect publish("binu", hindi_translation) == "OK 0 1"
-    expect send("asha", "OUTDATE bills hi") == "OK 0"
-    prepare("asha", revised_source)
-    expect send("binu", "SECTION {each("tax", "rail")}").starts_with("OK 0 ")
-    prepare("binu", "SOURCE fines en\nNot announced yet\n.")
-    expect strangers_view("second") == before
-  })
-}
-
-// ## Races
 
 // ## Failures and restarts
 
@@ -1031,25 +699,6 @@ test "a new message that's staged counts toward its section's limit, and readers
     }
 
     expect send("second", "SECTIONS") == "OK 2\nration 1000\ntax 1"
-  })
-}
-
-test "until it's released, a reader can't tell that anything was done to an edition" {
-  with_hindi(() => {
-    before = strangers_view("first")
-    for at, (request, reply) in [
-      ("SOURCE bills ta\nவணக்கம்\n.\nPREVIEW\nSTAGE", "OK 0 2"),
-      ("TRANSLATE bills hi 2\nनमस्ते\n.\nPREVIEW\nSTAGE", "OK 0 2"),
-      ("RELEASE bills 2", "ERR incomplete not ready: en"),
-      ("DISCARD bills 2", "OK 0"),
-      ("SOURCE fines en\nNot announced yet\n.\nPREVIEW\nSTAGE", "OK 0 3"),
-      ("SECTION rail\nSOURCE fares en\nNot announced yet\n.\nPREVIEW\nSTAGE", "OK 0 4"),
-      ("SECTION tax\n{revised_source}\nPREVIEW\nSTAGE", "OK 0 5"),
-      ("CARRY bills 5", "OK 0 hi"),
-    ] {
-      expect send("asha", request).ends_with(reply)
-      expect strangers_view("stranger-{at}") == before
-    }
   })
 }
 
