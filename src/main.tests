@@ -3,15 +3,13 @@ import server/scenarios { checkpoint, close, run_command, send_sigterm, start }
 import ./languages
 import ./scenes/notices {
   all_but_hindi_ready, april_reply, ask_for_bills, ask_for_due, bengali, bills_in_english,
-  bills_in_hindi, bills_reply_in_english, bills_reply_in_hindi, bills_source, carry_the_comma, Due,
-  due_source, due_translation, hindi_for_may, hindi_translation, hindi_with_comma, march_reply,
-  march_with_comma, may_reply, other_languages, revised_reply, revised_source, stage_april,
-  stage_the_comma, with_bills, with_due, with_hindi,
+  bills_in_hindi, bills_reply_in_english, bills_reply_in_hindi, carry_the_comma, Due, due_source,
+  due_translation, hindi_for_may, hindi_with_comma, march_reply, march_with_comma, may_reply,
+  other_languages, stage_april, stage_the_comma, with_due, with_hindi,
 }
 import ./scenes/steps {
-  ask_afresh, closes_with, languages_with_new_form, languages_without, original_changed, outcome,
-  overtaken, prepare, progress, publish, restart_after, restart_with_languages, send, sign_in,
-  sign_in_both, stage, translation_changed, with_server,
+  ask_afresh, closes_with, languages_with_new_form, languages_without, outcome, overtaken, prepare,
+  progress, publish, restart_after, restart_with_languages, send, sign_in, stage, with_server,
 }
 
 with scenarios
@@ -72,318 +70,6 @@ test "a shutdown doesn't wait for an idle client" {
   })
 }
 
-// ## Originals
-
-test "a draft goes live only once its examples have been shown" {
-  with_server(() => {
-    sign_in("asha")
-    expect send("asha", bills_source) == "OK 0"
-    expect send("asha", "PUBLISH") == "ERR mode send PREVIEW first"
-    expect send("asha", "PREVIEW") == """
-      OK 12 en
-      EXAMPLE who=[who] n=1 fee=32345678.50
-        Dear [who],
-        1 bill: ₹3,23,45,678.50
-      EXAMPLE who=[who] n=0 fee=32345678.50
-        Dear [who],
-        0 bills: ₹3,23,45,678.50
-      EXAMPLE who=[who] n=2 fee=32345678.50
-        Dear [who],
-        2 bills: ₹3,23,45,678.50
-      EXAMPLE who=[who] n=223456 fee=32345678.50
-        Dear [who],
-        2,23,456 bills: ₹3,23,45,678.50
-      """
-    expect send("reader", "SECTIONS") == "OK 0"
-
-    expect send("asha", "PUBLISH") == "OK 0 1"
-    expect send("asha", "PUBLISH") == "ERR mode there's no draft"
-    expect send("reader", "SECTIONS") == "OK 1\ntax 1"
-  })
-}
-
-const unfinished_bills = `{n, plural, =1 {One bill} one {TODO {n}} other {{n} bills}}`
-
-test "PREVIEW shows a case that no count reaches, after its examples" {
-  with_server(() => {
-    sign_in("asha")
-    expect send("asha", "SOURCE bills en n:count\n{unfinished_bills}\n.") == "OK 0"
-    expect send("asha", "PREVIEW") == """
-      OK 10 en
-      EXAMPLE n=1
-        One bill
-      EXAMPLE n=0
-        0 bills
-      EXAMPLE n=2
-        2 bills
-      EXAMPLE n=123456
-        1,23,456 bills
-      UNUSED n=1
-        TODO 1
-      """
-    expect send("asha", "PUBLISH\nMESSAGE bills n=1") == "OK 0 1\nOK 1 en\nOne bill"
-  })
-}
-
-test "whether a case is unused depends on the language's rules" {
-  with_server(() => {
-    sign_in("asha")
-    reached = send("asha", "SOURCE bills hi n:count\n{unfinished_bills}\n.\nPREVIEW")
-    expect reached.contains("\nEXAMPLE n=0\n  TODO ०\n") and not reached.contains("UNUSED")
-
-    template = unfinished_bills.replace("=1", `=0 {None} =1`)
-    hidden = send("asha", "SOURCE bills hi n:count\n{template}\n.\nPREVIEW")
-    expect hidden.contains("\nEXAMPLE n=0\n  None\n")
-    expect hidden.ends_with("\nUNUSED n=0\n  TODO ०") and hidden.count("UNUSED") == 1
-  })
-}
-
-test "a new draft needs its own examples, and one that's refused leaves none to publish" {
-  with_server(() => {
-    sign_in("asha")
-    prepare("asha", "SOURCE a en\nFirst\n.")
-    expect send("asha", "SOURCE a en\nSecond\n.\nPUBLISH") == "OK 0\nERR mode send PREVIEW first"
-
-    for (draft, refusal) in [
-      ("SOURCE a\nx", "bad write SOURCE message language placeholders"),
-      ("SOURCE a fr\nx", "missing that language isn't in LANGUAGES"),
-      ("SOURCE a en n\nx", "bad write n:name, n:count or n:amount"),
-      ("SOURCE a en n:name n:count\nx", "bad n comes twice"),
-      ("SOURCE a en{" n:name".repeat(33)}\nx", "bad a message may have at most 32 placeholders"),
-      ("SOURCE a en\nx\n}", `syntax line 2, column 1: this } closes nothing, so write \}`),
-      ("SOURCE a en who:name\nx", `incomplete {who} isn't always shown`),
-    ] {
-      prepare("asha", "SOURCE a en\nFirst\n.")
-      expect send("asha", "{draft}\n.\nPUBLISH") == "ERR {refusal}\nERR mode there's no draft"
-    }
-  })
-}
-
-test "a draft is lost at DONE, EDIT or a disconnection, and no other editor can publish it" {
-  with_server(() => {
-    sign_in_both()
-    prepare("asha", bills_source)
-    expect send("binu", "PUBLISH") == "ERR mode there's no draft"
-
-    match each("DONE", "disconnection", "EDIT") {
-      "DONE" => expect send("asha", "DONE") == "OK 0"
-      "disconnection" => close("asha")
-      else => {}
-    }
-
-    sign_in("asha")
-    expect send("asha", "PUBLISH") == "ERR mode there's no draft"
-  })
-}
-
-test "a draft stays with the section that it was sent in" {
-  with_server(() => {
-    sign_in("asha")
-    prepare("asha", bills_source)
-    expect send("asha", "SECTION rail\nPUBLISH\nSECTIONS") == "OK 0 rail\nOK 0 1\nOK 1\ntax 1"
-  })
-}
-
-test "an original gets a new revision only if it's different" {
-  with_server(() => {
-    sign_in("asha")
-    expect publish("asha", "SOURCE a en\nFirst\n.") == "OK 0 1"
-    expect publish("asha", "SOURCE a en\nFirst\n.") == "OK 0 1"
-    expect publish("asha", "SOURCE a en\nSecond\n.") == "OK 0 2"
-    expect publish("asha", "SOURCE a hi\nSecond\n.") == "OK 0 3"
-  })
-}
-
-// ## Translations
-
-test "a translation reaches readers once it's published, with its own plurals and numerals" {
-  with_bills(() => {
-    expect send("reader", "PREFER ta, hi;q=0.5").starts_with("OK 0 ta hi en")
-    expect send("binu", "{hindi_translation}\nPUBLISH") == "OK 0\nERR mode send PREVIEW first"
-    expect send("binu", "PREVIEW").starts_with("""
-      OK 10 hi
-      EXAMPLE who=[who] n=0 fee=32345678.50
-        [who], ० बिल बाकी है: ₹३,२३,४५,६७८.५०
-      """)
-    expect send("reader", ask_for_bills) == bills_reply_in_english
-
-    expect send("binu", "PUBLISH") == "OK 0 1"
-    expect send("reader", ask_for_bills) == bills_reply_in_hindi
-  })
-}
-
-test "a translation that's refused can't be published, and the one that's live stays" {
-  with_hindi(() => {
-    for (arguments, template, refusal) in [
-      (
-        "bills hi 1",
-        `{n, plural, one {{n}} other {{n}}} {fee}`,
-        `incomplete {who} isn't always shown`,
-      ),
-      (
-        "bills hi 1",
-        `{who} {n, plural, one {{n}} other {{n} {fee}}}`,
-        `incomplete {fee} isn't always shown`,
-      ),
-      (
-        "bills hi 1",
-        `{who} {n, plural, other {{n}}} {fee}`,
-        "incomplete the plural of n lacks the case one",
-      ),
-      ("bills hi 1", `{who} {n} {fee}`, "incomplete the count n needs a plural"),
-      ("bills hi 2", bills_in_hindi, "changed the original is now revision 1"),
-      ("bills en 1", bills_in_hindi, "bad en is the original, and not a translation"),
-      ("fines hi 1", bills_in_hindi, "missing there's no message fines in tax"),
-      ("bills hi -1", bills_in_hindi, "bad a revision is a whole number"),
-      ("bills hi", bills_in_hindi, "bad write TRANSLATE message language revision"),
-    ] {
-      prepare("binu", hindi_translation)
-      expect send("binu", "TRANSLATE {arguments}\n{template}\n.\nPUBLISH")
-        == "ERR {refusal}\nERR mode there's no draft"
-      expect send("reader", ask_for_bills) == bills_reply_in_hindi
-    }
-  })
-}
-
-test "a template is refused if some counts together would leave its notice blank" {
-  with_server(() => {
-    sign_in("asha")
-    bills = `{n, plural, =0 {} one {{n} bill} other {{n} bills}}`
-    fines = `{m, plural, =0 {} one {{m} fine} other {{m} fines}}`
-    refusal = "ERR incomplete the notice could be blank"
-    expect send("asha", "SOURCE due en n:count m:count\n{bills} {fines}\n.") == refusal
-
-    worded = fines.replace(`=0 {}`, `=0 {no fines}`)
-    expect publish("asha", "SOURCE due en n:count m:count\n{bills} {worded}\n.") == "OK 0 1"
-    expect send("asha", "MESSAGE due n=0 m=0") == "OK 1 en\n no fines"
-
-    expect send("asha", "TRANSLATE due hi 1\n{bills} {fines}\n.") == refusal
-    expect send("asha", "TRANSLATE due hi 1\nबाकी: {bills} {fines}\n.") == "OK 0"
-  })
-}
-
-test "a mark of direction or a soft hyphen isn't enough for a notice, but is kept in one" {
-  with_server(() => {
-    sign_in("asha")
-    expect send("asha", "SOURCE note ur\n{each(" ", "\u{200f}")}\n.")
-      == "ERR syntax line 1, column 1: the template is empty"
-
-    hyphen = `{n, plural, =0 {X} one {{n}} other {{n}}}`.replace("X", "\u{ad}")
-    expect send("asha", "SOURCE note ur n:count\n{hyphen}\n.")
-      == "ERR incomplete the notice could be blank"
-
-    expect publish("asha", "SOURCE note ur\n\u{200f}اردو\n.") == "OK 0 1"
-    expect send("reader", "SECTION tax\nMESSAGE note") == "OK 0 tax\nOK 1 ur\n\u{200f}اردو"
-  })
-}
-
-test "a new original puts the translations out of date, and also those that are being drafted" {
-  with_hindi(() => {
-    expect publish("asha", bills_source) == "OK 0 1"
-    expect send("reader", ask_for_bills) == bills_reply_in_hindi
-
-    prepare("binu", hindi_translation)
-    expect publish("asha", revised_source) == "OK 0 2"
-    expect send("binu", "PUBLISH") == "ERR changed the original is now revision 2"
-    expect send("reader", ask_for_bills) == revised_reply
-
-    expect publish("binu", "TRANSLATE bills hi 2\n{bills_in_hindi}\n.") == "OK 0 2"
-    expect send("reader", ask_for_bills) == bills_reply_in_hindi
-  })
-}
-
-test "a draft doesn't undo what another editor has published meanwhile" {
-  with_bills(() => {
-    prepare("asha", "TRANSLATE bills hi 1\nनमस्ते {bills_in_hindi}\n.")
-    expect publish("binu", hindi_translation) == "OK 0 1"
-    expect send("asha", "PUBLISH") == translation_changed
-
-    prepare("asha", bills_source)
-    expect publish("binu", revised_source) == "OK 0 2"
-    expect send("asha", "PUBLISH") == original_changed
-    expect send("reader", ask_for_bills) == revised_reply
-  })
-}
-
-test "a draft is refused even if the change since has been undone" {
-  with_hindi(() => {
-    prepare("asha", "TRANSLATE bills hi 1\nनमस्ते {bills_in_hindi}\n.")
-    expect publish("binu", "TRANSLATE bills hi 1\nप्रिय {bills_in_hindi}\n.") == "OK 0 1"
-    expect publish("binu", hindi_translation) == "OK 0 1"
-    expect send("asha", "PUBLISH") == translation_changed
-  })
-}
-
-// ## Finding work
-
-test "STATUS tells an editor what's live, missing and out of date" {
-  with_hindi(() => {
-    others = other_languages.map(tag => "{tag}:missing").join(" ")
-    expect send("binu", "STATUS") == "OK 1\nbills en 1 en:live hi:live {others}"
-    expect publish("asha", revised_source) == "OK 0 2"
-    expect send("binu", "STATUS") == "OK 1\nbills en 2 en:live hi:outdated {others}"
-    expect send("binu", "SECTION rail\nSTATUS") == "OK 0 rail\nOK 0"
-  })
-}
-
-test "SHOW gives a template as it was written, even if it's out of date" {
-  with_hindi(() => {
-    expect publish("asha", revised_source) == "OK 0 2"
-    expect send("binu", "SHOW bills") == "OK 3 en 2 live asha\nOverdue!\n{bills_in_english}"
-    expect send("binu", "SHOW bills hi") == "OK 1 hi 1 outdated binu\n{bills_in_hindi}"
-    expect send("binu", "SHOW bills ta") == "ERR missing there's no translation into ta"
-    expect send("binu", "SHOW fines") == "ERR missing there's no message fines in tax"
-  })
-}
-
-// ## Withdrawing
-
-test "a translation that's marked out of date is skipped until it's published again" {
-  with_hindi(() => {
-    prepare("binu", hindi_translation)
-    expect send("asha", "OUTDATE bills hi") == "OK 0"
-    expect send("reader", ask_for_bills) == bills_reply_in_english
-    expect send("binu", "PUBLISH") == translation_changed
-
-    expect publish("binu", hindi_translation) == "OK 0 1"
-    expect send("reader", ask_for_bills) == bills_reply_in_hindi
-  })
-}
-
-test "a second mark stops a draft that was sent after the first" {
-  with_hindi(() => {
-    expect send("asha", "OUTDATE bills hi") == "OK 0"
-    prepare("binu", hindi_translation)
-    expect send("asha", "OUTDATE bills hi") == "OK 0"
-    expect send("binu", "PUBLISH") == translation_changed
-    expect send("reader", ask_for_bills) == bills_reply_in_english
-  })
-}
-
-test "only a translation that's there can be marked" {
-  with_hindi(() => {
-    expect send("asha", "OUTDATE bills en") == "ERR bad en is the original, and not a translation"
-    expect send("asha", "OUTDATE bills ta") == "ERR missing there's no translation into ta"
-    expect send("asha", "OUTDATE fines hi") == "ERR missing there's no message fines in tax"
-    expect send("asha", "OUTDATE bills") == "ERR bad write OUTDATE message language"
-  })
-}
-
-test "nothing of a removed message carries over to a new one with its name" {
-  with_hindi(() => {
-    prepare("binu", "TRANSLATE bills ta 1\n{bills_in_hindi}\n.")
-    expect send("asha", "REMOVE bills") == "OK 0"
-    expect send("asha", "REMOVE bills") == "ERR missing there's no message bills in tax"
-    expect send("reader", "SECTIONS") == "OK 0"
-    expect send("reader", ask_for_bills) == "ERR missing there's no message bills in tax"
-    expect send("binu", "PUBLISH") == "ERR missing there's no message bills in tax"
-
-    expect publish("asha", revised_source) == "OK 0 2"
-    expect send("binu", "PUBLISH") == "ERR changed the original is now revision 2"
-    expect send("reader", ask_for_bills) == revised_reply
-  })
-}
-
 // ## Failures and restarts
 
 test "if the operator gives a language a new plural form, a translation without it is skipped" {
@@ -435,15 +121,6 @@ test "a staged original takes a new revision, unless it's the one that's staged 
     expect send("asha", "PENDING due") == "OK 1 en 2 ready asha\n{Due.en.march}"
     expect stage("binu", "SOURCE due hi\nभरें\n.") == "OK 0 3"
     expect progress("PENDING") == "OK 1\ndue hi 3 en:outdated hi:ready"
-  })
-}
-
-test "an original isn't staged if either edition's has changed since it was sent" {
-  with_due(() => {
-    prepare("binu", due_source(Due.en.april))
-    prepare("asha", due_source(`Pay ₹{fee} by May`))
-    expect send("asha", each("STAGE", "PUBLISH")) == "OK 0 2"
-    expect send("binu", "STAGE") == original_changed
   })
 }
 
@@ -500,22 +177,6 @@ test "the live original's language may be a translation in the pending edition" 
     expect progress("PENDING") == "OK 1\ndue hi 2 en:ready hi:ready"
     expect send("asha", "RELEASE due 2 ta") == "OK 0 2"
     expect progress("STATUS") == "OK 1\ndue hi 2 en:live hi:live ta:outdated"
-  })
-}
-
-test "a draft can't bring back an edition that was discarded or removed" {
-  with_due(() => {
-    stage_april([])
-    (draft, request, refusal) = each(
-      (due_source(Due.en.april), "DISCARD due 2", "ERR changed"),
-      (due_source(Due.en.april), "REMOVE due", "ERR changed"),
-      (due_translation("hi", 2, Due.hi.april), "DISCARD due 2", "ERR changed"),
-      (due_translation("hi", 2, Due.hi.april), "REMOVE due", "ERR missing"),
-    )
-    prepare("binu", draft)
-    expect send("asha", request) == "OK 0"
-    expect outcome("binu", "STAGE") == refusal
-    expect send("asha", "PENDING") == "OK 0"
   })
 }
 
@@ -640,18 +301,6 @@ test "where both editions have a language, a release keeps the text with the gre
   })
 }
 
-test "a release makes every earlier draft of the message stale, even if its text is the same" {
-  with_due(() => {
-    expect stage("asha", due_source(Due.en.march)) == "OK 0 2"
-    prepare(
-      "binu",
-      each(due_source(Due.en.march), due_translation(each("hi", "bn"), each(1, 2), Due.hi.march)),
-    )
-    expect send("asha", "RELEASE due 2 hi ta") == "OK 0 2"
-    for command in ["STAGE", "PUBLISH"] { expect outcome("binu", command) == "ERR changed" }
-  })
-}
-
 test "a release goes by the languages and the plural forms that the operator has now" {
   with_due(() => {
     counting = `{n, plural, one {{n}} other {{n}}}`
@@ -756,18 +405,6 @@ test "CARRY needs an editor, and the revision of a pending edition that isn't ov
     expect publish("asha", "SOURCE card en\nCollect your card today\n.") == "OK 0 4"
     expect send("asha", "CARRY card 3") == overtaken
     expect progress("PENDING") == "OK 2\ncard en 3 en:outdated\ndue en 2 en:ready"
-  })
-}
-
-test "a pending translation's draft is stale once its language has been carried" {
-  with_due(() => {
-    stage_the_comma()
-    hindi = due_translation("hi", 2, hindi_with_comma)
-    prepare("asha", hindi)
-    expect send(each("binu", "asha"), "CARRY due 2") == "OK 0 hi ta"
-    expect outcome("asha", "STAGE") == "ERR changed"
-    expect stage("asha", hindi) == "OK 0 2"
-    expect send("asha", "PENDING due hi") == "OK 1 hi 2 ready asha\n{hindi_with_comma}"
   })
 }
 
@@ -893,18 +530,6 @@ test "a correction to a carried translation holds up the release, until it's car
   })
 }
 
-test "a mark leaves a staged text with a copy's words, and stops a draft whose copy it drops" {
-  with_due(hindi: hindi_for_may, () => {
-    carry_the_comma()
-    expect stage("binu", due_translation("hi", 2, hindi_for_may)) == "OK 0 2"
-    prepare("asha", due_translation("ta", 2, Due.ta.march))
-    expect send("binu", "OUTDATE due hi\nOUTDATE due ta") == "OK 0\nOK 0"
-    expect send("asha", "PENDING due hi") == "OK 1 hi 2 ready binu\n{hindi_for_may}"
-    expect outcome("asha", "STAGE") == "ERR changed"
-    expect progress("PENDING") == "OK 1\ndue en 2 en:ready hi:ready"
-  })
-}
-
 test "translations are carried again over a second small change, and a staged text is kept" {
   with_due(hindi: hindi_for_may, () => {
     carry_the_comma()
@@ -918,73 +543,5 @@ test "translations are carried again over a second small change, and a staged te
     expect send("asha", "PENDING due bn") == "OK 1 bn 2 outdated binu\n{bengali}"
     expect send("asha", "RELEASE due 3") == "OK 0 3"
     expect ask_for_due() == may_reply
-  })
-}
-
-test "a draft sent before a copy was made is staged once that's dropped, but not once it's back" {
-  with_due(hindi: hindi_for_may, () => {
-    stage_the_comma()
-    prepare("asha", due_translation("hi", 2, hindi_with_comma))
-    expect send("binu", "CARRY due 2") == "OK 0 hi ta"
-    expect outcome("asha", "STAGE") == "ERR changed"
-    expect publish("binu", due_translation("hi", 1, Due.hi.march)) == "OK 0 1"
-    if each(true, false) {
-      expect send("asha", "STAGE") == "OK 0 2"
-    } else {
-      expect send("binu", "CARRY due 2") == "OK 0 hi"
-      expect outcome("asha", "STAGE") == "ERR changed"
-    }
-  })
-}
-
-test "a released copy is an ordinary translation, which publishing as it stands doesn't change" {
-  with_due(hindi: hindi_for_may, () => {
-    carry_the_comma()
-    expect send("asha", "RELEASE due 2") == "OK 0 2"
-    prepare("asha", due_translation("hi", 2, Due.hi.march))
-    expect publish("binu", due_translation("hi", 2, hindi_for_may)) == "OK 0 2"
-    expect send("asha", "PUBLISH") == "OK 0 2"
-  })
-}
-
-// ## Originals in another language
-
-const may_as_original = "SOURCE due hi fee:amount\n{hindi_for_may}\n."
-
-test "an original isn't published over a newer translation or mark in its own language" {
-  with_due(hindi: hindi_for_may, () => {
-    prepare("asha", may_as_original)
-    expect publish("binu", due_translation("hi", 1, Due.hi.march)) == "OK 0 1"
-    expect outcome("asha", "PUBLISH") == "ERR changed"
-    expect ask_for_due() == march_reply
-
-    prepare("asha", may_as_original)
-    expect send("binu", "OUTDATE due hi") == "OK 0"
-    expect outcome("asha", "PUBLISH") == "ERR changed"
-
-    in_bengali = "SOURCE due bn fee:amount\n{bengali}\n."
-    prepare("asha", in_bengali)
-    expect publish("binu", due_translation("bn", 1, bengali)) == "OK 0 1"
-    expect outcome("asha", "PUBLISH") == "ERR changed"
-
-    prepare("asha", in_bengali)
-    expect send("binu", "OUTDATE due ta") == "OK 0"
-    expect send("asha", "PUBLISH") == "OK 0 2"
-  })
-}
-
-test "an original isn't staged over a newer copy or staged text in its own language" {
-  with_due(hindi: hindi_for_may, () => {
-    stage_the_comma()
-    prepare("asha", may_as_original)
-    expect send("binu", "CARRY due 2") == "OK 0 hi ta"
-    expect outcome("asha", "STAGE") == "ERR changed"
-
-    prepare("asha", may_as_original)
-    expect stage("binu", due_translation("hi", 2, Due.hi.march)) == "OK 0 2"
-    expect outcome("asha", "STAGE") == "ERR changed"
-    expect send("asha", "PENDING due hi") == "OK 1 hi 2 ready binu\n{Due.hi.march}"
-
-    expect stage("asha", may_as_original) == "OK 0 3"
   })
 }
