@@ -175,6 +175,19 @@ test "a correction to a carried translation holds up the release, until it's car
   })
 }
 
+test "publishing an original drops no copy, and an overtaken one is dropped only by other words" {
+  with_due(hindi: hindi_for_may, () => {
+    carry_the_comma()
+    expect publish("asha", "SOURCE due hi fee:amount\n{Due.hi.march}\n.") == "OK 0 3"
+    expect publish("asha", due_source(`Pay ₹{fee} by 15 March`)) == "OK 0 4"
+    expect publish("binu", due_translation("hi", 4, hindi_for_may)) == "OK 0 4"
+    expect send("asha", "PENDING due hi") == "OK 1 hi 2 outdated binu\n{hindi_for_may}"
+
+    expect publish("binu", due_translation("hi", 4, Due.hi.march)) == "OK 0 4"
+    expect progress("PENDING") == "OK 1\ndue en 2 en:outdated ta:outdated"
+  })
+}
+
 test "translations are carried again over a second small change, and a staged text is kept" {
   with_due(hindi: hindi_for_may, () => {
     carry_the_comma()

@@ -2,8 +2,8 @@
 import server/scenarios
 import ./notices {
   ask_for_bills, bills_in_english, bills_in_hindi, bills_reply_in_english, bills_reply_in_hindi,
-  bills_source, hindi_translation, other_languages, revised_reply, revised_source, with_bills,
-  with_hindi,
+  bills_source, hindi_for_may, hindi_translation, other_languages, revised_reply, revised_source,
+  with_bills, with_due, with_hindi,
 }
 import ./steps { prepare, publish, send, sign_in, translation_changed, with_server }
 
@@ -18,6 +18,16 @@ test "an original gets a new revision only if it's different" {
     expect publish("asha", "SOURCE a en\nFirst\n.") == "OK 0 1"
     expect publish("asha", "SOURCE a en\nSecond\n.") == "OK 0 2"
     expect publish("asha", "SOURCE a hi\nSecond\n.") == "OK 0 3"
+  })
+}
+
+test "an original is different if its placeholders are in another order" {
+  with_due(hindi: hindi_for_may, () => {
+    expect publish("asha", "SOURCE pair en a:name b:name\n\{a} \{b}\n.") == "OK 0 2"
+    expect publish("asha", "TRANSLATE pair hi 2\n\{b} \{a}\n.") == "OK 0 2"
+    expect publish("asha", "SOURCE pair en b:name a:name\n\{a} \{b}\n.") == "OK 0 3"
+    expect send("asha", "SHOW pair hi") == "OK 1 hi 2 outdated asha\n\{b} \{a}"
+    expect send("asha", "LIST") == "OK 2\ndue fee:amount\npair b:name a:name"
   })
 }
 

@@ -64,14 +64,18 @@ pub fn due_translation(tag: Str, revision: Int, template: Str) -> Text {
   "TRANSLATE due {tag} {revision}\n{template}\n."
 }
 
-// Signs in both editors. asha publishes March's English as the message "due", and binu its Tamil
-// and this Hindi.
+// Has asha publish March's English as the message "due", and binu its Tamil and this Hindi.
+pub fn publish_march(hindi: Str) {
+  expect publish("asha", due_source(Due.en.march)) == "OK 0 1"
+  expect publish("binu", due_translation("ta", 1, Due.ta.march)) == "OK 0 1"
+  expect publish("binu", due_translation("hi", 1, hindi)) == "OK 0 1"
+}
+
+// Signs in both editors, and publishes March.
 pub fn with_due(hindi: Str = Due.hi.march, scenario: fn()) {
   with_server(() => {
     sign_in_both()
-    expect publish("asha", due_source(Due.en.march)) == "OK 0 1"
-    expect publish("binu", due_translation("ta", 1, Due.ta.march)) == "OK 0 1"
-    expect publish("binu", due_translation("hi", 1, hindi)) == "OK 0 1"
+    publish_march(hindi)
     scenario()
   })
 }

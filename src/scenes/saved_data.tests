@@ -2,7 +2,8 @@
 // the number of the last file that saved/ had then. The zeros that padded its log are left out.
 import server/scenarios
 import ./notices {
-  all_ready, ask_for_due, Due, due_source, hindi_for_may, march_reply, stage_april,
+  all_but_hindi_ready, all_ready, ask_for_due, Due, due_source, hindi_for_may, march_reply,
+  stage_april,
 }
 import ./steps { outcome, progress, restart_after, send, stage, with_saved_data }
 
@@ -54,5 +55,20 @@ test "an earlier build's copies count as staged texts" {
     expect progress("PENDING") == all_ready
     expect send("asha", "OUTDATE due hi") == "OK 0"
     expect send("asha", "PENDING due hi") == "OK 1 hi 2 ready binu\n{hindi_for_may}"
+  })
+}
+
+// ## Format 5, which is today's
+
+// The same, after binu staged the Tamil over its copy.
+const format_5_copy_and_staged_text = embed "saved_data/format_5_copy_and_staged_text/"
+
+test "saved data tells a copy from a staged text" {
+  with_saved_data(format_5_copy_and_staged_text, () => {
+    expect send("asha", "OUTDATE due hi\nOUTDATE due ta") == "OK 0\nOK 0"
+    expect progress("PENDING") == all_but_hindi_ready
+
+    restart_after(:sigterm)
+    expect progress("PENDING") == all_but_hindi_ready
   })
 }

@@ -99,6 +99,17 @@ test "a pending translation's draft is stale once its language has been carried"
   })
 }
 
+test "staging over a copy is a change, even with its words and its editor, but staging again isn't" {
+  with_due(hindi: hindi_for_may, () => {
+    carry_the_comma()
+    for reply in [translation_changed, "OK 0 2"] {
+      prepare("asha", due_translation("hi", 2, Due.hi.march))
+      expect stage("binu", due_translation("hi", 2, hindi_for_may)) == "OK 0 2"
+      expect send("asha", "STAGE") == reply
+    }
+  })
+}
+
 test "a mark leaves a staged text with a copy's words, and stops a draft whose copy it drops" {
   with_due(hindi: hindi_for_may, () => {
     carry_the_comma()
@@ -176,5 +187,19 @@ test "an original isn't staged over a newer copy or staged text in its own langu
     expect send("asha", "PENDING due hi") == "OK 1 hi 2 ready binu\n{Due.hi.march}"
 
     expect stage("asha", may_as_original) == "OK 0 3"
+  })
+}
+
+test "a newer text in an original's language stops it only in the edition that has that text" {
+  with_due(hindi: hindi_for_may, () => {
+    prepare("asha", may_as_original)
+    expect publish("binu", due_translation("hi", 1, Due.hi.march)) == "OK 0 1"
+    expect send("asha", "PUBLISH") == translation_changed
+    expect send("asha", "STAGE") == "OK 0 2"
+
+    prepare("asha", "SOURCE due ta fee:amount\n{Due.ta.march}\n.")
+    expect send("binu", "CARRY due 2") == "OK 0 ta"
+    expect send("asha", "STAGE") == translation_changed
+    expect send("asha", "PUBLISH") == "OK 0 3"
   })
 }
