@@ -3,7 +3,7 @@
 import ./completeness { check_complete, is_complete, Placeholder }
 import ./examples { Example }
 import ./languages { Language }
-import ./message { Edition, Message, Revision, Revisions, Wording }
+import ./edition { Edition, EditionKind, Revision, Revisions, Wording }
 import ./rendering { render }
 import ./state { MessageKey }
 import ./template { Template }
@@ -15,7 +15,7 @@ pub type Purpose = original(replaces: Snapshot) | translation(Basis)
 // Both editions' revisions, and their texts in one language.
 pub data Snapshot { revisions: Revisions, live_text: Wording?, pending_text: Wording? }
 
-pub data Basis { edition: Edition, revision: Revision, replaces: Wording? }
+pub data Basis { kind: EditionKind, revision: Revision, replaces: Wording? }
 
 pub type Draft {
   pub readonly key: MessageKey,
@@ -60,32 +60,28 @@ pub fn Draft.of_original(
 
 pub fn Draft.of_translation(
   key: MessageKey,
+  kind: EditionKind,
   edition: Edition,
-  message: Message,
   revision: Revision,
   language: Language,
   template: Template,
 ) -> Draft {
   claim succeeds
-    == (revision == message.revision
-      and language.tag != message.original
-      and is_complete(template, message.placeholders, language.plurals.forms()))
+    == (revision == edition.revision
+      and language.tag != edition.original
+      and is_complete(template, edition.placeholders, language.plurals.forms()))
   claim if succeeds {
-    result.is_unseen(key, language, message.placeholders, template)
+    result.is_unseen(key, language, edition.placeholders, template)
       and result.purpose
-        == :translation(Basis { edition, revision, replaces: message.wordings.get(language.tag) })
+        == :translation(Basis { kind, revision, replaces: edition.wordings.get(language.tag) })
   }
 
-  message.check_translation(revision, language, template)
+  edition.check_translation(revision, language, template)
   Draft {
     key,
-    purpose: :translation(Basis {
-      edition,
-      revision,
-      replaces: message.wordings.get(language.tag),
-    }),
+    purpose: :translation(Basis { kind, revision, replaces: edition.wordings.get(language.tag) }),
     language,
-    placeholders: message.placeholders,
+    placeholders: edition.placeholders,
     template,
   }
 }

@@ -8,7 +8,7 @@ import server/rules
 import server/saved_state
 import ./draft { Draft }
 import ./languages { Language }
-import ./message { Message }
+import ./edition { Edition }
 import ./names { Name }
 import ./protocol { ok, parse_name, parse_placeholders, parse_revision, Request }
 import ./refusal { Refusal, refuse }
@@ -36,8 +36,8 @@ pub fn status(offered: [Language], section: Name) -> Text {
 
 pub fn show(offered: [Language], section: Name, request: Request) -> Text {
   (name, tag) = request.arguments.cut(' ')
-  message = database.state().message((section, parse_name(name)))
-  show_template(message, offered, tag, language => message.status(language).name)
+  edition = database.state().live_edition((section, parse_name(name)))
+  show_template(edition, offered, tag, language => edition.status(language).name)
 }
 
 // This is STATUS for the pending editions or, with a message's name, their SHOW.
@@ -54,13 +54,13 @@ pub fn pending(offered: [Language], section: Name, request: Request) -> Text {
 
 // Gives a template as it was written. Without a language, it's the original.
 fn show_template(
-  message: Message,
+  edition: Edition,
   offered: [Language],
   tag: Str?,
   status_of: fn(Language) -> Text,
 ) -> Text {
-  language = languages.find(offered, tag?.trim() else message.original)
-  wording = message.wordings.get(language.tag)
+  language = languages.find(offered, tag?.trim() else edition.original)
+  wording = edition.wordings.get(language.tag)
     else fail refuse(:missing, "there's no translation into {language.tag}")
   ok("{language.tag} {wording.revision} {status_of(language)} {wording.editor}", [
     wording.template.text,
@@ -101,9 +101,9 @@ pub fn Editor.draft_translation(
   language = languages.find(offered, tag)
   revision = parse_revision(digits)
   state = database.state()
-  edition = state.revisions(key).edition_for(revision)
-  message = state.translatable(key, edition)
-  @draft = Draft.of_translation(key, edition, message, revision, language, request.template())
+  kind = state.revisions(key).kind_for(revision)
+  edition = state.translatable(key, kind)
+  @draft = Draft.of_translation(key, kind, edition, revision, language, request.template())
   ok()
 }
 

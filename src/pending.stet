@@ -3,7 +3,7 @@ part of state
 
 // ## Reading
 
-pub fn State.pending_edition(self, key: MessageKey) -> Message {
+pub fn State.pending_edition(self, key: MessageKey) -> Edition {
   @pending.get(key) else fail no_pending_edition(key)
 }
 
@@ -25,7 +25,7 @@ pub fn State.pending_progress(self, section: Name, offered: [Language]) -> List<
 }
 
 // The status of one language of a pending edition, as editors are shown it.
-pub fn readiness(edition: Message, language: Language, is_overtaken: Bool) -> Text {
+pub fn readiness(edition: Edition, language: Language, is_overtaken: Bool) -> Text {
   match edition.status(language) {
     :missing => "missing"
     _ if is_overtaken => "outdated"
@@ -38,9 +38,9 @@ pub fn readiness(edition: Message, language: Language, is_overtaken: Bool) -> Te
 // ## Changing
 
 spec fn State.is_overtaken(self, key: MessageKey) -> Bool {
-  @pending.row(key) is some(edition)
-    and @messages.row(key) is some(message)
-    and message.revision >= edition.revision
+  @pending.row(key) is some(pending)
+    and @messages.row(key) is some(live)
+    and live.revision >= pending.revision
 }
 
 spec fn State.is_ready(self, key: MessageKey, language: Language) -> Bool {
@@ -61,7 +61,7 @@ spec fn State.is_fresh_for_staging(self, draft: Draft) -> Bool {
     :original(replaces) => @messages.row(draft.key)?.revision == replaces.revisions.live
       and @pending.row(draft.key)?.revision == replaces.revisions.pending
       and @pending_wording(draft.key, draft.language.tag) == replaces.pending_text
-    :translation(basis) => basis.edition is :pending
+    :translation(basis) => basis.kind is :pending
       and @pending.row(draft.key)?.revision == basis.revision
       and not @is_overtaken(draft.key)
       and @pending_wording(draft.key, draft.language.tag) == basis.replaces
@@ -158,14 +158,14 @@ fn State.with_pending_original(
   draft: Draft,
   replaces: Snapshot,
   editor: Str,
-) -> Message {
+) -> Edition {
   if @revisions(draft.key) != replaces.revisions { fail original_changed() }
   current = @pending.get(draft.key)
   check_unchanged(current, draft, replaces.pending_text)
 
   var edition = current else {
     @check_room(draft.key)
-    return Message(@next_revision(), draft.language, draft.placeholders, draft.template, editor)
+    return Edition(@next_revision(), draft.language, draft.placeholders, draft.template, editor)
   }
 
   if replaces.revisions.is_overtaken()
@@ -179,21 +179,21 @@ fn State.with_pending_original(
 
 // Whether the language has a live translation that the pending edition lacks, and could use.
 spec fn State.is_carriable(self, key: MessageKey, language: Language) -> Bool {
-  @messages.row(key) is some(message)
-    and @pending.row(key) is some(edition)
-    and message.is_live(language)
-    and language.tag != message.original
-    and not edition.wordings.has(language.tag)
-    and are_alike(message.placeholders, edition.placeholders)
+  @messages.row(key) is some(live)
+    and @pending.row(key) is some(pending)
+    and live.is_live(language)
+    and language.tag != live.original
+    and not pending.wordings.has(language.tag)
+    and are_alike(live.placeholders, pending.placeholders)
 }
 
 // A live translation is complete for any edition whose placeholders are alike.
-proof fn live_texts_suit(message: Message, edition: Message) {
+proof fn live_texts_suit(live: Edition, pending: Edition) {
   claim every language: Language {
-    if message.is_live(language) and are_alike(message.placeholders, edition.placeholders) {
+    if live.is_live(language) and are_alike(live.placeholders, pending.placeholders) {
       is_complete(
-        message.wordings[language.tag].template,
-        edition.placeholders,
+        live.wordings[language.tag].template,
+        pending.placeholders,
         language.plurals.forms(),
       )
     }
@@ -255,11 +255,11 @@ pub fn State.carry(
   @check_pending_revision(key, revision)
   @check_not_overtaken(key)
 
-  current = @find(key) else return []
-  var edition = @pending_edition(key)
-  proof live_texts_suit(current, edition)
-  carried = edition.carry_from(current, offered)
-  if not carried.is_empty() { @pending.put(key, edition) }
+  live = @find(key) else return []
+  var pending = @pending_edition(key)
+  proof live_texts_suit(live, pending)
+  carried = pending.carry_from(live, offered)
+  if not carried.is_empty() { @pending.put(key, pending) }
 
   carried
 }
@@ -310,10 +310,10 @@ pub fn State.release(
   // is live, so no reader is left on the old edition.
   claim if succeeds {
     (old @pending).row(key) is some(staged)
-      and @messages.row(key) is some(message)
-      and message.revision == revision
-      and message.original == staged.original
-      and message.placeholders == staged.placeholders
+      and @messages.row(key) is some(live)
+      and live.revision == revision
+      and live.original == staged.original
+      and live.placeholders == staged.placeholders
       and @pending.row(key) is none
   }
 
@@ -353,35 +353,35 @@ pub fn State.release(
   @check_pending_revision(key, revision)
   @check_not_overtaken(key)
 
-  var edition = @pending_edition(key)
-  current = @find(key)
-  awaited = awaited_languages(edition, current, offered, named)
+  var pending = @pending_edition(key)
+  live = @find(key)
+  awaited = awaited_languages(pending, live, offered, named)
   if not awaited.is_empty() {
     fail refuse(:incomplete, "not ready: {awaited.map(tag => "{tag}").join(" ")}")
   }
 
-  edition.adopt_copies()
-  if current is some(earlier) { edition.inherit(earlier) }
-  @messages.put(key, edition)
+  pending.adopt_copies()
+  if live is some(earlier) { pending.inherit(earlier) }
+  @messages.put(key, pending)
   @pending.remove(key)
 }
 
 // Returns the languages that hold up an edition's release.
 fn awaited_languages(
-  edition: Message,
-  current: Message?,
+  pending: Edition,
+  live: Edition?,
   offered: [Language],
   named: [Tag],
 ) -> List<Tag> {
   var awaited = List<Tag>()
-  if not offered.any(language => language.tag == edition.original) {
-    awaited.push(edition.original)
+  if not offered.any(language => language.tag == pending.original) {
+    awaited.push(pending.original)
   }
 
   for language in offered {
-    is_needed = language.tag == edition.original
-      or (not named.has(language.tag) and current?.status(language) == :live)
-    if is_needed and edition.status(language) is not :live { awaited.push(language.tag) }
+    is_needed = language.tag == pending.original
+      or (not named.has(language.tag) and live?.status(language) == :live)
+    if is_needed and pending.status(language) is not :live { awaited.push(language.tag) }
   }
 
   awaited

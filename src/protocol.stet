@@ -1,6 +1,6 @@
 // Parses requests and frames replies. README.md describes the protocol.
 import ./completeness { Kind, Placeholder }
-import ./message { Revision }
+import ./edition { Revision }
 import ./names { Name, name_rule }
 import ./refusal { refuse }
 import ./template { Template }

@@ -133,9 +133,9 @@ fn Session.select_section(edit self, word: Str) -> Text {
 
 fn Session.give_message(self, line: Str) -> Text {
   (name, rest) = line.cut(' ')
-  database.state().read_message((selected(@section), parse_name(name)), message => {
-    given = values.bind(message.placeholders, arguments.parse(rest else ""))
-    reply = message.reply(@ranking, given, @isolates_values)
+  database.state().read_live_edition((selected(@section), parse_name(name)), edition => {
+    given = values.bind(edition.placeholders, arguments.parse(rest else ""))
+    reply = edition.reply(@ranking, given, @isolates_values)
       else fail refuse(:unavailable, "{name} isn't ready in any language that you accept")
     ok(reply.tag, [reply.text])
   })

@@ -6,7 +6,7 @@ import server/store
 import ./completeness { are_alike, is_complete, Placeholder }
 import ./draft { Basis, Draft, Snapshot }
 import ./languages { Language, Tag }
-import ./message { adopted, Edition, Message, newer, Revision, Revisions, Wording }
+import ./edition { adopted, Edition, EditionKind, newer, Revision, Revisions, Wording }
 import ./names { Name }
 import ./refusal { Refusal, refuse }
 import ./template { Template }
@@ -18,9 +18,10 @@ const max_section_size = 1_000  // This bounds the reply to LIST, which anyone m
 pub type MessageKey = (Name, Name)
 
 pub type State {
-  messages: store.Table<MessageKey, Message> = store.Table(max_rows: max_messages),
+  // The live editions.
+  messages: store.Table<MessageKey, Edition> = store.Table(max_rows: max_messages),
   // These have a table of their own, which no reader's command looks at.
-  pending: store.Table<MessageKey, Message> = store.Table(max_rows: max_messages),
+  pending: store.Table<MessageKey, Edition> = store.Table(max_rows: max_messages),
   // One count for all messages, so that a name that's removed and used again can't repeat a number.
   last_revision: Revision = 0,
 }
@@ -49,13 +50,13 @@ pub State is saved_state.Stored {
 // can bring back words that were withdrawn or corrected, or be filled in as nobody previewed it.
 spec fn State.has_only_current_copies(self) -> Bool {
   every key: MessageKey {
-    if @pending.row(key) is some(edition) {
+    if @pending.row(key) is some(pending) {
       // Because of this, the next original to be published overtakes it.
-      edition.revision <= @last_revision
-        and (@is_overtaken(key) or every tag, wording in edition.wordings {
+      pending.revision <= @last_revision
+        and (@is_overtaken(key) or every tag, wording in pending.wordings {
           if wording.is_copy {
-            wording.revision == edition.revision
-              and @is_published(key, tag, wording.template, edition.placeholders)
+            wording.revision == pending.revision
+              and @is_published(key, tag, wording.template, pending.placeholders)
           }
         })
     }
@@ -69,11 +70,11 @@ spec fn State.is_published(
   template: Template,
   placeholders: [Placeholder],
 ) -> Bool {
-  @messages.row(key) is some(message)
-    and are_alike(message.placeholders, placeholders)
-    and message.wordings.get(tag) is some(wording)
+  @messages.row(key) is some(live)
+    and are_alike(live.placeholders, placeholders)
+    and live.wordings.get(tag) is some(wording)
     and wording.template == template
-    and wording.revision == message.revision
+    and wording.revision == live.revision
     and not wording.is_marked
 }
 
@@ -92,14 +93,14 @@ fn keeps_revisions(before: State, after: State) -> Bool {
 }
 
 fn keeps_revision(
-  was: Message?,
-  now: Message?,
+  was: Edition?,
+  now: Edition?,
   last_before: Revision,
   last_after: Revision,
 ) -> Bool {
-  message = now else return true
-  (has_same_original(was, message) and was?.revision == message.revision)
-    or last_before < message.revision <= last_after
+  edition = now else return true
+  (has_same_original(was, edition) and was?.revision == edition.revision)
+    or last_before < edition.revision <= last_after
 }
 
 fn retires_translations(before: State, after: State) -> Bool {
@@ -109,11 +110,11 @@ fn retires_translations(before: State, after: State) -> Bool {
 }
 
 // Whether every translation is out of date, if the original has changed.
-fn has_no_survivor(was: Message?, now: Message?) -> Bool {
-  message = now else return true
-  has_same_original(was, message)
-    or message.wordings.all(
-      (tag, wording) => tag == message.original or wording.revision < message.revision
+fn has_no_survivor(was: Edition?, now: Edition?) -> Bool {
+  edition = now else return true
+  has_same_original(was, edition)
+    or edition.wordings.all(
+      (tag, wording) => tag == edition.original or wording.revision < edition.revision
     )
 }
 
@@ -121,27 +122,27 @@ fn has_no_survivor(was: Message?, now: Message?) -> Bool {
 // That's the one way for an original to go live with a revision and translations that it has
 // already. A pending text may give way only to the live edition's, if that has a greater revision.
 fn is_release(before: State, after: State, key: MessageKey) -> Bool {
-  edition = before.pending.get(key) else return false
-  message = after.messages.get(key) else return false
+  pending = before.pending.get(key) else return false
+  live = after.messages.get(key) else return false
   not after.pending.has(key)
     and not before.revisions(key).is_overtaken()
-    and has_same_original(edition, message)
-    and edition.revision == message.revision
-    and edition.wordings.all((tag, wording) => {
-      message.wordings.get(tag) is some(kept)
+    and has_same_original(pending, live)
+    and pending.revision == live.revision
+    and pending.wordings.all((tag, wording) => {
+      live.wordings.get(tag) is some(kept)
         and (kept == Wording { ..wording, is_copy: false }
           or (wording.revision < kept.revision and before.has_wording(key, tag, kept)))
     })
-    and message.wordings.all(
-      (tag, wording) => edition.wordings.has(tag) or wording.revision < message.revision
+    and live.wordings.all(
+      (tag, wording) => pending.wordings.has(tag) or wording.revision < live.revision
     )
 }
 
 fn State.has_wording(self, key: MessageKey, tag: Tag, wording: Wording) -> Bool {
-  @messages.read(key, message => message.wordings.get(tag) == wording) == true
+  @messages.read(key, edition => edition.wordings.get(tag) == wording) == true
 }
 
-fn has_same_original(was: Message?, now: Message) -> Bool {
+fn has_same_original(was: Edition?, now: Edition) -> Bool {
   was is some(earlier)
     and earlier.original == now.original
     and earlier.placeholders == now.placeholders
@@ -160,13 +161,13 @@ pub fn State.sections(self) -> Map<Name, Int> {
 
 pub fn State.section_size(self, section: Name) -> Int { @messages.count_under(section) }
 
-pub fn State.find(self, key: MessageKey) -> Message? { @messages.get(key) }
+pub fn State.find(self, key: MessageKey) -> Edition? { @messages.get(key) }
 
 fn State.exists(self, key: MessageKey) -> Bool { @messages.has(key) or @pending.has(key) }
 
 pub fn State.revisions(self, key: MessageKey) -> Revisions {
   Revisions {
-    live: @messages.read(key, message => message.revision),
+    live: @messages.read(key, edition => edition.revision),
     pending: @pending.read(key, edition => edition.revision),
   }
 }
@@ -176,16 +177,16 @@ pub fn State.snapshot(self, key: MessageKey, tag: Tag) -> Snapshot {
 
   Snapshot {
     revisions: @revisions(key),
-    live_text: @messages.read(key, message => copy message.wordings.get(tag)) else none,
+    live_text: @messages.read(key, edition => copy edition.wordings.get(tag)) else none,
     pending_text: @pending.read(key, edition => copy edition.wordings.get(tag)) else none,
   }
 }
 
-pub fn State.message(self, key: MessageKey) -> Message { @find(key) else fail no_message(key) }
+pub fn State.live_edition(self, key: MessageKey) -> Edition { @find(key) else fail no_message(key) }
 
 // Returns an edition that a translation may go into.
-pub fn State.translatable(self, key: MessageKey, edition: Edition) -> Message {
-  if edition is :live { return @message(key) }
+pub fn State.translatable(self, key: MessageKey, kind: EditionKind) -> Edition {
+  if kind is :live { return @live_edition(key) }
 
   @check_not_overtaken(key)
   @pending.get(key) else {
@@ -194,11 +195,11 @@ pub fn State.translatable(self, key: MessageKey, edition: Edition) -> Message {
   }
 }
 
-// Unlike `message`, this doesn't copy all the translations, so use it for what anyone may ask.
-pub fn State.read_message<T: Owned>(
+// Unlike `live_edition`, this doesn't copy all the translations, so use it for what anyone may ask.
+pub fn State.read_live_edition<T: Owned>(
   self,
   key: MessageKey,
-  use: fn(Message) -> T fails Refusal,
+  use: fn(Edition) -> T fails Refusal,
 ) -> T {
   @messages.read(key, use) else fail no_message(key)
 }
@@ -210,7 +211,7 @@ fn no_message(key: MessageKey) -> Refusal {
 // Returns a line for each message of a section, with its name and its placeholders.
 pub fn State.listing(self, section: Name) -> List<Text> {
   @messages.all().under(section).map(row => {
-    placeholders = row.read(message => message.placeholders.map(each => " {each.text()}"))
+    placeholders = row.read(edition => edition.placeholders.map(each => " {each.text()}"))
     "{row.key().1}{placeholders.join("")}"
   })
 }
@@ -218,19 +219,19 @@ pub fn State.listing(self, section: Name) -> List<Text> {
 // Returns a line for each message of a section, with its name, its original's language and
 // revision, and its status in each language.
 pub fn State.progress(self, section: Name, offered: [Language]) -> List<Text> {
-  @messages.all().under(section).map(row => row.read(message => {
-    progress_line(row.key().1, message, offered, language => message.status(language).name)
+  @messages.all().under(section).map(row => row.read(edition => {
+    progress_line(row.key().1, edition, offered, language => edition.status(language).name)
   }))
 }
 
 fn progress_line(
   name: Name,
-  message: Message,
+  edition: Edition,
   offered: [Language],
   status_of: fn(Language) -> Text,
 ) -> Text {
   statuses = offered.map(language => "{language.tag}:{status_of(language)}")
-  "{name} {message.original} {message.revision} {statuses.join(" ")}"
+  "{name} {edition.original} {edition.revision} {statuses.join(" ")}"
 }
 
 // ## Changing
@@ -240,10 +241,10 @@ spec fn State.is_fresh(self, draft: Draft) -> Bool {
   match draft.purpose {
     :original(replaces) => @messages.row(draft.key)?.revision == replaces.revisions.live
       and @wording(draft.key, draft.language.tag) == replaces.live_text
-    :translation(Basis { edition, revision, replaces }) => edition is :live
-      and @messages.row(draft.key) is some(message)
-      and message.revision == revision
-      and message.wordings.get(draft.language.tag) == replaces
+    :translation(Basis { kind, revision, replaces }) => kind is :live
+      and @messages.row(draft.key) is some(edition)
+      and edition.revision == revision
+      and edition.wordings.get(draft.language.tag) == replaces
   }
 }
 
@@ -262,26 +263,26 @@ spec fn State.has_room_for(self, key: MessageKey) -> Bool {
 spec fn State.has_place_for(self, draft: Draft) -> Bool {
   match @messages.row(draft.key) {
     none => @has_room_for(draft.key)
-    some(message) => draft.purpose is :original(_)
-      or (message.original != draft.language.tag and message.placeholders == draft.placeholders)
+    some(edition) => draft.purpose is :original(_)
+      or (edition.original != draft.language.tag and edition.placeholders == draft.placeholders)
   }
 }
 
 // Whether the draft is an original that differs from the one that's stored, if there is one.
 spec fn State.is_new_original(self, draft: Draft) -> Bool {
   draft.purpose is :original(_)
-    and not (@messages.row(draft.key) is some(message)
-      and message.original == draft.language.tag
-      and message.placeholders == draft.placeholders
-      and message.wordings.get(message.original)?.template == draft.template)
+    and not (@messages.row(draft.key) is some(edition)
+      and edition.original == draft.language.tag
+      and edition.placeholders == draft.placeholders
+      and edition.wordings.get(edition.original)?.template == draft.template)
 }
 
 spec fn State.is_live(self, key: MessageKey, language: Language) -> Bool {
-  @messages.row(key) is some(message) and message.is_live(language)
+  @messages.row(key) is some(edition) and edition.is_live(language)
 }
 
 spec fn State.wording(self, key: MessageKey, tag: Tag) -> Wording? {
-  if @messages.row(key) is some(message) { message.wordings.get(tag) } else { none }
+  if @messages.row(key) is some(edition) { edition.wordings.get(tag) } else { none }
 }
 
 // Makes a draft live, and returns the message's revision.
@@ -344,42 +345,42 @@ pub fn State.publish(edit self, draft: Draft, editor: Str) -> Revision {
 
   // **Corrections.** Just a new original overtakes the pending edition.
   claim if succeeds
-      and @pending.row(draft.key) is some(edition)
-      and edition.revision <= old @last_revision {
+      and @pending.row(draft.key) is some(pending)
+      and pending.revision <= old @last_revision {
     @is_overtaken(draft.key)
       == ((old self).is_overtaken(draft.key) or (old self).is_new_original(draft))
   }
 
   if not draft.was_previewed { fail refuse(:mode, "send PREVIEW first") }
-  message = match draft.purpose {
+  edition = match draft.purpose {
     :original(replaces) => @with_original(draft, replaces, editor)
     :translation(basis) => @with_translation(draft, basis, :live, editor)
   }
 
-  @messages.put(draft.key, message)
+  @messages.put(draft.key, edition)
   if draft.purpose is :translation(_) {
     @drop_stale_copy(draft.key, draft.language.tag, published: draft.template)
   }
 
-  message.revision
+  edition.revision
 }
 
-fn State.with_original(edit self, draft: Draft, replaces: Snapshot, editor: Str) -> Message {
+fn State.with_original(edit self, draft: Draft, replaces: Snapshot, editor: Str) -> Edition {
   current = @find(draft.key)
   if current?.revision != replaces.revisions.live { fail original_changed() }
   check_unchanged(current, draft, replaces.live_text)
 
-  var message = current else {
+  var edition = current else {
     @check_room(draft.key)
-    return Message(@next_revision(), draft.language, draft.placeholders, draft.template, editor)
+    return Edition(@next_revision(), draft.language, draft.placeholders, draft.template, editor)
   }
 
   // Sending the same original again mustn't put its translations out of date.
-  if not message.has_original(draft.language.tag, draft.placeholders, draft.template) {
-    message.revise(@next_revision(), draft.language, draft.placeholders, draft.template, editor)
+  if not edition.has_original(draft.language.tag, draft.placeholders, draft.template) {
+    edition.revise(@next_revision(), draft.language, draft.placeholders, draft.template, editor)
   }
 
-  message
+  edition
 }
 
 fn original_changed() -> Refusal {
@@ -387,7 +388,7 @@ fn original_changed() -> Refusal {
 }
 
 // Every draft, even an original's, replaces the text in its own language.
-fn check_unchanged(edition: read Message?, draft: Draft, replaces: Wording?) {
+fn check_unchanged(edition: read Edition?, draft: Draft, replaces: Wording?) {
   if edition?.wordings.get(draft.language.tag) != replaces {
     fail refuse(:changed, "the translation has changed since you sent this draft")
   }
@@ -398,20 +399,20 @@ fn State.with_translation(
   self,
   draft: Draft,
   basis: Basis,
-  target: Edition,
+  target: EditionKind,
   editor: Str,
-) -> Message {
-  Basis { edition, revision, replaces } = basis
-  var message = @translatable(draft.key, edition)
-  check_unchanged(message, draft, replaces)
-  message.translate(revision, draft.language, draft.template, editor)
+) -> Edition {
+  Basis { kind, revision, replaces } = basis
+  var edition = @translatable(draft.key, kind)
+  check_unchanged(edition, draft, replaces)
+  edition.translate(revision, draft.language, draft.template, editor)
 
   // This comes last, so that nobody is sent to a command that would refuse the draft too.
-  if edition != target {
-    fail refuse(:mode, "this translates the {edition.name} edition, so send {edition.command}")
+  if kind != target {
+    fail refuse(:mode, "this translates the {kind.name} edition, so send {kind.command}")
   }
 
-  message
+  edition
 }
 
 pub fn State.mark_outdated(edit self, key: MessageKey, tag: Tag) {
@@ -438,9 +439,9 @@ pub fn State.mark_outdated(edit self, key: MessageKey, tag: Tag) {
     identical(@pending, old @pending)
   }
 
-  var message = @message(key)
-  message.mark_outdated(tag)
-  @messages.put(key, message)
+  var edition = @live_edition(key)
+  edition.mark_outdated(tag)
+  @messages.put(key, edition)
   @drop_stale_copy(key, tag, published: none)
 }
 

@@ -5,23 +5,23 @@ import ./template { Template }
 const key: MessageKey = ("tax", "bills")
 
 // A message in English, with a translation into Hindi if `is_translated`.
-fn saying(text: Str, revision: Revision, is_translated: Bool = false) -> Message {
-  var message = Message(revision, language("en"), [], Template.parse(text), "asha")
+fn saying(text: Str, revision: Revision, is_translated: Bool = false) -> Edition {
+  var edition = Edition(revision, language("en"), [], Template.parse(text), "asha")
   if is_translated {
-    message.translate(revision, language("hi"), Template.parse("बाकी"), "ravi")
+    edition.translate(revision, language("hi"), Template.parse("बाकी"), "ravi")
   }
 
-  message
+  edition
 }
 
 // Replaces revision 2 of a live or a pending edition that says "Due", and returns whether each rule
 // is kept.
-fn verdicts(message: Message, last_revision: Revision) -> (Bool, Bool) {
+fn verdicts(edition: Edition, last_revision: Revision) -> (Bool, Bool) {
   var before = State { last_revision: 2 }
   before.messages.put(key, saying("Due", 2))
   before.pending.put(key, saying("Due", 2))
   var after = copy before
-  if each(true, false) { after.messages.put(key, message) } else { after.pending.put(key, message) }
+  if each(true, false) { after.messages.put(key, edition) } else { after.pending.put(key, edition) }
   after.last_revision = last_revision
   (keeps_revisions(before, after), retires_translations(before, after))
 }
@@ -43,7 +43,7 @@ test "the rules refuse a new original that keeps a translation live" {
 
 // Makes `message` live while revision 3, which says "Paid", is pending.
 fn release_verdicts(
-  message: Message,
+  edition: Edition,
   is_translated: Bool,
   live_revision: Revision = 2,
   stays_pending: Bool = false,
@@ -52,7 +52,7 @@ fn release_verdicts(
   before.messages.put(key, saying("Due", live_revision))
   before.pending.put(key, saying("Paid", 3, is_translated))
   var after = copy before
-  after.messages.put(key, message)
+  after.messages.put(key, edition)
   if not stays_pending { after.pending.remove(key) }
   (keeps_revisions(before, after), retires_translations(before, after))
 }

@@ -11,10 +11,10 @@ import ./values { Values }
 // Each version of an original has a number, which is greater than those before it.
 pub type Revision = Int where it >= 0
 
-// `command` is the one that saves a draft there.
-pub table Edition | command: Str {
-  live            | "PUBLISH"
-  pending         | "STAGE"
+// Which of a message's two editions is meant. `command` is the one that saves a draft there.
+pub table EditionKind | command: Str {
+  live                | "PUBLISH"
+  pending             | "STAGE"
 }
 
 // The revision of each edition that a message has.
@@ -28,7 +28,7 @@ pub fn Revisions.is_overtaken(self) -> Bool {
 
 // Returns the edition that a translator means by a revision. If neither has it, that's the one
 // whose refusal will name the revision to use.
-pub fn Revisions.edition_for(self, revision: Revision) -> Edition {
+pub fn Revisions.kind_for(self, revision: Revision) -> EditionKind {
   pending = @pending else return :live
   live = @live else return :pending
   if revision == pending or revision > live { :pending } else { :live }
@@ -47,7 +47,7 @@ pub data Wording {
   is_copy: Bool = false,
 }
 
-pub type Message {
+pub type Edition {
   pub readonly revision: Revision,
   pub readonly original: Tag,
   pub readonly placeholders: List<Placeholder>,
@@ -60,7 +60,7 @@ pub type Message {
     and not wording.is_copy
     and wording.revision == @revision
 
-pub Message is store.Row
+pub Edition is store.Row
 
 // ## What readers get
 
@@ -68,14 +68,14 @@ pub Message is store.Row
 // was published, or if an earlier build accepted it although it could be blank.
 pub type Status = live | missing | outdated | incomplete
 
-pub spec fn Message.is_live(self, language: Language) -> Bool {
+pub spec fn Edition.is_live(self, language: Language) -> Bool {
   @wordings.get(language.tag) is some(wording)
     and not wording.is_marked
     and wording.revision == @revision
     and is_complete(wording.template, @placeholders, language.plurals.forms())
 }
 
-pub fn Message.status(self, language: Language) -> Status {
+pub fn Edition.status(self, language: Language) -> Status {
   claim (result is :live) == @is_live(language)
 
   wording = @wordings.get(language.tag) else return :missing
@@ -88,7 +88,7 @@ pub fn Message.status(self, language: Language) -> Status {
 pub data Reply { tag: Tag, text: Text }
 
 // Gives the message in the first of the reader's languages that's live.
-pub fn Message.reply(
+pub fn Edition.reply(
   self,
   ranking: [Language],
   values: Values,
@@ -126,13 +126,13 @@ pub fn Message.reply(
 
 // ## Changes
 
-pub fn Message.new(
+pub fn Edition.new(
   revision: Revision,
   language: Language,
   placeholders: [Placeholder],
   template: Template,
   editor: Str,
-) -> Message {
+) -> Edition {
   claim succeeds == is_complete(template, placeholders, language.plurals.forms())
   claim if succeeds { result.is_live(language) and result.wordings.size == 1 }
 
@@ -140,10 +140,10 @@ pub fn Message.new(
 
   var wordings = Map<Tag, Wording>()
   wordings[language.tag] = Wording { template, revision, editor }
-  Message { revision, original: language.tag, placeholders: copy placeholders, wordings }
+  Edition { revision, original: language.tag, placeholders: copy placeholders, wordings }
 }
 
-pub fn Message.has_original(
+pub fn Edition.has_original(
   self,
   tag: Tag,
   placeholders: [Placeholder],
@@ -153,7 +153,7 @@ pub fn Message.has_original(
 }
 
 // Replaces the original. The translations are kept for their translators to start from.
-pub fn Message.revise(
+pub fn Edition.revise(
   edit self,
   revision: Revision,
   language: Language,
@@ -184,7 +184,7 @@ pub fn Message.revise(
 }
 
 // `revision` is the original's that the translator worked from.
-pub fn Message.translate(
+pub fn Edition.translate(
   edit self,
   revision: Revision,
   language: Language,
@@ -212,7 +212,7 @@ pub fn Message.translate(
   @wordings[language.tag] = wording
 }
 
-pub fn Message.check_translation(self, revision: Revision, language: Language, template: Template) {
+pub fn Edition.check_translation(self, revision: Revision, language: Language, template: Template) {
   @check_not_original(language.tag)
   if revision != @revision {
     fail refuse(:changed, "the original is now revision {@revision}")
@@ -222,8 +222,8 @@ pub fn Message.check_translation(self, revision: Revision, language: Language, t
 }
 
 // Adopts an earlier edition's translations for this revision, and returns their languages.
-pub fn Message.carry_from(edit self, earlier: Message, offered: [Language]) -> List<Tag> {
-  claim identical(self, Message { ..old self, wordings: @wordings })
+pub fn Edition.carry_from(edit self, earlier: Edition, offered: [Language]) -> List<Tag> {
+  claim identical(self, Edition { ..old self, wordings: @wordings })
   claim every tag: Tag {
     if result.has(tag) {
       earlier.wordings.get(tag) is some(published)
@@ -243,7 +243,7 @@ pub fn Message.carry_from(edit self, earlier: Message, offered: [Language]) -> L
 
 // A copy is ready for release with no new preview, so it mustn't revive words that are out of date,
 // or be given other values than it was written for.
-fn Message.can_carry(self, earlier: Message, language: Language) -> Bool {
+fn Edition.can_carry(self, earlier: Edition, language: Language) -> Bool {
   if @wordings.has(language.tag) or language.tag == earlier.original { return false }
 
   earlier.status(language) is :live
@@ -251,15 +251,15 @@ fn Message.can_carry(self, earlier: Message, language: Language) -> Bool {
     and earlier.placeholders.all(placeholder => @placeholders.has(placeholder))
 }
 
-pub fn Message.drop_copy(edit self, tag: Tag) {
+pub fn Edition.drop_copy(edit self, tag: Tag) {
   if @wordings.get(tag)?.is_copy == true { @wordings.swap_remove(tag) }
 }
 
-pub fn Message.drop_copies(edit self) { @wordings.retain((_, wording) => not wording.is_copy) }
+pub fn Edition.drop_copies(edit self) { @wordings.retain((_, wording) => not wording.is_copy) }
 
 // Makes the copies ordinary translations, for a release.
-pub fn Message.adopt_copies(edit self) {
-  claim identical(self, Message { ..old self, wordings: @wordings })
+pub fn Edition.adopt_copies(edit self) {
+  claim identical(self, Edition { ..old self, wordings: @wordings })
   claim every tag: Tag { @wordings.get(tag) == adopted((old @wordings).get(tag)) }
 
   for _, edit wording in @wordings { wording.is_copy = false }
@@ -278,10 +278,10 @@ pub spec fn newer(ours: Wording?, theirs: Wording?) -> Wording? {
 }
 
 // Keeps an earlier edition's words, as out of date, where this one has none or has older ones.
-pub fn Message.inherit(edit self, earlier: Message) {
+pub fn Edition.inherit(edit self, earlier: Edition) {
   require earlier.revision < @revision
 
-  claim identical(self, Message { ..old self, wordings: @wordings })
+  claim identical(self, Edition { ..old self, wordings: @wordings })
   claim every tag: Tag {
     @wordings.get(tag) == newer((old @wordings).get(tag), earlier.wordings.get(tag))
   }
@@ -294,7 +294,7 @@ pub fn Message.inherit(edit self, earlier: Message) {
   }
 }
 
-pub fn Message.mark_outdated(edit self, tag: Tag) {
+pub fn Edition.mark_outdated(edit self, tag: Tag) {
   claim succeeds == (tag != old @original and (old @wordings).has(tag))
   claim every language: Language {
     @is_live(language) == ((old self).is_live(language) and (fails or language.tag != tag))
@@ -306,7 +306,7 @@ pub fn Message.mark_outdated(edit self, tag: Tag) {
   wording.changes += 1
 }
 
-fn Message.check_not_original(self, tag: Tag) {
+fn Edition.check_not_original(self, tag: Tag) {
   if tag == @original {
     fail refuse(:bad, "{tag} is the original, and not a translation")
   }

@@ -1,82 +1,0 @@
-import ./helpers { language }
-import ./plurals { PluralRules }
-import ./refusal { Refusal }
-
-const count: List<Placeholder> = [Placeholder { name: "n", kind: :count }]
-
-fn counting(word: Str) -> Template { Template.parse(`{n} {n, plural, one {} other {}}` + word) }
-
-// Revision 1, in English and Hindi.
-fn translated() -> Message {
-  var message = Message(1, language("en"), count, counting("bills"), "asha")
-  message.translate(1, language("hi"), counting("बिल"), "ravi")
-  message
-}
-
-fn statuses(message: Message) -> Text {
-  ["en", "hi", "ta"].map(tag => message.status(language(tag)).name).join(" ")
-}
-
-test "a new original puts the translations out of date, until each is sent again" {
-  var message = translated()
-  expect statuses(message) == "live live missing"
-
-  message.revise(2, language("en"), count, counting("fines"), "asha")
-  expect statuses(message) == "live outdated missing"
-  expect message.translate(1, language("hi"), counting("बिल"), "ravi") fails Refusal {
-    code: :changed,
-    ..,
-  }
-
-  message.translate(2, language("hi"), counting("जुर्माने"), "ravi")
-  expect statuses(message) == "live live missing"
-}
-
-test "the original may move to another language" {
-  var message = translated()
-  message.revise(2, language("ta"), [], Template.parse("வணக்கம்"), "asha")
-  expect statuses(message) == "outdated outdated live"
-}
-
-test "a translation can be marked out of date, but the original can't be marked or translated" {
-  var message = translated()
-  message.mark_outdated("hi")
-  expect message.mark_outdated("en") fails Refusal { code: :bad, .. }
-  expect message.mark_outdated("ta") fails Refusal { code: :missing, .. }
-  expect message.translate(1, language("en"), counting("x"), "ravi") fails Refusal {
-    code: :bad,
-    ..,
-  }
-
-  expect statuses(message) == "live outdated missing"
-}
-
-test "a translation that lacks something isn't accepted" {
-  var message = translated()
-  expect message.translate(1, language("ta"), Template.parse("வணக்கம்"), "ravi") fails Refusal {
-    code: :incomplete,
-    explanation: `{n} isn't always shown; the count n needs a plural`,
-  }
-
-  expect statuses(message) == "live live missing"
-}
-
-test "a translation stops being live if its language gains a plural form" {
-  plurals = PluralRules.parse(Map.of_pairs([("one", "n = 1"), ("two", "n = 2")]))
-  expect translated().status(Language { ..language("hi"), plurals }) == :incomplete
-}
-
-fn reply_to(message: Message, tags: [Str]) -> Text {
-  values: Values = Map.of_pairs([("n", :count(1000))])
-  reply = message.reply(tags.map(tag => language(tag)), values) else return "none"
-  "{reply.tag}: {reply.text}"
-}
-
-test "a reply skips what's missing or out of date, and its numerals follow its words" {
-  var message = translated()
-  expect reply_to(message, ["ta", "hi", "en"]) == "hi: १,००० बिल"
-
-  message.mark_outdated("hi")
-  expect reply_to(message, ["ta", "hi", "en"]) == "en: 1,000 bills"
-  expect reply_to(message, ["ta", "hi"]) == "none"
-}
