@@ -1,9 +1,9 @@
 // A template that an editor has sent, and that readers can't see yet. It belongs to the editor's
 // connection, so nobody else can change it between the examples and the publishing.
 import ./completeness { check_complete, is_complete, Placeholder }
+import ./edition { Edition, EditionKind, Revision, Revisions, Wording }
 import ./examples { Example }
 import ./languages { Language }
-import ./edition { Edition, EditionKind, Revision, Revisions, Wording }
 import ./rendering { render }
 import ./state { MessageKey }
 import ./template { Template }

@@ -7,12 +7,13 @@ import server/config
 import server/rules
 import server/saved_state
 import ./draft { Draft }
+import ./edition { EditionKind }
 import ./languages { Language }
-import ./edition { Edition }
+import ./listings
 import ./names { Name }
 import ./protocol { ok, parse_name, parse_placeholders, parse_revision, Request }
 import ./refusal { Refusal, refuse }
-import ./state { database, MessageKey, readiness, State }
+import ./state { database, MessageKey, State }
 
 pub type Editor { pub readonly name: Text, draft: Draft? = none }
 
@@ -30,41 +31,21 @@ pub fn sign_in(socket: net.Conn, token: Str, editors: config.Tokens) -> Editor {
 
 // ## Finding work
 
-pub fn status(offered: [Language], section: Name) -> Text {
-  ok(texts: database.state().progress(section, offered))
+pub fn status(offered: [Language], section: Name, kind: EditionKind) -> Text {
+  ok(texts: listings.progress_lines(database.state(), section, kind, offered))
 }
 
-pub fn show(offered: [Language], section: Name, request: Request) -> Text {
+pub fn show(offered: [Language], section: Name, kind: EditionKind, request: Request) -> Text {
   (name, tag) = request.arguments.cut(' ')
-  edition = database.state().live_edition((section, parse_name(name)))
-  show_template(edition, offered, tag, language => edition.status(language).name)
+  key: MessageKey = (section, parse_name(name))
+  listings.template_reply(database.state(), key, kind, offered, tag?.trim())
 }
 
 // This is STATUS for the pending editions or, with a message's name, their SHOW.
 pub fn pending(offered: [Language], section: Name, request: Request) -> Text {
-  state = database.state()
-  if request.arguments.is_empty() { return ok(texts: state.pending_progress(section, offered)) }
+  if request.arguments.is_empty() { return status(offered, section, :pending) }
 
-  (name, tag) = request.arguments.cut(' ')
-  key: MessageKey = (section, parse_name(name))
-  edition = state.pending_edition(key)
-  is_overtaken = state.revisions(key).is_overtaken()
-  show_template(edition, offered, tag, language => readiness(edition, language, is_overtaken))
-}
-
-// Gives a template as it was written. Without a language, it's the original.
-fn show_template(
-  edition: Edition,
-  offered: [Language],
-  tag: Str?,
-  status_of: fn(Language) -> Text,
-) -> Text {
-  language = languages.find(offered, tag?.trim() else edition.original)
-  wording = edition.wordings.get(language.tag)
-    else fail refuse(:missing, "there's no translation into {language.tag}")
-  ok("{language.tag} {wording.revision} {status_of(language)} {wording.editor}", [
-    wording.template.text,
-  ])
+  show(offered, section, :pending, request)
 }
 
 // ## Drafts

@@ -64,11 +64,12 @@ pub Edition is store.Row
 
 // ## What readers get
 
-// A wording is `incomplete` only if the operator has changed its language's plural forms since it
-// was published, or if an earlier build accepted it although it could be blank.
-pub type Status = live | missing | outdated | incomplete
+// A text is `usable` if readers may be given it whenever its edition is the live one. It's
+// `incomplete` only if the operator has changed its language's plural forms since it was saved, or
+// if an earlier build accepted it although it could be blank.
+pub type Status = usable | missing | outdated | incomplete
 
-pub spec fn Edition.is_live(self, language: Language) -> Bool {
+pub spec fn Edition.is_usable(self, language: Language) -> Bool {
   @wordings.get(language.tag) is some(wording)
     and not wording.is_marked
     and wording.revision == @revision
@@ -76,32 +77,32 @@ pub spec fn Edition.is_live(self, language: Language) -> Bool {
 }
 
 pub fn Edition.status(self, language: Language) -> Status {
-  claim (result is :live) == @is_live(language)
+  claim (result is :usable) == @is_usable(language)
 
   wording = @wordings.get(language.tag) else return :missing
   if wording.is_marked or wording.revision != @revision { return :outdated }
 
   problems = completeness.problems(wording.template, @placeholders, language.plurals.forms())
-  if problems.is_empty() { :live } else { :incomplete }
+  if problems.is_empty() { :usable } else { :incomplete }
 }
 
 pub data Reply { tag: Tag, text: Text }
 
-// Gives the message in the first of the reader's languages that's live.
+// Gives the message in the first of the reader's languages that's usable.
 pub fn Edition.reply(
   self,
   ranking: [Language],
   values: Values,
   isolates_values: Bool = false,
 ) -> Reply? {
-  claim (result is not none) == any language in ranking { @is_live(language) }
+  claim (result is not none) == any language in ranking { @is_usable(language) }
 
   // **One language.** The wording, the plural rules and the numerals all belong to the language
-  // that the reply names, and no better one was live.
+  // that the reply names, and no better one was usable.
   claim if result is some(reply) {
     any at, language in ranking {
-      @is_live(language)
-        and (every better in ranking[..at] { not @is_live(better) })
+      @is_usable(language)
+        and (every better in ranking[..at] { not @is_usable(better) })
         and reply.tag == language.tag
         and reply.text == render(
           @wordings[language.tag].template,
@@ -114,7 +115,7 @@ pub fn Edition.reply(
   }
 
   for language in ranking {
-    if @status(language) is :live {
+    if @status(language) is :usable {
       text =
         render(@wordings[language.tag].template, @placeholders, language, values, isolates_values)
       return Reply { tag: language.tag, text }
@@ -134,7 +135,7 @@ pub fn Edition.new(
   editor: Str,
 ) -> Edition {
   claim succeeds == is_complete(template, placeholders, language.plurals.forms())
-  claim if succeeds { result.is_live(language) and result.wordings.size == 1 }
+  claim if succeeds { result.is_usable(language) and result.wordings.size == 1 }
 
   check_complete(template, placeholders, language.plurals.forms())
 
@@ -168,12 +169,12 @@ pub fn Edition.revise(
   // Nobody goes on reading a translation of what the message used to say.
   claim if succeeds {
     every other: Language {
-      if @is_live(other) { other.tag == language.tag }
+      if @is_usable(other) { other.tag == language.tag }
     }
   }
 
   claim if succeeds {
-    @is_live(language) and @wordings[language.tag].template == template
+    @is_usable(language) and @wordings[language.tag].template == template
   }
 
   check_complete(template, placeholders, language.plurals.forms())
@@ -191,18 +192,18 @@ pub fn Edition.translate(
   template: Template,
   editor: Str,
 ) {
-  // **Going live.** A translation is accepted exactly when it's complete, and is of the original as
-  // that stands now.
+  // A translation is accepted exactly when it's complete, and is of the original as that stands
+  // now.
   claim succeeds
     == (revision == old @revision
       and language.tag != old @original
       and is_complete(template, old @placeholders, language.plurals.forms()))
   claim if succeeds {
-    @is_live(language) and @wordings[language.tag].template == template
+    @is_usable(language) and @wordings[language.tag].template == template
   }
 
   claim every other: Language {
-    if fails or other.tag != language.tag { @is_live(other) == (old self).is_live(other) }
+    if fails or other.tag != language.tag { @is_usable(other) == (old self).is_usable(other) }
   }
 
   @check_translation(revision, language, template)
@@ -246,7 +247,7 @@ pub fn Edition.carry_from(edit self, earlier: Edition, offered: [Language]) -> L
 fn Edition.can_carry(self, earlier: Edition, language: Language) -> Bool {
   if @wordings.has(language.tag) or language.tag == earlier.original { return false }
 
-  earlier.status(language) is :live
+  earlier.status(language) is :usable
     and @placeholders.all(placeholder => earlier.placeholders.has(placeholder))
     and earlier.placeholders.all(placeholder => @placeholders.has(placeholder))
 }
@@ -286,7 +287,7 @@ pub fn Edition.inherit(edit self, earlier: Edition) {
     @wordings.get(tag) == newer((old @wordings).get(tag), earlier.wordings.get(tag))
   }
 
-  claim every language: Language { @is_live(language) == (old self).is_live(language) }
+  claim every language: Language { @is_usable(language) == (old self).is_usable(language) }
 
   for tag, wording in earlier.wordings {
     if @wordings.get(tag) is some(own) and own.revision >= wording.revision { continue }
@@ -297,7 +298,7 @@ pub fn Edition.inherit(edit self, earlier: Edition) {
 pub fn Edition.mark_outdated(edit self, tag: Tag) {
   claim succeeds == (tag != old @original and (old @wordings).has(tag))
   claim every language: Language {
-    @is_live(language) == ((old self).is_live(language) and (fails or language.tag != tag))
+    @is_usable(language) == ((old self).is_usable(language) and (fails or language.tag != tag))
   }
 
   @check_not_original(tag)

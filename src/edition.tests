@@ -19,23 +19,23 @@ fn statuses(edition: Edition) -> Text {
 
 test "a new original puts the translations out of date, until each is sent again" {
   var edition = translated()
-  expect statuses(edition) == "live live missing"
+  expect statuses(edition) == "usable usable missing"
 
   edition.revise(2, language("en"), count, counting("fines"), "asha")
-  expect statuses(edition) == "live outdated missing"
+  expect statuses(edition) == "usable outdated missing"
   expect edition.translate(1, language("hi"), counting("बिल"), "ravi") fails Refusal {
     code: :changed,
     ..,
   }
 
   edition.translate(2, language("hi"), counting("जुर्माने"), "ravi")
-  expect statuses(edition) == "live live missing"
+  expect statuses(edition) == "usable usable missing"
 }
 
 test "the original may move to another language" {
   var edition = translated()
   edition.revise(2, language("ta"), [], Template.parse("வணக்கம்"), "asha")
-  expect statuses(edition) == "outdated outdated live"
+  expect statuses(edition) == "outdated outdated usable"
 }
 
 test "a translation can be marked out of date, but the original can't be marked or translated" {
@@ -48,7 +48,7 @@ test "a translation can be marked out of date, but the original can't be marked 
     ..,
   }
 
-  expect statuses(edition) == "live outdated missing"
+  expect statuses(edition) == "usable outdated missing"
 }
 
 test "a translation that lacks something isn't accepted" {
@@ -58,10 +58,10 @@ test "a translation that lacks something isn't accepted" {
     explanation: `{n} isn't always shown; the count n needs a plural`,
   }
 
-  expect statuses(edition) == "live live missing"
+  expect statuses(edition) == "usable usable missing"
 }
 
-test "a translation stops being live if its language gains a plural form" {
+test "a translation stops being usable if its language gains a plural form" {
   plurals = PluralRules.parse(Map.of_pairs([("one", "n = 1"), ("two", "n = 2")]))
   expect translated().status(Language { ..language("hi"), plurals }) == :incomplete
 }

@@ -1,42 +1,6 @@
 // A message's pending edition, which editors prepare while readers keep the live one.
 part of state
 
-// ## Reading
-
-pub fn State.pending_edition(self, key: MessageKey) -> Edition {
-  @pending.get(key) else fail no_pending_edition(key)
-}
-
-fn no_pending_edition(key: MessageKey) -> Refusal {
-  refuse(:missing, "there's no pending edition of {key.1} in {key.0}")
-}
-
-// Like `progress`, for the section's pending editions.
-pub fn State.pending_progress(self, section: Name, offered: [Language]) -> List<Text> {
-  @pending.all().under(section).map(row => row.read(edition => {
-    is_overtaken = @revisions(row.key()).is_overtaken()
-    progress_line(
-      row.key().1,
-      edition,
-      offered,
-      language => readiness(edition, language, is_overtaken),
-    )
-  }))
-}
-
-// The status of one language of a pending edition, as editors are shown it.
-pub fn readiness(edition: Edition, language: Language, is_overtaken: Bool) -> Text {
-  match edition.status(language) {
-    :missing => "missing"
-    _ if is_overtaken => "outdated"
-    :live => "ready"
-    :outdated => "outdated"
-    :incomplete => "incomplete"
-  }
-}
-
-// ## Changing
-
 spec fn State.is_overtaken(self, key: MessageKey) -> Bool {
   @pending.row(key) is some(pending)
     and @messages.row(key) is some(live)
@@ -44,7 +8,7 @@ spec fn State.is_overtaken(self, key: MessageKey) -> Bool {
 }
 
 spec fn State.is_ready(self, key: MessageKey, language: Language) -> Bool {
-  @pending.row(key) is some(edition) and edition.is_live(language) and not @is_overtaken(key)
+  @pending.row(key) is some(edition) and edition.is_usable(language) and not @is_overtaken(key)
 }
 
 spec fn State.pending_wording(self, key: MessageKey, tag: Tag) -> Wording? {
@@ -97,7 +61,7 @@ pub fn State.stage(edit self, draft: Draft, editor: Str) -> Revision {
       and @pending_wording(draft.key, draft.language.tag)?.template == draft.template
       and not @has_copy(draft.key, draft.language.tag)
       and @pending.row(draft.key) is some(edition)
-      and edition.is_live(draft.language)
+      and edition.is_usable(draft.language)
       and edition.revision == result
       and (if draft.purpose is :original(_) {
         edition.original == draft.language.tag and edition.placeholders == draft.placeholders
@@ -181,7 +145,7 @@ fn State.with_pending_original(
 spec fn State.is_carriable(self, key: MessageKey, language: Language) -> Bool {
   @messages.row(key) is some(live)
     and @pending.row(key) is some(pending)
-    and live.is_live(language)
+    and live.is_usable(language)
     and language.tag != live.original
     and not pending.wordings.has(language.tag)
     and are_alike(live.placeholders, pending.placeholders)
@@ -190,7 +154,7 @@ spec fn State.is_carriable(self, key: MessageKey, language: Language) -> Bool {
 // A live translation is complete for any edition whose placeholders are alike.
 proof fn live_texts_suit(live: Edition, pending: Edition) {
   claim every language: Language {
-    if live.is_live(language) and are_alike(live.placeholders, pending.placeholders) {
+    if live.is_usable(language) and are_alike(live.placeholders, pending.placeholders) {
       is_complete(
         live.wordings[language.tag].template,
         pending.placeholders,
@@ -225,7 +189,7 @@ pub fn State.carry(
   claim if succeeds {
     every tag: Tag {
       if result.has(tag) {
-        (old self).wording(key, tag) is some(published)
+        (old self).live_wording(key, tag) is some(published)
           and @pending_wording(key, tag) == Wording { ..published, revision, is_copy: true }
       } else {
         @pending_wording(key, tag) == (old self).pending_wording(key, tag)
@@ -241,7 +205,7 @@ pub fn State.carry(
   // Words that are hidden from readers never become ready to go back to them.
   claim if succeeds {
     every tag in result {
-      (old self).wording(key, tag) is some(published)
+      (old self).live_wording(key, tag) is some(published)
         and not published.is_marked
         and @messages.row(key)?.revision == published.revision
     }
@@ -255,8 +219,8 @@ pub fn State.carry(
   @check_pending_revision(key, revision)
   @check_not_overtaken(key)
 
-  live = @find(key) else return []
-  var pending = @pending_edition(key)
+  live = @messages.get(key) else return []
+  var pending = @edition(key, :pending)
   proof live_texts_suit(live, pending)
   carried = pending.carry_from(live, offered)
   if not carried.is_empty() { @pending.put(key, pending) }
@@ -321,7 +285,7 @@ pub fn State.release(
     every language: Language {
       @is_live(key, language) == (old self).is_ready(key, language)
         and (if (old self).is_ready(key, language) {
-          @wording(key, language.tag) == adopted((old self).pending_wording(key, language.tag))
+          @live_wording(key, language.tag) == adopted((old self).pending_wording(key, language.tag))
         })
     }
   }
@@ -329,8 +293,8 @@ pub fn State.release(
   // **Newer words.** Each language keeps whichever edition's text has the greater revision.
   claim if succeeds {
     every tag: Tag {
-      @wording(key, tag)
-        == newer(adopted((old self).pending_wording(key, tag)), (old self).wording(key, tag))
+      @live_wording(key, tag)
+        == newer(adopted((old self).pending_wording(key, tag)), (old self).live_wording(key, tag))
     }
   }
 
@@ -353,8 +317,8 @@ pub fn State.release(
   @check_pending_revision(key, revision)
   @check_not_overtaken(key)
 
-  var pending = @pending_edition(key)
-  live = @find(key)
+  var pending = @edition(key, :pending)
+  live = @messages.get(key)
   awaited = awaited_languages(pending, live, offered, named)
   if not awaited.is_empty() {
     fail refuse(:incomplete, "not ready: {awaited.map(tag => "{tag}").join(" ")}")
@@ -380,8 +344,8 @@ fn awaited_languages(
 
   for language in offered {
     is_needed = language.tag == pending.original
-      or (not named.has(language.tag) and live?.status(language) == :live)
-    if is_needed and pending.status(language) is not :live { awaited.push(language.tag) }
+      or (not named.has(language.tag) and live?.status(language) == :usable)
+    if is_needed and pending.status(language) is not :usable { awaited.push(language.tag) }
   }
 
   awaited

@@ -4,6 +4,7 @@ import server/config
 import ./arguments
 import ./editing { Editor }
 import ./languages { Language }
+import ./listings
 import ./names { Name }
 import ./preferences { Preferences }
 import ./protocol { EditorCommand, ok, parse_name, ReaderCommand, Request }
@@ -53,7 +54,7 @@ fn Session.respond_to_reader(
     :isolate => @set_isolation(request.arguments)
     :sections => ok(texts: database.state().sections().map((name, count) => "{name} {count}"))
     :section => @select_section(request.arguments)
-    :list => ok(texts: database.state().listing(selected(@section)))
+    :list => ok(texts: listings.message_lines(database.state(), selected(@section)))
     :message => @give_message(request.arguments)
     :start_editing => {
       editor = editing.sign_in(socket, request.arguments, @desk.editors)
@@ -68,8 +69,8 @@ fn Session.respond_to_editor(edit self, command: EditorCommand, request: Request
   edit editor = @editor else fail refuse(:mode, "send EDIT first")
   if request.command.has_body() { editor.discard_draft() }
   match command {
-    :status => editing.status(@desk.offered, selected(@section))
-    :show => editing.show(@desk.offered, selected(@section), request)
+    :status => editing.status(@desk.offered, selected(@section), :live)
+    :show => editing.show(@desk.offered, selected(@section), :live, request)
     :source => editor.draft_original(@desk.offered, selected(@section), request)
     :translate => editor.draft_translation(@desk.offered, selected(@section), request)
     :preview => editor.preview()

@@ -5,8 +5,8 @@ import server/saved_state
 import server/store
 import ./completeness { are_alike, is_complete, Placeholder }
 import ./draft { Basis, Draft, Snapshot }
-import ./languages { Language, Tag }
 import ./edition { adopted, Edition, EditionKind, newer, Revision, Revisions, Wording }
+import ./languages { Language, Tag }
 import ./names { Name }
 import ./refusal { Refusal, refuse }
 import ./template { Template }
@@ -161,7 +161,9 @@ pub fn State.sections(self) -> Map<Name, Int> {
 
 pub fn State.section_size(self, section: Name) -> Int { @messages.count_under(section) }
 
-pub fn State.find(self, key: MessageKey) -> Edition? { @messages.get(key) }
+fn State.editions(self, kind: EditionKind) -> edit store.Table<MessageKey, Edition> {
+  if kind is :live { @messages } else { @pending }
+}
 
 fn State.exists(self, key: MessageKey) -> Bool { @messages.has(key) or @pending.has(key) }
 
@@ -173,7 +175,8 @@ pub fn State.revisions(self, key: MessageKey) -> Revisions {
 }
 
 pub fn State.snapshot(self, key: MessageKey, tag: Tag) -> Snapshot {
-  claim result.live_text == @wording(key, tag) and result.pending_text == @pending_wording(key, tag)
+  claim result.live_text == @live_wording(key, tag)
+    and result.pending_text == @pending_wording(key, tag)
 
   Snapshot {
     revisions: @revisions(key),
@@ -182,11 +185,15 @@ pub fn State.snapshot(self, key: MessageKey, tag: Tag) -> Snapshot {
   }
 }
 
-pub fn State.live_edition(self, key: MessageKey) -> Edition { @find(key) else fail no_message(key) }
+pub fn State.edition(self, key: MessageKey, kind: EditionKind) -> Edition {
+  @editions(kind).get(key) else {
+    fail if kind is :live { no_message(key) } else { no_pending_edition(key) }
+  }
+}
 
 // Returns an edition that a translation may go into.
 pub fn State.translatable(self, key: MessageKey, kind: EditionKind) -> Edition {
-  if kind is :live { return @live_edition(key) }
+  if kind is :live { return @edition(key, :live) }
 
   @check_not_overtaken(key)
   @pending.get(key) else {
@@ -195,7 +202,7 @@ pub fn State.translatable(self, key: MessageKey, kind: EditionKind) -> Edition {
   }
 }
 
-// Unlike `live_edition`, this doesn't copy all the translations, so use it for what anyone may ask.
+// Unlike `edition`, this doesn't copy all the translations, so use it for what anyone may ask.
 pub fn State.read_live_edition<T: Owned>(
   self,
   key: MessageKey,
@@ -204,34 +211,22 @@ pub fn State.read_live_edition<T: Owned>(
   @messages.read(key, use) else fail no_message(key)
 }
 
+// Reads a section's editions of one kind, in alphabetical order and without copying them.
+pub fn State.map_editions<T: Owned>(
+  self,
+  section: Name,
+  kind: EditionKind,
+  use: fn(MessageKey, Edition) -> T,
+) -> List<T> {
+  @editions(kind).all().under(section).map(row => row.read(edition => use(row.key(), edition)))
+}
+
 fn no_message(key: MessageKey) -> Refusal {
   refuse(:missing, "there's no message {key.1} in {key.0}")
 }
 
-// Returns a line for each message of a section, with its name and its placeholders.
-pub fn State.listing(self, section: Name) -> List<Text> {
-  @messages.all().under(section).map(row => {
-    placeholders = row.read(edition => edition.placeholders.map(each => " {each.text()}"))
-    "{row.key().1}{placeholders.join("")}"
-  })
-}
-
-// Returns a line for each message of a section, with its name, its original's language and
-// revision, and its status in each language.
-pub fn State.progress(self, section: Name, offered: [Language]) -> List<Text> {
-  @messages.all().under(section).map(row => row.read(edition => {
-    progress_line(row.key().1, edition, offered, language => edition.status(language).name)
-  }))
-}
-
-fn progress_line(
-  name: Name,
-  edition: Edition,
-  offered: [Language],
-  status_of: fn(Language) -> Text,
-) -> Text {
-  statuses = offered.map(language => "{language.tag}:{status_of(language)}")
-  "{name} {edition.original} {edition.revision} {statuses.join(" ")}"
+fn no_pending_edition(key: MessageKey) -> Refusal {
+  refuse(:missing, "there's no pending edition of {key.1} in {key.0}")
 }
 
 // ## Changing
@@ -240,7 +235,7 @@ fn progress_line(
 spec fn State.is_fresh(self, draft: Draft) -> Bool {
   match draft.purpose {
     :original(replaces) => @messages.row(draft.key)?.revision == replaces.revisions.live
-      and @wording(draft.key, draft.language.tag) == replaces.live_text
+      and @live_wording(draft.key, draft.language.tag) == replaces.live_text
     :translation(Basis { kind, revision, replaces }) => kind is :live
       and @messages.row(draft.key) is some(edition)
       and edition.revision == revision
@@ -278,10 +273,10 @@ spec fn State.is_new_original(self, draft: Draft) -> Bool {
 }
 
 spec fn State.is_live(self, key: MessageKey, language: Language) -> Bool {
-  @messages.row(key) is some(edition) and edition.is_live(language)
+  @messages.row(key) is some(edition) and edition.is_usable(language)
 }
 
-spec fn State.wording(self, key: MessageKey, tag: Tag) -> Wording? {
+spec fn State.live_wording(self, key: MessageKey, tag: Tag) -> Wording? {
   if @messages.row(key) is some(edition) { edition.wordings.get(tag) } else { none }
 }
 
@@ -316,7 +311,7 @@ pub fn State.publish(edit self, draft: Draft, editor: Str) -> Revision {
   claim if succeeds {
     every other: Language {
       if other.tag != draft.language.tag {
-        @wording(draft.key, other.tag) == (old self).wording(draft.key, other.tag)
+        @live_wording(draft.key, other.tag) == (old self).live_wording(draft.key, other.tag)
           and @is_live(draft.key, other)
             == ((old self).is_live(draft.key, other) and not (old self).is_new_original(draft))
       }
@@ -366,7 +361,7 @@ pub fn State.publish(edit self, draft: Draft, editor: Str) -> Revision {
 }
 
 fn State.with_original(edit self, draft: Draft, replaces: Snapshot, editor: Str) -> Edition {
-  current = @find(draft.key)
+  current = @messages.get(draft.key)
   if current?.revision != replaces.revisions.live { fail original_changed() }
   check_unchanged(current, draft, replaces.live_text)
 
@@ -425,7 +420,8 @@ pub fn State.mark_outdated(edit self, key: MessageKey, tag: Tag) {
   claim every language: Language {
     @is_live(key, language)
         == ((old self).is_live(key, language) and (fails or language.tag != tag))
-      and @wording(key, language.tag)?.template == (old self).wording(key, language.tag)?.template
+      and @live_wording(key, language.tag)?.template
+        == (old self).live_wording(key, language.tag)?.template
   }
 
   claim every other: MessageKey {
@@ -439,7 +435,7 @@ pub fn State.mark_outdated(edit self, key: MessageKey, tag: Tag) {
     identical(@pending, old @pending)
   }
 
-  var edition = @live_edition(key)
+  var edition = @edition(key, :live)
   edition.mark_outdated(tag)
   @messages.put(key, edition)
   @drop_stale_copy(key, tag, published: none)

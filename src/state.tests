@@ -1,5 +1,6 @@
 import tasks
 import ./helpers { language }
+import ./listings
 import ./template { Template }
 
 const key: MessageKey = ("tax", "bills")
@@ -86,6 +87,9 @@ test "the rules let a release drop a pending text only for the live edition's ne
 test "listing a message takes far less memory than its templates do" {
   var state = State { last_revision: 1 }
   state.messages.put(key, saying(`\\`.repeat(8000), 1))
-  listing = tasks.isolated(limits: tasks.Limits { memory: 128 << 10 }, () => state.listing("tax"))
+  listing = tasks.isolated(
+    limits: tasks.Limits { memory: 128 << 10 },
+    () => listings.message_lines(state, "tax"),
+  )
   expect listing == ["bills"]
 }
