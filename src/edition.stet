@@ -222,7 +222,7 @@ pub fn Edition.check_translation(self, revision: Revision, language: Language, t
   check_complete(template, @placeholders, language.plurals.forms())
 }
 
-// Adopts an earlier edition's translations for this revision, and returns their languages.
+// Copies an earlier edition's translations to this revision, and returns their languages.
 pub fn Edition.carry_from(edit self, earlier: Edition, offered: [Language]) -> List<Tag> {
   claim identical(self, Edition { ..old self, wordings: @wordings })
   claim every tag: Tag {
@@ -258,15 +258,15 @@ pub fn Edition.drop_copy(edit self, tag: Tag) {
 
 pub fn Edition.drop_copies(edit self) { @wordings.retain((_, wording) => not wording.is_copy) }
 
-// Makes the copies ordinary translations, for a release.
-pub fn Edition.adopt_copies(edit self) {
+// Once they're released, the copies stand in for nothing, and are translations like any other.
+pub fn Edition.make_copies_ordinary(edit self) {
   claim identical(self, Edition { ..old self, wordings: @wordings })
-  claim every tag: Tag { @wordings.get(tag) == adopted((old @wordings).get(tag)) }
+  claim every tag: Tag { @wordings.get(tag) == as_ordinary((old @wordings).get(tag)) }
 
   for _, edit wording in @wordings { wording.is_copy = false }
 }
 
-pub spec fn adopted(text: Wording?) -> Wording? {
+pub spec fn as_ordinary(text: Wording?) -> Wording? {
   if text is some(wording) { Wording { ..wording, is_copy: false } } else { none }
 }
 

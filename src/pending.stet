@@ -228,13 +228,16 @@ pub fn State.carry(
   carried
 }
 
-// Drops a language's copy, unless it has the words that are `published` in that language now.
-fn State.drop_stale_copy(edit self, key: MessageKey, tag: Tag, published: Template?) {
-  is_stale = @pending.read(key, edition => {
-    edition.wordings.get(tag) is some(wording) and wording.is_copy and wording.template != published
-  })
+// Drops a language's copy, if it has one. Otherwise the pending edition isn't written.
+fn State.drop_copy(edit self, key: MessageKey, tag: Tag) {
+  has_copy = @pending.read(key, edition => edition.wordings.get(tag)?.is_copy == true)
+  if has_copy == true { _ = @pending.update(key, edition => edition.drop_copy(tag)) }
+}
 
-  if is_stale == true { _ = @pending.update(key, edition => edition.drop_copy(tag)) }
+// Drops a language's copy, unless it has the words that have just been published.
+fn State.drop_copy_if_corrected(edit self, key: MessageKey, tag: Tag, published: Template) {
+  differs = @pending.read(key, edition => edition.wordings.get(tag)?.template != published)
+  if differs == true { @drop_copy(key, tag) }
 }
 
 // Whether the pending editions are as they were, apart from the loss of this one text.
@@ -285,7 +288,8 @@ pub fn State.release(
     every language: Language {
       @is_live(key, language) == (old self).is_ready(key, language)
         and (if (old self).is_ready(key, language) {
-          @live_wording(key, language.tag) == adopted((old self).pending_wording(key, language.tag))
+          @live_wording(key, language.tag)
+            == as_ordinary((old self).pending_wording(key, language.tag))
         })
     }
   }
@@ -293,8 +297,10 @@ pub fn State.release(
   // **Newer words.** Each language keeps whichever edition's text has the greater revision.
   claim if succeeds {
     every tag: Tag {
-      @live_wording(key, tag)
-        == newer(adopted((old self).pending_wording(key, tag)), (old self).live_wording(key, tag))
+      @live_wording(key, tag) == newer(
+        as_ordinary((old self).pending_wording(key, tag)),
+        (old self).live_wording(key, tag),
+      )
     }
   }
 
@@ -324,7 +330,7 @@ pub fn State.release(
     fail refuse(:incomplete, "not ready: {awaited.map(tag => "{tag}").join(" ")}")
   }
 
-  pending.adopt_copies()
+  pending.make_copies_ordinary()
   if live is some(earlier) { pending.inherit(earlier) }
   @messages.put(key, pending)
   @pending.remove(key)

@@ -5,7 +5,7 @@ import server/saved_state
 import server/store
 import ./completeness { are_alike, is_complete, Placeholder }
 import ./draft { Basis, Draft, Snapshot }
-import ./edition { adopted, Edition, EditionKind, newer, Revision, Revisions, Wording }
+import ./edition { as_ordinary, Edition, EditionKind, newer, Revision, Revisions, Wording }
 import ./languages { Language, Tag }
 import ./names { Name }
 import ./refusal { Refusal, refuse }
@@ -84,15 +84,17 @@ pub proof fn new_state_has_no_stale_copy() { claim State {}.has_only_current_cop
 fn keeps_revisions(before: State, after: State) -> Bool {
   before.last_revision <= after.last_revision
     and after.messages.all_changes(before.messages, (key, was, now) => {
-      keeps_revision(was, now, before.last_revision, after.last_revision)
+      has_same_or_new_revision(was, now, before.last_revision, after.last_revision)
         or is_release(before, after, key)
     })
     and after.pending.all_changes(before.pending, (_, was, now) => {
-      keeps_revision(was, now, before.last_revision, after.last_revision)
+      has_same_or_new_revision(was, now, before.last_revision, after.last_revision)
     })
 }
 
-fn keeps_revision(
+// Whether an edition has the original and the revision that it had, or a revision that this change
+// has taken.
+fn has_same_or_new_revision(
   was: Edition?,
   now: Edition?,
   last_before: Revision,
@@ -354,7 +356,7 @@ pub fn State.publish(edit self, draft: Draft, editor: Str) -> Revision {
 
   @messages.put(draft.key, edition)
   if draft.purpose is :translation(_) {
-    @drop_stale_copy(draft.key, draft.language.tag, published: draft.template)
+    @drop_copy_if_corrected(draft.key, draft.language.tag, draft.template)
   }
 
   edition.revision
@@ -438,7 +440,7 @@ pub fn State.mark_outdated(edit self, key: MessageKey, tag: Tag) {
   var edition = @edition(key, :live)
   edition.mark_outdated(tag)
   @messages.put(key, edition)
-  @drop_stale_copy(key, tag, published: none)
+  @drop_copy(key, tag)
 }
 
 // Removes both editions of a message, with all their translations.
