@@ -243,6 +243,6 @@ They take the libraries' storage and tokens, and Unicode's table of digits, on t
 |-|-|
 | main, talk, protocol, arguments, refusal | Starting up, and reading requests |
 | session, editing, listings, draft | The commands, the wording of their listings, and what a connection remembers |
-| state, pending, edition | The stored messages, their pending editions, and which translations are live |
+| state, state/, edition | The stored messages, the changes to them, and which translations are usable |
 | template, completeness, white_space, values, rendering, examples | Parsing, checking and filling in templates |
 | languages, preferences, plurals, numbers, names | The languages' rules, and choosing among languages |
