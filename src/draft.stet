@@ -1,21 +1,23 @@
 // A template that an editor has sent, and that readers can't see yet. It belongs to the editor's
 // connection, so nobody else can change it between the examples and the publishing.
 import ./completeness { check_complete, is_complete, Placeholder }
-import ./edition { Edition, EditionKind, Revision, Revisions, Wording }
+import ./edition { Edition, EditionKind, Revision, Wording }
 import ./examples { Example }
 import ./languages { Language }
 import ./rendering { render }
-import ./state { MessageKey }
+import ./state { MessageKey, State }
 import ./template { Template }
 
-// What the draft will become, and what it replaces, so that it can't undo a change that someone
-// else has made meanwhile. An original may go into either edition.
-pub type Purpose = original(replaces: Snapshot) | translation(Basis)
+// What a draft would replace in one edition, as it was when the draft was sent: the original's
+// revision, and any text in the draft's language. With this, a draft can't undo a change that
+// someone else has made meanwhile.
+pub data Basis { revision: Revision, text: Wording? }
 
-// Both editions' revisions, and their texts in one language.
-pub data Snapshot { revisions: Revisions, live_text: Wording?, pending_text: Wording? }
-
-pub data Basis { kind: EditionKind, revision: Revision, replaces: Wording? }
+// What the draft will become. An original may go into either edition, so it has a basis in each
+// one that the message had.
+pub type Purpose =
+  | original(live: Basis?, pending: Basis?)
+  | translation(kind: EditionKind, basis: Basis)
 
 pub type Draft {
   pub readonly key: MessageKey,
@@ -44,18 +46,30 @@ pub spec fn Draft.is_unseen(
 
 pub fn Draft.of_original(
   key: MessageKey,
-  current: Snapshot,
+  state: State,
   language: Language,
   placeholders: [Placeholder],
   template: Template,
 ) -> Draft {
   claim succeeds == is_complete(template, placeholders, language.plurals.forms())
   claim if succeeds {
-    result.is_unseen(key, language, placeholders, template) and result.purpose == :original(current)
+    result.is_unseen(key, language, placeholders, template)
+      and result.purpose == :original(
+        state.basis(key, :live, language.tag),
+        state.basis(key, :pending, language.tag),
+      )
   }
 
   check_complete(template, placeholders, language.plurals.forms())
-  Draft { key, purpose: :original(current), language, placeholders: copy placeholders, template }
+  live = state.basis(key, :live, language.tag)
+  pending = state.basis(key, :pending, language.tag)
+  Draft {
+    key,
+    purpose: :original(live, pending),
+    language,
+    placeholders: copy placeholders,
+    template,
+  }
 }
 
 pub fn Draft.of_translation(
@@ -73,13 +87,13 @@ pub fn Draft.of_translation(
   claim if succeeds {
     result.is_unseen(key, language, edition.placeholders, template)
       and result.purpose
-        == :translation(Basis { kind, revision, replaces: edition.wordings.get(language.tag) })
+        == :translation(kind, Basis { revision, text: edition.wordings.get(language.tag) })
   }
 
   edition.check_translation(revision, language, template)
   Draft {
     key,
-    purpose: :translation(Basis { kind, revision, replaces: edition.wordings.get(language.tag) }),
+    purpose: :translation(kind, Basis { revision, text: edition.wordings.get(language.tag) }),
     language,
     placeholders: edition.placeholders,
     template,

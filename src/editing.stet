@@ -65,8 +65,7 @@ pub fn Editor.draft_original(
   key: MessageKey = (section, parse_name(name))
   language = languages.find(offered, tag)
   placeholders = parse_placeholders(words[2..])
-  current = database.state().snapshot(key, language.tag)
-  @draft = Draft.of_original(key, current, language, placeholders, request.template())
+  @draft = Draft.of_original(key, database.state(), language, placeholders, request.template())
   ok()
 }
 

@@ -206,9 +206,17 @@ pub fn Edition.translate(
     if fails or other.tag != language.tag { @is_usable(other) == (old self).is_usable(other) }
   }
 
+  // Staging over a copy is always a change, even with the copy's words and editor.
+  claim if succeeds and (old @wordings).get(language.tag) is some(replaced) and replaced.is_copy {
+    not @wordings[language.tag].is_copy and @wordings[language.tag].changes > replaced.changes
+  }
+
   @check_translation(revision, language, template)
   current: read Wording? = @wordings.get(language.tag)
   var wording = Wording { template, revision, editor, changes: current?.changes else 0 }
+
+  // Whole wordings are compared, and the new one is neither marked nor a copy. So saving over a
+  // mark or a copy counts as a change, and only saving a text again just as it stands doesn't.
   if current != wording { wording.changes += 1 }
   @wordings[language.tag] = wording
 }

@@ -5,7 +5,7 @@ part state/rules, state/limits, state/drafts, state/live, state/pending, state/c
 import server/saved_state
 import server/store
 import ./completeness { are_alike, is_complete, Placeholder }
-import ./draft { Basis, Draft, Snapshot }
+import ./draft { Basis, Draft }
 import ./edition { as_ordinary, Edition, EditionKind, newer, Revision, Revisions, Wording }
 import ./languages { Language, Tag }
 import ./names { Name }
@@ -53,15 +53,17 @@ pub fn State.revisions(self, key: MessageKey) -> Revisions {
   }
 }
 
-pub fn State.snapshot(self, key: MessageKey, tag: Tag) -> Snapshot {
-  claim result.live_text == @live_wording(key, tag)
-    and result.pending_text == @pending_wording(key, tag)
-
-  Snapshot {
-    revisions: @revisions(key),
-    live_text: @messages.read(key, edition => copy edition.wordings.get(tag)) else none,
-    pending_text: @pending.read(key, edition => copy edition.wordings.get(tag)) else none,
+// Returns what a draft in that language would replace, or none if there's no such edition.
+pub fn State.basis(self, key: MessageKey, kind: EditionKind, tag: Tag) -> Basis? {
+  claim if kind is :live {
+    result?.revision == @messages.row(key)?.revision and result?.text == @live_wording(key, tag)
+  } else {
+    result?.revision == @pending.row(key)?.revision and result?.text == @pending_wording(key, tag)
   }
+
+  @editions(kind).read(key, edition => {
+    Basis { revision: edition.revision, text: edition.wordings.get(tag) }
+  })
 }
 
 pub fn State.edition(self, key: MessageKey, kind: EditionKind) -> Edition {

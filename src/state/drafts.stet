@@ -1,81 +1,103 @@
-// What saving a draft involves, in either edition.
+// Saving a draft, in either edition. `target` is the one that the editor's command saves to.
 part of state
 
-fn State.with_original(edit self, draft: Draft, replaces: Snapshot, editor: Str) -> Edition {
-  current = @messages.get(draft.key)
-  if current?.revision != replaces.revisions.live { fail original_changed() }
-  check_unchanged(current, draft, replaces.live_text)
-
-  var edition = current else {
-    @check_room(draft.key)
-    return Edition(@next_revision(), draft.language, draft.placeholders, draft.template, editor)
+// Returns the edition's revision.
+fn State.save_draft(edit self, draft: Draft, target: EditionKind, editor: Str) -> Revision {
+  if not draft.was_previewed { fail refuse(:mode, "send PREVIEW first") }
+  match draft.purpose {
+    :original(live, pending) => {
+      @check_originals_unchanged(draft.key, target, live, pending)
+      @save_original(draft, target, if target is :live { live } else { pending }, editor)
+    }
+    :translation(kind, basis) => @save_translation(draft, target, kind, basis, editor)
   }
-
-  // Sending the same original again mustn't put its translations out of date.
-  if not edition.has_original(draft.language.tag, draft.placeholders, draft.template) {
-    edition.revise(@next_revision(), draft.language, draft.placeholders, draft.template, editor)
-  }
-
-  edition
 }
 
-fn State.with_pending_original(
+// Staging checks the live original too, or the release could undo a correction that the draft's
+// editor never saw. Publishing needn't check the pending one, which it only overtakes.
+fn State.check_originals_unchanged(
+  self,
+  key: MessageKey,
+  target: EditionKind,
+  live: Basis?,
+  pending: Basis?,
+) {
+  now = @revisions(key)
+  if now.live != live?.revision or (target is :pending and now.pending != pending?.revision) {
+    fail refuse(:changed, "the original has changed since you sent this draft")
+  }
+}
+
+// Takes the next revision, unless the edition has this original already.
+fn State.save_original(
   edit self,
   draft: Draft,
-  replaces: Snapshot,
+  target: EditionKind,
+  basis: Basis?,
   editor: Str,
-) -> Edition {
-  if @revisions(draft.key) != replaces.revisions { fail original_changed() }
-  current = @pending.get(draft.key)
-  check_unchanged(current, draft, replaces.pending_text)
+) -> Revision {
+  current = @editions(target).get(draft.key)
+  check_text_unchanged(current, draft, basis)
 
   var edition = current else {
     @check_room(draft.key)
-    return Edition(@next_revision(), draft.language, draft.placeholders, draft.template, editor)
+    first = Edition(@take_revision(), draft.language, draft.placeholders, draft.template, editor)
+    return @put_edition(draft.key, target, first)
   }
 
-  if replaces.revisions.is_overtaken()
+  // Sending the same original again mustn't put its translations out of date. But only a new
+  // revision can bring back an edition that's overtaken.
+  is_overtaken = target is :pending and @revisions(draft.key).is_overtaken()
+  if is_overtaken
       or not edition.has_original(draft.language.tag, draft.placeholders, draft.template) {
-    edition.drop_copies()
-    edition.revise(@next_revision(), draft.language, draft.placeholders, draft.template, editor)
+    if target is :pending { edition.drop_copies() }
+    edition.revise(@take_revision(), draft.language, draft.placeholders, draft.template, editor)
   }
 
-  edition
+  @put_edition(draft.key, target, edition)
 }
 
-// `target` is the edition that the editor's command saves to.
-fn State.with_translation(
-  self,
+// `kind` is the edition that was translated.
+fn State.save_translation(
+  edit self,
   draft: Draft,
-  basis: Basis,
   target: EditionKind,
+  kind: EditionKind,
+  basis: Basis,
   editor: Str,
-) -> Edition {
-  Basis { kind, revision, replaces } = basis
+) -> Revision {
   var edition = @translatable(draft.key, kind)
-  check_unchanged(edition, draft, replaces)
-  edition.translate(revision, draft.language, draft.template, editor)
+  check_text_unchanged(edition, draft, basis)
+  edition.translate(basis.revision, draft.language, draft.template, editor)
 
   // This comes last, so that nobody is sent to a command that would refuse the draft too.
   if kind != target {
     fail refuse(:mode, "this translates the {kind.name} edition, so send {kind.command}")
   }
 
-  edition
+  @put_edition(draft.key, target, edition)
 }
 
 // Every draft, even an original's, replaces the text in its own language.
-fn check_unchanged(edition: read Edition?, draft: Draft, replaces: Wording?) {
-  if edition?.wordings.get(draft.language.tag) != replaces {
+fn check_text_unchanged(edition: read Edition?, draft: Draft, basis: read Basis?) {
+  if edition?.wordings.get(draft.language.tag) != basis?.text {
     fail refuse(:changed, "the translation has changed since you sent this draft")
   }
 }
 
-fn original_changed() -> Refusal {
-  refuse(:changed, "the original has changed since you sent this draft")
-}
-
-fn State.next_revision(edit self) -> Revision {
+fn State.take_revision(edit self) -> Revision {
   @last_revision += 1
   @last_revision
+}
+
+// Returns the edition's revision.
+fn State.put_edition(
+  edit self,
+  key: MessageKey,
+  kind: EditionKind,
+  take edition: Edition,
+) -> Revision {
+  revision = edition.revision
+  @editions(kind).put(key, edition)
+  revision
 }

@@ -6,12 +6,12 @@ part of state
 // Whether what the draft replaces is still as it was when the draft was sent.
 spec fn State.is_fresh(self, draft: Draft) -> Bool {
   match draft.purpose {
-    :original(replaces) => @messages.row(draft.key)?.revision == replaces.revisions.live
-      and @live_wording(draft.key, draft.language.tag) == replaces.live_text
-    :translation(Basis { kind, revision, replaces }) => kind is :live
+    :original(live, _) => @messages.row(draft.key)?.revision == live?.revision
+      and @live_wording(draft.key, draft.language.tag) == live?.text
+    :translation(kind, basis) => kind is :live
       and @messages.row(draft.key) is some(edition)
-      and edition.revision == revision
-      and edition.wordings.get(draft.language.tag) == replaces
+      and edition.revision == basis.revision
+      and edition.wordings.get(draft.language.tag) == basis.text
   }
 }
 
@@ -19,14 +19,14 @@ spec fn State.is_fresh(self, draft: Draft) -> Bool {
 spec fn State.has_place_for(self, draft: Draft) -> Bool {
   match @messages.row(draft.key) {
     none => @has_room_for(draft.key)
-    some(edition) => draft.purpose is :original(_)
+    some(edition) => draft.purpose is :original(_, _)
       or (edition.original != draft.language.tag and edition.placeholders == draft.placeholders)
   }
 }
 
 // Whether the draft is an original that differs from the one that's stored, if there is one.
 spec fn State.is_new_original(self, draft: Draft) -> Bool {
-  draft.purpose is :original(_)
+  draft.purpose is :original(_, _)
     and not (@messages.row(draft.key) is some(edition)
       and edition.original == draft.language.tag
       and edition.placeholders == draft.placeholders
@@ -47,7 +47,7 @@ pub fn State.publish(edit self, draft: Draft, editor: Str) -> Revision {
   }
 
   // An original brings its language and its placeholders with it.
-  claim if succeeds and draft.purpose is :original(_) {
+  claim if succeeds and draft.purpose is :original(_, _) {
     @messages.row(draft.key) is some(stored)
       and stored.original == draft.language.tag
       and stored.placeholders == draft.placeholders
@@ -83,7 +83,7 @@ pub fn State.publish(edit self, draft: Draft, editor: Str) -> Revision {
   // **Copies.** A translation drops its language's copy if their words differ, and nothing else
   // that's pending is touched.
   claim if succeeds
-      and draft.purpose is :translation(_)
+      and draft.purpose is :translation(_, _)
       and (old self).has_copy(draft.key, draft.language.tag)
       and (old self).pending_wording(draft.key, draft.language.tag)?.template != draft.template {
     @has_dropped_just(old self, draft.key, draft.language.tag)
@@ -99,18 +99,12 @@ pub fn State.publish(edit self, draft: Draft, editor: Str) -> Revision {
       == ((old self).is_overtaken(draft.key) or (old self).is_new_original(draft))
   }
 
-  if not draft.was_previewed { fail refuse(:mode, "send PREVIEW first") }
-  edition = match draft.purpose {
-    :original(replaces) => @with_original(draft, replaces, editor)
-    :translation(basis) => @with_translation(draft, basis, :live, editor)
-  }
-
-  @messages.put(draft.key, edition)
-  if draft.purpose is :translation(_) {
+  revision = @save_draft(draft, :live, editor)
+  if draft.purpose is :translation(_, _) {
     @drop_copy_if_corrected(draft.key, draft.language.tag, draft.template)
   }
 
-  edition.revision
+  revision
 }
 
 // ## Marking

@@ -6,19 +6,19 @@ part of state
 // Whether the draft is for the pending edition, and nothing that it's based on has changed.
 spec fn State.is_fresh_for_staging(self, draft: Draft) -> Bool {
   match draft.purpose {
-    :original(replaces) => @messages.row(draft.key)?.revision == replaces.revisions.live
-      and @pending.row(draft.key)?.revision == replaces.revisions.pending
-      and @pending_wording(draft.key, draft.language.tag) == replaces.pending_text
-    :translation(basis) => basis.kind is :pending
+    :original(live, pending) => @messages.row(draft.key)?.revision == live?.revision
+      and @pending.row(draft.key)?.revision == pending?.revision
+      and @pending_wording(draft.key, draft.language.tag) == pending?.text
+    :translation(kind, basis) => kind is :pending
       and @pending.row(draft.key)?.revision == basis.revision
       and not @is_overtaken(draft.key)
-      and @pending_wording(draft.key, draft.language.tag) == basis.replaces
+      and @pending_wording(draft.key, draft.language.tag) == basis.text
   }
 }
 
 // Whether there's room for an original's message, or a translation suits the pending original.
 spec fn State.has_pending_place_for(self, draft: Draft) -> Bool {
-  if draft.purpose is :original(_) { return @has_room_for(draft.key) }
+  if draft.purpose is :original(_, _) { return @has_room_for(draft.key) }
   @pending.row(draft.key) is some(edition)
     and edition.original != draft.language.tag
     and edition.placeholders == draft.placeholders
@@ -26,7 +26,7 @@ spec fn State.has_pending_place_for(self, draft: Draft) -> Bool {
 
 // Whether the draft is an original, and isn't just the one that's pending and not overtaken.
 spec fn State.is_new_pending_original(self, draft: Draft) -> Bool {
-  draft.purpose is :original(_)
+  draft.purpose is :original(_, _)
     and not (@pending.row(draft.key) is some(edition)
       and not @is_overtaken(draft.key)
       and edition.original == draft.language.tag
@@ -47,7 +47,7 @@ pub fn State.stage(edit self, draft: Draft, editor: Str) -> Revision {
       and @pending.row(draft.key) is some(edition)
       and edition.is_usable(draft.language)
       and edition.revision == result
-      and (if draft.purpose is :original(_) {
+      and (if draft.purpose is :original(_, _) {
         edition.original == draft.language.tag and edition.placeholders == draft.placeholders
       })
   }
@@ -91,14 +91,7 @@ pub fn State.stage(edit self, draft: Draft, editor: Str) -> Revision {
     if fails or key != draft.key { @pending.row(key) == (old @pending).row(key) }
   }
 
-  if not draft.was_previewed { fail refuse(:mode, "send PREVIEW first") }
-  edition = match draft.purpose {
-    :original(replaces) => @with_pending_original(draft, replaces, editor)
-    :translation(basis) => @with_translation(draft, basis, :pending, editor)
-  }
-
-  @pending.put(draft.key, edition)
-  edition.revision
+  @save_draft(draft, :pending, editor)
 }
 
 // ## Releasing and discarding
