@@ -7,7 +7,7 @@ import server/config
 import server/rules
 import server/saved_state
 import ./draft { Draft }
-import ./edition { EditionKind }
+import ./edition { EditionKind, Revision }
 import ./languages { Language }
 import ./listings
 import ./names { Name }
@@ -93,38 +93,38 @@ pub fn Editor.preview(edit self) -> Text {
   ok(draft.language.tag, reports)
 }
 
-pub fn Editor.publish(edit self) -> Text {
+// This is PUBLISH for the live edition, and STAGE for the pending one.
+pub fn Editor.save_draft(edit self, target: EditionKind) -> Text {
   // **Crashes.** A change is confirmed only once the store has said that it's on disk.
   claim if succeeds { saved_state.Database.change returned _ }
 
   draft = @draft else fail refuse(:mode, "there's no draft")
-  revision = change(state => state.publish(draft, @name))
-  Log.line("{@name} published {draft.key.0} {draft.key.1} in {draft.language.tag}")
+  (revision, verb) = match target {
+    :live => (change(state => state.publish(draft, @name)), "published")
+    :pending => (change(state => state.stage(draft, @name)), "staged")
+  }
+
+  Log.line("{@name} {verb} {draft.key.0} {draft.key.1} in {draft.language.tag}")
   @discard_draft()
   ok("{revision}")
 }
 
 // ## Pending editions
 
-pub fn Editor.stage(edit self) -> Text {
-  claim if succeeds { saved_state.Database.change returned _ }
-
-  draft = @draft else fail refuse(:mode, "there's no draft")
-  revision = change(state => state.stage(draft, @name))
-  Log.line("{@name} staged {draft.key.0} {draft.key.1} in {draft.language.tag}")
-  @discard_draft()
-  ok("{revision}")
+// Reads the two words that name a pending edition: its message and its revision.
+fn parse_edition(section: Name, words: [Str], usage: Str) -> (MessageKey, Revision) {
+  [name, digits] = words else fail refuse(:bad, "write {usage}")
+  key: MessageKey = (section, parse_name(name))
+  (key, parse_revision(digits))
 }
 
 pub fn Editor.carry(self, offered: [Language], section: Name, request: Request) -> Text {
   claim if succeeds { saved_state.Database.change returned _ }
 
-  [name, digits] =
-    request.arguments.words().list()[..] else fail refuse(:bad, "write CARRY message revision")
-  key: MessageKey = (section, parse_name(name))
-  revision = parse_revision(digits)
+  words = request.arguments.words().list()
+  (key, revision) = parse_edition(section, words, "CARRY message revision")
   carried = change(state => state.carry(key, revision, offered))
-  Log.line("{@name} carried {carried} into revision {revision} of {section} {name}")
+  Log.line("{@name} carried {carried} into revision {revision} of {section} {key.1}")
   ok(carried.map(tag => "{tag}").join(" "))
 }
 
@@ -132,24 +132,21 @@ pub fn Editor.release(self, offered: [Language], section: Name, request: Request
   claim if succeeds { saved_state.Database.change returned _ }
 
   words = request.arguments.words().list()
-  [name, digits, ..] = words[..] else fail refuse(:bad, "write RELEASE message revision languages")
-  key: MessageKey = (section, parse_name(name))
-  revision = parse_revision(digits)
+  (key, revision) =
+    parse_edition(section, words.first_items(2), "RELEASE message revision languages")
   named = words[2..].map(tag => languages.find(offered, tag).tag)
   change(state => state.release(key, revision, offered, named))
-  Log.line("{@name} released revision {revision} of {section} {name}")
+  Log.line("{@name} released revision {revision} of {section} {key.1}")
   ok("{revision}")
 }
 
 pub fn Editor.discard_edition(self, section: Name, request: Request) -> Text {
   claim if succeeds { saved_state.Database.change returned _ }
 
-  [name, digits] =
-    request.arguments.words().list()[..] else fail refuse(:bad, "write DISCARD message revision")
-  key: MessageKey = (section, parse_name(name))
-  revision = parse_revision(digits)
+  words = request.arguments.words().list()
+  (key, revision) = parse_edition(section, words, "DISCARD message revision")
   change(state => state.discard(key, revision))
-  Log.line("{@name} discarded revision {revision} of {section} {name}")
+  Log.line("{@name} discarded revision {revision} of {section} {key.1}")
   ok()
 }
 

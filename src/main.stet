@@ -16,8 +16,7 @@ import ./session { Desk }
 import ./state { database }
 import ./talk
 
-// **Examples first.** The listener holds replies back while more requests are waiting. They're
-// sent before anything is saved, so no text goes live ahead of its examples.
+// **Examples first.** Every earlier reply is sent before anything is saved.
 claim before saved_state.Database.change inside talk.answer {
   listener.Connection.flush returned _ and listener.Connection.send never called
 }

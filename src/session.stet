@@ -74,8 +74,8 @@ fn Session.respond_to_editor(edit self, command: EditorCommand, request: Request
     :source => editor.draft_original(@desk.offered, selected(@section), request)
     :translate => editor.draft_translation(@desk.offered, selected(@section), request)
     :preview => editor.preview()
-    :publish => editor.publish()
-    :stage => editor.stage()
+    :publish => editor.save_draft(:live)
+    :stage => editor.save_draft(:pending)
     :pending => editing.pending(@desk.offered, selected(@section), request)
     :carry => editor.carry(@desk.offered, selected(@section), request)
     :release => editor.release(@desk.offered, selected(@section), request)

@@ -42,6 +42,9 @@ pub fn handle_connection(edit connection: listener.Connection, desk: Desk) {
 }
 
 fn answer(edit connection: listener.Connection, edit session: Session, request: Request) {
+  // The listener holds replies back while more requests are waiting, as when PUBLISH comes with
+  // PREVIEW. Sending them before an editor's command keeps text from going live ahead of its
+  // examples. main.stet has the claim.
   if request.command is :editing(_) { connection.flush() }
   connection.send(session.respond(request, connection.socket))
 }
