@@ -5,7 +5,7 @@ import ./edition { Edition, EditionKind, Revision, Wording }
 import ./examples { Example }
 import ./languages { Language }
 import ./rendering { render }
-import ./state { MessageKey, State }
+import ./state { MessageKey }
 import ./template { Template }
 
 // What a draft would replace in one edition, as it was when the draft was sent: the original's
@@ -46,7 +46,8 @@ pub spec fn Draft.is_unseen(
 
 pub fn Draft.of_original(
   key: MessageKey,
-  state: State,
+  live: Basis?,
+  pending: Basis?,
   language: Language,
   placeholders: [Placeholder],
   template: Template,
@@ -54,15 +55,10 @@ pub fn Draft.of_original(
   claim succeeds == is_complete(template, placeholders, language.plurals.forms())
   claim if succeeds {
     result.is_unseen(key, language, placeholders, template)
-      and result.purpose == :original(
-        state.basis(key, :live, language.tag),
-        state.basis(key, :pending, language.tag),
-      )
+      and result.purpose == :original(live, pending)
   }
 
   check_complete(template, placeholders, language.plurals.forms())
-  live = state.basis(key, :live, language.tag)
-  pending = state.basis(key, :pending, language.tag)
   Draft {
     key,
     purpose: :original(live, pending),

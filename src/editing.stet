@@ -65,7 +65,7 @@ pub fn Editor.draft_original(
   key: MessageKey = (section, parse_name(name))
   language = languages.find(offered, tag)
   placeholders = parse_placeholders(words[2..])
-  @draft = Draft.of_original(key, database.state(), language, placeholders, request.template())
+  @draft = database.state().draft_original(key, language, placeholders, request.template())
   ok()
 }
 

@@ -53,19 +53,6 @@ pub fn State.revisions(self, key: MessageKey) -> Revisions {
   }
 }
 
-// Returns what a draft in that language would replace, or none if there's no such edition.
-pub fn State.basis(self, key: MessageKey, kind: EditionKind, tag: Tag) -> Basis? {
-  claim if kind is :live {
-    result?.revision == @messages.row(key)?.revision and result?.text == @live_wording(key, tag)
-  } else {
-    result?.revision == @pending.row(key)?.revision and result?.text == @pending_wording(key, tag)
-  }
-
-  @editions(kind).read(key, edition => {
-    Basis { revision: edition.revision, text: edition.wordings.get(tag) }
-  })
-}
-
 pub fn State.edition(self, key: MessageKey, kind: EditionKind) -> Edition {
   @editions(kind).get(key) else {
     fail if kind is :live { no_message(key) } else { no_pending_edition(key) }

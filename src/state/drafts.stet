@@ -1,7 +1,42 @@
-// Saving a draft, in either edition. `target` is the one that the editor's command saves to.
+// What a draft replaces, and saving it, in either edition.
 part of state
 
-// Returns the edition's revision.
+// ## What an original replaces
+
+pub fn State.draft_original(
+  self,
+  key: MessageKey,
+  language: Language,
+  placeholders: [Placeholder],
+  template: Template,
+) -> Draft {
+  claim if succeeds {
+    result.is_unseen(key, language, placeholders, template)
+      and result.purpose
+        == :original(@basis(key, :live, language.tag), @basis(key, :pending, language.tag))
+  }
+
+  live = @basis(key, :live, language.tag)
+  pending = @basis(key, :pending, language.tag)
+  Draft.of_original(key, live, pending, language, placeholders, template)
+}
+
+// Returns what a draft in that language would replace, or none if there's no such edition.
+fn State.basis(self, key: MessageKey, kind: EditionKind, tag: Tag) -> Basis? {
+  claim if kind is :live {
+    result?.revision == @messages.row(key)?.revision and result?.text == @live_wording(key, tag)
+  } else {
+    result?.revision == @pending.row(key)?.revision and result?.text == @pending_wording(key, tag)
+  }
+
+  @editions(kind).read(key, edition => {
+    Basis { revision: edition.revision, text: edition.wordings.get(tag) }
+  })
+}
+
+// ## Saving
+
+// `target` is the edition that the editor's command saves to. Returns its revision.
 fn State.save_draft(edit self, draft: Draft, target: EditionKind, editor: Str) -> Revision {
   if not draft.was_previewed { fail refuse(:mode, "send PREVIEW first") }
   match draft.purpose {
