@@ -1,6 +1,6 @@
 # Twelve Language Message Desk
 
-A TCP server for a portal's notices. A caller states a reader's languages and asks for a message with names, counts and amounts. It gets the best translation that's up to date, with that language's plurals, numerals and digit grouping. Translators send templates in a separate editing mode, and see generated examples before anything goes live. They can also prepare a notice's next edition in every language, carry its translations over a small change, and release it at once.
+This is a TCP server that gives a public portal its notices in English and eleven other languages of India. A caller states a reader's languages and asks for a message with names, counts and amounts. It gets the best translation that's up to date, with that language's plurals, numerals and digit grouping. Translators send templates in a separate editing mode, and see generated examples before anything goes live. They can also prepare a notice's next edition in every language, carry its translations over a small change, and release it at once.
 
 ## Running it
 
@@ -10,7 +10,7 @@ A TCP server for a portal's notices. A caller states a reader's languages and as
 
 `EDITORS` lists `name:token` pairs, with commas between them. Without it, nobody can edit. Tokens cross the network unencrypted, so listen on a private address. `--data DIR` says where the messages are kept, and `--languages FILE` replaces the [languages](#languages). SIGTERM stops the server. It exits with 2 for a bad setting, 3 if the data is in use, and 4 if that's damaged.
 
-Connect with any line-based client, such as `nc 127.0.0.1 7012`. Here `>` marks what you send:
+Connect with any line-based client, such as `nc 127.0.0.1 7012`. Here `>` marks what you send, and `…` stands for more examples. An editor publishes a notice and its Hindi, and then asks for it as a reader would:
 
     > EDIT a-long-secret-of-ashas
     OK 0 asha
@@ -48,6 +48,33 @@ Connect with any line-based client, such as `nc 127.0.0.1 7012`. Here `>` marks 
     OK 0
     > PREFER ta-IN, hi;q=0.8
     OK 0 ta hi en bn mr te gu ur kn or ml pa
+    > MESSAGE bills who="Meera Iyer" n=3 fee=1234567.50
+    OK 1 hi
+    Meera Iyer, ३ बिल बाकी हैं: ₹१२,३४,५६७.५०
+
+To change the wording without taking the Hindi off the portal, stage the next edition, carry the translations into it, and release it. This goes on from the example above:
+
+    > EDIT a-long-secret-of-ashas
+    OK 0 asha
+    > SOURCE bills en who:name n:count fee:amount
+    > Dear {who},
+    > {n, plural, one {{n} bill is} other {{n} bills are}} due: ₹{fee}.
+    > .
+    OK 0
+    > PREVIEW
+    OK 12 en
+    EXAMPLE who=[who] n=1 fee=32345678.50
+      Dear [who],
+      1 bill is due: ₹3,23,45,678.50.
+    …
+    > STAGE
+    OK 0 2
+    > RELEASE bills 2
+    ERR incomplete not ready: hi
+    > CARRY bills 2
+    OK 0 hi
+    > RELEASE bills 2
+    OK 0 2
     > MESSAGE bills who="Meera Iyer" n=3 fee=1234567.50
     OK 1 hi
     Meera Iyer, ३ बिल बाकी हैं: ₹१२,३४,५६७.५०
@@ -93,7 +120,7 @@ An Urdu name in an English notice can make a following `-500` display as `500-`.
 
 A template follows `SOURCE` and `TRANSLATE`, and ends at a line with just a dot. Double the dot of any other line that begins with one.
 
-Any change to an original, even of a comma, puts its translations out of date.
+A message has an *original* in one language, and translations of it. Together they're an *edition*, and readers get the *live* one. Each version of an original has a number, its *revision*. Any change to an original, even of a comma, puts its translations out of date.
 
 A draft replaces the text in its own language, in the edition that it's saved to, and an original's also replaces that edition's original. It's `changed` if one of those has been added, changed, marked or dropped since the draft was sent. A change to any other translation doesn't refuse it.
 
@@ -110,7 +137,6 @@ A message may have one pending edition, which all editors share, and which no re
   - It skips the live original, a translation that's `outdated` or `incomplete`, and a language that has any pending text. It skips them all unless the two originals have the same placeholders, each of the same kind. Their order may differ.
   - A copy is dropped when `OUTDATE` marks its language, when a translation with different words is published in its language, or when a staged original takes a new revision. That language is then `missing` in the pending edition, and may be carried again. Publishing an original only overtakes the copies, even one in its own language.
   - A text that `STAGE` saved isn't a copy, even if it replaced one with the same words, and is never dropped. Nor is a released text a copy.
-  - **Copies that were made before the server could drop them count as staged texts.** Marks and corrections don't reach them, so stage the correction too, or `DISCARD` the edition and carry again.
   - A draft is `changed` if a copy has been made in its place, or if the copy that it would replace has been dropped. If a copy was both made and dropped since the draft was sent, `STAGE` takes it. `CARRY`'s sender keeps their draft.
   - It's `missing` if there's no pending edition, and `changed` if that has another revision or was overtaken.
 - `RELEASE` puts each pending text in place of that language's, with its editor and revision, unless the live text has a greater revision. That one, and any with no pending text, keeps its words and its editor, as `outdated`. The releaser needn't preview anything. Drafts of the message that were sent before are then `changed`. These refusals come in this order, and change nothing:
@@ -118,9 +144,8 @@ A message may have one pending edition, which all editors share, and which no re
   - `changed`: it has another revision, or was overtaken.
   - `incomplete`: its original isn't ready, or some language is live now, isn't ready, and isn't named. The reply lists those, as in `ERR incomplete not ready: hi ta`. Naming any other language has no effect.
 - `DISCARD` is `missing` if there's no pending edition, and `changed` for another revision. A revision is never used again.
-- `PUBLISH` and `OUTDATE` act on the live edition, at once, and remove nothing from the pending one but a copy. Publishing a first or a different original *overtakes* the pending edition, so that a release can't undo the correction. All its texts become `outdated`, and can still be read. Translating or releasing it is `changed` until an original is staged again, which takes a new revision even if it's the same text.
-
-A build from before pending editions won't start on data that has one, so release or discard them before you go back to it. One that has them but can't drop copies won't start on data that has had a copy. To go back to that, release or discard the editions that have copies, and then restart this build once.
+- `PUBLISH` and `OUTDATE` act on the live edition, at once, and remove nothing from the pending one but a copy. **If a language has a staged text, the release puts that in place of a correction that was published meanwhile,** so stage the correction too.
+- Publishing a first or a different original *overtakes* the pending edition, so that a release can't undo the correction. All its texts become `outdated`, and can still be read. Translating or releasing it is `changed` until an original is staged again, which takes a new revision even if it's the same text.
 
 ### Templates
 
@@ -140,7 +165,7 @@ A stored template that isn't complete is `incomplete`, and is skipped. `SHOW` st
 
 English, Hindi, Bengali, Marathi, Telugu, Tamil, Gujarati, Urdu, Kannada, Odia, Malayalam and Punjabi are built in. To change them, copy [src/languages.json](src/languages.json) and pass it as `--languages`. Its order is the one that replies fall back in. Each entry has a tag, a name, the ten numerals, the sizes of the last group of digits and of the others, and a condition for each plural form but `other`. The numerals have to be the ten consecutive characters of one set of Unicode digits. Conditions are written as in Unicode's CLDR, with the operand `n`, as in `n % 10 = 2..4 and n != 12,13`. The file is refused if no count has one of a language's forms, or if its divisors are too large and unrelated to search for examples, such as `n % 1001` with `n % 1002`.
 
-Changing a condition takes nothing off the portal, and may bring an unused case into use. Text that was published before `PREVIEW` had `UNUSED` blocks stays live too, so a reader could then get a case of it that nobody previewed. Read such text with `SHOW` before you change a condition.
+Changing a condition takes nothing off the portal, and may bring an unused case into use.
 
 ### Limits
 
@@ -148,101 +173,117 @@ A line or a template may have 16 KB, a template 200 opening braces, a message 32
 
 All messages are kept in memory, and so is a reply until its client has read it. A reply to `LIST` can reach 2.3 MB. Set `STET_MEMORY`, as in `STET_MEMORY=2G`, to cap the total. Near that cap, new text is refused as `unsaved`, and a connection whose request needs much memory is reset.
 
-## What's proved, and what isn't
+Each connection may use 64 MB, and is reset if a request needs more. The twelve built-in languages fit. But if you add more, and every one has a template of 16 KB of escapes, `RELEASE` is reset at 20 languages, and can be at 19. An `OUTDATE` or a `PUBLISH` that drops a copy is reset at 24. Ordinary text of that size works.
 
-Three gaps apply to all of these rules:
+If the data file is cut short after the server was killed, the server opens it without the lost changes. After a clean stop, it refuses such a file as damaged.
 
-- **Requests and replies.** Most proofs start from a request that has been parsed, and stop before its reply is written. So it's only tested that a command acts on the message, language and draft that it should, uses its connection's settings, and sends the right reply or refusal.
-- **Parsing** is only tested. That covers templates, quoted values, `PREFER` lists and the file of languages, including which plural forms a language has and the order of its rules.
-- **Races and crashes** are only tested, with simulated crashes, power failures and full disks, and by killing the built program.
+`DISCARD` and `RELEASE` act on whatever has been staged, even if their sender hasn't read it. A colleague's translation doesn't change the revision, so it may be dropped or go live unseen by the sender.
+
+## Earlier builds
+
+This build opens the data of every earlier one. Three things in such data need care:
+
+- Some builds accepted templates that could be blank. Those are now `incomplete`, and are skipped.
+- Text that was published before `PREVIEW` had `UNUSED` blocks stays live. If you change a plural condition, a reader could get a case of it that nobody previewed, so read such text with `SHOW` first.
+- **Copies that were made before the server could drop them count as staged texts.** Marks and corrections don't reach them, so stage the correction too, or `DISCARD` the edition and carry again.
+
+You can go back to an earlier build if the data uses nothing that it lacks:
+
+- A build from before pending editions won't start on data that has one, so release or discard them first.
+- A build that has pending editions but can't drop copies won't start on data that has had a copy. Release or discard the editions that have copies, and then restart this build once.
+
+## What's proved, and what's only tested
+
+The proofs cover what goes into a notice, and what each command does to the stored messages. These things are only tested, for every subject below:
+
+- **Requests and replies.** Most proofs start from a request that has been parsed, and stop before its reply is written. So it's only tested that a command acts on the message, edition, language and draft that it should, uses its connection's settings, and sends the right reply or refusal.
+- **Parsing.** That covers templates, quoted values, `PREFER` lists and the file of languages, including which plural forms a language has and the order of its rules.
+- **Races and crashes.** It's proved that a command which changes messages succeeds only after the store has confirmed a change. It's only tested that the change then survives, that a crash leaves all of it or none, and that no reader sees it half done. The tests simulate crashes, power failures and full disks, and kill the built program.
+- **Earlier builds' data.** The tests open some, and check that its blank templates are skipped and that none of its texts counts as a copy.
 
 Below, "accepted" means that the rules allow a change. Saving it can still fail.
 
-1. **Nothing missing.** *Proved:* Only a [complete](#templates) template is saved or filled in. Every value is shown, except a count that has an exact case such as `=0`, whose text may leave it out. A count gets its exact case if there is one. Otherwise it gets the case for the first plural rule that it meets, or `other`.
+### The reader's language
 
-2. **Nothing out of date.** *Proved:* A reply never uses a text that's marked, or that belongs to another revision. A new original gets a revision that has never been used, and puts all its edition's translations out of date. A release brings only the pending edition's own translations into use. `CARRY` copies nothing that's out of date at the time. `OUTDATE` hides just one translation and `REMOVE` takes just one message, and each is accepted whenever there is one.
+It's proved that:
+- A reply's words, plurals and numerals all belong to the language that it names. That's the first live one in the reader's ranking, and there's a reply whenever any of those is live.
+- A reply never uses a text that's marked, or that belongs to another revision.
+- Each `PREFER` replaces the whole ranking, even if it's refused. The ranking leaves out just the languages that the reader refused, by name or with `*;q=0`. A language that was asked for comes before those with less weight, as long as it also has more weight than `*`.
 
-   *Not covered:* A carried copy counts as up to date, however much the original changed. `OUTDATE` drops a copy (rule 17), but leaves a staged text, even one with the marked words.
+The rest of the order is only tested, including ties, and which language a range such as `ta-IN` stands for.
 
-3. **One language.** *Proved:* A reply's words, plurals and numerals all belong to the language that it names. That's the first live one in the reader's ranking, and there's a reply whenever any of those is live. Each `PREFER` replaces the whole ranking, even if it's refused. The ranking leaves out just the languages that the reader refused, by name or with `*;q=0`. A language that was asked for comes before those with less weight, as long as it also has more weight than `*`.
+### Filling in a notice
 
-   *Only tested:* The rest of the order, including ties, and which language a range such as `ta-IN` stands for.
+It's proved that:
+- Only a [complete](#templates) template is saved or filled in. Every value is shown, except a count that has an exact case such as `=0`, whose text may leave it out.
+- A notice has something besides white space, unless one of the caller's names is empty or just white space.
+- The caller's values are accepted exactly when each placeholder has a valid one, and there are no others. Each placeholder gets the value that was given under its name.
+- The text is the template's pieces in order, with one case of each plural. A count gets its exact case if there is one. Otherwise it gets the case for the first plural rule that it meets, or `other`.
+- A name is inserted unchanged, and is never filled in itself.
+- Apart from commas, an amount has just the sign, digits and point that it was given, and a count has its value's digits. Every digit is one of the language's numerals, which are all from one set. The commas are just those between its groups.
+- `ISOLATE` adds one pair of marks around each value, and changes nothing else in the text. Only an `ISOLATE` that's accepted changes a connection's setting.
 
-4. **Numbers.** *Proved:* Apart from commas, an amount has just the sign, digits and point that it was given, and a count has its value's digits. Every digit is one of the language's numerals, which are all from one set. The commas are just those between its groups.
+It's only tested which texts are valid amounts, that a name with control characters is refused, and that no more templates are refused than [Templates](#templates) says. It's also only tested that `ISOLATE` starts off, and that only `MESSAGE` uses it.
 
-   *Only tested:* Which texts are valid amounts.
+### Editors and their drafts
 
-5. **Names.** *Proved:* Each placeholder gets the value that was given under its name. The values are accepted exactly when each placeholder has a valid one, and there are no others. The text is the template's pieces in order, with one case of each plural. A name is inserted unchanged, and is never filled in itself.
+It's proved that:
+- Signing in needs a valid token. The compiler checks that only editing mode's code changes messages.
+- `PREVIEW` generates an example of every case. Each is what a reader with those values would get, or for `UNUSED`, would get without that count's exact cases.
+- Earlier replies, including the examples, are sent before a change is saved. A client that isn't reading may still lose them in a crash.
+- `PUBLISH` and `STAGE` take only a draft that was previewed, and only if what it replaces is the same as when it was sent. For an original, that's the edition's original and its text in the draft's language. Staging an original also needs the live original to be the same. Such a draft is accepted if there's room for it and, if it's a translation, it suits that edition's original.
+- The template that was previewed is the one that's stored, and is then live or ready. Other messages are untouched. Other languages keep their words, apart from the copies that a new pending original drops, and only a new original hides them.
+- A new original gets a revision that has never been used, and puts all its edition's translations out of date.
+- `OUTDATE` hides just one translation and `REMOVE` takes just one message, and each is accepted whenever there is one.
 
-   *Only tested:* That a name with control characters is refused.
+It's only tested that a reader can't use the editors' commands, or learn of drafts, hidden translations or tokens. Of previews, it's only tested that a case is `UNUSED` only if no count reaches it, and gets its form's least count. Of drafts, it's only tested that they notice every change, such as a second mark or a change that was undone, which edition a `TRANSLATE` is for, and which editor is recorded. The limits on the number of messages are only tested too.
 
-6. **Editors.** *Proved:*
-   - Signing in needs a valid token. The compiler checks that only editing mode's code changes messages.
-   - `PREVIEW` generates an example of every case. Each is what a reader with those values would get, or for `UNUSED`, would get without that count's exact cases.
-   - `PUBLISH` and `STAGE` take only a draft that was previewed, and only if what it replaces is the same as when it was sent. For an original, that's the edition's original and its text in the draft's language. Staging an original also needs the live original to be the same. Such a draft is accepted if there's room for it and, if it's a translation, it suits that edition's original.
-   - The template that was previewed is the one that's stored, and is then live or ready. Other messages are untouched. Other languages keep their words, apart from the copies that a new pending original drops, and only a new original hides them.
-   - Earlier replies, including the examples, are sent before a change is saved. A client that isn't reading may still lose them in a crash.
+### Pending editions and releases
 
-   *Only tested:* That a reader can't use the editors' commands, or learn of drafts, hidden translations or tokens. That a case is `UNUSED` only if no count reaches it, and gets its form's least count. That a draft notices a second mark, or a change that was undone. Which edition a `TRANSLATE` is for, which editor `PUBLISH` and `STAGE` record, and the limits on the number of messages.
+It's proved that:
+- Staging, carrying and discarding leave every live edition exactly as it was. `DISCARD` is accepted exactly for the pending revision.
+- Marking and publishing change nothing that's pending, except to drop the copy in their own language.
+- Publishing overtakes the pending edition exactly when it's a first or a different original. A release never puts a lower revision in place of a higher one.
+- A release is accepted exactly when it gives the pending revision, the edition isn't overtaken, and its original is ready, as is each live language that the request doesn't name. One that's refused changes nothing.
+- After a release, the live languages are just those that were ready, with their pending texts. So each language that was live still is, unless the request named it. Each language keeps whichever edition's text has the greater revision, with its editor. No other message changes.
 
-7. **Crashes.** *Proved:* A command that changes messages succeeds only after the store has confirmed a change.
+It's only tested that readers' commands look only at live editions, and that staging the original again makes an overtaken edition's original ready.
 
-   *Only tested:* That the change then survives.
+Nothing protects a correction to a translation from a staged text in its language, which replaces it at the release. Likewise, `OUTDATE` leaves a staged text alone, even one with the marked words.
 
-8. **No blank notices.** *Proved:* A notice has something besides white space, unless one of the caller's names is empty or just white space.
+### Carried copies
 
-   *Only tested:* That no more templates are refused than [Templates](#templates) says. That an earlier build's data still opens, with its blank templates skipped.
+It's proved that:
+- `CARRY` is accepted exactly for the pending revision, if that isn't overtaken. It leaves every pending text as it was, and changes no other message.
+- If the two originals' placeholders have the same names and kinds, it copies just the live translations whose languages have no pending text. Otherwise it copies none. A copy has the words and the editor of the published translation, and is ready for release.
+- A copy is dropped by a mark, by a translation with different words, and by a new pending original. Publishing the same words keeps it, and so does staging the same original unless that was overtaken.
+- No copy goes stale. In an edition that isn't overtaken, each has the words of its language's published translation, which isn't marked or out of date, and the two originals' placeholders have the same names and kinds. That's true of a new server, and every saved change keeps it true.
+- Neither `STAGE` nor `RELEASE` saves its texts as copies, so staging over a copy always changes it.
 
-9. **`ISOLATE`.** *Proved:* It adds one pair of marks around each value, and changes nothing else in the text. Only an `ISOLATE` that's accepted changes a connection's setting.
+It's only tested that `CARRY`'s sender keeps their draft.
 
-   *Only tested:* That it starts off, and that only `MESSAGE` uses it.
+Nothing checks that the change was small. A copy counts as up to date, however much the original changed.
 
-10. **Pending editions.** *Proved:* Staging, carrying and discarding leave every live edition exactly as it was, and a release that's refused changes nothing. `DISCARD` is accepted exactly for the pending revision.
+### What the proofs rely on
 
-    *Only tested:* That readers' commands look only at live editions.
+Three things are checked as the server runs. Each placeholder has a value when a template is filled in, and for a plural that's a count. Some count has the form of each unused case. A new or released original's revision is greater than the one that it replaces.
 
-11. **Whole releases.** *Proved:* After a release, the live languages are just those that were ready, with their pending texts. Each language keeps whichever edition's text has the greater revision, with its editor. No other message changes.
-
-    *Only tested:* That a crash leaves all of it or none, and that no reader sees it half done.
-
-12. **No lost languages.** *Proved:* Each language that was live is still live after a release, unless the request named it. A release is accepted exactly when it gives the pending revision, the edition isn't overtaken, and its original and those languages are ready.
-
-13. **Corrections to the original.** *Proved:* A release never puts a lower revision in place of a higher one. Publishing overtakes the pending edition exactly when it's a first or a different original.
-
-    *Only tested:* That staging the original again makes it ready.
-
-    *Not covered:* Corrections to a translation. One drops its language's copy (rule 17), but **if that language has a staged text, the release replaces the correction with it,** so stage the correction too.
-
-14. **Nothing replaced.** *Proved:* `CARRY` leaves every pending text as it was, and changes no other message.
-
-    *Only tested:* That its sender keeps their draft.
-
-15. **Same words.** *Proved:* A copy has the words and the editor that the published translation had when it was carried, and is ready for release. If the two originals' placeholders have the same names and kinds, `CARRY` copies just the live translations whose languages have no pending text. Otherwise it copies none. It's accepted exactly for the pending revision, if that isn't overtaken.
-
-16. **Whole `CARRY`.** *Only tested:* That a crash leaves all of it or none.
-
-17. **No stale copies.** *Proved:* Every saved change keeps this true, as it is of a new server: in an edition that isn't overtaken, each copy has the words of its language's published translation, which isn't marked or out of date, and the two originals' placeholders have the same names and kinds. A copy is dropped by a mark, by a translation with different words, and by a new pending original. Publishing the same words keeps it, and so does staging the same original unless that was overtaken. Neither `STAGE` nor `RELEASE` saves its texts as copies.
-
-    *Only tested:* That a crash leaves both a drop and its cause, or neither. That an earlier build's data opens, with no text counted as a copy.
-
-    *Not covered:* The copies in that data, which count as staged texts.
-
-18. **Staged words.** *Proved:* Marking and publishing change nothing that's pending, except to drop the copy in their own language.
-
-19. **Drafts.** Rule 6 says what's proved: a draft is taken only if what it replaces equals what it remembers.
-
-    *Only tested:* That it remembers the right texts, and that every change and mark leaves a text different.
-
-The proofs rely on three checks that are made as the server runs. Each placeholder has a value when a template is filled in, and for a plural that's a count. Some count has the form of each unused case. A new or released original's revision is greater than the one that it replaces.
-
-They take the libraries' storage and tokens, and Unicode's table of digits, on trust.
+The proofs take the libraries' storage and tokens, and Unicode's table of digits, on trust.
 
 ## The code
 
-| In src/ | |
+[NOTES.md](NOTES.md) has the rules that must always hold. To check a change, run `stet prove --thorough`, and then `stet test --thorough --scripts`.
+
+| In src/ | What it has |
 |-|-|
 | main, talk, protocol, arguments, refusal | Starting up, and reading requests |
 | session, editing, listings, draft | The commands, the wording of their listings, and what a connection remembers |
-| state, state/, edition | The stored messages, the changes to them, and which translations are usable |
+| edition | One edition of a message, and which of its texts are usable |
+| state | The stored messages, and looking them up |
+| state/live, state/pending, state/copies | The changes to the live edition, to the pending one and to its copies |
+| state/drafts, state/limits, state/rules | What the changes share: saving a draft, the limits, and the rules on every saved change |
 | template, completeness, white_space, values, rendering, examples | Parsing, checking and filling in templates |
 | languages, preferences, plurals, numbers, names | The languages' rules, and choosing among languages |
+| scenes/ | Tests of the whole server on a simulated network and disk, with a file for each subject |
+
+The scripts in test/ run the built program through a kill, many readers and the largest requests.

@@ -1,5 +1,6 @@
 // Data that earlier builds saved still opens. Each folder is named for its stored format, which is
-// the number of the last file that saved/ had then. The zeros that padded its log are left out.
+// the number of the file in saved/ that brought that format in. The zeros that padded its log are
+// left out.
 import server/scenarios
 import ./notices {
   all_but_hindi_ready, all_ready, ask_for_due, Due, due_source, hindi_for_may, march_reply,
@@ -58,7 +59,7 @@ test "an earlier build's copies count as staged texts" {
   })
 }
 
-// ## Format 5, which is today's
+// ## Format 5, which is today's, since saved/0006 only renames
 
 // The same, after binu staged the Tamil over its copy.
 const format_5_copy_and_staged_text = embed "saved_data/format_5_copy_and_staged_text/"
